@@ -1,0 +1,104 @@
+// Order lines, and what each product sold in the two periods that a question asks about.
+import ./catalog { Category, Channel, Product, Region }
+import ./periods { Day, Period }
+
+pub type Cents = Int
+pub type Units = Int where it >= 1
+pub type Price = Int where it >= 0
+
+// The price is what was paid for one unit, in cents, after any discount.
+pub data OrderLine {
+  day: Day,
+  region: Region,
+  channel: Channel,
+  product: Product,
+  units: Units,
+  price: Price,
+}
+
+// An empty list lets everything through.
+pub data Filter {
+  regions: List<Region> = [],
+  channels: List<Channel> = [],
+  categories: List<Category> = [],
+}
+
+pub fn Filter.admits(self, line: OrderLine) -> Bool {
+  (@regions.is_empty() or @regions.has(line.region))
+    and (@channels.is_empty() or @channels.has(line.channel))
+    and (@categories.is_empty() or @categories.has(line.product.category))
+}
+
+// Why did the revenue that passes this filter change from one period to the other?
+pub data Question { base: Period, comparison: Period, filter: Filter = Filter {} }
+
+pub data Tally { units: Int = 0, revenue: Cents = 0 }
+  where units >= 0 and revenue >= 0 and (units > 0 or revenue == 0)
+
+pub fn Tally.plus(self, other: Tally) -> Tally {
+  Tally { units: @units + other.units, revenue: @revenue + other.revenue }
+}
+
+// What a product, or a group of them, sold in each period.
+pub data Sales { base: Tally = Tally {}, comparison: Tally = Tally {} }
+
+pub fn Sales.plus(self, other: Sales) -> Sales {
+  Sales { base: @base.plus(other.base), comparison: @comparison.plus(other.comparison) }
+}
+
+pub fn Sales.change(self) -> Cents { @comparison.revenue - @base.revenue }
+
+pub fn Sales.is_in_both(self) -> Bool { @base.units > 0 and @comparison.units > 0 }
+
+// The claims use these two, which are read straight off the order lines.
+pub spec fn revenue_in(lines: [OrderLine], period: Period, filter: Filter) -> Int {
+  lines.sum(line => if period.has(line.day) and filter.admits(line) {
+    line.units * line.price
+  } else {
+    0
+  })
+}
+
+pub spec fn units_in(lines: [OrderLine], period: Period, filter: Filter, product: Product) -> Int {
+  lines.sum(line => if line.product == product and period.has(line.day) and filter.admits(line) {
+    line.units
+  } else {
+    0
+  })
+}
+
+// The periods may overlap, and a line on a day that they share counts in both.
+fn sales_of(line: OrderLine, question: Question) -> Sales {
+  sold = Tally { units: line.units, revenue: line.units * line.price }
+  Sales {
+    base: if question.base.has(line.day) { sold } else { Tally {} },
+    comparison: if question.comparison.has(line.day) { sold } else { Tally {} },
+  }
+}
+
+// Returns every product's sales, in the catalog's order.
+pub fn sales_by_product(lines: [OrderLine], question: Question) -> List<Sales> {
+  claim adds_up(result, lines, question)
+
+  var sales = List.filled(Product.all.size, Sales {})
+  for at, line in lines {
+    invariant adds_up(sales, lines[..at], question)
+
+    if question.filter.admits(line) {
+      sales[Int(line.product)] = sales[Int(line.product)].plus(sales_of(line, question))
+    }
+  }
+
+  sales
+}
+
+spec fn adds_up(sales: [Sales], lines: [OrderLine], question: Question) -> Bool {
+  Question { base, comparison, filter } = question
+  sales.size == Product.all.size
+    and sales.sum(it => it.base.revenue) == revenue_in(lines, base, filter)
+    and sales.sum(it => it.comparison.revenue) == revenue_in(lines, comparison, filter)
+    and every product: Product {
+      sales[Int(product)].base.units == units_in(lines, base, filter, product)
+        and sales[Int(product)].comparison.units == units_in(lines, comparison, filter, product)
+    }
+}
