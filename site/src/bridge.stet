@@ -1,0 +1,135 @@
+// The bridge from the base period's revenue to the comparison period's: five causes, each of which
+// is a sum over the products. No cause is a remainder that's there to make the others add up.
+import ./catalog { Product }
+import ./steps { Effects, Step }
+import ./orders { Cents, OrderLine, Question, Sales, revenue_in, units_in }
+
+// `effects` is in the catalog's order. `pool` adds up the products that sold in both periods.
+pub type Bridge { effects: List<Effects>, pub readonly total: Effects, pub readonly pool: Sales }
+  claim @effects.size == Product.all.size
+  claim every step: Step { @total.amount(step) == sum_of(@effects, step) }
+
+pub fn Bridge.new(lines: [OrderLine], question: Question) -> Bridge {
+  spec base = question.base
+  spec comparison = question.comparison
+  spec filter = question.filter
+
+  // The totals are those of the order lines, and the causes add up to their difference.
+  claim result.amount(:base) == revenue_in(lines, base, filter)
+  claim result.amount(:comparison) == revenue_in(lines, comparison, filter)
+  claim result.amount(:price)
+      + result.amount(:volume)
+      + result.amount(:mix)
+      + result.amount(:added)
+      + result.amount(:dropped)
+    == revenue_in(lines, comparison, filter) - revenue_in(lines, base, filter)
+
+  // A product that's missing from either period has no price, volume or mix effect, and one that's
+  // in both is neither added nor dropped.
+  claim every product: Product {
+    effects = result.of(product)
+    if units_in(lines, base, filter, product) == 0
+        or units_in(lines, comparison, filter, product) == 0 {
+      effects.price == 0 and effects.volume == 0 and effects.mix == 0
+    } else {
+      effects.added == 0 and effects.dropped == 0
+    }
+  }
+
+  products = orders.sales_by_product(lines, question)
+  pool = pool_of(products)
+  effects = split(products, pool)
+  Bridge { total: add_up(effects), effects, pool }
+}
+
+pub fn Bridge.of(self, product: Product) -> Effects { @effects[Int(product)] }
+
+pub fn Bridge.amount(self, step: Step) -> Cents { @total.amount(step) }
+
+pub fn Bridge.change(self) -> Cents { @total.sales.change() }
+
+fn add_up(all: [Effects]) -> Effects {
+  claim every step: Step { result.amount(step) == sum_of(all, step) }
+
+  var total = Effects { sales: Sales {} }
+  for at, effects in all {
+    invariant every step: Step { total.amount(step) == sum_of(all[..at], step) }
+
+    total.sales = total.sales.plus(effects.sales)
+    total.price += effects.price
+    total.volume += effects.volume
+    total.mix += effects.mix
+    total.added += effects.added
+    total.dropped += effects.dropped
+  }
+
+  total
+}
+
+fn pool_of(products: [Sales]) -> Sales {
+  claim is_pool_of(result, products)
+
+  var pool = Sales {}
+  for at, sales in products {
+    invariant is_pool_of(pool, products[..at])
+
+    if sales.is_in_both() { pool = pool.plus(sales) }
+  }
+
+  pool
+}
+
+spec fn is_pool_of(pool: Sales, products: [Sales]) -> Bool {
+  pool.base.units == products.sum(it => if it.is_in_both() { it.base.units } else { 0 })
+    and pool.base.revenue == products.sum(it => if it.is_in_both() { it.base.revenue } else { 0 })
+    and pool.comparison.units
+      == products.sum(it => if it.is_in_both() { it.comparison.units } else { 0 })
+    and every sales in products {
+      if sales.is_in_both() { pool.is_in_both() }
+    }
+}
+
+fn split(products: [Sales], pool: Sales) -> List<Effects> {
+  proved require is_pool_of(pool, products)
+  claim result.map(it => it.sales) == products
+  claim every effects in result { is_fair(effects) }
+  claim unexplained(result) == 0
+
+  var all = List<Effects>(), so_far = Sales {}
+  for at, sales in products {
+    invariant is_pool_of(so_far, products[..at])
+    invariant all.map(it => it.sales) == products[..at]
+    invariant every effects in all { is_fair(effects) }
+    invariant unexplained(all) == steps.passed_on(so_far, pool)
+
+    if sales.is_in_both() {
+      all.push(steps.continuing_effects(sales, edit so_far, pool))
+    } else {
+      all.push(Effects { sales, added: sales.comparison.revenue, dropped: -sales.base.revenue })
+    }
+  }
+
+  proof steps.shifts_cancel_out(so_far, pool)
+
+  all
+}
+
+spec fn is_fair(effects: Effects) -> Bool {
+  if effects.sales.is_in_both() {
+    effects.added == 0 and effects.dropped == 0
+  } else {
+    effects.price == 0 and effects.volume == 0 and effects.mix == 0
+  }
+}
+
+spec fn sum_of(all: [Effects], step: Step) -> Int { all.sum(it => it.amount(step)) }
+
+spec fn unexplained(all: [Effects]) -> Int {
+  sum_of(all, :comparison)
+    - sum_of(all, :base)
+    - sum_of(all, :price)
+    - sum_of(all, :volume)
+    - sum_of(all, :mix)
+    - sum_of(all, :added)
+    - sum_of(all, :dropped)
+}

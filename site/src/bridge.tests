@@ -1,0 +1,98 @@
+import ./catalog { Channel, Region }
+import ./orders { Filter, Price, Units }
+import ./periods { Day, Period }
+import ./steps { causes }
+
+const two_days = Question {
+  base: Period { first: 0, last: 0 },
+  comparison: Period { first: 1, last: 1 },
+}
+
+fn sold(day: Day, product: Product, units: Units, price: Price) -> OrderLine {
+  OrderLine { day, region: :west, channel: :online, product, units, price }
+}
+
+// Gives price, volume, mix, added and dropped, from day 0 to day 1.
+fn causes_of(lines: [OrderLine]) -> List<Cents> {
+  bridge = Bridge(lines, two_days)
+  causes.map(step => bridge.amount(step))
+}
+
+test "a change with one cause shows in that step alone" {
+  expect causes_of([]) == [0, 0, 0, 0, 0]
+  expect causes_of([sold(0, :house, 10, 100), sold(1, :house, 10, 120)]) == [200, 0, 0, 0, 0]
+  expect causes_of([sold(0, :house, 10, 100), sold(1, :house, 7, 100)]) == [0, -300, 0, 0, 0]
+  expect causes_of([sold(1, :house, 3, 100)]) == [0, 0, 0, 300, 0]
+  expect causes_of([sold(0, :house, 3, 100)]) == [0, 0, 0, 0, -300]
+}
+
+test "selling as many units, but cheaper ones, is all mix" {
+  lines = [
+    sold(0, :kenya, 5, 300), sold(0, :house, 5, 100), sold(1, :kenya, 2, 300),
+    sold(1, :house, 8, 100),
+  ]
+  expect causes_of(lines) == [0, 0, -600, 0, 0]
+}
+
+test "no product has a mix effect when they all grow alike" {
+  lines = [
+    sold(0, :kenya, 5, 300), sold(0, :house, 7, 100), sold(1, :kenya, 10, 300),
+    sold(1, :house, 14, 100),
+  ]
+  expect causes_of(lines) == [0, 2200, 0, 0, 0]
+  expect Bridge(lines, two_days).effects.all(it => it.mix == 0)
+}
+
+test "a product that was given away still counts as sold" {
+  expect causes_of([sold(0, :house, 2, 0), sold(1, :house, 3, 100)]) == [300, 0, 0, 0, 0]
+}
+
+test "a filter can leave a product in just one period" {
+  lines = [sold(0, :house, 1, 100), OrderLine { ..sold(1, :house, 1, 150), region: :south }]
+  south = Bridge(lines, Question { ..two_days, filter: Filter { regions: [:south] } })
+  expect causes_of(lines) == [50, 0, 0, 0, 0]
+  expect causes.map(step => south.amount(step)) == [0, 0, 0, 150, 0]
+}
+
+test "billions of units don't overflow" {
+  lines = [sold(0, :house, 3_000_000_000, 1000), sold(1, :house, 4_000_000_000, 1001)]
+  expect causes_of(lines) == [4_000_000_000, 1_000_000_000_000, 0, 0, 0]
+}
+
+type FewUnits = Int where 1 <= it <= 999
+
+// A product has two lines in each period, so that its average prices aren't whole cents.
+data Drawn { before: [(FewUnits, u16); 2], after: [(FewUnits, u16); 2] }
+
+fn units(lines: [(FewUnits, u16)]) -> F64 { F64(lines.sum(it => it.0)) }
+fn revenue(lines: [(FewUnits, u16)]) -> F64 { F64(lines.sum(it => it.0 * it.1)) }
+
+fn is_within(cents: F64, found: Cents, exact: F64) -> Bool {
+  (F64(found) - exact).abs() < cents + 0.001
+}
+
+test "each product's effects are those of the textbook's formulas, apart from rounding" (
+  drawn: List<Drawn>,
+) {
+  products = drawn[..min(drawn.size, Product.all.size)]
+  var lines = List<OrderLine>(), all_before = 0.0, all_after = 0.0, all_revenue = 0.0
+  for at, product in products {
+    for (count, price) in product.before { lines.push(sold(0, Product.all[at], count, price)) }
+    for (count, price) in product.after { lines.push(sold(1, Product.all[at], count, price)) }
+    all_before += units(product.before)
+    all_after += units(product.after)
+    all_revenue += revenue(product.before)
+  }
+
+  bridge = Bridge(lines, two_days)
+  for at, product in products {
+    (before, after) = (units(product.before), units(product.after))
+    (old_price, new_price) = (revenue(product.before) / before, revenue(product.after) / after)
+    average = all_revenue / all_before
+    share_gained = after / all_after - before / all_before
+    effects = bridge.of(Product.all[at])
+    expect is_within(0.5, effects.price, (new_price - old_price) * after)
+    expect is_within(1.0, effects.volume, (after - before) * average)
+    expect is_within(1.5, effects.mix, share_gained * all_after * (old_price - average))
+  }
+}

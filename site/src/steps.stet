@@ -1,0 +1,145 @@
+// What one product adds to each cause of a change in revenue. The *pool* is the sum of the products
+// that sold in both periods, and it's what volume and mix are measured against.
+import ./orders { Cents, Sales }
+
+// The waterfall's steps, from left to right.
+pub table Step | label: Str   | is_total: Bool {
+  base         | "Base"       | true
+  price        | "Price"      | false
+  volume       | "Volume"     | false
+  mix          | "Mix"        | false
+  added        | "Added"      | false
+  dropped      | "Dropped"    | false
+  comparison   | "Comparison" | true
+}
+
+pub const causes: List<Step> = Step.all.filter(step => not step.is_total)
+
+// One product's part in each cause.
+pub data Effects {
+  sales: Sales,
+  price: Cents = 0,
+  volume: Cents = 0,
+  mix: Cents = 0,
+  added: Cents = 0,
+  dropped: Cents = 0,
+}
+
+pub fn Effects.amount(self, step: Step) -> Cents {
+  match step {
+    :base => @sales.base.revenue
+    :price => @price
+    :volume => @volume
+    :mix => @mix
+    :added => @added
+    :dropped => @dropped
+    :comparison => @sales.comparison.revenue
+  }
+}
+
+// Rounding each product's volume and mix by itself would lose cents. So it's the running total that
+// is rounded, and a product gets what it adds to `so_far`.
+pub fn continuing_effects(sales: Sales, edit so_far: Sales, pool: Sales) -> Effects {
+  proved require sales.is_in_both() and pool.is_in_both()
+  spec before = sales.base
+  spec after = sales.comparison
+
+  // Price is (new price - old price) * new units, to the nearest cent.
+  spec price_error =
+    result.price * before.units - (after.revenue * before.units - before.revenue * after.units)
+  claim -before.units <= 2 * price_error <= before.units
+
+  // Volume is (new units - old units) * the pool's old price, to less than a cent.
+  spec volume_error =
+    result.volume * pool.base.units - (after.units - before.units) * pool.base.revenue
+  claim -pool.base.units < volume_error < pool.base.units
+
+  // Rounding never blames a price, or a number of units, that didn't change.
+  claim if after.revenue * before.units == before.revenue * after.units { result.price == 0 }
+  claim if after.units == before.units { result.volume == 0 }
+
+  // This is what makes the products' effects add up to the change in revenue.
+  claim sales.change() - result.price - result.volume - result.mix
+    == passed_on(so_far, pool) - passed_on(old so_far, pool)
+
+  earlier = so_far
+  so_far = earlier.plus(sales)
+  at_base_price = nearest(i128(sales.comparison.units) * sales.base.revenue, sales.base.units)
+  Effects {
+    sales,
+    price: sales.comparison.revenue - at_base_price,
+    volume: volume_effect(so_far, pool) - volume_effect(earlier, pool),
+    mix: at_base_price - (worth_without_mix(so_far, pool) - worth_without_mix(earlier, pool)),
+  }
+}
+
+// The change in units, at the pool's average price in the base period.
+fn volume_effect(sales: Sales, pool: Sales) -> Cents {
+  claim result == volume_formula(sales, pool)
+
+  nearest(i128(sales.comparison.units - sales.base.units) * pool.base.revenue, pool.base.units)
+}
+
+// What the comparison units would be worth if a shift between products made no difference. That's
+// the base revenue, grown as the pool's units grew, plus the units that were won from the other
+// products, at the pool's average price. Both terms are scaled up, so that there's one division.
+fn worth_without_mix(sales: Sales, pool: Sales) -> Cents {
+  claim result == worth_formula(sales, pool)
+
+  (all_before, all_after) = (i128(pool.base.units), i128(pool.comparison.units))
+  grown = sales.base.revenue * all_after * all_before
+  won = (sales.comparison.units * all_before - sales.base.units * all_after) * pool.base.revenue
+  nearest(grown + won, all_before * all_before)
+}
+
+// Divides, and rounds to the nearest whole number. A half goes up.
+pub fn nearest(amount: i128, divisor: i128) -> Int {
+  require divisor > 0
+  claim result == rounded(amount, divisor)
+
+  Int((2 * amount + divisor).floor_div(2 * divisor))
+}
+
+// The rest is for the proofs, which need those three again in numbers that can't overflow.
+
+spec fn rounded(amount: Int, divisor: Int) -> Int {
+  opaque
+
+  claim if divisor > 0 { -divisor < 2 * (result * divisor - amount) <= divisor }
+
+  if divisor > 0 { (2 * amount + divisor).floor_div(2 * divisor) } else { 0 }
+}
+
+spec fn volume_formula(sales: Sales, pool: Sales) -> Int {
+  rounded((sales.comparison.units - sales.base.units) * pool.base.revenue, pool.base.units)
+}
+
+spec fn worth_formula(sales: Sales, pool: Sales) -> Int {
+  (all_before, all_after) = (pool.base.units, pool.comparison.units)
+  grown = sales.base.revenue * all_after * all_before
+  won = (sales.comparison.units * all_before - sales.base.units * all_after) * pool.base.revenue
+  rounded(grown + won, all_before * all_before)
+}
+
+// How much of a group's change in revenue is credited to the rest of the pool.
+pub spec fn passed_on(group: Sales, pool: Sales) -> Int {
+  opaque
+
+  worth_formula(group, pool) - group.base.revenue - volume_formula(group, pool)
+}
+
+// What one product wins, another loses, so the whole pool passes nothing on.
+pub proof fn shifts_cancel_out(all: Sales, pool: Sales) {
+  require all.base == pool.base and all.comparison.units == pool.comparison.units
+  claim passed_on(all, pool) == 0
+
+  units = pool.base.units
+  if units > 0 {
+    exact = pool.comparison.units * pool.base.revenue
+    worth = worth_formula(all, pool)
+    prove worth == rounded(exact * units, units * units)
+    prove -units * units < 2 * (worth * units - exact) * units <= units * units
+    prove -units < 2 * (worth * units - exact) <= units
+    prove -units < 2 * ((all.base.revenue + volume_formula(all, pool)) * units - exact) <= units
+  }
+}
