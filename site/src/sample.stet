@@ -1,0 +1,56 @@
+// Makes up two years of order lines. They're the same on every visit.
+import random { Rng }
+import ./catalog { Channel, Product, Region }
+import ./orders { OrderLine, Units }
+import ./periods { day_count }
+import ./story
+
+const seed = 2025
+
+pub fn order_lines() -> List<OrderLine> {
+  var rng = random.new(seed), lines = List<OrderLine>()
+  luck = List.filled_by(day_count, _ => 0.8 + 0.4 * rng.float())
+  for product in Product.all {
+    demand = List.filled_by(day_count, day => story.demand(product, day) * luck[day])
+    for region in Region.all {
+      for channel in Channel.all {
+        lines.append(market_lines(product, region, channel, demand, edit rng))
+      }
+    }
+  }
+
+  lines
+}
+
+// Demand builds up until it fills an order. Orders that were drawn purely at random would bury the
+// story in noise.
+fn market_lines(
+  product: Product,
+  region: Region,
+  channel: Channel,
+  demand: [F64],
+  edit rng: Rng,
+) -> List<OrderLine> {
+  var lines = List<OrderLine>(), units = order_size(channel, edit rng)
+  var wanted = F64(units) * rng.float()
+  for day in 0..day_count {
+    if demand[day] == 0.0 { continue }
+    wanted += demand[day] * story.market_share(region, channel, day)
+    while wanted >= F64(units) {
+      price = story.price(product, channel, day)
+      lines.push(OrderLine { day, region, channel, product, units, price })
+      wanted -= F64(units)
+      units = order_size(channel, edit rng)
+    }
+  }
+
+  lines
+}
+
+fn order_size(channel: Channel, edit rng: Rng) -> Units {
+  match channel {
+    :online => rng.between(1, 8)
+    :shops => rng.between(2, 12)
+    :grocery | :wholesale => rng.between(6, 18)
+  }
+}

@@ -1,0 +1,33 @@
+import ./bridge { Bridge }
+import ./orders { Filter, Question }
+import ./periods { during }
+
+const last_quarters = Question {
+  base: during("2025-10-01", "2025-12-31"),
+  comparison: during("2026-10-01", "2026-12-31"),
+}
+
+test "the orders are the same each time, and every day and product has some" {
+  lines = order_lines()
+  expect lines == order_lines()
+  expect Set.of(lines.map(it => it.day)).size == day_count
+  expect Set.of(lines.map(it => it.product)).size == Product.all.size
+}
+
+test "the bridge finds each cause that the story put there" {
+  total = Bridge(order_lines(), last_quarters).total
+  expect total.sales.change() < 0
+  expect total.price > 0 and total.added > 0
+  expect total.volume < 0 and total.mix < 0 and total.dropped < 0
+}
+
+test "the lost account costs the West's grocers most of their volume" {
+  filter = Filter { regions: [:west], channels: [:grocery] }
+  total = Bridge(order_lines(), Question { ..last_quarters, filter }).total
+  expect total.volume < -total.sales.base.revenue / 2
+}
+
+test "tea in our own shops never changed its price" {
+  filter = Filter { channels: [:shops], categories: [:tea] }
+  expect Bridge(order_lines(), Question { ..last_quarters, filter }).total.price == 0
+}
