@@ -1,0 +1,51 @@
+// Writes amounts for people. They're all worked out in whole numbers, so no cent is lost to a
+// float.
+import ./orders { Cents }
+import ./steps { nearest }
+
+fn sign(amount: Int) -> Str {
+  if amount < 0 { "−" } else if amount > 0 { "+" } else { "" }
+}
+
+fn minus(amount: Int) -> Str { sign(min(amount, 0)) }
+
+pub fn money(cents: Cents) -> Text {
+  "{minus(cents)}${(cents.abs() / 100).with_commas()}.{(cents.abs() % 100).zero_pad(2)}"
+}
+
+pub fn signed_money(cents: Cents) -> Text { "{sign(cents)}{money(cents.abs())}" }
+
+// Shortens an axis's round amount, as in "$450k", but never rounds it.
+pub fn short_money(cents: Cents) -> Text {
+  for (unit, suffix) in [(1_000_000_00, "M"), (1_000_00, "k")] {
+    if cents.abs() >= unit and cents % (unit / 100) == 0 {
+      hundredths = cents.abs() % unit / (unit / 100)
+      decimals = if hundredths == 0 {
+        ""
+      } else if hundredths % 10 == 0 {
+        ".{hundredths / 10}"
+      } else {
+        ".{hundredths.zero_pad(2)}"
+      }
+
+      return "{minus(cents)}${cents.abs() / unit}{decimals}{suffix}"
+    }
+  }
+
+  full = money(cents)
+  full.strip_suffix(".00") else full
+}
+
+pub fn percent(part: Int, whole: Int) -> Text {
+  require whole > 0
+
+  tenths = nearest(i128(part.abs()) * 1000, whole)
+  "{minus(part)}{(tenths / 10).with_commas()}.{tenths % 10}%"
+}
+
+pub fn signed_percent(part: Int, whole: Int) -> Text { "{sign(part)}{percent(part.abs(), whole)}" }
+
+// The class that colors an amount.
+pub fn direction(amount: Int) -> Literal {
+  if amount < 0 { "down" } else if amount > 0 { "up" } else { "flat" }
+}

@@ -1,0 +1,45 @@
+.waterfall { container-type: inline-size; display: flex; flex: 1; flex-direction: column; gap: 0.5rem; margin: 0; }
+figcaption { color: var(--muted-foreground); font-size: 0.75rem; }
+
+.plot { position: relative; display: grid; flex: 1; }
+.step { position: relative; display: flex; align-items: stretch; gap: 0; height: auto; padding: 0; border-radius: 0.5rem; cursor: pointer; }
+.step:hover { background: color-mix(in srgb, var(--foreground) 4%, transparent); }
+.step[aria-pressed="true"] { background: color-mix(in srgb, var(--comparison) 9%, transparent); }
+.name { color: var(--muted-foreground); font-size: 0.8125rem; }
+.step[aria-pressed="true"] .name { color: var(--primary-text); font-weight: 700; }
+
+.track { position: relative; flex: 1; }
+.bar, .amount, .track::after { position: absolute; }
+.bar { border-radius: 3px; background: var(--tone); print-color-adjust: exact; }
+.amount { color: var(--tone); font-variant-numeric: tabular-nums; font-weight: 700; white-space: nowrap; }
+
+/* A line leads from the end of each bar to the next bar. */
+.step:not(.comparison) .track::after { content: ""; border: 0 solid var(--input); }
+
+@media (prefers-reduced-motion: no-preference) {
+  .bar, .amount, .track::after, .tick { transition: inset 0.2s ease-out; }
+}
+
+@container (width >= 33rem) {
+  .plot { grid-template-columns: repeat(7, minmax(0, 1fr)); min-height: 17rem; padding-left: 2.75rem; }
+  .ticks { position: absolute; inset: 0.75rem 0 2rem 2.75rem; }
+  .tick { position: absolute; inset: auto 0 var(--at); border-top: 1px solid var(--grid); }
+  .tick span { position: absolute; right: calc(100% + 0.4rem); translate: 0 -50%; color: var(--muted-foreground); font-size: 0.6875rem; white-space: nowrap; }
+
+  .step { flex-direction: column-reverse; padding-top: 0.75rem; }
+  .name { line-height: 2rem; text-align: center; }
+  .bar { inset: calc(100% - var(--end)) 16% var(--start); min-height: 2px; }
+  .bar.cut { border-radius: 3px 3px 0 0; mask: conic-gradient(from -45deg at bottom, #000 90deg, #0000 0) 50% / 10px 100%; }
+  .amount { inset: auto -1rem var(--end); padding-bottom: 0.15rem; font-size: clamp(0.6875rem, 2cqi, 0.875rem); text-align: center; }
+  .step:not(.comparison) .track::after { inset: auto -16% var(--level) 84%; border-top-width: 1px; }
+}
+
+@container (width < 33rem) {
+  .ticks { display: none; }
+  .step { height: 2.5rem; padding: 0 6.75rem 0 0.5rem; }
+  .name { width: 5.5rem; line-height: 2.5rem; text-align: left; }
+  .bar { inset: 20% calc(100% - var(--end)) 20% var(--start); min-width: 2px; }
+  .bar.cut { border-radius: 0 3px 3px 0; mask: conic-gradient(from 45deg at left, #000 90deg, #0000 0) 50% / 100% 8px; }
+  .amount { right: -6.25rem; font-size: 0.8125rem; line-height: 2.5rem; }
+  .step:not(.comparison) .track::after { inset: 80% auto -20% var(--level); border-left-width: 1px; }
+}
