@@ -1,0 +1,95 @@
+// How dragging along the timeline changes a period.
+import time
+import ./periods { Day, Period, date_of, day_count, nearest_day }
+
+// What a drag snaps to. An edge goes to the nearest boundary, which is at most `pull` days away.
+pub table Snap | label: Str | pull: Size {
+  month        | "Months"   | 15
+  week         | "Weeks"    | 3
+  day          | "Days"     | 0
+}
+
+// The month, the week from Monday, or the day that has this day in it.
+pub fn Snap.around(self, day: Day) -> Period {
+  claim result.has(day)
+
+  date = date_of(day)
+  (before, length) = match self {
+    :month => (date.day - 1, time.days_in_month(date.year, date.month))
+    :week => (date.weekday() - 1, 7)
+    :day => (0, 1)
+  }
+
+  Period { first: nearest_day(day - before), last: nearest_day(day - before + length - 1) }
+}
+
+pub const months: List<Period> = List.filled_by(day_count, nearest_day)
+  .filter(day => date_of(day).day == 1)
+  .map(day => Snap.month.around(day))
+
+fn month_of(day: Day) -> Int { months.partition_point(month => month.last < day) }
+
+// The part of the period that was pressed. A press outside it draws a new one.
+pub type Grip = start | end | middle | outside
+
+// `reach` is how many days away from an edge still counts as that edge. Inside the period it's at
+// most a quarter of the length, so that a short period can still be moved.
+pub fn grip_at(period: Period, day: Day, reach: Int) -> Grip {
+  inward = min(reach, period.days() / 4)
+  if period.first - reach <= day < period.first + inward { return :start }
+  if period.last - inward < day <= period.last + reach { return :end }
+
+  // The whole two years can't be moved, and leave no room outside them to draw in.
+  if period.has(day) and period != periods.all_days { :middle } else { :outside }
+}
+
+// `period` is as it was when the pointer went down on the day `from`.
+pub data Drag { period: Period, grip: Grip, from: Day, snap: Snap }
+
+pub fn Drag.to(self, day: Day) -> Period {
+  // Unless it goes by whole months, moving a period never changes its length.
+  claim if @grip == :middle and @snap != :month { result.days() == @period.days() }
+
+  // The edge that isn't held stays where it is.
+  claim if @grip == :start { result.last == @period.last }
+  claim if @grip == :end { result.first == @period.first }
+  claim if @grip == :outside { result.has(@from) and result.has(day) }
+
+  match @grip {
+    :start => Period { ..@period, first: @snap.around(min(day + @snap.pull, @period.last)).first }
+    :end => Period { ..@period, last: @snap.around(max(day - @snap.pull, @period.first)).last }
+    :middle => moved(@period, @snap, @snap.count_between(@from, day))
+    :outside => Period {
+      first: @snap.around(min(@from, day)).first,
+      last: @snap.around(max(@from, day)).last,
+    }
+  }
+}
+
+fn Snap.count_between(self, from: Day, to: Day) -> Int {
+  match self {
+    :month => month_of(to) - month_of(from)
+    :week => (to - from + 3).floor_div(7)
+    :day => to - from
+  }
+}
+
+// Moves a period by so many months, weeks or days. Whole months stay whole months, and any other
+// period keeps its length.
+pub fn moved(period: Period, snap: Snap, count: Int) -> Period {
+  match snap {
+    :month => moved_by_months(period, count)
+    :week => period.shifted(7 * count)
+    :day => period.shifted(count)
+  }
+}
+
+fn moved_by_months(period: Period, count: Int) -> Period {
+  (first, last) = (month_of(period.first), month_of(period.last))
+  shift = count.clamp(-first, months.size - 1 - last)
+  if period.first == months[first].first and period.last == months[last].last {
+    return Period { first: months[first + shift].first, last: months[last + shift].last }
+  }
+
+  period.shifted(months[first + shift].first - months[first].first)
+}
