@@ -19,7 +19,7 @@
 .down { --tone: var(--down); }
 .flat { --tone: var(--muted-foreground); }
 
-body { background: var(--paper); }
+html, body { background: var(--paper); }
 h1, h2, h3, p { margin: 0; }
 
 main {

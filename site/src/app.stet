@@ -1,14 +1,16 @@
 import ./dashboard
+import ./timeline { Timeline }
 import ./waterfall_view { Waterfall }
 
 view Page() {
-  <main>
+  <main on.keydown.escape={dashboard.cancel_drag()}>
     <header class="masthead">
       <h1>"Why Sales Changed"</h1>
       <p class="muted">
         "Kestrel Coffee · {dashboard.lines.size.with_commas()} made-up order lines"
       </p>
     </header>
+    <Timeline/>
     <section class="panel result" aria-label="Result">
       <Waterfall/>
     </section>

@@ -1,19 +1,55 @@
 // What the manager has chosen, and the answer that follows from it.
 import ./bridge { Bridge }
-import ./orders { Question }
-import ./periods { during }
+import ./brush { Drag }
+import ./orders { Question, Side }
+import ./periods { Day, Period, during }
 import ./sample
 import ./steps { Step }
 
+// A drag that's under way. The page shows `period`, but it's only kept if the drag is finished.
+data Brushing { side: Side, pointer: Int, drag: Drag, period: Period }
+
 pub live lines = sample.order_lines()
 
-pub var question = Question {
+var settled = Question {
   base: during("2025-10-01", "2025-12-31"),
   comparison: during("2026-10-01", "2026-12-31"),
 }
 
+var brushing: Brushing? = none
 pub var step = Step.mix
 
+pub live question = if @brushing is some(it) {
+  @settled.with_period(it.side, it.period)
+} else {
+  @settled
+}
+
+pub live filter = @settled.filter
 pub live answer = Bridge(@lines, @question)
 
+pub fn ask(next: Question) {
+  @brushing = none
+  @settled = next
+}
+
+pub fn set_period(side: Side, period: Period) { ask(@settled.with_period(side, period)) }
+
 pub fn open_step(chosen: Step) { @step = chosen }
+
+pub fn start_drag(side: Side, pointer: Int, drag: Drag) {
+  @brushing = Brushing { side, pointer, drag, period: drag.period }
+}
+
+pub fn drag_to(pointer: Int, day: Day) {
+  if edit @brushing is some(it) and it.pointer == pointer { it.period = it.drag.to(day) }
+}
+
+// A plain click outside the period picks the month, week or day that it's on.
+pub fn finish_drag(pointer: Int, day: Day) {
+  held = copy (@brushing else return)
+  if held.pointer != pointer { return }
+  set_period(held.side, if held.drag.grip == :outside { held.drag.to(day) } else { held.period })
+}
+
+pub fn cancel_drag() { @brushing = none }

@@ -32,6 +32,23 @@ pub fn Filter.admits(self, line: OrderLine) -> Bool {
 // Why did the revenue that passes this filter change from one period to the other?
 pub data Question { base: Period, comparison: Period, filter: Filter = Filter {} }
 
+pub table Side | label: Str {
+  base         | "Base"
+  comparison   | "Comparison"
+}
+
+pub fn Question.period(self, side: Side) -> Period {
+  if side == :base { @base } else { @comparison }
+}
+
+pub fn Question.with_period(self, side: Side, period: Period) -> Question {
+  if side == :base {
+    Question { ..self, base: period }
+  } else {
+    Question { ..self, comparison: period }
+  }
+}
+
 pub data Tally { units: Int = 0, revenue: Cents = 0 }
   where units >= 0 and revenue >= 0 and (units > 0 or revenue == 0)
 

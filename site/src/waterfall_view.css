@@ -29,7 +29,7 @@ figcaption { color: var(--muted-foreground); font-size: 0.75rem; }
   .step { flex-direction: column-reverse; padding-top: 0.75rem; }
   .name { line-height: 2rem; text-align: center; }
   .bar { inset: calc(100% - var(--end)) 16% var(--start); min-height: 2px; }
-  .bar.cut { border-radius: 3px 3px 0 0; mask: conic-gradient(from -45deg at bottom, #000 90deg, #0000 0) 50% / 10px 100%; }
+  .bar.cut { border-radius: 3px 3px 0 0; mask: conic-gradient(from -45deg at bottom, #000 90deg, #0000 0) bottom / 10px 200% repeat-x; }
   .amount { inset: auto -1rem var(--end); padding-bottom: 0.15rem; font-size: clamp(0.6875rem, 2cqi, 0.875rem); text-align: center; }
   .step:not(.comparison) .track::after { inset: auto -16% var(--level) 84%; border-top-width: 1px; }
 }
@@ -39,7 +39,7 @@ figcaption { color: var(--muted-foreground); font-size: 0.75rem; }
   .step { height: 2.5rem; padding: 0 6.75rem 0 0.5rem; }
   .name { width: 5.5rem; line-height: 2.5rem; text-align: left; }
   .bar { inset: 20% calc(100% - var(--end)) 20% var(--start); min-width: 2px; }
-  .bar.cut { border-radius: 0 3px 3px 0; mask: conic-gradient(from 45deg at left, #000 90deg, #0000 0) 50% / 100% 8px; }
+  .bar.cut { border-radius: 0 3px 3px 0; mask: conic-gradient(from 45deg at left, #000 90deg, #0000 0) left / 200% 8px repeat-y; }
   .amount { right: -6.25rem; font-size: 0.8125rem; line-height: 2.5rem; }
   .step:not(.comparison) .track::after { inset: 80% auto -20% var(--level); border-left-width: 1px; }
 }

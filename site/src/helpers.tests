@@ -1,0 +1,25 @@
+// What the page tests share. The amounts that they expect were checked against a separate working
+// of the same order lines, in exact fractions.
+import test_tabs { BrowserTab, css }
+import ./periods { day_count, on }
+
+pub fn point_at_date(tab: BrowserTab, lane: Str, date: Str) {
+  width = tab.bounding_box(lane).width
+  tab.point_at(lane, (F64(on(date)) + 0.5) * width / F64(day_count), 20.0)
+}
+
+// Presses on one date and moves to another, without letting go.
+pub fn start_brushing(tab: BrowserTab, lane: Str, from: Str, to: Str) {
+  point_at_date(tab, lane, from)
+  tab.pointer_down()
+  point_at_date(tab, lane, to)
+}
+
+pub fn brush_over(tab: BrowserTab, lane: Str, from: Str, to: Str) {
+  start_brushing(tab, lane, from, to)
+  tab.pointer_up()
+}
+
+pub fn shown_dates(tab: BrowserTab) -> List<Text> { tab.texts(css(".dates")) }
+
+pub fn shown_amounts(tab: BrowserTab) -> List<Text> { tab.texts(css(".step .amount")) }

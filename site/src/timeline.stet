@@ -1,0 +1,129 @@
+// Each period has a lane of its own, so a drag never has to guess which of them is meant.
+import ./brush { Drag, Grip, Snap }
+import ./dashboard
+import ./figures { money }
+import ./orders { Side }
+import ./periods { Day, all_days, date_of, day_count }
+import ./trend
+
+// How near a press has to be to an edge to grab it, in pixels.
+const edge_reach = 8.0
+
+var snap = Snap.month
+
+live daily_revenue = trend.daily_revenue(dashboard.lines, dashboard.filter)
+live curve = trend.smoothed(@daily_revenue)
+
+fn across(days: Int) -> F64 { 100.0 * F64(days) / F64(day_count) }
+
+fn days_in(pixels: F64, event: PointerEvent) -> Day {
+  (pixels * F64(day_count) / max(event.width, 1.0)).floor().to_int_clamped(0, day_count - 1)
+}
+
+fn day_under(event: PointerEvent) -> Day { days_in(event.x, event) }
+
+pub view Timeline() {
+  <section class="panel timeline" aria-label="Periods">
+    <div class="lanes">
+      for side in Side.all {
+        <div class="period {side.name}">
+          <h2>
+            {side.label}" "<small>{dashboard.question.period(side).days().with_noun("day")}</small>
+          </h2>
+          <span class="dates">{dashboard.question.period(side).label()}</span>
+        </div>
+        <Lane side={side}/>
+      }
+      <MonthAxis/>
+    </div>
+    <footer>
+      <p>
+        "Daily revenue, averaged over a week. Drag along a lane to pick its period, or move the one that's there."
+      </p>
+      <div class="snap">
+        "Snap to"
+        <div class="segmented" role="group" aria-label="Snap to">
+          for choice in Snap.all {
+            <button class="small" aria-pressed={@snap == choice} on.click={@snap = choice}>
+              {choice.label}
+            </button>
+          }
+        </div>
+      </div>
+    </footer>
+  </section>
+}
+
+view Lane(side: Side) {
+  var hovered: Day? = none
+  var grip = Grip.outside
+  live period = dashboard.question.period(side)
+
+  fn point(event: PointerEvent) {
+    @hovered = day_under(event)
+    @grip = brush.grip_at(@period, day_under(event), days_in(edge_reach, event))
+  }
+
+  fn press(event: PointerEvent) {
+    dashboard.cancel_drag()
+    if event.button != 0 { return }
+    point(event)
+    dashboard.start_drag(side, event.id, Drag {
+      period: @period,
+      grip: @grip,
+      from: day_under(event),
+      snap: @snap,
+    })
+  }
+
+  fn nudge(count: Int) {
+    dashboard.set_period(side, brush.moved(@period, @snap, count))
+  }
+
+  <div
+    class="lane {side.name} grip-{@grip.name}"
+    role="slider"
+    tabindex="0"
+    aria-label="{side.label} period"
+    aria-valuemin="0"
+    aria-valuemax={day_count - @period.days()}
+    aria-valuenow={@period.first}
+    aria-valuetext={@period.label()}
+    on.pointerdown={press(event)}
+    on.pointermove={
+      dashboard.drag_to(event.id, day_under(event))
+      point(event)
+    }
+    on.pointerup={dashboard.finish_drag(event.id, day_under(event))}
+    on.pointercancel={dashboard.cancel_drag()}
+    on.pointerleave={@hovered = none}
+    on.keydown.left.prevent={nudge(-1)}
+    on.keydown.right.prevent={nudge(1)}
+  >
+    <svg viewBox="0 0 {day_count} {trend.height}" preserveAspectRatio="none" aria-hidden="true">
+      <polygon class="whole" points={trend.outline(@curve, all_days)}/>
+      <polygon class="picked" points={trend.outline(@curve, @period)}/>
+    </svg>
+    <div
+      class="band"
+      style.left="{across(@period.first)}%"
+      style.width="{across(@period.days())}%"
+    ></div>
+    if @hovered is some(day) {
+      <div class="readout" class.leftward={day > day_count / 2} style.left="{across(day)}%">
+        <span>"{periods.day_label(day)}: {money(@daily_revenue[day])}"</span>
+      </div>
+    }
+  </div>
+}
+
+view MonthAxis() {
+  <div class="months" aria-hidden="true">
+    for month in brush.months key month.first {
+      date = date_of(month.first)
+      <span class.quarter={date.month % 3 == 1} style.left="{across(month.first)}%">
+        if date.month == 1 { <b>"{date.year}"</b> } else { {periods.month_name(date)} }
+      </span>
+    }
+  </div>
+}

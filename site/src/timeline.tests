@@ -1,0 +1,89 @@
+import test_tabs { css, open_blank_tab, open_tab }
+import ./helpers { brush_over, point_at_date, shown_amounts, shown_dates, start_brushing }
+
+with test_tabs
+
+const opening_dates: List<Text> = ["Oct 1 – Dec 31, 2025", "Oct 1 – Dec 31, 2026"]
+
+test "brushing each lane sets its period, and the waterfall follows" {
+  tab = open_tab("/")
+  brush_over(tab, "Base period", "2025-04-10", "2025-06-10")
+  brush_over(tab, "Comparison period", "2026-06-20", "2026-05-05")
+  expect shown_dates(tab) == ["Apr 1 – Jun 30, 2025", "May 1 – Jun 30, 2026"]
+  expect tab.texts(css(".period h2")) == ["Base 91 days", "Comparison 61 days"]
+  expect shown_amounts(tab) == [
+    "$392,618.44", "+$14,665.83", "−$126,596.34", "−$1,876.52", "+$21,494.92", "$0.00",
+    "$300,306.33",
+  ]
+}
+
+test "a period can be moved and stretched, and its band lies over its days" {
+  tab = open_tab("/")
+  brush_over(tab, "Base period", "2025-11-15", "2026-02-15")
+  expect shown_dates(tab)[0] == "Jan 1 – Mar 31, 2026"
+  tab.click("Days")
+  brush_over(tab, "Base period", "2026-03-31", "2026-03-14")
+  expect shown_dates(tab)[0] == "Jan 1 – Mar 14, 2026"
+
+  // Those 73 days are a tenth of the lane, from its middle.
+  (lane, band) = (tab.bounding_box("Base period"), tab.bounding_box(css(".base .band")))
+  expect (band.x - lane.x - lane.width / 2.0).abs() < 0.5
+  expect (band.width - lane.width / 10.0).abs() < 0.5
+  expect (tab.bounding_box(css(".base .picked")).x - band.x).abs() < 0.5
+}
+
+test "a click outside the period picks a month, and a click on it changes nothing" {
+  tab = open_tab("/")
+  brush_over(tab, "Base period", "2025-11-15", "2025-11-15")
+  brush_over(tab, "Base period", "2025-09-29", "2025-09-29")
+  expect shown_dates(tab) == opening_dates
+  point_at_date(tab, "Base period", "2025-02-15")
+  tab.pointer_down()
+  tab.pointer_up()
+  expect shown_dates(tab)[0] == "Feb 1 – Feb 28, 2025"
+}
+
+test "the result follows a drag as it goes, and Escape puts it back" {
+  tab = open_tab("/")
+  before = shown_amounts(tab)
+  start_brushing(tab, "Base period", "2025-04-10", "2025-06-10")
+  expect shown_amounts(tab) != before
+  tab.press("escape")
+  point_at_date(tab, "Base period", "2025-07-10")
+  tab.pointer_up()
+  expect shown_dates(tab) == opening_dates and shown_amounts(tab) == before
+}
+
+test "a drag past the end of the lane stops at the first day" {
+  tab = open_tab("/")
+  start_brushing(tab, "Base period", "2025-04-10", "2025-03-10")
+  tab.point_at("Base period", -60.0, 150.0)
+  tab.pointer_up()
+  expect shown_dates(tab) == ["Jan 1 – Apr 30, 2025", opening_dates[1]]
+}
+
+test "a touch that the browser takes over changes nothing" {
+  tab = open_blank_tab()
+  tab.add_touch_screen()
+  tab.visit("/")
+  tab.finger_down("Base period", 20.0, 20.0)
+  tab.finger_move("Base period", 120.0, 20.0)
+  expect shown_dates(tab) != opening_dates
+  tab.cancel_touch()
+  expect shown_dates(tab) == opening_dates
+}
+
+test "the arrow keys move a period by what it snaps to" {
+  tab = open_tab("/")
+  tab.press_in("Base period", "right")
+  tab.click("Weeks")
+  tab.press_in("Comparison period", "right")
+  tab.press_in("Comparison period", "left")
+  expect shown_dates(tab) == ["Nov 1, 2025 – Jan 31, 2026", "Sep 24 – Dec 24, 2026"]
+}
+
+test "pointing at a day shows its revenue" {
+  tab = open_tab("/")
+  point_at_date(tab, "Base period", "2025-03-14")
+  expect tab.texts(css(".readout")) == ["Mar 14, 2025: $4,263.28"]
+}

@@ -1,0 +1,35 @@
+// The revenue curve that the periods are brushed on.
+import ./orders { Cents, Filter, OrderLine }
+import ./periods { Period, day_count }
+
+pub const height = 100
+
+pub fn daily_revenue(lines: [OrderLine], filter: Filter) -> List<Cents> {
+  var days = List.filled(day_count, 0)
+  for line in lines {
+    if filter.admits(line) { days[line.day] += line.units * line.price }
+  }
+
+  days
+}
+
+// Averages each day with the three on either side, or as many of them as there are.
+pub fn smoothed(days: [Cents]) -> List<Cents> {
+  List.filled_by(days.size, day => {
+    week = days[max(0, day - 3)..min(days.size, day + 4)]
+    week.sum() / week.size
+  })
+}
+
+// The corners of the area under a period's part of the curve. Each day is one unit wide, and the
+// curve's peak leaves a tenth of the height free.
+pub fn outline(curve: [Cents], period: Period) -> Text {
+  peak = max(1, curve.max() else 0)
+  var points = "{period.first},{height}"
+  for day in period.first..=period.last {
+    y = (F64(height) * (1.0 - 0.9 * F64(curve[day]) / F64(peak))).to_fixed(1)
+    points.add(" {day},{y} {day + 1},{y}")
+  }
+
+  "{points} {period.last + 1},{height}"
+}
