@@ -1,6 +1,6 @@
 import ./dashboard
+import ./result_view { Result }
 import ./timeline { Timeline }
-import ./waterfall_view { Waterfall }
 
 view Page() {
   <main on.keydown.escape={dashboard.cancel_drag()}>
@@ -11,8 +11,6 @@ view Page() {
       </p>
     </header>
     <Timeline/>
-    <section class="panel result" aria-label="Result">
-      <Waterfall/>
-    </section>
+    <Result/>
   </main>
 }

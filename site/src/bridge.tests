@@ -1,16 +1,6 @@
-import ./catalog { Channel, Region }
-import ./orders { Filter, Price, Units }
-import ./periods { Day, Period }
+import ./orders { Filter }
+import ./helpers { sold, two_days }
 import ./steps { causes }
-
-const two_days = Question {
-  base: Period { first: 0, last: 0 },
-  comparison: Period { first: 1, last: 1 },
-}
-
-fn sold(day: Day, product: Product, units: Units, price: Price) -> OrderLine {
-  OrderLine { day, region: :west, channel: :online, product, units, price }
-}
 
 // Gives price, volume, mix, added and dropped, from day 0 to day 1.
 fn causes_of(lines: [OrderLine]) -> List<Cents> {

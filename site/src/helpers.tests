@@ -1,7 +1,18 @@
-// What the page tests share. The amounts that they expect were checked against a separate working
-// of the same order lines, in exact fractions.
+// What the tests share. The amounts that the page tests expect were checked against a separate
+// working of the same order lines, in exact fractions.
 import test_tabs { BrowserTab, css }
-import ./periods { day_count, on }
+import ./catalog { Product }
+import ./orders { OrderLine, Price, Question, Units }
+import ./periods { Day, Period, day_count, on }
+
+pub const two_days = Question {
+  base: Period { first: 0, last: 0 },
+  comparison: Period { first: 1, last: 1 },
+}
+
+pub fn sold(day: Day, product: Product, units: Units, price: Price) -> OrderLine {
+  OrderLine { day, region: :west, channel: :online, product, units, price }
+}
 
 pub fn point_at_date(tab: BrowserTab, lane: Str, date: Str) {
   width = tab.bounding_box(lane).width

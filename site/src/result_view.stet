@@ -1,0 +1,38 @@
+import icons { Icon }
+import ./dashboard
+import ./figures { direction }
+import ./verdict { Caution }
+import ./waterfall_view { Waterfall }
+
+pub view Result() {
+  <section class="panel result" aria-label="Result">
+    <header>
+      <h2 aria-live="polite">{verdict.headline(dashboard.answer)}</h2>
+      if verdict.percent_change(dashboard.answer) is some(percent) {
+        <span class="percent {direction(dashboard.answer.change())}">{percent}</span>
+      }
+    </header>
+    <div class="cautions" role="status">
+      for caution in verdict.cautions(dashboard.question) { <Flag caution={caution}/> }
+    </div>
+    <p class="reasons">{verdict.reasons(dashboard.answer)}</p>
+    <Waterfall/>
+  </section>
+}
+
+view Flag(caution: Caution) {
+  live question = dashboard.question
+
+  <div class="caution">
+    <Icon name={icons.triangle_alert}/>
+    <p><b>{caution.title(@question)}</b>" {caution.detail(@question, dashboard.answer)}"</p>
+    if caution == :unequal_lengths {
+      <button
+        class="small"
+        on.click={dashboard.set_period(:base, @question.base.as_long_as(@question.comparison))}
+      >
+        "Make the base {@question.comparison.days().with_noun("day")}"
+      </button>
+    }
+  </div>
+}

@@ -1,0 +1,35 @@
+import test_tabs { css, open_tab }
+import ./helpers { shown_dates }
+
+with test_tabs
+
+test "the result says how far revenue fell, and why" {
+  tab = open_tab("/")
+  expect tab.texts(css(".result header > *")) == ["Revenue fell $29,945.49", "−6.2%"]
+  expect tab.texts(css(".reasons")) == [
+    "We lost $28,737.53 to a shift toward cheaper products, $22,313.34 to dropped products and "
+      + "$19,603.70 to fewer units. We gained $22,962.53 from added products and $17,746.55 from "
+      + "higher prices.",
+  ]
+  expect tab.count(css(".caution")) == 0
+}
+
+test "unequal periods are flagged beside the result, until they're evened out" {
+  tab = open_tab("/")
+  tab.press_in("Base period", "left")
+  expect tab.texts(css(".result .caution p")) == [
+    "Unequal periods: 91 days against 92. Length alone moves volume. "
+      + "Per day, revenue went from $4,834.43 to $4,956.64.",
+  ]
+  tab.click("Make the base 92 days")
+  expect shown_dates(tab) == ["Sep 1 – Dec 1, 2025", "Oct 1 – Dec 31, 2026"]
+  expect tab.count(css(".caution")) == 0
+}
+
+test "periods that overlap are flagged, and a period doesn't differ from itself" {
+  tab = open_tab("/")
+  for _ in 0..12 { tab.press_in("Base period", "right") }
+  expect tab.texts(css(".caution b")) == ["The periods share 92 days."]
+  expect tab.is_visible("Revenue didn't change")
+  expect helpers.shown_amounts(tab)[1..6].all(amount => amount == "$0.00")
+}

@@ -1,0 +1,88 @@
+// The answer in words, and what a reader should be warned of.
+import ./bridge { Bridge }
+import ./figures { money }
+import ./orders { Cents, Question }
+import ./steps { Step, causes, nearest }
+
+pub type Caution = unequal_lengths | overlap
+
+pub fn cautions(question: Question) -> List<Caution> {
+  spec base = question.base
+  spec comparison = question.comparison
+  claim result.has(:unequal_lengths)
+    == (base.last - base.first != comparison.last - comparison.first)
+  claim result.has(:overlap) == (base.first <= comparison.last and comparison.first <= base.last)
+
+  var found = List<Caution>()
+  if question.base.days() != question.comparison.days() { found.push(:unequal_lengths) }
+  if question.base.days_shared_with(question.comparison) > 0 { found.push(:overlap) }
+  found
+}
+
+pub fn Caution.title(self, question: Question) -> Text {
+  Question { base, comparison, .. } = question
+  match self {
+    :unequal_lengths =>
+      "Unequal periods: {base.days().with_noun("day")} against {comparison.days()}."
+    :overlap => "The periods share {base.days_shared_with(comparison).with_noun("day")}."
+  }
+}
+
+pub fn Caution.detail(self, question: Question, bridge: Bridge) -> Text {
+  if self == :overlap { return "Orders in that time count in both." }
+  before = nearest(bridge.amount(:base), question.base.days())
+  after = nearest(bridge.amount(:comparison), question.comparison.days())
+  "Length alone moves volume. Per day, revenue went from {money(before)} to {money(after)}."
+}
+
+pub fn has_orders(bridge: Bridge) -> Bool {
+  bridge.total.sales.base.units > 0 or bridge.total.sales.comparison.units > 0
+}
+
+pub fn headline(bridge: Bridge) -> Text {
+  if not has_orders(bridge) { return "No orders in either period" }
+  if bridge.change() == 0 { return "Revenue didn't change" }
+  "Revenue {if bridge.change() < 0 { "fell" } else { "rose" }} {money(bridge.change().abs())}"
+}
+
+// There's no percentage of nothing.
+pub fn percent_change(bridge: Bridge) -> Text? {
+  if bridge.amount(:base) == 0 or bridge.change() == 0 { return none }
+  figures.signed_percent(bridge.change(), bridge.amount(:base))
+}
+
+// Names the causes, largest first, beginning with those that pushed the way that revenue went.
+pub fn reasons(bridge: Bridge) -> Text {
+  if not has_orders(bridge) { return "Try longer periods, or fewer filters." }
+  signs = if bridge.change() > 0 { [1, -1] } else { [-1, 1] }
+  signs.filter_map(sign => sentence(bridge, sign)).join(" ")
+}
+
+fn sentence(bridge: Bridge, sign: Int) -> Text? {
+  found = causes
+    .filter(step => bridge.amount(step).sign() == sign)
+    .sorted_by(step => -bridge.amount(step).abs())
+  if found.is_empty() { return none }
+
+  (opening, link) = if sign < 0 { ("We lost", "to") } else { ("We gained", "from") }
+  parts =
+    found.map(step => "{money(bridge.amount(step).abs())} {link} {cause_name(step, sign > 0)}")
+  "{opening} {listed(parts)}."
+}
+
+table cause_name(step: Step, is_gain: Bool) -> Str {
+  :price               | true  => "higher prices"
+  :price               | false => "lower prices"
+  :volume              | true  => "more units"
+  :volume              | false => "fewer units"
+  :mix                 | true  => "a shift toward dearer products"
+  :mix                 | false => "a shift toward cheaper products"
+  :added               | _     => "added products"
+  :dropped             | _     => "dropped products"
+  :base or :comparison | _     => panic("a total isn't a cause")
+}
+
+fn listed(parts: [Text]) -> Text {
+  if parts.size <= 1 { return parts.join("") }
+  "{parts[..parts.size - 1].join(", ")} and {parts[parts.size - 1]}"
+}
