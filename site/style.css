@@ -21,6 +21,7 @@
 
 html, body { background: var(--paper); }
 h1, h2, h3, p { margin: 0; }
+h2 { font-family: var(--font-heading); }
 
 main {
   display: grid;
@@ -43,4 +44,8 @@ main {
   border: 1px solid var(--border);
   border-radius: 0.75rem;
   background: var(--card);
+}
+
+@media screen and (width >= 78rem) {
+  main { grid-template-columns: minmax(0, 1fr) 26rem; }
 }

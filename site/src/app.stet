@@ -1,4 +1,5 @@
 import ./dashboard
+import ./ranking_view { Ranking }
 import ./result_view { Result }
 import ./timeline { Timeline }
 
@@ -12,5 +13,6 @@ view Page() {
     </header>
     <Timeline/>
     <Result/>
+    <Ranking/>
   </main>
 }

@@ -5,7 +5,11 @@ import ./steps { Effects, Step }
 import ./orders { Cents, OrderLine, Question, Sales, revenue_in, units_in }
 
 // `effects` is in the catalog's order. `pool` adds up the products that sold in both periods.
-pub type Bridge { effects: List<Effects>, pub readonly total: Effects, pub readonly pool: Sales }
+pub type Bridge {
+  pub readonly effects: List<Effects>,
+  pub readonly total: Effects,
+  pub readonly pool: Sales,
+}
   claim @effects.size == Product.all.size
   claim every step: Step { @total.amount(step) == sum_of(@effects, step) }
 

@@ -1,0 +1,81 @@
+// The products behind a step, and the evidence against each.
+import ./bridge { Bridge }
+import ./catalog { Product }
+import ./figures { money, percent }
+import ./orders { Cents, Tally }
+import ./steps { Step, nearest }
+
+pub data Entry { product: Product, amount: Cents }
+
+// The product that pushed hardest in the step's own direction comes first, and any that pushed
+// against it come last.
+pub fn rank(bridge: Bridge, step: Step) -> List<Entry> {
+  claim result.sum(it => it.amount) == bridge.amount(step)
+  claim every entry in result {
+    entry.amount != 0 and entry.amount == bridge.of(entry.product).amount(step)
+  }
+
+  claim every at in 1..result.size {
+    (above, below) = (result[at - 1].amount, result[at].amount)
+    if bridge.amount(step) < 0 { above <= below } else { above >= below }
+  }
+
+  var entries = List<Entry>()
+  for at, effects in bridge.effects {
+    invariant entries.sum(it => it.amount) == bridge.effects[..at].sum(it => it.amount(step))
+
+    amount = effects.amount(step)
+    if amount != 0 { entries.push(Entry { product: Product.all[at], amount }) }
+  }
+
+  is_loss = bridge.amount(step) < 0
+  entries.sort_by(it => if is_loss { it.amount } else { -it.amount })
+  entries
+}
+
+pub table title(step: Step) -> Str {
+  :base       => "Best sellers in the base period"
+  :price      => "Products behind the price step"
+  :volume     => "Products behind the volume step"
+  :mix        => "Products behind the mix step"
+  :added      => "Products added"
+  :dropped    => "Products dropped"
+  :comparison => "Best sellers in the comparison period"
+}
+
+// Says what the step measures, with the figures that its products were measured against.
+pub fn meaning(bridge: Bridge, step: Step) -> Text {
+  (pool, all) = (bridge.pool, bridge.total.sales)
+  match step {
+    :base => "All that sold in the base period: {units(all.base)}."
+    :price | :volume | :mix if not pool.is_in_both() => "No product sold in both periods."
+    :price => "The change in each product's average price, after discounts, on the units that it sold in the comparison period."
+    :volume => "Products sold in both periods went from {pool.base.units.with_commas()} to {units(pool.comparison)}. Each unit counts at their base average of {average_price(pool.base)}."
+    :mix => "Revenue falls when products dearer than the base average of {average_price(pool.base)} lose their share of the units, or cheaper ones gain it. The reverse lifts it."
+    :added =>
+      "These sold in the comparison period but not in the base, so they have no price effect."
+    :dropped =>
+      "These sold in the base period but not in the comparison, so they have no price effect."
+    :comparison => "All that sold in the comparison period: {units(all.comparison)}."
+  }
+}
+
+// The figures that a ranked product's amount comes from.
+pub fn evidence(bridge: Bridge, step: Step, product: Product) -> Text {
+  (before, after) = (bridge.of(product).sales.base, bridge.of(product).sales.comparison)
+  match step {
+    :base | :dropped => "{units(before)} at {average_price(before)}"
+    :comparison | :added => "{units(after)} at {average_price(after)}"
+    :price => "{average_price(before)} → {average_price(after)} on {units(after)}"
+    :volume => "{before.units.with_commas()} → {units(after)}"
+    :mix => {
+      old_share = percent(before.units, bridge.pool.base.units)
+      new_share = percent(after.units, bridge.pool.comparison.units)
+      "{old_share} → {new_share} of units, at {average_price(before)}"
+    }
+  }
+}
+
+fn units(tally: Tally) -> Text { tally.units.with_noun("unit") }
+
+fn average_price(tally: Tally) -> Text { money(nearest(tally.revenue, tally.units)) }

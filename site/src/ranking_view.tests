@@ -1,0 +1,51 @@
+import test_tabs { BrowserTab, css, open_tab }
+import ./helpers { shown_amounts }
+
+with test_tabs
+
+fn first_row(tab: BrowserTab) -> Text {
+  tab.texts(css(".ranking tbody td:has(*)"))[..3].join(" | ")
+}
+
+table leader(step: Step) -> (Str, Int) {
+  :base       => ("1 | Ethiopia Guji 2,919 units at $21.15 | $61,727.52", 25)
+  :price      => ("1 | House Blend $12.32 → $12.95 on 5,133 units | +$3,255.28", 22)
+  :volume     => ("1 | Ethiopia Guji 2,919 → 1,581 units | −$21,153.03", 22)
+  :mix        => ("1 | Ethiopia Guji 10.0% → 5.6% of units, at $21.15 | −$6,482.65", 22)
+  :added      => ("1 | Everyday Ground 1,198 units at $9.20 | +$11,018.29", 3)
+  :dropped    => ("1 | Panama Geisha 281 units at $42.12 | −$11,835.36", 3)
+  :comparison => ("1 | House Blend 5,133 units at $12.95 | $66,472.19", 25)
+}
+
+test "clicking any step ranks its products, which add up to it" {
+  tab = open_tab("/")
+  for at, step in Step.all {
+    tab.click(css(".step.{step.name}"))
+    (row, count) = leader(step)
+    expect first_row(tab) == row
+    expect tab.texts(css(".ranking footer")) == ["{count} products in all {shown_amounts(tab)[at]}"]
+    expect tab.texts(css(".step[aria-pressed=true] .name")) == [step.label]
+  }
+}
+
+test "the volume step gives the figures that it was worked out from" {
+  tab = open_tab("/")
+  tab.click(css(".step.volume"))
+  expect tab.has_text(css(".ranking"), "from 29,327 to 28,087 units")
+  expect tab.has_text(css(".ranking"), "base average of $15.81.")
+}
+
+test "a table that was sorted by name is back in rank order for the next step" {
+  tab = open_tab("/")
+  tab.click(css(".step.dropped"))
+  tab.click(css("th button", text: "Product"))
+  expect first_row(tab).starts_with("2 | Moka Pot")
+  tab.click(css(".step.price"))
+  expect first_row(tab) == leader(:price).0
+}
+
+test "a step with no products says so" {
+  tab = open_tab("/")
+  for _ in 0..12 { tab.press_in("Base period", "right") }
+  expect tab.is_visible("No product adds to this step.")
+}
