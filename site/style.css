@@ -29,7 +29,7 @@ main {
   gap: 0.75rem;
   max-width: 100rem;
   margin: 0 auto;
-  padding: 0.875rem clamp(0.625rem, 1.5vw, 2rem) 1.5rem;
+  padding: 0.875rem clamp(0.625rem, 1.5vw, 2rem);
 }
 
 .masthead { display: flex; flex-wrap: wrap; align-items: baseline; gap: 0.25rem 1rem; grid-column: 1 / -1; }
@@ -47,5 +47,8 @@ main {
 }
 
 @media screen and (width >= 78rem) {
-  main { grid-template-columns: minmax(0, 1fr) 26rem; }
+  main {
+    grid-template: auto auto 1fr / minmax(14.5rem, 0.3fr) minmax(37rem, 1fr) minmax(22.5rem, 0.55fr);
+    min-height: min(100dvh, 66rem);
+  }
 }

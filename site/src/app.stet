@@ -1,6 +1,7 @@
 import ./dashboard
 import ./ranking_view { Ranking }
 import ./result_view { Result }
+import ./segments_view { Filters }
 import ./timeline { Timeline }
 
 view Page() {
@@ -12,6 +13,7 @@ view Page() {
       </p>
     </header>
     <Timeline/>
+    <Filters/>
     <Result/>
     <Ranking/>
   </main>

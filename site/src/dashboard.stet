@@ -1,7 +1,7 @@
 // What the manager has chosen, and the answer that follows from it.
 import ./bridge { Bridge }
 import ./brush { Drag }
-import ./orders { Question, Side }
+import ./orders { Filter, Question, Side }
 import ./periods { Day, Period, during }
 import ./sample
 import ./steps { Step }
@@ -34,6 +34,8 @@ pub fn ask(next: Question) {
 }
 
 pub fn set_period(side: Side, period: Period) { ask(@settled.with_period(side, period)) }
+
+pub fn set_filter(chosen: Filter) { ask(Question { ..@settled, filter: chosen }) }
 
 pub fn open_step(chosen: Step) { @step = chosen }
 

@@ -34,3 +34,5 @@ pub fn brush_over(tab: BrowserTab, lane: Str, from: Str, to: Str) {
 pub fn shown_dates(tab: BrowserTab) -> List<Text> { tab.texts(css(".dates")) }
 
 pub fn shown_amounts(tab: BrowserTab) -> List<Text> { tab.texts(css(".step .amount")) }
+
+pub fn click_segment(tab: BrowserTab, name: Str) { tab.click(css(".segment .name", text: name)) }

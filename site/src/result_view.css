@@ -1,4 +1,5 @@
 .result { gap: 0; }
+.scope { color: var(--primary-text); font-size: 0.75rem; font-weight: 700; }
 header { display: flex; flex-wrap: wrap; align-items: center; gap: 0.25rem 0.75rem; }
 h2 { font-size: clamp(1.375rem, 2.4vw, 2rem); font-variant-numeric: lining-nums; }
 .percent { padding: 0.1rem 0.6rem; border-radius: 1rem; background: color-mix(in srgb, var(--tone) 10%, transparent); color: var(--tone); font-weight: 700; }

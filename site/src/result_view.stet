@@ -1,11 +1,13 @@
 import icons { Icon }
 import ./dashboard
 import ./figures { direction }
+import ./segments
 import ./verdict { Caution }
 import ./waterfall_view { Waterfall }
 
 pub view Result() {
   <section class="panel result" aria-label="Result">
+    <p class="scope">{segments.scope(dashboard.filter)}</p>
     <header>
       <h2 aria-live="polite">{verdict.headline(dashboard.answer)}</h2>
       if verdict.percent_change(dashboard.answer) is some(percent) {

@@ -1,0 +1,50 @@
+import test_tabs { css, open_tab }
+import ./helpers { click_segment, shown_amounts }
+
+with test_tabs
+
+fn cents(shown: Str) -> Int {
+  digits = shown.replace("−", "-").replace("$", "").replace(",", "").replace(".", "")
+  digits.to_int() else panic("{shown} isn't an amount")
+}
+
+test "clicks narrow the result, and each list goes by the other lists' filters" {
+  tab = open_tab("/")
+  for name in ["West", "South", "Grocery"] { click_segment(tab, name) }
+  expect tab.texts(css(".scope")) == ["South, West · Grocery · All categories"]
+  expect shown_amounts(tab) == [
+    "$82,576.87", "+$2,276.20", "−$30,930.39", "−$3,140.20", "+$2,794.62", "−$4,086.06",
+    "$49,491.04",
+  ]
+  expect tab.texts(css(".regions .segment"))
+    == ["Northeast −$463.74", "South +$5,025.30", "Midwest +$1,325.51", "West −$38,111.13"]
+}
+
+test "for each segment, the steps on the screen add up to the change that's beside its name" {
+  tab = open_tab("/")
+  changes = tab.texts(css(".segment .amount"))
+  expect changes.size == 13
+  for at, name in tab.texts(css(".segment .name")) {
+    click_segment(tab, name)
+    amounts = shown_amounts(tab).map(it => cents(it))
+    expect amounts[1..6].sum() == cents(changes[at])
+    expect amounts[6] - amounts[0] == cents(changes[at])
+    click_segment(tab, name)
+  }
+}
+
+test "clearing one list leaves the others" {
+  tab = open_tab("/")
+  for name in ["West", "South", "Online", "Tea"] { click_segment(tab, name) }
+  tab.click("All regions")
+  expect tab.texts(css(".segment[aria-pressed=true] .name")) == ["Online", "Tea"]
+  tab.click("All categories")
+  expect tab.texts(css(".scope")) == ["All regions · Online · All categories"]
+}
+
+test "the timeline follows the filter" {
+  tab = open_tab("/")
+  click_segment(tab, "West")
+  helpers.point_at_date(tab, "Base period", "2025-03-14")
+  expect tab.texts(css(".readout")) == ["Mar 14, 2025: $1,369.18"]
+}
