@@ -1,6 +1,2 @@
 .meter { position: relative; display: block; height: 4px; border-radius: 2px; background: var(--grid); print-color-adjust: exact; }
 .meter span { position: absolute; inset-block: 0; border-radius: inherit; background: var(--tone); }
-
-@media (prefers-reduced-motion: no-preference) {
-  .meter span { transition: left 0.2s ease-out, width 0.2s ease-out; }
-}

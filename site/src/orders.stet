@@ -101,7 +101,8 @@ pub fn sales_by_product(lines: [OrderLine], question: Question) -> List<Sales> {
   for at, line in lines {
     invariant adds_up(sales, lines[..at], question)
 
-    if question.filter.admits(line) {
+    is_in_either = question.base.has(line.day) or question.comparison.has(line.day)
+    if is_in_either and question.filter.admits(line) {
       sales[Int(line.product)] = sales[Int(line.product)].plus(sales_of(line, question))
     }
   }

@@ -71,7 +71,7 @@ pub fn evidence(bridge: Bridge, step: Step, product: Product) -> Text {
     :mix => {
       old_share = percent(before.units, bridge.pool.base.units)
       new_share = percent(after.units, bridge.pool.comparison.units)
-      "{old_share} → {new_share} of units, at {average_price(before)}"
+      "Share {old_share} → {new_share}, at {average_price(before)}"
     }
   }
 }

@@ -4,7 +4,9 @@ hgroup p { margin-top: 0.25rem; color: var(--muted-foreground); font-size: 0.812
 
 .products :global(td) { padding: 0.3rem 0.5rem; }
 .products :global(th) { padding-inline: 0.5rem; }
-.products { --background: var(--card); }
+.products :global(th:nth-child(2)) { width: 100%; }
+.products :global(:is(th, td):first-child) { padding-inline: 0 0.25rem; }
+.products :global(:is(tr, th, td)) { background: var(--card); }
 .product { line-height: 1.3; }
 .product small { display: block; color: var(--muted-foreground); font-size: 0.75rem; }
 .amount { display: grid; gap: 0.2rem; min-width: 5.5rem; color: var(--tone); font-variant-numeric: tabular-nums; font-weight: 700; text-align: right; }

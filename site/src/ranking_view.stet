@@ -33,12 +33,14 @@ pub view Ranking() {
 }
 
 view Products(step: Step) {
+  // One page holds the whole catalog.
+  var query = data_table.Query { page_size: 50 }
   live rows = rows_for(dashboard.answer, step)
   live amounts = @rows.map(it => it.amount)
   live columns = [
-    data_table.column("rank", "#", width: 48),
+    data_table.column("rank", "#"),
     data_table.column("product", "Product", cell_class: "wrap"),
-    data_table.column("amount", if step.is_total { "Revenue" } else { "Effect" }, width: 120),
+    data_table.column("amount", if step.is_total { "Revenue" } else { "Effect" }),
   ]
   live table =
     data_table.table(@rows, row => row.product, @columns, default_sort: "rank", is_paged: false)

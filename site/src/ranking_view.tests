@@ -11,7 +11,7 @@ table leader(step: Step) -> (Str, Int) {
   :base       => ("1 | Ethiopia Guji 2,919 units at $21.15 | $61,727.52", 25)
   :price      => ("1 | House Blend $12.32 → $12.95 on 5,133 units | +$3,255.28", 22)
   :volume     => ("1 | Ethiopia Guji 2,919 → 1,581 units | −$21,153.03", 22)
-  :mix        => ("1 | Ethiopia Guji 10.0% → 5.6% of units, at $21.15 | −$6,482.65", 22)
+  :mix        => ("1 | Ethiopia Guji Share 10.0% → 5.6%, at $21.15 | −$6,482.65", 22)
   :added      => ("1 | Everyday Ground 1,198 units at $9.20 | +$11,018.29", 3)
   :dropped    => ("1 | Panama Geisha 281 units at $42.12 | −$11,835.36", 3)
   :comparison => ("1 | House Blend 5,133 units at $12.95 | $66,472.19", 25)
@@ -23,6 +23,7 @@ test "clicking any step ranks its products, which add up to it" {
     tab.click(css(".step.{step.name}"))
     (row, count) = leader(step)
     expect first_row(tab) == row
+    expect tab.count(css(".ranking .product")) == count
     expect tab.texts(css(".ranking footer")) == ["{count} products in all {shown_amounts(tab)[at]}"]
     expect tab.texts(css(".step[aria-pressed=true] .name")) == [step.label]
   }
