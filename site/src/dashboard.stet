@@ -1,4 +1,6 @@
 // What the manager has chosen, and the answer that follows from it.
+import router
+import ./address
 import ./bridge { Bridge }
 import ./brush { Drag }
 import ./orders { Filter, Question, Side }
@@ -6,18 +8,23 @@ import ./periods { Day, Period, during }
 import ./sample
 import ./steps { Step }
 
+const opening_base = during("2025-10-01", "2025-12-31")
+const opening_comparison = during("2026-10-01", "2026-12-31")
+
 // A drag that's under way. The page shows `period`, but it's only kept if the drag is finished.
 data Brushing { side: Side, pointer: Int, drag: Drag, period: Period }
 
 pub live lines = sample.order_lines()
 
-var settled = Question {
-  base: during("2025-10-01", "2025-12-31"),
-  comparison: during("2026-10-01", "2026-12-31"),
+var brushing: Brushing? = none
+
+live settled = Question {
+  base: address.read_period(router.query("base") else "") else opening_base,
+  comparison: address.read_period(router.query("comparison") else "") else opening_comparison,
+  filter: address.read_filter(router.query("only") else ""),
 }
 
-var brushing: Brushing? = none
-pub var step = Step.mix
+pub live step = Step.from_name(router.query("step") else "") else :mix
 
 pub live question = if @brushing is some(it) {
   @settled.with_period(it.side, it.period)
@@ -30,14 +37,14 @@ pub live answer = Bridge(@lines, @question)
 
 pub fn ask(next: Question) {
   @brushing = none
-  @settled = next
+  if next != @settled { router.step(address.of(next, @step)) }
 }
 
 pub fn set_period(side: Side, period: Period) { ask(@settled.with_period(side, period)) }
 
 pub fn set_filter(chosen: Filter) { ask(Question { ..@settled, filter: chosen }) }
 
-pub fn open_step(chosen: Step) { @step = chosen }
+pub fn open_step(chosen: Step) { router.replace(address.of(@settled, chosen)) }
 
 pub fn start_drag(side: Side, pointer: Int, drag: Drag) {
   @brushing = Brushing { side, pointer, drag, period: drag.period }

@@ -46,7 +46,6 @@ test "a table that was sorted by name is back in rank order for the next step" {
 }
 
 test "a step with no products says so" {
-  tab = open_tab("/")
-  for _ in 0..12 { tab.press_in("Base period", "right") }
+  tab = open_tab("/?base=2026-10-01_2026-12-31")
   expect tab.is_visible("No product adds to this step.")
 }

@@ -27,8 +27,7 @@ test "unequal periods are flagged beside the result, until they're evened out" {
 }
 
 test "periods that overlap are flagged, and a period doesn't differ from itself" {
-  tab = open_tab("/")
-  for _ in 0..12 { tab.press_in("Base period", "right") }
+  tab = open_tab("/?base=2026-10-01_2026-12-31")
   expect tab.texts(css(".caution b")) == ["The periods share 92 days."]
   expect tab.is_visible("Revenue didn't change")
   expect helpers.shown_amounts(tab)[1..6].all(amount => amount == "$0.00")
