@@ -4,6 +4,7 @@
 .period { align-self: center; padding-left: 0.625rem; border-left: 4px solid var(--tone); }
 .period h2 { color: var(--tone); font: 700 0.8125rem var(--font-sans); }
 .period small { margin-left: 0.25rem; color: var(--muted-foreground); font-size: inherit; font-weight: 400; }
+.period :global(.dates) { margin-left: -0.375rem; padding-inline: 0.375rem; color: var(--foreground); font-size: 0.875rem; }
 
 .lane { position: relative; height: 3.5rem; border-radius: 0.25rem; background: var(--muted); touch-action: pan-y; user-select: none; }
 .lane svg { display: block; width: 100%; height: 100%; }
@@ -29,8 +30,12 @@
 
 footer, .snap { display: flex; flex-wrap: wrap; align-items: center; justify-content: space-between; gap: 0.5rem; }
 footer { color: var(--muted-foreground); font-size: 0.75rem; }
+footer p { flex: 1 1 18rem; }
+.presets { width: 13.75rem; }
 
 @media (width < 64rem) {
+  footer p { flex-basis: 100%; order: 1; }
+  .presets { width: auto; }
   .months span:not(.quarter) { display: none; }
 }
 

@@ -3,6 +3,7 @@ import ./brush { Drag, Grip, Snap }
 import ./dashboard
 import ./figures { money }
 import ./orders { Side }
+import ./period_picker { Dates, Presets }
 import ./periods { Day, all_days, date_of, day_count }
 import ./trend
 
@@ -30,13 +31,14 @@ pub view Timeline() {
           <h2>
             {side.label}" "<small>{dashboard.question.period(side).days().with_noun("day")}</small>
           </h2>
-          <span class="dates">{dashboard.question.period(side).label()}</span>
+          <Dates side={side}/>
         </div>
         <Lane side={side}/>
       }
       <MonthAxis/>
     </div>
     <footer>
+      <div class="presets"><Presets/></div>
       <p>
         "Daily revenue, averaged over a week. Drag along a lane to pick its period, or move the one that's there."
       </p>
