@@ -34,6 +34,8 @@ main {
 
 .masthead { display: flex; flex-wrap: wrap; align-items: baseline; gap: 0.25rem 1rem; grid-column: 1 / -1; }
 .masthead h1 { font-size: 1.625rem; }
+.masthead p { flex: 1 0 auto; }
+.masthead .row { --gap: 0.25rem; }
 
 .panel {
   display: flex;

@@ -1,20 +1,50 @@
+import browser
+import icons { Icon }
+import widgets/toasts
 import ./dashboard
 import ./ranking_view { Ranking }
+import ./report
 import ./result_view { Result }
 import ./segments_view { Filters }
 import ./timeline { Timeline }
 
 view Page() {
   <main on.keydown.escape={dashboard.cancel_drag()}>
-    <header class="masthead">
-      <h1>"Why Sales Changed"</h1>
-      <p class="muted">
-        "Kestrel Coffee · {dashboard.lines.size.with_commas()} made-up order lines"
-      </p>
-    </header>
+    <Masthead/>
     <Timeline/>
     <Filters/>
     <Result/>
     <Ranking/>
+    <toasts.ToastList/>
   </main>
+}
+
+view Masthead() {
+  <header class="masthead">
+    <h1>"Why Sales Changed"</h1>
+    <p class="muted">"Kestrel Coffee · {dashboard.lines.size.with_commas()} made-up order lines"</p>
+    <div class="row">
+      <button class="ghost small" on.click={download_spreadsheet()}>
+        <Icon name={icons.download}/>"Download CSV"
+      </button>
+      <button class="primary small" on.click={copy_summary()}>
+        <Icon name={icons.clipboard}/>"Copy summary"
+      </button>
+    </div>
+  </header>
+}
+
+action copy_summary() {
+  skip if running
+
+  if await Clipboard.write(report.summary(dashboard.question, dashboard.answer)) {
+    toasts.show("The summary is copied.", kind: :success)
+  } else {
+    toasts.show("This browser wouldn't copy the summary.", kind: :error)
+  }
+}
+
+fn download_spreadsheet() {
+  sheet = report.spreadsheet(dashboard.question, dashboard.answer)
+  Files.download(File([sheet], "why-sales-changed.csv"))
 }

@@ -1,0 +1,64 @@
+// The answer as something to take away: a note for an email, or a spreadsheet. Both carry the same
+// cautions as the page.
+import csv
+import ./bridge { Bridge }
+import ./figures { money, signed_money }
+import ./orders { Question, Side }
+import ./ranking { rank }
+import ./segments
+import ./steps { Step, causes }
+import ./verdict
+
+const products_named = 3
+
+type Dollars = Decimal(2)
+
+fn context(question: Question, bridge: Bridge) -> List<Text> {
+  var lines = Side.all.map(side => "{side.label} period: {question.period(side).label()}")
+  lines.push(segments.scope(question.filter))
+  for caution in verdict.cautions(question) {
+    lines.push("{caution.title(question)} {caution.detail(question, bridge)}")
+  }
+
+  lines
+}
+
+pub fn summary(question: Question, bridge: Bridge) -> Text {
+  (before, after) = (money(bridge.amount(:base)), money(bridge.amount(:comparison)))
+  paragraphs = [
+    "{verdict.headline(bridge)}: {before} → {after}. {verdict.reasons(bridge)}",
+    context(question, bridge).join("\n"),
+    causes.map(step => step_line(bridge, step)).join("\n"),
+  ]
+
+  paragraphs.join("\n\n")
+}
+
+fn step_line(bridge: Bridge, step: Step) -> Text {
+  var leaders = rank(bridge, step).map(it => "{it.product.label} ({signed_money(it.amount)})")
+  leaders.truncate(products_named)
+  total = "{step.label}: {signed_money(bridge.amount(step))}"
+  if leaders.is_empty() { total } else { "{total}, led by {leaders.join(", ")}" }
+}
+
+pub fn spreadsheet(question: Question, bridge: Bridge) -> Text {
+  var sheet = csv.Writer.for_people(',')
+  for line in context(question, bridge) { sheet.write_row([line, "", "", "", ""]) }
+  sheet.write_row(["Step", "Product", "Category", "Amount", "Evidence"])
+  for step in Step.all {
+    for entry in rank(bridge, step) {
+      product = entry.product
+      evidence = ranking.evidence(bridge, step, product)
+      sheet.write_row([
+        step.label,
+        product.label,
+        product.category.label,
+        "{Dollars.units(entry.amount)}",
+        evidence,
+      ])
+    }
+  }
+
+  // Excel needs this mark to read the file as UTF-8.
+  "\u{feff}{sheet.take_text()}"
+}
