@@ -2,6 +2,7 @@ import browser
 import icons { Icon }
 import widgets/toasts
 import ./dashboard
+import ./method { Method }
 import ./ranking_view { Ranking }
 import ./report
 import ./result_view { Result }
@@ -24,6 +25,7 @@ view Masthead() {
     <h1>"Why Sales Changed"</h1>
     <p class="muted">"Kestrel Coffee · {dashboard.lines.size.with_commas()} made-up order lines"</p>
     <div class="row">
+      <Method/>
       <button class="ghost small" on.click={download_spreadsheet()}>
         <Icon name={icons.download}/>"Download CSV"
       </button>

@@ -26,27 +26,27 @@ pub const events = [
   },
   Event {
     day: spring_launch,
-    title: "Spring launch",
+    title: "Launches",
     detail: "Rwanda Huye, Everyday Ground and the Oat Latte go on sale.",
   },
   Event {
     day: range_cut,
-    title: "Range cut",
+    title: "Cuts",
     detail: "Panama Geisha, Vanilla Rooibos and the Moka Pot are withdrawn.",
   },
   Event {
     day: trading_down,
-    title: "Trading down",
+    title: "Trade-down",
     detail: "Shoppers begin to swap single origins for blends.",
   },
   Event {
     day: lost_account,
-    title: "Lost account",
+    title: "Lost chain",
     detail: "The largest grocery chain in the West stops ordering.",
   },
   Event {
     day: second_sale.first,
-    title: "Longer Black Friday",
+    title: "Long sale",
     detail: "Online orders get 25% off for 15 days.",
   },
 ]

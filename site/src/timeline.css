@@ -24,6 +24,16 @@
 .readout span { position: absolute; top: 2px; left: 0.375rem; padding: 0 0.375rem; border-radius: 0.25rem; background: var(--foreground); color: var(--background); font-size: 0.6875rem; font-variant-numeric: tabular-nums; white-space: nowrap; }
 .readout.leftward span { right: 0.375rem; left: auto; }
 
+.events { container-type: inline-size; position: relative; grid-column: -2; height: 0.875rem; }
+.event { position: absolute; bottom: -0.25rem; display: flex; margin-left: -0.25rem; }
+.event > :global(button) { display: flex; align-items: center; gap: 0; height: 1.375rem; padding: 0; color: var(--muted-foreground); font-size: 0.6875rem; white-space: nowrap; cursor: pointer; }
+.event > :global(button:hover) { color: var(--foreground); }
+.event :global(svg) { width: 0.875rem; height: 0.875rem; }
+
+@container (width < 58rem) {
+  .title { display: none; }
+}
+
 .months { position: relative; grid-column: -2; height: 1rem; color: var(--muted-foreground); font-size: 0.6875rem; }
 .months span { position: absolute; padding-left: 0.2rem; border-left: 1px solid var(--border); }
 .months b { color: var(--foreground); }

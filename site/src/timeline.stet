@@ -1,10 +1,13 @@
 // Each period has a lane of its own, so a drag never has to guess which of them is meant.
+import icons { Icon }
+import widgets/menus
 import ./brush { Drag, Grip, Snap }
 import ./dashboard
 import ./figures { money }
 import ./orders { Side }
 import ./period_picker { Dates, Presets }
 import ./periods { Day, all_days, date_of, day_count }
+import ./story
 import ./trend
 
 // How near a press has to be to an edge to grab it, in pixels.
@@ -26,6 +29,7 @@ fn day_under(event: PointerEvent) -> Day { days_in(event.x, event) }
 pub view Timeline() {
   <section class="panel timeline" aria-label="Periods">
     <div class="lanes">
+      <Events/>
       for side in Side.all {
         <div class="period {side.name}">
           <h2>
@@ -114,6 +118,22 @@ view Lane(side: Side) {
     if @hovered is some(day) {
       <div class="readout" class.leftward={day > day_count / 2} style.left="{across(day)}%">
         <span>"{periods.day_label(day)}: {money(@daily_revenue[day])}"</span>
+      </div>
+    }
+  </div>
+}
+
+// These open on a click and not on hover, so that a finger can read them too.
+view Events() {
+  <div class="events">
+    for happening in story.events {
+      <div class="event" style.left="{across(happening.day)}%">
+        <menus.Popover class="plain" aria-label={happening.title} popup_label={happening.title}>
+          view label() {
+            <Icon name={icons.flag_triangle_right}/><span class="title">{happening.title}</span>
+          }
+          <p><b>"{periods.day_label(happening.day)}: "</b>{happening.detail}</p>
+        </menus.Popover>
       </div>
     }
   </div>

@@ -87,3 +87,9 @@ test "pointing at a day shows its revenue" {
   point_at_date(tab, "Base period", "2025-03-14")
   expect tab.texts(css(".readout")) == ["Mar 14, 2025: $4,263.28"]
 }
+
+test "a flag on the timeline says what happened that day" {
+  tab = open_tab("/")
+  tab.click("Price rise")
+  expect tab.is_visible("Feb 2, 2026: Single origins go up by 9%, and blends by 6%.")
+}

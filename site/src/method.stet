@@ -1,0 +1,38 @@
+import icons { Icon }
+import widgets/dialog
+
+pub view Method() {
+  var is_open = false
+
+  <button class="ghost small" on.click={@is_open = true}><Icon name={icons.info}/>"Method"</button>
+  if @is_open {
+    <dialog.Dialog class="method" aria-label="How the change is split" on.close={@is_open = false}>
+      <h2>"How the change is split"</h2>
+      <p>
+        "Price, volume and mix cover only the products that sold in both periods, under the filters you've chosen."
+      </p>
+      <dl>
+        <dt>"Price"</dt>
+        <dd>
+          "(New price − old price) × new units. A price is revenue ÷ units, so a discount moves it, and so does selling more through a cheaper channel."
+        </dd>
+        <dt>"Volume"</dt>
+        <dd>"(New units − old units) × the old average price of all those products."</dd>
+        <dt>"Mix"</dt>
+        <dd>
+          "(New share of units − old share) × all new units × (the product's old price − the old average price)."
+        </dd>
+        <dt>"Added"</dt>
+        <dd>"All the revenue of products that sold only in the comparison period."</dd>
+        <dt>"Dropped"</dt>
+        <dd>
+          "All the revenue of products that sold only in the base period. With short periods or narrow filters, that can be a product that just had no order."
+        </dd>
+      </dl>
+      <p>
+        "The five add up to the change in revenue, to the cent. Each filter has its own products and average prices, so the regions' steps needn't add up to the company's, though their changes do."
+      </p>
+      <button class="primary" on.click={@is_open = false}>"Close"</button>
+    </dialog.Dialog>
+  }
+}
