@@ -48,6 +48,11 @@ main {
   background: var(--card);
 }
 
+@media screen and (62rem <= width < 78rem) {
+  main { grid-template-columns: minmax(0, 1fr) 22.5rem; }
+  .filters { grid-column: 1 / -1; }
+}
+
 @media screen and (width >= 78rem) {
   main {
     grid-template: auto auto 1fr / minmax(14.5rem, 0.3fr) minmax(37rem, 1fr) minmax(22.5rem, 0.55fr);

@@ -1,4 +1,4 @@
-import test_tabs { css, open_tab }
+import test_tabs { css, open_tab, wait }
 
 with test_tabs
 
@@ -8,4 +8,17 @@ test "the method can be read and put away" {
   expect tab.texts(css("dialog dt")) == ["Price", "Volume", "Mix", "Added", "Dropped"]
   tab.press("escape")
   expect tab.count(css("dialog")) == 0
+}
+
+test "the page, and the amounts in its ranking, fit a phone, a tablet and a desktop" {
+  set_time_limit(120s)
+  tab = open_tab("/?base=2025-01-01_2026-06-30")
+  for width in [360, 1024, 1280] {
+    tab.resize(width, 800)
+    wait(1s)
+    expect not tab.overflows_horizontally(css("html"))
+    panel = tab.bounding_box(css(".ranking"))
+    cell = tab.bounding_boxes(css(".ranking td:has(.amount)"))[0]
+    expect cell.width > 100.0 and cell.x + cell.width <= panel.x + panel.width
+  }
 }

@@ -1,20 +1,20 @@
-.ranking { gap: 0.5rem; }
+.ranking { gap: 0; padding: 0.875rem 0.375rem 0; }
+hgroup { padding: 0 0.625rem 0.25rem; }
 h2 { font-size: 1.1875rem; }
 hgroup p { margin-top: 0.25rem; color: var(--muted-foreground); font-size: 0.8125rem; }
 
 .products :global(td) { padding: 0.3rem 0.5rem; }
 .products :global(th) { padding-inline: 0.5rem; }
-.products :global(th:nth-child(2)) { width: 100%; }
-.products :global(:is(th, td):first-child) { padding-inline: 0 0.25rem; }
+.products :global(td:nth-child(2)) { padding-right: 0; }
 .products :global(:is(tr, th, td)) { background: var(--card); }
 .product { line-height: 1.3; }
 .product small { display: block; color: var(--muted-foreground); font-size: 0.75rem; }
 .amount { display: grid; gap: 0.2rem; min-width: 5.5rem; color: var(--tone); font-variant-numeric: tabular-nums; font-weight: 700; text-align: right; }
 
-footer { display: flex; justify-content: space-between; padding-inline: 0.5rem; font-weight: 700; }
+footer { display: flex; justify-content: space-between; padding: 0.625rem 0.5rem; border-top: 1px solid var(--input); font-weight: 700; }
 
 /* Beside the waterfall, the table scrolls in whatever height the row has. */
-@media screen and (width >= 78rem) {
+@media screen and (width >= 62rem) {
   .ranking { contain: size; }
   .products { flex: 0 1 auto; min-height: 0; max-height: 100%; }
 }

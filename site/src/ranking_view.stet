@@ -38,9 +38,9 @@ view Products(step: Step) {
   live rows = rows_for(dashboard.answer, step)
   live amounts = @rows.map(it => it.amount)
   live columns = [
-    data_table.column("rank", "#"),
+    data_table.column("rank", "#", width: 48),
     data_table.column("product", "Product", cell_class: "wrap"),
-    data_table.column("amount", if step.is_total { "Revenue" } else { "Effect" }),
+    data_table.column("amount", if step.is_total { "Revenue" } else { "Effect" }, width: 112),
   ]
   live table =
     data_table.table(@rows, row => row.product, @columns, default_sort: "rank", is_paged: false)

@@ -1,9 +1,12 @@
-.filters { display: grid; grid-template-columns: repeat(auto-fit, minmax(max(13rem, 30%), 1fr)); align-content: space-between; gap: 0.5rem; padding: 0.75rem 0.5rem; }
+.filters { gap: 0.5rem; padding: 0.75rem 0.5rem; }
+
+/* On a phone the lists scroll sideways, so that they don't push the result out of reach. */
+.groups { display: grid; flex: 1; grid-auto-columns: minmax(13.5rem, 1fr); grid-auto-flow: column; gap: 0.375rem; overflow-x: auto; }
 .group { outline: none; }
 header { display: flex; align-items: center; justify-content: space-between; height: 1.375rem; padding-inline: 0.5rem; }
 header button { font-size: 0.75rem; }
 h2 { font-size: 1rem; }
-p { grid-column: 1 / -1; padding-inline: 0.5rem; color: var(--muted-foreground); font-size: 0.75rem; }
+p { padding-inline: 0.5rem; color: var(--muted-foreground); font-size: 0.75rem; }
 
 .segment { display: grid; grid-template-columns: auto 1fr auto; align-items: center; gap: 0.1rem 0.4rem; width: 100%; padding: 0.25rem 0.5rem 0.3rem; border-radius: 0.375rem; font-size: 0.8125rem; line-height: 1.25; text-align: left; white-space: nowrap; cursor: pointer; }
 .segment:hover { background: color-mix(in srgb, var(--foreground) 4%, transparent); }
@@ -19,4 +22,8 @@ p { grid-column: 1 / -1; padding-inline: 0.5rem; color: var(--muted-foreground);
 
 @media (pointer: coarse) {
   .segment { padding-block: 0.55rem; }
+}
+
+@media screen and (width >= 78rem) {
+  .groups { grid-auto-columns: 1fr; grid-auto-flow: row; overflow: visible; }
 }

@@ -6,7 +6,9 @@ import ./segments { Dimension, cleared, is_chosen, toggled }
 
 pub view Filters() {
   <section class="panel filters" aria-label="Filters">
-    for dimension in Dimension.all { <Group dimension={dimension}/> }
+    <div class="groups">
+      for dimension in Dimension.all { <Group dimension={dimension}/> }
+    </div>
     <p>"Each shows its own change in revenue. Click any of them to filter."</p>
   </section>
 }

@@ -8,7 +8,7 @@
 
 .lane { position: relative; height: 3.5rem; border-radius: 0.25rem; background: var(--muted); touch-action: pan-y; user-select: none; }
 .lane svg { display: block; width: 100%; height: 100%; }
-.lane > * { pointer-events: none; }
+.readout, .lane svg { pointer-events: none; }
 .grip-outside { cursor: crosshair; }
 .grip-middle { cursor: grab; }
 .grip-start, .grip-end { cursor: ew-resize; }
@@ -51,5 +51,6 @@ footer p { flex: 1 1 18rem; }
 
 @media (width < 44rem) {
   .lanes { grid-template-columns: minmax(0, 1fr); }
+  .events { order: 1; }
   .period { display: flex; flex-wrap: wrap; align-items: center; justify-content: space-between; margin-top: 0.375rem; }
 }
