@@ -18,7 +18,7 @@ pub view Result() {
       for caution in verdict.cautions(dashboard.question) { <Flag caution={caution}/> }
     </div>
     <p class="reasons">{verdict.reasons(dashboard.answer)}</p>
-    <Waterfall/>
+    if verdict.has_orders(dashboard.answer) { <Waterfall/> }
   </section>
 }
 

@@ -32,3 +32,12 @@ test "periods that overlap are flagged, and a period doesn't differ from itself"
   expect tab.is_visible("Revenue didn't change")
   expect helpers.shown_amounts(tab)[1..6].all(amount => amount == "$0.00")
 }
+
+test "with no orders there's advice in place of a chart" {
+  tab = open_tab(
+    "/?base=2025-01-01_2025-01-01&comparison=2025-01-02_2025-01-02&only=midwest_wholesale_gear"
+  )
+  expect tab.is_visible("Try longer periods, or fewer filters.") and tab.count(css(".step")) == 0
+  tab.click("All regions")
+  expect tab.is_visible("Revenue rose $64.80") and tab.count(css(".step")) == 7
+}

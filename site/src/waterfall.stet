@@ -32,13 +32,20 @@ spec fn is_placed(placed: [Bar], at: Int, bridge: Bridge) -> Bool {
 
 pub data Axis { low: Cents, high: Cents, tick: Cents } where low < high and tick > 0
 
-// The causes are often tiny beside the totals, so the axis starts a little below the lowest of them
-// and not at zero. The view marks the totals as cut when it does.
+// The causes are often tiny beside the totals, and then the axis starts a little below the lowest
+// of them and not at zero. The view marks the totals as cut when it does.
 pub fn axis_for(placed: [Bar]) -> Axis {
   levels = placed.map(it => it.to)
   (lowest, highest) = (levels.min() else 0, levels.max() else 0)
   span = max(highest - lowest, max(highest / 100, 100))
-  bottom = if lowest < 0 { lowest - span / 8 } else { max(0, lowest - span / 3) }
+  bottom = if lowest < 0 {
+    lowest - span / 8
+  } else if lowest < span {
+    0
+  } else {
+    lowest - span / 3
+  }
+
   top = highest + span / 12
   tick = round_amount_from((top - bottom).ceil_div(6))
   Axis { low: bottom.round_down(tick), high: top, tick }

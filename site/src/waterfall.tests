@@ -8,7 +8,7 @@ test "the axis closes in on small causes, at round amounts" {
 }
 
 test "the axis starts at zero when the change is large" {
-  expect axis_for(ending_at([1000_00, 100_00])).low == 0
+  expect axis_for(ending_at([1000_00, 450_00])).low == 0
 }
 
 test "every bar ends on the axis, which has a handful of ticks" (levels: [i32; 7]) {

@@ -7,6 +7,7 @@ import ./waterfall { Axis, Bar }
 pub view Waterfall() {
   live bars = waterfall.bars(dashboard.answer)
   live axis = waterfall.axis_for(@bars)
+  live explained = @bars.filter(it => not it.step.is_total).sum(it => it.amount())
 
   <figure class="waterfall">
     <div class="plot">
@@ -20,10 +21,9 @@ pub view Waterfall() {
       for bar in @bars { <StepButton bar={bar} axis={@axis}/> }
     </div>
     <figcaption>
-      "Click a step to rank the products behind it."
-      if @axis.is_cut() {
-        " The axis starts at {short_money(@axis.low)}, so the totals are cut short."
-      }
+      <b>"The five steps add up to {signed_money(@explained)}."</b>
+      " Click one to rank its products."
+      if @axis.is_cut() { " The axis starts at {short_money(@axis.low)}." }
     </figcaption>
   </figure>
 }

@@ -14,6 +14,7 @@ test "the waterfall opens on the last two fourth quarters" {
     "Comparison $456,011.28",
   ]
   expect tab.has_text(css("figcaption"), "The axis starts at $420k")
+  expect tab.is_visible("The five steps add up to −$29,945.49.")
   expect tab.count(css(".bar.cut")) == 2
 }
 
