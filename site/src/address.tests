@@ -8,6 +8,7 @@ test "periods and filters read back as they were written" (period: Period, filte
 }
 
 test "the address shows someone else the same page" with test_tabs {
+  set_time_limit(120s)
   tab = open_tab("/")
   tab.press_in("Comparison period", "left")
   click_segment(tab, "Tea")

@@ -22,3 +22,8 @@ test "the page, and the amounts in its ranking, fit a phone, a tablet and a desk
     expect cell.width > 100.0 and cell.x + cell.width <= panel.x + panel.width
   }
 }
+
+test "random use doesn't break the page" {
+  set_time_limit(120s)
+  open_tab("/").run_random_steps(60)
+}

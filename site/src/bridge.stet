@@ -1,8 +1,8 @@
 // The bridge from the base period's revenue to the comparison period's: five causes, each of which
 // is a sum over the products. No cause is a remainder that's there to make the others add up.
 import ./catalog { Product }
-import ./steps { Effects, Step }
 import ./orders { Cents, OrderLine, Question, Sales, revenue_in, units_in }
+import ./steps { Effects, Step }
 
 // `effects` is in the catalog's order. `pool` adds up the products that sold in both periods.
 pub type Bridge {
@@ -96,14 +96,14 @@ spec fn is_pool_of(pool: Sales, products: [Sales]) -> Bool {
 fn split(products: [Sales], pool: Sales) -> List<Effects> {
   proved require is_pool_of(pool, products)
   claim result.map(it => it.sales) == products
-  claim every effects in result { is_fair(effects) }
+  claim every effects in result { is_classed_rightly(effects) }
   claim unexplained(result) == 0
 
   var all = List<Effects>(), so_far = Sales {}
   for at, sales in products {
     invariant is_pool_of(so_far, products[..at])
     invariant all.map(it => it.sales) == products[..at]
-    invariant every effects in all { is_fair(effects) }
+    invariant every effects in all { is_classed_rightly(effects) }
     invariant unexplained(all) == steps.passed_on(so_far, pool)
 
     if sales.is_in_both() {
@@ -118,11 +118,15 @@ fn split(products: [Sales], pool: Sales) -> List<Effects> {
   all
 }
 
-spec fn is_fair(effects: Effects) -> Bool {
+spec fn is_classed_rightly(effects: Effects) -> Bool {
   if effects.sales.is_in_both() {
     effects.added == 0 and effects.dropped == 0
   } else {
-    effects.price == 0 and effects.volume == 0 and effects.mix == 0
+    effects.price == 0
+      and effects.volume == 0
+      and effects.mix == 0
+      and effects.added == effects.sales.comparison.revenue
+      and effects.dropped == -effects.sales.base.revenue
   }
 }
 

@@ -22,7 +22,7 @@ fn rows_for(bridge: Bridge, step: Step) -> List<Row> {
 }
 
 pub view Ranking() {
-  <section id="ranking" class="panel ranking" aria-label="Products">
+  <section class="panel ranking" aria-label="Products">
     <hgroup>
       <h2>{ranking.title(dashboard.step)}</h2>
       <p>{ranking.meaning(dashboard.answer, dashboard.step)}</p>

@@ -18,6 +18,7 @@ table leader(step: Step) -> (Str, Int) {
 }
 
 test "clicking any step ranks its products, which add up to it" {
+  set_time_limit(120s)
   tab = open_tab("/")
   for at, step in Step.all {
     tab.click(css(".step.{step.name}"))

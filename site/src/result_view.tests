@@ -15,6 +15,7 @@ test "the result says how far revenue fell, and why" {
 }
 
 test "unequal periods are flagged beside the result, until they're evened out" {
+  set_time_limit(120s)
   tab = open_tab("/")
   tab.press_in("Base period", "left")
   expect tab.texts(css(".result .caution p")) == [

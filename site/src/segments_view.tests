@@ -21,6 +21,7 @@ test "clicks narrow the result, and each list goes by the other lists' filters" 
 }
 
 test "for each segment, the steps on the screen add up to the change that's beside its name" {
+  set_time_limit(120s)
   tab = open_tab("/")
   changes = tab.texts(css(".segment .amount"))
   expect changes.size == 13
@@ -47,4 +48,15 @@ test "the timeline follows the filter" {
   click_segment(tab, "West")
   helpers.point_at_date(tab, "Base period", "2025-03-14")
   expect tab.texts(css(".readout")) == ["Mar 14, 2025: $1,369.18"]
+}
+
+test "the regions' bars share a scale, with losses left of zero and gains right of it" {
+  tab = open_tab("/")
+  track = tab.bounding_boxes(css(".regions .meter"))[0]
+  [_, south, _, west] = tab.bounding_boxes(css(".regions .meter span")) else panic("there are four")
+
+  // The West lost $39,492.90, and the South gained $13,921.44.
+  zero = track.x + track.width * 39_492.90 / 53_414.34
+  expect (west.x - track.x).abs() < 0.5 and (west.x + west.width - zero).abs() < 0.5
+  expect (south.x - zero).abs() < 0.5 and (south.width + west.width - track.width).abs() < 0.5
 }

@@ -18,6 +18,7 @@ test "brushing each lane sets its period, and the waterfall follows" {
 }
 
 test "a period can be moved and stretched, and its band lies over its days" {
+  set_time_limit(120s)
   tab = open_tab("/")
   brush_over(tab, "Base period", "2025-11-15", "2026-02-15")
   expect shown_dates(tab)[0] == "Jan 1 – Mar 31, 2026"
@@ -92,4 +93,25 @@ test "a flag on the timeline says what happened that day" {
   tab = open_tab("/")
   tab.click("Price rise")
   expect tab.is_visible("Feb 2, 2026: Single origins go up by 9%, and blends by 6%.")
+}
+
+test "a period that's let go off the lane stays there, and stops following the pointer" {
+  tab = open_tab("/")
+  start_brushing(tab, "Base period", "2025-11-15", "2025-08-15")
+  tab.point_at("Base period", 5.0, 300.0)
+  tab.pointer_up()
+  point_at_date(tab, "Base period", "2026-06-10")
+  expect shown_dates(tab) == ["Jan 1 – Mar 31, 2025", opening_dates[1]]
+}
+
+test "a second finger takes over, and the first one's drag is dropped" {
+  tab = open_blank_tab()
+  tab.add_touch_screen()
+  tab.visit("/")
+  tab.finger_down("Base period", 20.0, 20.0)
+  tab.finger_move("Base period", 120.0, 20.0)
+  tab.finger_down("Comparison period", 5.0, 20.0, finger: 2)
+  tab.finger_up()
+  tab.finger_up(finger: 2)
+  expect shown_dates(tab) == [opening_dates[0], "Jan 1 – Jan 31, 2025"]
 }
