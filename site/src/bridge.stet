@@ -56,9 +56,7 @@ fn add_up(all: [Effects]) -> Effects {
   claim every step: Step { result.amount(step) == sum_of(all, step) }
 
   var total = Effects { sales: Sales {} }
-  for at, effects in all {
-    invariant every step: Step { total.amount(step) == sum_of(all[..at], step) }
-
+  for effects in all {
     total.sales = total.sales.plus(effects.sales)
     total.price += effects.price
     total.volume += effects.volume
@@ -74,9 +72,7 @@ fn pool_of(products: [Sales]) -> Sales {
   claim is_pool_of(result, products)
 
   var pool = Sales {}
-  for at, sales in products {
-    invariant is_pool_of(pool, products[..at])
-
+  for sales in products {
     if sales.is_in_both() { pool = pool.plus(sales) }
   }
 

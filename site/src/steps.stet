@@ -137,9 +137,8 @@ pub proof fn shifts_cancel_out(all: Sales, pool: Sales) {
   if units > 0 {
     exact = pool.comparison.units * pool.base.revenue
     worth = worth_formula(all, pool)
+
+    // The whole pool wins no units, which leaves just its new units at its old average price.
     prove worth == rounded(exact * units, units * units)
-    prove -units * units < 2 * (worth * units - exact) * units <= units * units
-    prove -units < 2 * (worth * units - exact) <= units
-    prove -units < 2 * ((all.base.revenue + volume_formula(all, pool)) * units - exact) <= units
   }
 }

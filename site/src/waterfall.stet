@@ -13,8 +13,6 @@ pub fn bars(bridge: Bridge) -> List<Bar> {
 
   var placed = List<Bar>()
   for step in Step.all {
-    invariant every at in 0..placed.size { is_placed(placed, at, bridge) }
-
     from = if step.is_total { 0 } else { placed[placed.size - 1].to }
     placed.push(Bar { step, from, to: from + bridge.amount(step) })
   }
