@@ -1,5 +1,6 @@
 import browser
 import icons { Icon }
+import site
 import widgets/toasts
 import ./dashboard
 import ./method { Method }
@@ -8,6 +9,9 @@ import ./report
 import ./result_view { Result }
 import ./segments_view { Filters }
 import ./timeline { Timeline }
+
+// The built page works in any folder of a site.
+const config = site.Config { base: "./" }
 
 view Page() {
   <main on.keydown.escape={dashboard.cancel_drag()}>

@@ -1,5 +1,5 @@
 // What the tests share. The amounts that the page tests expect were checked against a separate
-// working of the same order lines, in exact fractions.
+// working of the same order lines, in exact fractions, and agree with it apart from rounding.
 import test_tabs { BrowserTab, css }
 import ./catalog { Product }
 import ./orders { OrderLine, Price, Question, Units }
