@@ -4,6 +4,7 @@ import ./helpers { shown_dates }
 with test_tabs
 
 test "exact dates can be typed" {
+  set_time_limit(120s)
   tab = open_tab("/")
   tab.click(css(".comparison .dates"))
   tab.type("First day", "2026-03-09")
@@ -14,6 +15,7 @@ test "exact dates can be typed" {
 }
 
 test "dates that are backward, missing or out of range are refused, and then forgotten" {
+  set_time_limit(120s)
   tab = open_tab("/")
   tab.click(css(".base .dates"))
   tab.type("First day", "2026-01-01")

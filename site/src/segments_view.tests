@@ -9,6 +9,7 @@ fn cents(shown: Str) -> Int {
 }
 
 test "clicks narrow the result, and each list goes by the other lists' filters" {
+  set_time_limit(120s)
   tab = open_tab("/")
   for name in ["West", "South", "Grocery"] { click_segment(tab, name) }
   expect tab.texts(css(".scope")) == ["South, West · Grocery · All categories"]

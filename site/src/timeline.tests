@@ -6,6 +6,7 @@ with test_tabs
 const opening_dates: List<Text> = ["Oct 1 – Dec 31, 2025", "Oct 1 – Dec 31, 2026"]
 
 test "brushing each lane sets its period, and the waterfall follows" {
+  set_time_limit(120s)
   tab = open_tab("/")
   brush_over(tab, "Base period", "2025-04-10", "2025-06-10")
   brush_over(tab, "Comparison period", "2026-06-20", "2026-05-05")

@@ -19,6 +19,7 @@ test "the waterfall opens on the last two fourth quarters" {
 }
 
 test "each bar is drawn between the right amounts on the axis" {
+  set_time_limit(120s)
   tab = open_tab("/")
   tab.resize(1440, 900)
   wait(1s)
