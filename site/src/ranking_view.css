@@ -3,6 +3,7 @@ hgroup { padding: 0 0.625rem 0.25rem; }
 h2 { font-size: 1.1875rem; }
 hgroup p { margin-top: 0.25rem; color: var(--muted-foreground); font-size: 0.8125rem; }
 
+.products { margin-inline: 0; padding-inline: 0; scrollbar-width: thin; }
 .products :global(td) { padding: 0.3rem 0.5rem; }
 .products :global(th) { padding-inline: 0.5rem; }
 .products :global(td:nth-child(2)) { padding-right: 0; }
