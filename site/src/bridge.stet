@@ -1,7 +1,8 @@
 // The bridge from the base period's revenue to the comparison period's: five causes, each of which
 // is a sum over the products. No cause is a remainder that's there to make the others add up.
 import ./catalog { Product }
-import ./orders { Cents, OrderLine, Question, Sales, revenue_in, units_in }
+import ./ledger { revenue_in, units_in }
+import ./orders { Cents, OrderLine, Question, Sales }
 import ./steps { Effects, Step }
 
 // `effects` is in the catalog's order. `pool` adds up the products that sold in both periods.

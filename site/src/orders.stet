@@ -1,5 +1,6 @@
 // Order lines, and what each product sold in the two periods that a question asks about.
 import ./catalog { Category, Channel, Product, Region }
+import ./ledger { revenue_in, units_in }
 import ./periods { Day, Period }
 
 pub type Cents = Int
@@ -66,23 +67,6 @@ pub fn Sales.plus(self, other: Sales) -> Sales {
 pub fn Sales.change(self) -> Cents { @comparison.revenue - @base.revenue }
 
 pub fn Sales.is_in_both(self) -> Bool { @base.units > 0 and @comparison.units > 0 }
-
-// The claims use these two, which are read straight off the order lines.
-pub spec fn revenue_in(lines: [OrderLine], period: Period, filter: Filter) -> Int {
-  lines.sum(line => if period.has(line.day) and filter.admits(line) {
-    line.units * line.price
-  } else {
-    0
-  })
-}
-
-pub spec fn units_in(lines: [OrderLine], period: Period, filter: Filter, product: Product) -> Int {
-  lines.sum(line => if line.product == product and period.has(line.day) and filter.admits(line) {
-    line.units
-  } else {
-    0
-  })
-}
 
 // The periods may overlap, and a line on a day that they share counts in both.
 fn sales_of(line: OrderLine, question: Question) -> Sales {

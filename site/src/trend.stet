@@ -1,10 +1,16 @@
 // The revenue curve that the periods are brushed on.
+import ./ledger { revenue_in }
 import ./orders { Cents, Filter, OrderLine }
-import ./periods { Period, day_count }
+import ./periods { Day, Period, day_count }
 
 pub const height = 100
 
 pub fn daily_revenue(lines: [OrderLine], filter: Filter) -> List<Cents> {
+  claim result.size == day_count
+  claim every day: Day {
+    result[day] == revenue_in(lines, Period { first: day, last: day }, filter)
+  }
+
   var days = List.filled(day_count, 0)
   for line in lines {
     if filter.admits(line) { days[line.day] += line.units * line.price }

@@ -1,0 +1,28 @@
+// What the order lines say, read the slow and obvious way. The claims hold the code to this, so it
+// must call none of the code's functions: a slip in one would then be on both sides.
+import ./catalog { Product }
+import ./orders { Filter, OrderLine }
+import ./periods { Period }
+
+// A line is left out if some list has choices, and the line's own isn't among them.
+pub spec fn is_left_out(line: OrderLine, filter: Filter) -> Bool {
+  (filter.regions.size > 0 and not filter.regions.has(line.region))
+    or (filter.channels.size > 0 and not filter.channels.has(line.channel))
+    or (filter.categories.size > 0 and not filter.categories.has(line.product.category))
+}
+
+pub spec fn is_counted(line: OrderLine, period: Period, filter: Filter) -> Bool {
+  not (line.day < period.first or line.day > period.last or is_left_out(line, filter))
+}
+
+pub spec fn revenue_in(lines: [OrderLine], period: Period, filter: Filter) -> Int {
+  lines.sum(line => if is_counted(line, period, filter) { line.units * line.price } else { 0 })
+}
+
+pub spec fn units_in(lines: [OrderLine], period: Period, filter: Filter, product: Product) -> Int {
+  lines.sum(line => if line.product == product and is_counted(line, period, filter) {
+    line.units
+  } else {
+    0
+  })
+}
