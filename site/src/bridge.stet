@@ -1,7 +1,7 @@
 // The bridge from the base period's revenue to the comparison period's: five causes, each of which
 // is a sum over the products. No cause is a remainder that's there to make the others add up.
 import ./catalog { Product }
-import ./ledger { revenue_in, units_in }
+import ./ledger { are_sales_of, revenue_in, revenue_of, units_of }
 import ./orders { Cents, OrderLine, Question, Sales }
 import ./steps { Effects, Step }
 
@@ -29,15 +29,28 @@ pub fn Bridge.new(lines: [OrderLine], question: Question) -> Bridge {
       + result.amount(:dropped)
     == revenue_in(lines, comparison, filter) - revenue_in(lines, base, filter)
 
-  // A product that's missing from either period has no price, volume or mix effect, and one that's
-  // in both is neither added nor dropped.
+  // Each product has the units and revenue of its own order lines. From here on, the claims read
+  // amounts by the step's name, as the page does, so that two names can't be swapped.
   claim every product: Product {
     effects = result.of(product)
-    if units_in(lines, base, filter, product) == 0
-        or units_in(lines, comparison, filter, product) == 0 {
-      effects.price == 0 and effects.volume == 0 and effects.mix == 0
+    are_sales_of(product, effects.sales, lines, question)
+      and effects.amount(:base) == revenue_of(product, lines, base, filter)
+      and effects.amount(:comparison) == revenue_of(product, lines, comparison, filter)
+  }
+
+  // A product that's missing from either period has no price, volume or mix effect, and all of its
+  // revenue is added or dropped. One that's in both is neither added nor dropped.
+  claim every product: Product {
+    effects = result.of(product)
+    if units_of(product, lines, base, filter) == 0
+        or units_of(product, lines, comparison, filter) == 0 {
+      effects.amount(:price) == 0
+        and effects.amount(:volume) == 0
+        and effects.amount(:mix) == 0
+        and effects.amount(:added) == revenue_of(product, lines, comparison, filter)
+        and effects.amount(:dropped) == -revenue_of(product, lines, base, filter)
     } else {
-      effects.added == 0 and effects.dropped == 0
+      effects.amount(:added) == 0 and effects.amount(:dropped) == 0
     }
   }
 
@@ -49,9 +62,17 @@ pub fn Bridge.new(lines: [OrderLine], question: Question) -> Bridge {
 
 pub fn Bridge.of(self, product: Product) -> Effects { @effects[Int(product)] }
 
-pub fn Bridge.amount(self, step: Step) -> Cents { @total.amount(step) }
+pub fn Bridge.amount(self, step: Step) -> Cents {
+  claim result == Product.all.sum(product => @of(product).amount(step))
 
-pub fn Bridge.change(self) -> Cents { @total.sales.change() }
+  @total.amount(step)
+}
+
+pub fn Bridge.change(self) -> Cents {
+  claim result == @amount(:comparison) - @amount(:base)
+
+  @total.sales.change()
+}
 
 fn add_up(all: [Effects]) -> Effects {
   claim every step: Step { result.amount(step) == sum_of(all, step) }

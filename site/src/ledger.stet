@@ -1,7 +1,7 @@
 // What the order lines say, read the slow and obvious way. The claims hold the code to this, so it
 // must call none of the code's functions: a slip in one would then be on both sides.
 import ./catalog { Product }
-import ./orders { Filter, OrderLine }
+import ./orders { Filter, OrderLine, Question, Sales }
 import ./periods { Period }
 
 // A line is left out if some list has choices, and the line's own isn't among them.
@@ -19,10 +19,37 @@ pub spec fn revenue_in(lines: [OrderLine], period: Period, filter: Filter) -> In
   lines.sum(line => if is_counted(line, period, filter) { line.units * line.price } else { 0 })
 }
 
-pub spec fn units_in(lines: [OrderLine], period: Period, filter: Filter, product: Product) -> Int {
+pub spec fn units_of(product: Product, lines: [OrderLine], period: Period, filter: Filter) -> Int {
   lines.sum(line => if line.product == product and is_counted(line, period, filter) {
     line.units
   } else {
     0
   })
+}
+
+pub spec fn revenue_of(
+  product: Product,
+  lines: [OrderLine],
+  period: Period,
+  filter: Filter,
+) -> Int {
+  lines.sum(line => if line.product == product and is_counted(line, period, filter) {
+    line.units * line.price
+  } else {
+    0
+  })
+}
+
+// These are the units and revenue of this product's own lines, in each period.
+pub spec fn are_sales_of(
+  product: Product,
+  sales: Sales,
+  lines: [OrderLine],
+  question: Question,
+) -> Bool {
+  Question { base, comparison, filter } = question
+  sales.base.units == units_of(product, lines, base, filter)
+    and sales.base.revenue == revenue_of(product, lines, base, filter)
+    and sales.comparison.units == units_of(product, lines, comparison, filter)
+    and sales.comparison.revenue == revenue_of(product, lines, comparison, filter)
 }

@@ -1,6 +1,6 @@
 // Order lines, and what each product sold in the two periods that a question asks about.
 import ./catalog { Category, Channel, Product, Region }
-import ./ledger { revenue_in, units_in }
+import ./ledger { are_sales_of, revenue_in }
 import ./periods { Day, Period }
 
 pub type Cents = Int
@@ -99,8 +99,5 @@ spec fn adds_up(sales: [Sales], lines: [OrderLine], question: Question) -> Bool 
   sales.size == Product.all.size
     and sales.sum(it => it.base.revenue) == revenue_in(lines, base, filter)
     and sales.sum(it => it.comparison.revenue) == revenue_in(lines, comparison, filter)
-    and every product: Product {
-      sales[Int(product)].base.units == units_in(lines, base, filter, product)
-        and sales[Int(product)].comparison.units == units_in(lines, comparison, filter, product)
-    }
+    and every product: Product { are_sales_of(product, sales[Int(product)], lines, question) }
 }
