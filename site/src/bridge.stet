@@ -1,7 +1,8 @@
 // The bridge from the base period's revenue to the comparison period's: five causes, each of which
 // is a sum over the products. No cause is a remainder that's there to make the others add up.
 import ./catalog { Product }
-import ./ledger { are_sales_of, revenue_in, revenue_of, units_of }
+import ./formulas { is_price_effect, is_volume_effect }
+import ./ledger { are_sales_of, is_pool, is_sold_in_both, revenue_in, revenue_of, units_of }
 import ./orders { Cents, OrderLine, Question, Sales }
 import ./steps { Effects, Step }
 
@@ -42,8 +43,7 @@ pub fn Bridge.new(lines: [OrderLine], question: Question) -> Bridge {
   // revenue is added or dropped. One that's in both is neither added nor dropped.
   claim every product: Product {
     effects = result.of(product)
-    if units_of(product, lines, base, filter) == 0
-        or units_of(product, lines, comparison, filter) == 0 {
+    if not is_sold_in_both(product, lines, question) {
       effects.amount(:price) == 0
         and effects.amount(:volume) == 0
         and effects.amount(:mix) == 0
@@ -54,9 +54,22 @@ pub fn Bridge.new(lines: [OrderLine], question: Question) -> Bridge {
     }
   }
 
+  // The pool is the sum of the products that sold in both, and each of them follows the formulas.
+  claim is_pool(result.pool, lines, question)
+  claim every product: Product {
+    effects = result.of(product)
+    if is_sold_in_both(product, lines, question) {
+      is_price_effect(effects.amount(:price), effects.sales)
+        and is_volume_effect(effects.amount(:volume), effects.sales, result.pool)
+    }
+  }
+
   products = orders.sales_by_product(lines, question)
   pool = pool_of(products)
+  prove is_pool(pool, lines, question) by { pools_agree(products, products.size, lines, question) }
   effects = split(products, pool)
+  prove sum_of(effects, :base) == products.sum(it => it.base.revenue)
+  prove sum_of(effects, :comparison) == products.sum(it => it.comparison.revenue)
   Bridge { total: add_up(effects), effects, pool }
 }
 
@@ -106,22 +119,51 @@ spec fn is_pool_of(pool: Sales, products: [Sales]) -> Bool {
     and pool.base.revenue == products.sum(it => if it.is_in_both() { it.base.revenue } else { 0 })
     and pool.comparison.units
       == products.sum(it => if it.is_in_both() { it.comparison.units } else { 0 })
+    and pool.comparison.revenue
+      == products.sum(it => if it.is_in_both() { it.comparison.revenue } else { 0 })
     and every sales in products {
       if sales.is_in_both() { pool.is_in_both() }
     }
 }
 
+// Adding up the products' sales gives the pool that the order lines do, by induction on `count`.
+proof fn pools_agree(products: [Sales], count: Int, lines: [OrderLine], question: Question) {
+  require 0 <= count <= products.size and products.size == Product.all.size
+  require every product: Product {
+    are_sales_of(product, products[Int(product)], lines, question)
+  }
+
+  spec base = question.base
+  spec comparison = question.comparison
+  spec filter = question.filter
+  spec done = products[..count]
+  spec pooled = Product.all[..count].filter(it => is_sold_in_both(it, lines, question))
+  claim done.sum(it => if it.is_in_both() { it.base.units } else { 0 })
+    == pooled.sum(it => units_of(it, lines, base, filter))
+  claim done.sum(it => if it.is_in_both() { it.base.revenue } else { 0 })
+    == pooled.sum(it => revenue_of(it, lines, base, filter))
+  claim done.sum(it => if it.is_in_both() { it.comparison.units } else { 0 })
+    == pooled.sum(it => units_of(it, lines, comparison, filter))
+  claim done.sum(it => if it.is_in_both() { it.comparison.revenue } else { 0 })
+    == pooled.sum(it => revenue_of(it, lines, comparison, filter))
+
+  if count > 0 {
+    pools_agree(products, count - 1, lines, question)
+    prove are_sales_of(Product.all[count - 1], products[count - 1], lines, question)
+  }
+}
+
 fn split(products: [Sales], pool: Sales) -> List<Effects> {
   proved require is_pool_of(pool, products)
   claim result.map(it => it.sales) == products
-  claim every effects in result { is_classed_rightly(effects) }
+  claim every effects in result { is_split_rightly(effects, pool) }
   claim unexplained(result) == 0
 
   var all = List<Effects>(), so_far = Sales {}
   for at, sales in products {
     invariant is_pool_of(so_far, products[..at])
     invariant all.map(it => it.sales) == products[..at]
-    invariant every effects in all { is_classed_rightly(effects) }
+    invariant every effects in all { is_split_rightly(effects, pool) }
     invariant unexplained(all) == steps.passed_on(so_far, pool)
 
     if sales.is_in_both() {
@@ -136,9 +178,12 @@ fn split(products: [Sales], pool: Sales) -> List<Effects> {
   all
 }
 
-spec fn is_classed_rightly(effects: Effects) -> Bool {
+spec fn is_split_rightly(effects: Effects, pool: Sales) -> Bool {
   if effects.sales.is_in_both() {
-    effects.added == 0 and effects.dropped == 0
+    is_price_effect(effects.price, effects.sales)
+      and is_volume_effect(effects.volume, effects.sales, pool)
+      and effects.added == 0
+      and effects.dropped == 0
   } else {
     effects.price == 0
       and effects.volume == 0

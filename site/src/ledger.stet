@@ -53,3 +53,20 @@ pub spec fn are_sales_of(
     and sales.comparison.units == units_of(product, lines, comparison, filter)
     and sales.comparison.revenue == revenue_of(product, lines, comparison, filter)
 }
+
+pub spec fn is_sold_in_both(product: Product, lines: [OrderLine], question: Question) -> Bool {
+  units_of(product, lines, question.base, question.filter) != 0
+    and units_of(product, lines, question.comparison, question.filter) != 0
+}
+
+// These are the units and revenue of all the products that sold in both periods.
+pub spec fn is_pool(pool: Sales, lines: [OrderLine], question: Question) -> Bool {
+  opaque
+
+  Question { base, comparison, filter } = question
+  pooled = Product.all.filter(it => is_sold_in_both(it, lines, question))
+  pool.base.units == pooled.sum(it => units_of(it, lines, base, filter))
+    and pool.base.revenue == pooled.sum(it => revenue_of(it, lines, base, filter))
+    and pool.comparison.units == pooled.sum(it => units_of(it, lines, comparison, filter))
+    and pool.comparison.revenue == pooled.sum(it => revenue_of(it, lines, comparison, filter))
+}

@@ -1,5 +1,6 @@
 // What one product adds to each cause of a change in revenue. The *pool* is the sum of the products
 // that sold in both periods, and it's what volume and mix are measured against.
+import ./formulas { is_price_effect, is_volume_effect }
 import ./orders { Cents, Sales }
 
 // The waterfall's steps, from left to right.
@@ -43,16 +44,8 @@ pub fn continuing_effects(sales: Sales, edit so_far: Sales, pool: Sales) -> Effe
   proved require sales.is_in_both() and pool.is_in_both()
   spec before = sales.base
   spec after = sales.comparison
-
-  // Price is (new price - old price) * new units, to the nearest cent.
-  spec price_error =
-    result.price * before.units - (after.revenue * before.units - before.revenue * after.units)
-  claim -before.units <= 2 * price_error <= before.units
-
-  // Volume is (new units - old units) * the pool's old price, to less than a cent.
-  spec volume_error =
-    result.volume * pool.base.units - (after.units - before.units) * pool.base.revenue
-  claim -pool.base.units < volume_error < pool.base.units
+  claim is_price_effect(result.price, sales)
+  claim is_volume_effect(result.volume, sales, pool)
 
   // Rounding never blames a price, or a number of units, that didn't change.
   claim if after.revenue * before.units == before.revenue * after.units { result.price == 0 }
