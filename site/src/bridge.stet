@@ -1,7 +1,7 @@
 // The bridge from the base period's revenue to the comparison period's: five causes, each of which
 // is a sum over the products. No cause is a remainder that's there to make the others add up.
 import ./catalog { Product }
-import ./formulas { is_price_effect, is_volume_effect }
+import ./formulas { is_mix_effect, is_price_effect, is_volume_effect }
 import ./ledger { are_sales_of, is_pool, is_sold_in_both, revenue_in, revenue_of, units_of }
 import ./orders { Cents, OrderLine, Question, Sales }
 import ./steps { Effects, Step }
@@ -61,6 +61,7 @@ pub fn Bridge.new(lines: [OrderLine], question: Question) -> Bridge {
     if is_sold_in_both(product, lines, question) {
       is_price_effect(effects.amount(:price), effects.sales)
         and is_volume_effect(effects.amount(:volume), effects.sales, result.pool)
+        and is_mix_effect(effects.amount(:mix), effects.sales, result.pool)
     }
   }
 
@@ -182,6 +183,7 @@ spec fn is_split_rightly(effects: Effects, pool: Sales) -> Bool {
   if effects.sales.is_in_both() {
     is_price_effect(effects.price, effects.sales)
       and is_volume_effect(effects.volume, effects.sales, pool)
+      and is_mix_effect(effects.mix, effects.sales, pool)
       and effects.added == 0
       and effects.dropped == 0
   } else {

@@ -1,5 +1,6 @@
-// README.md's formulas for price and volume, as the claims use them. Each is a fraction of whole
-// numbers, so nothing here is rounded. Like ledger.stet, this calls none of the code.
+// README.md's formulas for price, volume and mix, as the claims use them. Each is multiplied
+// through by its divisors, so nothing here is rounded. Like ledger.stet, this calls none of the
+// code.
 import ./orders { Sales }
 
 // Price is (new price - old price) * new units, to the nearest cent.
@@ -17,4 +18,19 @@ pub spec fn is_volume_effect(cents: Int, sales: Sales, pool: Sales) -> Bool {
 
   error = cents * pool.base.units - (sales.comparison.units - sales.base.units) * pool.base.revenue
   -pool.base.units < error < pool.base.units
+}
+
+// Mix is (new share of units - old share) * the pool's new units * (old price - the pool's old
+// price), to less than a cent and a half.
+pub spec fn is_mix_effect(cents: Int, sales: Sales, pool: Sales) -> Bool {
+  opaque
+
+  // Over the pool's old units, this is the first two factors.
+  units_won = sales.comparison.units * pool.base.units - sales.base.units * pool.comparison.units
+
+  // Over the product's old units and the pool's, this is the third.
+  premium = sales.base.revenue * pool.base.units - pool.base.revenue * sales.base.units
+  divisor = sales.base.units * pool.base.units * pool.base.units
+  error = cents * divisor - units_won * premium
+  -3 * divisor < 2 * error < 3 * divisor
 }

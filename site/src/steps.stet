@@ -1,6 +1,6 @@
 // What one product adds to each cause of a change in revenue. The *pool* is the sum of the products
 // that sold in both periods, and it's what volume and mix are measured against.
-import ./formulas { is_price_effect, is_volume_effect }
+import ./formulas { is_mix_effect, is_price_effect, is_volume_effect }
 import ./orders { Cents, Sales }
 
 // The waterfall's steps, from left to right.
@@ -46,6 +46,7 @@ pub fn continuing_effects(sales: Sales, edit so_far: Sales, pool: Sales) -> Effe
   spec after = sales.comparison
   claim is_price_effect(result.price, sales)
   claim is_volume_effect(result.volume, sales, pool)
+  claim is_mix_effect(result.mix, sales, pool)
 
   // Rounding never blames a price, or a number of units, that didn't change.
   claim if after.revenue * before.units == before.revenue * after.units { result.price == 0 }
@@ -58,11 +59,14 @@ pub fn continuing_effects(sales: Sales, edit so_far: Sales, pool: Sales) -> Effe
   earlier = so_far
   so_far = earlier.plus(sales)
   at_base_price = nearest(i128(sales.comparison.units) * sales.base.revenue, sales.base.units)
+  mix = at_base_price - (worth_without_mix(so_far, pool) - worth_without_mix(earlier, pool))
+  proof mix_is_near(mix, sales, earlier, so_far, pool)
+
   Effects {
     sales,
     price: sales.comparison.revenue - at_base_price,
     volume: volume_effect(so_far, pool) - volume_effect(earlier, pool),
-    mix: at_base_price - (worth_without_mix(so_far, pool) - worth_without_mix(earlier, pool)),
+    mix,
   }
 }
 
@@ -108,10 +112,45 @@ spec fn volume_formula(sales: Sales, pool: Sales) -> Int {
 }
 
 spec fn worth_formula(sales: Sales, pool: Sales) -> Int {
+  rounded(scaled_worth(sales, pool), pool.base.units * pool.base.units)
+}
+
+spec fn scaled_worth(sales: Sales, pool: Sales) -> Int {
   (all_before, all_after) = (pool.base.units, pool.comparison.units)
   grown = sales.base.revenue * all_after * all_before
   won = (sales.comparison.units * all_before - sales.base.units * all_after) * pool.base.revenue
-  rounded(grown + won, all_before * all_before)
+  grown + won
+}
+
+// Unrounded, a product's mix is exactly the formula's. Its three roundings add half a cent each.
+proof fn mix_is_near(mix: Int, sales: Sales, earlier: Sales, later: Sales, pool: Sales) {
+  require sales.is_in_both() and pool.is_in_both()
+  require later.base.units == earlier.base.units + sales.base.units
+  require later.base.revenue == earlier.base.revenue + sales.base.revenue
+  require later.comparison.units == earlier.comparison.units + sales.comparison.units
+
+  spec at_base_price = rounded(sales.comparison.units * sales.base.revenue, sales.base.units)
+  spec worth = worth_formula(later, pool) - worth_formula(earlier, pool)
+
+  require mix == at_base_price - worth
+
+  claim is_mix_effect(mix, sales, pool)
+
+  (units, scale) = (sales.base.units, pool.base.units * pool.base.units)
+  price_error = at_base_price * units - sales.comparison.units * sales.base.revenue
+  worth_error = worth * scale - scaled_worth(sales, pool)
+  prove scaled_worth(later, pool) == scaled_worth(earlier, pool) + scaled_worth(sales, pool)
+  prove -scale < worth_error < scale
+  errors_add_up(price_error, units, worth_error, scale)
+}
+
+// Half a cent and less than one more make less than a cent and a half.
+proof fn errors_add_up(first: Int, first_divisor: Int, second: Int, second_divisor: Int) {
+  require first_divisor > 0 and -first_divisor <= 2 * first <= first_divisor
+  require -second_divisor < second < second_divisor
+
+  spec divisor = first_divisor * second_divisor
+  claim -3 * divisor < 2 * (first * second_divisor - second * first_divisor) < 3 * divisor
 }
 
 // How much of a group's change in revenue is credited to the rest of the pool.
