@@ -1,7 +1,7 @@
 // The bridge from the base period's revenue to the comparison period's: five causes, each of which
 // is a sum over the products. No cause is a remainder that's there to make the others add up.
 import ./catalog { Product }
-import ./formulas { is_mix_effect, is_price_effect, is_volume_effect }
+import ./formulas { is_blamed_fairly, is_mix_effect, is_price_effect, is_volume_effect }
 import ./ledger { are_sales_of, is_pool, is_sold_in_both, revenue_in, revenue_of, units_of }
 import ./orders { Cents, OrderLine, Question, Sales }
 import ./steps { Effects, Step }
@@ -63,6 +63,21 @@ pub fn Bridge.new(lines: [OrderLine], question: Question) -> Bridge {
         and is_volume_effect(effects.amount(:volume), effects.sales, result.pool)
         and is_mix_effect(effects.amount(:mix), effects.sales, result.pool)
     }
+  }
+
+  // The products' rounding doesn't pile up in the volume step.
+  claim if result.pool.base.units > 0 {
+    is_volume_effect(result.amount(:volume), result.pool, result.pool)
+  }
+
+  // Not even a cent is put down to a price or to units that didn't move that way, or to mix when
+  // neither the product's units nor the pool's changed.
+  claim every product: Product {
+    effects = result.of(product)
+    is_blamed_fairly(effects.amount(:price), effects.amount(:volume), effects.sales)
+      and if has_same_units(effects.sales) and has_same_units(result.pool) {
+        effects.amount(:mix) == 0
+      }
   }
 
   products = orders.sales_by_product(lines, question)
@@ -159,6 +174,7 @@ fn split(products: [Sales], pool: Sales) -> List<Effects> {
   claim result.map(it => it.sales) == products
   claim every effects in result { is_split_rightly(effects, pool) }
   claim unexplained(result) == 0
+  claim sum_of(result, :volume) == steps.volume_formula(pool, pool)
 
   var all = List<Effects>(), so_far = Sales {}
   for at, sales in products {
@@ -166,6 +182,7 @@ fn split(products: [Sales], pool: Sales) -> List<Effects> {
     invariant all.map(it => it.sales) == products[..at]
     invariant every effects in all { is_split_rightly(effects, pool) }
     invariant unexplained(all) == steps.passed_on(so_far, pool)
+    invariant sum_of(all, :volume) == steps.volume_formula(so_far, pool)
 
     if sales.is_in_both() {
       all.push(steps.continuing_effects(sales, edit so_far, pool))
@@ -184,6 +201,8 @@ spec fn is_split_rightly(effects: Effects, pool: Sales) -> Bool {
     is_price_effect(effects.price, effects.sales)
       and is_volume_effect(effects.volume, effects.sales, pool)
       and is_mix_effect(effects.mix, effects.sales, pool)
+      and is_blamed_fairly(effects.price, effects.volume, effects.sales)
+      and (effects.mix == 0 or not has_same_units(effects.sales) or not has_same_units(pool))
       and effects.added == 0
       and effects.dropped == 0
   } else {
@@ -194,6 +213,8 @@ spec fn is_split_rightly(effects: Effects, pool: Sales) -> Bool {
       and effects.dropped == -effects.sales.base.revenue
   }
 }
+
+spec fn has_same_units(sales: Sales) -> Bool { sales.base.units == sales.comparison.units }
 
 spec fn sum_of(all: [Effects], step: Step) -> Int { all.sum(it => it.amount(step)) }
 

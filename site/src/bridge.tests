@@ -33,6 +33,16 @@ test "no product has a mix effect when they all grow alike" {
   expect Bridge(lines, two_days).effects.all(it => it.mix == 0)
 }
 
+test "rounding can leave a cent of mix where no share moved" {
+  // Each product's price rose by exactly half a cent, on its one unit.
+  lines = [Product.kenya, :house].flat_map(it => [
+    sold(0, it, 1, 100),
+    sold(0, it, 1, 101),
+    sold(1, it, 1, 101),
+  ])
+  expect causes_of(lines) == [0, -201, 1, 0, 0]
+}
+
 test "a product that was given away still counts as sold" {
   expect causes_of([sold(0, :house, 2, 0), sold(1, :house, 3, 100)]) == [300, 0, 0, 0, 0]
 }

@@ -34,3 +34,16 @@ pub spec fn is_mix_effect(cents: Int, sales: Sales, pool: Sales) -> Bool {
   error = cents * divisor - units_won * premium
   -3 * divisor < 2 * error < 3 * divisor
 }
+
+// This is the harm, whatever the formulas are: a gain or a loss is put down to a product's price,
+// or to its units, only if they moved that way.
+pub spec fn is_blamed_fairly(price: Int, volume: Int, sales: Sales) -> Bool {
+  opaque
+
+  (before, after) = (sales.base, sales.comparison)
+  price_rise = after.revenue * before.units - before.revenue * after.units
+  (price <= 0 or price_rise > 0)
+    and (price >= 0 or price_rise < 0)
+    and (volume <= 0 or after.units > before.units)
+    and (volume >= 0 or after.units < before.units)
+}

@@ -1,6 +1,6 @@
 // What one product adds to each cause of a change in revenue. The *pool* is the sum of the products
 // that sold in both periods, and it's what volume and mix are measured against.
-import ./formulas { is_mix_effect, is_price_effect, is_volume_effect }
+import ./formulas { is_blamed_fairly, is_mix_effect, is_price_effect, is_volume_effect }
 import ./orders { Cents, Sales }
 
 // The waterfall's steps, from left to right.
@@ -51,10 +51,16 @@ pub fn continuing_effects(sales: Sales, edit so_far: Sales, pool: Sales) -> Effe
   // Rounding never blames a price, or a number of units, that didn't change.
   claim if after.revenue * before.units == before.revenue * after.units { result.price == 0 }
   claim if after.units == before.units { result.volume == 0 }
+  claim if after.units == before.units and pool.comparison.units == pool.base.units {
+    result.mix == 0
+  }
+
+  claim is_blamed_fairly(result.price, result.volume, sales)
 
   // This is what makes the products' effects add up to the change in revenue.
   claim sales.change() - result.price - result.volume - result.mix
     == passed_on(so_far, pool) - passed_on(old so_far, pool)
+  claim result.volume == volume_formula(so_far, pool) - volume_formula(old so_far, pool)
 
   earlier = so_far
   so_far = earlier.plus(sales)
@@ -107,7 +113,7 @@ spec fn rounded(amount: Int, divisor: Int) -> Int {
   if divisor > 0 { (2 * amount + divisor).floor_div(2 * divisor) } else { 0 }
 }
 
-spec fn volume_formula(sales: Sales, pool: Sales) -> Int {
+pub spec fn volume_formula(sales: Sales, pool: Sales) -> Int {
   rounded((sales.comparison.units - sales.base.units) * pool.base.revenue, pool.base.units)
 }
 
