@@ -35,6 +35,31 @@ test "for each segment, the steps on the screen add up to the change that's besi
   }
 }
 
+test "with choices in every list, the chosen names' changes add up to the steps on the screen" {
+  set_time_limit(120s)
+  tab = open_tab("/?only=west_grocery_blends")
+  for name in ["South", "Online", "Tea", "West", "Wholesale", "Blends", "Grocery"] {
+    click_segment(tab, name)
+    change = shown_amounts(tab)[1..6].sum(it => cents(it))
+    for list in Dimension.all {
+      chosen = tab.texts(css(".{list.name} .segment[aria-pressed=true] .amount"))
+      expect chosen.sum(it => cents(it)) == change and change != 0
+    }
+  }
+}
+
+test "with choices in the other lists, a click moves the result by the change beside its name" {
+  set_time_limit(120s)
+  tab = open_tab("/?only=west_grocery_blends")
+  names = tab.texts(css(".segment .name"))
+  for name in ["Midwest", "Own shops", "Cold brew", "Northeast", "Online", "Brewing gear"] {
+    promised = cents(tab.texts(css(".segment .amount"))[names.find(name) else panic("it's listed")])
+    before = shown_amounts(tab)[1..6].sum(it => cents(it))
+    click_segment(tab, name)
+    expect shown_amounts(tab)[1..6].sum(it => cents(it)) == before + promised and promised != 0
+  }
+}
+
 test "clearing one list leaves the others" {
   tab = open_tab("/")
   for name in ["West", "South", "Online", "Tea"] { click_segment(tab, name) }

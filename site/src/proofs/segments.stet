@@ -1,0 +1,43 @@
+part of segments
+
+// The revenue under a filter is the sum of that under each name that it lets through.
+proof fn revenue_splits(lines: [OrderLine], period: Period, filter: Filter, dimension: Dimension) {
+  claim included(filter, dimension).sum(it => revenue_in(lines, period, only(it, filter)))
+    == revenue_in(lines, period, filter)
+
+  if lines.last() is some(line) {
+    earlier = lines[..lines.size - 1]
+    revenue_splits(earlier, period, filter, dimension)
+    counted_once(line, line.units * line.price, period, filter, dimension)
+    prove every it: Filter {
+      revenue_in(lines, period, it)
+        == revenue_in(earlier, period, it)
+          + if is_counted(line, period, it) { line.units * line.price } else { 0 }
+    }
+  }
+}
+
+// A line counts under its own name in the list, and under no other.
+proof fn counted_once(
+  line: OrderLine,
+  worth: Int,
+  period: Period,
+  filter: Filter,
+  dimension: Dimension,
+) {
+  spec names = included(filter, dimension)
+  claim names.sum(it => if is_counted(line, period, only(it, filter)) { worth } else { 0 })
+    == if is_counted(line, period, filter) { worth } else { 0 }
+
+  own = dimension.segments()[dimension.place_of(line)]
+  prove dimension.segments().count(it => it == own) == 1 by { cases dimension }
+  prove every it in names {
+    is_counted(line, period, only(it, filter)) == (it == own and is_counted(line, period, filter))
+  } by {
+    cases dimension
+  }
+
+  prove if is_counted(line, period, filter) { names.has(own) } by { cases dimension }
+  prove if is_counted(line, period, filter) { names.count(it => it == own) == 1 }
+  prove names.sum(it => if it == own { worth } else { 0 }) == worth * names.count(it => it == own)
+}
