@@ -16,6 +16,8 @@ pub type Bridge {
 }
   claim @effects.size == Product.all.size
   claim every step: Step { @total.amount(step) == sum_of(@effects, step) }
+  // This holds of any Bridge, however a later change makes or alters one.
+  claim unexplained(@effects) == 0
 
 pub fn Bridge.new(lines: [OrderLine], question: Question) -> Bridge {
   spec base = question.base

@@ -15,6 +15,12 @@ pub fn rank(bridge: Bridge, step: Step) -> List<Entry> {
     entry.amount != 0 and entry.amount == bridge.of(entry.product).amount(step)
   }
 
+  // Nobody is left out or listed twice, even where their amounts would cancel.
+  claim every product: Product {
+    result.count(it => it.product == product)
+      == if bridge.of(product).amount(step) == 0 { 0 } else { 1 }
+  }
+
   claim every at in 1..result.size {
     (above, below) = (result[at - 1].amount, result[at].amount)
     if bridge.amount(step) < 0 { above <= below } else { above >= below }
@@ -23,6 +29,10 @@ pub fn rank(bridge: Bridge, step: Step) -> List<Entry> {
   var entries = List<Entry>()
   for at, effects in bridge.effects {
     invariant entries.sum(it => it.amount) == bridge.effects[..at].sum(it => it.amount(step))
+    invariant every product: Product {
+      is_due = Int(product) < at and bridge.of(product).amount(step) != 0
+      entries.count(it => it.product == product) == if is_due { 1 } else { 0 }
+    }
 
     amount = effects.amount(step)
     if amount != 0 { entries.push(Entry { product: Product.all[at], amount }) }

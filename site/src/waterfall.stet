@@ -11,6 +11,9 @@ pub fn bars(bridge: Bridge) -> List<Bar> {
   claim result.size == Step.all.size
   claim every at in 0..result.size { is_placed(result, at, bridge) }
 
+  // The last cause ends level with the top of the comparison's bar.
+  claim result[Int(Step.dropped)].to == result[Int(Step.comparison)].to
+
   var placed = List<Bar>()
   for step in Step.all {
     from = if step.is_total { 0 } else { placed[placed.size - 1].to }
@@ -33,6 +36,10 @@ pub data Axis { low: Cents, high: Cents, tick: Cents } where low < high and tick
 // The causes are often tiny beside the totals, and then the axis starts a little below the lowest
 // of them and not at zero. The view marks the totals as cut when it does.
 pub fn axis_for(placed: [Bar]) -> Axis {
+  // No bar runs off the axis, which goes below zero only if a bar does.
+  claim every bar in placed { result.low <= bar.to < result.high }
+  claim result.low >= 0 or placed.any(it => it.to < 0)
+
   levels = placed.map(it => it.to)
   (lowest, highest) = (levels.min() else 0, levels.max() else 0)
   span = max(highest - lowest, max(highest / 100, 100))
