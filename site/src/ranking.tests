@@ -23,3 +23,22 @@ test "every product with a part in a step is ranked once, and can be described" 
   expect ranked.all(it => not evidence(bridge, step, it).is_empty())
   expect not meaning(bridge, step).is_empty()
 }
+
+test "each step's heading names it, and gives its own figures" {
+  lines = [
+    sold(0, :kenya, 1, 400), sold(0, :house, 3, 200), sold(0, :moka, 5, 900),
+    sold(1, :kenya, 4, 500), sold(1, :house, 2, 200), sold(1, :chai, 7, 100),
+  ]
+  bridge = Bridge(lines, two_days)
+  expect Step.all.all(step => title(step).contains(step.name))
+  expect meaning(bridge, :base) == "All that sold in the base period: 9 units."
+  expect meaning(bridge, :comparison) == "All that sold in the comparison period: 13 units."
+  expect meaning(bridge, :volume)
+    .contains("from 4 to 6 units. Each unit counts at their base average of $2.50.")
+  expect meaning(bridge, :mix)
+    .starts_with("Revenue falls when products dearer than the base average of $2.50 lose")
+  expect meaning(bridge, :added)
+    .starts_with("These sold in the comparison period but not in the base")
+  expect meaning(bridge, :dropped)
+    .starts_with("These sold in the base period but not in the comparison")
+}

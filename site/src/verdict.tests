@@ -1,4 +1,41 @@
 import ./helpers { sold, two_days }
+import ./orders { OrderLine }
+import ./periods { Period }
+
+fn reasons_for(lines: [OrderLine]) -> Text { reasons(Bridge(lines, two_days)) }
+
+test "each cause is called what happened, whichever way it went" {
+  before: List<OrderLine> = [sold(0, :kenya, 5, 300), sold(0, :house, 5, 100)]
+  expect reasons_for(before + [sold(1, :kenya, 5, 320), sold(1, :house, 5, 100)])
+    == "We gained $1.00 from higher prices."
+  expect reasons_for(before + [sold(1, :kenya, 5, 280), sold(1, :house, 5, 100)])
+    == "We lost $1.00 to lower prices."
+  expect reasons_for(before + [sold(1, :kenya, 6, 300), sold(1, :house, 6, 100)])
+    == "We gained $4.00 from more units."
+  expect reasons_for(before + [sold(1, :kenya, 4, 300), sold(1, :house, 4, 100)])
+    == "We lost $4.00 to fewer units."
+  expect reasons_for(before + [sold(1, :kenya, 8, 300), sold(1, :house, 2, 100)])
+    == "We gained $6.00 from a shift toward dearer products."
+  expect reasons_for(before + [sold(1, :kenya, 2, 300), sold(1, :house, 8, 100)])
+    == "We lost $6.00 to a shift toward cheaper products."
+  expect reasons_for([sold(1, :chai, 2, 100)]) == "We gained $2.00 from added products."
+  expect reasons_for(before) == "We lost $20.00 to dropped products."
+}
+
+test "the cautions give each period's own length and daily revenue, and the days that they share" {
+  question = Question {
+    base: Period { first: 0, last: 3 },
+    comparison: Period { first: 3, last: 4 },
+  }
+
+  bridge =
+    Bridge([sold(0, :house, 6, 100), sold(3, :house, 2, 100), sold(4, :house, 8, 100)], question)
+  expect cautions(question).map(it => "{it.title(question)} {it.detail(question, bridge)}") == [
+    "Unequal periods: 4 days against 2. Length alone moves volume. "
+      + "Per day, revenue went from $2.00 to $5.00.",
+    "The periods share 1 day. Orders in that time count in both.",
+  ]
+}
 
 test "a rise names its gains first" {
   bridge = Bridge([sold(0, :house, 10, 100), sold(1, :house, 20, 90)], two_days)
