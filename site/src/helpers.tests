@@ -36,3 +36,8 @@ pub fn shown_dates(tab: BrowserTab) -> List<Text> { tab.texts(css(".dates")) }
 pub fn shown_amounts(tab: BrowserTab) -> List<Text> { tab.texts(css(".step .amount")) }
 
 pub fn click_segment(tab: BrowserTab, name: Str) { tab.click(css(".segment .name", text: name)) }
+
+pub fn cents(shown: Str) -> Int {
+  digits = shown.replace("−", "-").replace("$", "").replace(",", "").replace(".", "")
+  digits.to_int() else panic("{shown} isn't an amount")
+}

@@ -1,10 +1,102 @@
-import test_tabs { open_tab }
+import test_tabs { css, open_tab }
+import ./catalog { Category, Channel, Region }
+import ./helpers { cents, click_segment, shown_amounts, shown_dates, sold, two_days }
+import ./orders { Filter, OrderLine }
 
-with test_tabs
+// The West's four continuing products go from 50 units, at an average of $15, to 100.
+const order_lines = [
+  sold(0, :kenya, 10, 30_00),
+  sold(1, :kenya, 32, 31_00),
+  sold(0, :house, 20, 10_00),
+  sold(1, :house, 38, 9_50),
+  sold(0, :chai, 10, 6_00),
+  sold(1, :chai, 10, 6_10),
+  sold(0, :pouches, 10, 19_00),
+  sold(1, :pouches, 20, 19_25),
+  sold(0, :moka, 2, 40_00),
+  sold(1, :rwanda, 3, 25_05),
+  OrderLine { ..sold(1, :kenya, 99, 1_00), region: :south },
+]
+
+const west = Question { ..two_days, filter: Filter { regions: [:west] } }
+
+fn rows_of(sheet: Str) -> List<List<Text>> {
+  csv.rows(sheet, ',') catch e { panic("the sheet can't be read: {e}") }
+}
+
+test "a whole summary is as it was worked out by hand" {
+  expect summary(west, Bridge(order_lines, west)).lines() == [
+    "Revenue rose $1,044.15: $830.00 → $1,874.15. We gained $750.00 from more units, $280.00 from "
+      + "a shift toward dearer products, $75.15 from added products and $19.00 from higher prices. "
+      + "We lost $80.00 to dropped products.",
+    "",
+    "Base period: Jan 1, 2025",
+    "Comparison period: Jan 2, 2025",
+    "West · All channels · All categories",
+    "",
+    "Price: +$19.00, led by Kenya Nyeri (+$32.00), Steeping Pouches (+$5.00), Masala Chai (+$1.00)",
+    "Volume: +$750.00, led by Kenya Nyeri (+$330.00), House Blend (+$270.00), "
+      + "Steeping Pouches (+$150.00)",
+    "Mix: +$280.00, led by Kenya Nyeri (+$180.00), Masala Chai (+$90.00), House Blend (+$10.00)",
+    "Added: +$75.15, led by Rwanda Huye (+$75.15)",
+    "Dropped: −$80.00, led by Moka Pot (−$80.00)",
+  ]
+}
+
+test "a whole spreadsheet is as it was worked out by hand" {
+  sheet = spreadsheet(west, Bridge(order_lines, west))
+  expect sheet.starts_with("\u{feff}")
+  expect rows_of(sheet).map(it => it.join("|")) == [
+    "Base period: Jan 1, 2025||||",
+    "Comparison period: Jan 2, 2025||||",
+    "West · All channels · All categories||||",
+    "Step|Product|Category|Amount|Evidence",
+    "Base|Kenya Nyeri|Single origins|300.00|10 units at $30.00",
+    "Base|House Blend|Blends|200.00|20 units at $10.00",
+    "Base|Steeping Pouches|Cold brew|190.00|10 units at $19.00",
+    "Base|Moka Pot|Brewing gear|80.00|2 units at $40.00",
+    "Base|Masala Chai|Tea|60.00|10 units at $6.00",
+    "Price|Kenya Nyeri|Single origins|32.00|$30.00 → $31.00 on 32 units",
+    "Price|Steeping Pouches|Cold brew|5.00|$19.00 → $19.25 on 20 units",
+    "Price|Masala Chai|Tea|1.00|$6.00 → $6.10 on 10 units",
+    "Price|House Blend|Blends|-19.00|$10.00 → $9.50 on 38 units",
+    "Volume|Kenya Nyeri|Single origins|330.00|10 → 32 units",
+    "Volume|House Blend|Blends|270.00|20 → 38 units",
+    "Volume|Steeping Pouches|Cold brew|150.00|10 → 20 units",
+    "Mix|Kenya Nyeri|Single origins|180.00|Share 20.0% → 32.0%, at $30.00",
+    "Mix|Masala Chai|Tea|90.00|Share 20.0% → 10.0%, at $6.00",
+    "Mix|House Blend|Blends|10.00|Share 40.0% → 38.0%, at $10.00",
+    "Added|Rwanda Huye|Single origins|75.15|3 units at $25.05",
+    "Dropped|Moka Pot|Brewing gear|-80.00|2 units at $40.00",
+    "Comparison|Kenya Nyeri|Single origins|992.00|32 units at $31.00",
+    "Comparison|Steeping Pouches|Cold brew|385.00|20 units at $19.25",
+    "Comparison|House Blend|Blends|361.00|38 units at $9.50",
+    "Comparison|Rwanda Huye|Single origins|75.15|3 units at $25.05",
+    "Comparison|Masala Chai|Tea|61.00|10 units at $6.10",
+  ]
+}
+
+test "whatever is taken away names just the choices that it was filtered by" (filter: Filter) {
+  question = Question { ..two_days, filter }
+  bridge = Bridge(order_lines, question)
+  found: List<Text> = [
+    summary(question, bridge).lines()[4],
+    rows_of(spreadsheet(question, bridge))[2][0],
+  ]
+  for scope in found {
+    expect Region.all.all(it => scope.contains(it.label) == filter.regions.has(it))
+    expect Channel.all.all(it => scope.contains(it.label) == filter.channels.has(it))
+    expect Category.all.all(it => scope.contains(it.label) == filter.categories.has(it))
+    expect scope.contains("All regions") == filter.regions.is_empty()
+    expect scope.contains("All channels") == filter.channels.is_empty()
+    expect scope.contains("All categories") == filter.categories.is_empty()
+  }
+}
 
 const unequal = "/?base=2025-04-01_2025-06-30&comparison=2026-05-01_2026-06-30"
 
-test "the summary that's copied has the result, its periods and the leading products" {
+test "the summary that's copied has the result, its periods and the leading products"
+    with test_tabs {
   tab = open_tab("/")
   tab.click("Copy summary")
   copied = tab.copied() else ""
@@ -18,7 +110,7 @@ test "the summary that's copied has the result, its periods and the leading prod
   expect tab.is_visible("The summary is copied.")
 }
 
-test "the spreadsheet's rows add up to the waterfall's steps" {
+test "the spreadsheet's rows add up to the waterfall's steps" with test_tabs {
   tab = open_tab("/")
   tab.click("Download CSV")
   sheet = tab.downloads()[0].text()
@@ -31,10 +123,45 @@ test "the spreadsheet's rows add up to the waterfall's steps" {
   expect totals == [485956_77, 17746_55, -19603_70, -28737_53, 22962_53, -22313_34, 456011_28]
 }
 
-test "the flag on unequal periods goes with whatever is taken away" {
+test "the flag on unequal periods goes with whatever is taken away" with test_tabs {
   tab = open_tab(unequal)
   tab.click("Copy summary")
   tab.click("Download CSV")
   expect (tab.copied() else "").contains("Unequal periods: 91 days against 61.")
   expect tab.downloads()[0].text().contains("Unequal periods: 91 days against 61.")
+}
+
+test "after a change of period and filters, the summary says what the screen does" with test_tabs {
+  set_time_limit(120s)
+  tab = open_tab("/")
+  tab.press_in("Base period", "left")
+  for name in ["West", "South", "Grocery", "Tea"] { click_segment(tab, name) }
+  tab.click("Copy summary")
+  copied = tab.copied() else ""
+  [result, _, base, comparison, scope, caution, ..] = copied.lines() else panic("it's too short")
+  (amounts, dates) = (shown_amounts(tab), shown_dates(tab))
+  (headline, reasons) = (tab.texts(css(".result h2"))[0], tab.texts(css(".reasons"))[0])
+  expect result == "{headline}: {amounts[0]} → {amounts[6]}. {reasons}"
+  expect base == "Base period: {dates[0]}" and comparison == "Comparison period: {dates[1]}"
+  expect scope == "South, West · Grocery · Tea"
+  expect caution == tab.texts(css(".caution p"))[0]
+}
+
+test "after a change of filters, the spreadsheet has each step's ranking from the screen"
+    with test_tabs {
+  set_time_limit(120s)
+  tab = open_tab("/")
+  for name in ["West", "Online", "Single origins"] { click_segment(tab, name) }
+  tab.click("Download CSV")
+  rows = rows_of(tab.downloads()[0].text())
+  expect rows[2][0] == "West · Online · Single origins"
+  expect rows[4..].all(row => row[2] == "Single origins")
+  for step in Step.all {
+    tab.click(css(".step.{step.name}"))
+    exported = rows.filter(row => row[0] == step.label)
+    expect not exported.is_empty()
+    expect exported.map(row => "{row[1]} {row[4]}") == tab.texts(css(".ranking .product"))
+    expect exported.map(row => cents(row[3]))
+      == tab.texts(css(".ranking td .amount")).map(it => cents(it))
+  }
 }

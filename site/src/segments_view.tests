@@ -1,12 +1,7 @@
 import test_tabs { css, open_tab }
-import ./helpers { click_segment, shown_amounts }
+import ./helpers { cents, click_segment, shown_amounts }
 
 with test_tabs
-
-fn cents(shown: Str) -> Int {
-  digits = shown.replace("−", "-").replace("$", "").replace(",", "").replace(".", "")
-  digits.to_int() else panic("{shown} isn't an amount")
-}
 
 test "clicks narrow the result, and each list goes by the other lists' filters" {
   set_time_limit(120s)
