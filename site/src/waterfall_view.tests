@@ -1,4 +1,5 @@
 import test_tabs { BrowserTab, css, open_tab, wait }
+import ./helpers { cents, shown_amounts }
 
 with test_tabs
 
@@ -37,4 +38,96 @@ test "each bar is drawn between the right amounts on the axis" {
     expect (ticks[0].y - bars[at].y - (top - 420.0) * pixels_a_thousand).abs() < 1.5
     expect (bars[at].height - (top - bottom) * pixels_a_thousand).abs() < 1.0
   }
+}
+
+// There's a screen for each kind of axis. `low` and `high` are its first and last ticks, in
+// dollars.
+table Screen | low: F64   | high: F64   | ticks: Str                         | address: Str {
+  cut        | 420_000.0  | 500_000.0   | "$420k $440k $460k $480k $500k"    | "/"
+  from_zero  | 0.0        | 500_000.0   | "$0 $100k $200k $300k $400k $500k" | "/?base=2026-10-01_2026-10-31&comparison=2025-10-01_2025-12-31"
+  below_zero | -500_000.0 | 1_500_000.0 | "−$500k $0 $500k $1M $1.5M"        | "/?base=2026-03-01_2026-03-07&comparison=2025-01-01_2025-12-31"
+}
+
+// A bar is never drawn shorter than this many pixels, so that it can be seen.
+const shortest_bar = 2.0
+
+fn Screen.open(self, width: Int) -> BrowserTab {
+  tab = open_tab(@address)
+  tab.resize(width, 900)
+  wait(1s)
+  tab
+}
+
+// Each bar's lower and upper end, in dollars from the axis's start, going by the printed amounts.
+fn Screen.bar_ends(self, tab: BrowserTab) -> List<(F64, F64)> {
+  dollars = shown_amounts(tab).map(it => F64(cents(it)) / 100.0)
+  List.filled_by(7, at => {
+    from = if at is 0 | 6 { 0.0 } else { dollars[..at].sum() }
+    to = from + dollars[at]
+    (max(min(from, to) - @low, 0.0), max(from, to) - @low)
+  })
+}
+
+fn is_near(pixels: F64, expected: F64) -> Bool { (pixels - expected).abs() < 0.25 }
+
+test "upright, each bar lies between its amounts on any kind of axis" {
+  set_time_limit(120s)
+  screen = each(Screen.cut, :from_zero, :below_zero)
+  tab = screen.open(1440)
+  expect tab.texts(css(".tick")).join(" ") == screen.ticks
+  ticks = tab.bounding_boxes(css(".tick")).map(it => it.y + it.height)
+  length = ticks[0] - ticks[ticks.size - 1]
+  for at, tick in ticks {
+    expect is_near(ticks[0] - tick, length * F64(at) / F64(ticks.size - 1))
+  }
+
+  scale = length / (screen.high - screen.low)
+  (bars, amounts) =
+    (tab.bounding_boxes(css(".step .bar")), tab.bounding_boxes(css(".step .amount")))
+  for at, (bottom, top) in screen.bar_ends(tab) {
+    expect is_near(ticks[0] - bars[at].y, top * scale)
+    expect is_near(bars[at].height, max((top - bottom) * scale, shortest_bar))
+    expect is_near(amounts[at].y + amounts[at].height, bars[at].y)
+    expect at == 0 or bars[at].x > bars[at - 1].x + bars[at - 1].width
+  }
+}
+
+test "on a phone, the bars lie on their side and share one scale, on any kind of axis" {
+  set_time_limit(120s)
+  screen = each(Screen.cut, :from_zero, :below_zero)
+  tab = screen.open(360)
+  (bars, ends) = (tab.bounding_boxes(css(".step .bar")), screen.bar_ends(tab))
+  (names, amounts) =
+    (tab.bounding_boxes(css(".step .name")), tab.bounding_boxes(css(".step .amount")))
+
+  // There are no ticks here, so the last bar sets the scale.
+  track = tab.bounding_box(css(".step.comparison .track"))
+  scale = (bars[6].x + bars[6].width - track.x) / ends[6].1
+  expect bars.any(bar => bar.x + bar.width > track.x + 0.9 * track.width)
+  for at, (left, right) in ends {
+    (name, bar, amount) = (names[at], bars[at], amounts[at])
+    expect is_near(bar.x - track.x, left * scale)
+    expect is_near(bar.width, max((right - left) * scale, shortest_bar))
+
+    // Each is on a row of its own, between its name and its amount.
+    expect at == 0 or bar.y > bars[at - 1].y + bars[at - 1].height
+    expect name.x + name.width <= bar.x and bar.x + bar.width <= amount.x
+    expect [name, amount].all(it => it.y < bar.y < bar.y + bar.height < it.y + it.height)
+  }
+}
+
+test "the totals are marked as cut, and the caption says so, just when the axis starts above zero" {
+  set_time_limit(120s)
+  screen = each(Screen.cut, :from_zero, :below_zero)
+  tab = screen.open(360)
+  expect tab.count(css(".bar.cut")) == if screen.low > 0.0 { 2 } else { 0 }
+  expect tab.has_text(css("figcaption"), "The axis starts at") == (screen.low > 0.0)
+}
+
+test "a cause's bar is marked as a gain, a loss or neither" {
+  set_time_limit(120s)
+  tab = open_tab(Screen.below_zero.address)
+  expect tab.texts(css(".step:has(.bar.up)")) == ["Volume +$1,660,779.11", "Added +$71,508.91"]
+  expect tab.texts(css(".step:has(.bar.down)")) == ["Price −$101,580.36", "Mix −$2,195.92"]
+  expect tab.texts(css(".step:has(.bar.flat)")) == ["Dropped $0.00"]
 }
