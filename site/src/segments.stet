@@ -140,7 +140,7 @@ pub proof fn a_click_shows_its_change(
     == Bridge(lines, Question { ..question, filter }).change()
 
   alone = only(dimension.segments()[at], question.filter)
-  prove filter == alone by { cases dimension }
+  prove filter == alone
 }
 
 // The names that a filter lets through. A list with no choices lets them all through.

@@ -9,11 +9,6 @@ proof fn revenue_splits(lines: [OrderLine], period: Period, filter: Filter, dime
     earlier = lines[..lines.size - 1]
     revenue_splits(earlier, period, filter, dimension)
     counted_once(line, line.units * line.price, period, filter, dimension)
-    prove every it: Filter {
-      revenue_in(lines, period, it)
-        == revenue_in(earlier, period, it)
-          + if is_counted(line, period, it) { line.units * line.price } else { 0 }
-    }
   }
 }
 

@@ -17,7 +17,11 @@ proof fn mix_is_near(mix: Int, sales: Sales, earlier: Sales, later: Sales, pool:
   (units, scale) = (sales.base.units, pool.base.units * pool.base.units)
   price_error = at_base_price * units - sales.comparison.units * sales.base.revenue
   worth_error = worth * scale - scaled_worth(sales, pool)
+
+  // The products that came earlier cancel out of the running total.
   prove scaled_worth(later, pool) == scaled_worth(earlier, pool) + scaled_worth(sales, pool)
+
+  // That leaves only its two roundings, which come to less than a cent.
   prove -scale < worth_error < scale
   errors_add_up(price_error, units, worth_error, scale)
 }
