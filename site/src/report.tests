@@ -165,3 +165,11 @@ test "after a change of filters, the spreadsheet has each step's ranking from th
       == tab.texts(css(".ranking td .amount")).map(it => cents(it))
   }
 }
+
+test "the flag on periods that overlap goes with whatever is taken away" {
+  question = Question { ..west, comparison: west.base }
+  bridge = Bridge(order_lines, question)
+  flag = "The periods share 1 day. Orders in that time count in both."
+  expect summary(question, bridge).lines()[5] == flag
+  expect rows_of(spreadsheet(question, bridge))[3][0] == flag
+}

@@ -42,3 +42,14 @@ test "with no orders there's advice in place of a chart" {
   tab.click("All regions")
   expect tab.is_visible("Revenue rose $64.80") and tab.count(css(".step")) == 7
 }
+
+test "the flag on unequal periods lies between the headline and the chart, on any screen" {
+  set_time_limit(120s)
+  tab = open_tab("/?base=2025-10-01_2025-10-31")
+  for width in [360, 1024, 1440] {
+    tab.resize(width, 900)
+    (headline, flag) = (tab.bounding_box(css(".result h2")), tab.bounding_box(css(".caution b")))
+    expect headline.y + headline.height <= flag.y
+    expect flag.y + flag.height <= tab.bounding_box(css(".waterfall")).y
+  }
+}

@@ -116,3 +116,10 @@ test "a second finger takes over, and the first one's drag is dropped" {
   tab.finger_up(finger: 2)
   expect shown_dates(tab) == [opening_dates[0], "Jan 1 – Jan 31, 2025"]
 }
+
+test "a right click on a lane picks nothing" {
+  tab = open_tab("/")
+  point_at_date(tab, "Base period", "2025-02-15")
+  tab.right_click("Base period")
+  expect shown_dates(tab) == opening_dates
+}
