@@ -27,3 +27,13 @@ test "random use doesn't break the page" {
   set_time_limit(120s)
   open_tab("/").run_random_steps(60)
 }
+
+test "whatever is colored as a gain has a plus sign, and as a loss a minus" {
+  tab = open_tab("/")
+  for panel in [".filters", ".result", ".ranking"] {
+    for (tone, sign) in [(".up", "+"), (".down", "−")] {
+      figures = tab.texts(css("{panel} :is({tone} .amount, .amount{tone}, .percent{tone})"))
+      expect not figures.is_empty() and figures.all(it => it.starts_with(sign))
+    }
+  }
+}

@@ -1,5 +1,5 @@
 import test_tabs { BrowserTab, css, open_tab }
-import ./helpers { shown_amounts }
+import ./helpers { cents, shown_amounts }
 
 with test_tabs
 
@@ -49,4 +49,20 @@ test "a table that was sorted by name is back in rank order for the next step" {
 test "a step with no products says so" {
   tab = open_tab("/?base=2026-10-01_2026-12-31")
   expect tab.is_visible("No product adds to this step.")
+}
+
+test "the products' bars share a scale, with losses left of zero and gains right of it" {
+  set_time_limit(120s)
+  tab = open_tab("/")
+  amounts = tab.texts(css(".ranking td .amount")).map(it => F64(cents(it)))
+  (loss, gain) = (amounts[0], amounts[amounts.size - 1])
+  expect loss < 0.0 < gain
+
+  track = tab.bounding_boxes(css(".ranking .meter"))[0]
+  bars = tab.bounding_boxes(css(".ranking .meter span"))
+  scale = track.width / (gain - loss)
+  for at, amount in amounts {
+    expect (bars[at].x - track.x - (min(amount, 0.0) - loss) * scale).abs() < 0.25
+    expect (bars[at].width - amount.abs() * scale).abs() < 0.25
+  }
 }

@@ -1,5 +1,7 @@
 import test_tabs { css, open_blank_tab, open_tab }
 import ./helpers { brush_over, point_at_date, shown_amounts, shown_dates, start_brushing }
+import ./orders { Filter }
+import ./sample
 
 with test_tabs
 
@@ -122,4 +124,14 @@ test "a right click on a lane picks nothing" {
   point_at_date(tab, "Base period", "2025-02-15")
   tab.right_click("Base period")
   expect shown_dates(tab) == opening_dates
+}
+
+test "each lane draws the curve of the orders that pass the filter" {
+  set_time_limit(120s)
+  tab = open_tab("/")
+  helpers.click_segment(tab, "West")
+  west = trend.smoothed(trend.daily_revenue(sample.order_lines(), Filter { regions: [:west] }))
+  for side in Side.all {
+    expect tab.attribute(css(".lane.{side.name} .whole"), "points") == trend.outline(west, all_days)
+  }
 }

@@ -131,3 +131,19 @@ test "a cause's bar is marked as a gain, a loss or neither" {
   expect tab.texts(css(".step:has(.bar.down)")) == ["Price −$101,580.36", "Mix −$2,195.92"]
   expect tab.texts(css(".step:has(.bar.flat)")) == ["Dropped $0.00"]
 }
+
+// The lines are pseudo-elements, which can't be measured, so this reads the style that places them.
+test "the line to the next bar leaves from the top of a gain, and from the bottom of a loss" {
+  tab = open_tab("/")
+  for (step, edge) in [
+    ("base", "end"), ("price", "end"), ("volume", "start"), ("dropped", "start"),
+  ] {
+    style = tab.attribute(css(".step.{step}"), "style") else panic("it has a style")
+    expect percent_in(style, "level") == percent_in(style, edge)
+  }
+}
+
+fn percent_in(style: Str, property: Str) -> Text {
+  rest = style.cut_text("--{property}:").1 else panic("there's no {property} in {style}")
+  rest.cut('%').0
+}
