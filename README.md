@@ -30,31 +30,45 @@ The brief leaves the formulas open, so these are this page's choices. The first 
 | Dropped | minus its revenue, if it sold only in the base period |
 
 - Mix goes by share, so products that all grow alike have none. The cost is that one product's effects needn't add up to its own change. Those of all the products do.
-- Amounts are whole cents. Rounding can leave a cent of mix on a product whose exact mix is zero.
+- Amounts are whole cents. Rounding can leave a cent of mix on a product whose exact mix is zero. Such cents count in the step, which is then called a shift like any other.
 - A discount moves a price, and so does a shift between channels.
 - Unequal periods are flagged, and never rescaled. Periods may overlap, which is flagged too, and a shared day counts in both.
 
 ## Its rules
 
-**Proved,** for any order lines, periods and filter, unless a sum overflows, which panics:
+**Proved,** for any order lines, periods and filter. The proofs don't rule out a panic, which is what a sum that overflows causes.
 
-- The five steps add up to the change in the order lines' revenue, to the cent (`bridge.stet`).
-- A product sold in only one period has no price, volume or mix effect, and one sold in both is neither added nor dropped (`bridge.stet`).
-- The caution about unequal lengths is raised exactly when the lengths differ (`verdict.stet`). That it's shown beside the result, and in the summary and the CSV, is only tested.
-- Given a product's units and revenue, its price effect is the formula's to the nearest cent, and its volume effect is less than a cent off. Each is zero if that price or those units didn't change (`steps.stet`).
-- A step's ranking is in order, and adds up to the step (`ranking.stet`).
-- In cents, each bar is as long as its amount, and each step starts where the bar before it ends (`waterfall.stet`).
+Of the split that the page shows (`bridge.stet`):
 
-**Only tested:**
+- The five steps add up to the change in the order lines' revenue, to the cent, and each step is the sum of its products' amounts.
+- Each product has the units and revenue of its own lines. A line counts if its day is in the period, ends included, and it matches a choice in every list that has any.
+- A product sold in only one period has no price, volume or mix effect, and all its revenue is added or dropped. One sold in both is neither added nor dropped.
+- A product sold in both follows the formulas above: price to the nearest cent, volume to less than a cent, and mix to less than a cent and a half. The average price and the shares are those of just such products. The whole volume step is less than a cent off too, but in price and mix the products' rounding can add up.
+- A gain or a loss is put down to a product's price, or its units, only if they moved that way. It has no mix if neither its units nor those products' total changed.
 
-- Which lines a period or a filter lets through, and which amount goes by each step's name. The claims share those definitions with the code.
-- That each product gets its own lines' revenue, that its mix is within a cent and a half of the formula, and that it's ranked once.
-- The changes beside the filters' names, the timeline's curve, snapping, and the address.
-- All that's written, drawn and exported, and every gesture. Page tests read back the figures and measure the bars.
+Of the rest:
+
+- The change beside a filter's name is the one that the waterfall gets with that name as its list's only choice, whatever the other lists hold. The changes of several chosen names add up to the waterfall's (`segments.stet`).
+- The cautions are raised exactly when the lengths differ, and when the periods share a day (`verdict.stet`).
+- A step's ranking has each product with a part in it just once, at its own amount. It's in order, and adds up to the step (`ranking.stet`).
+- In cents, each bar is as long as its amount, each step starts where the bar before it ends, and the last ends level with the comparison. Every bar ends within the axis (`waterfall.stet`).
+- Each day's revenue on the timeline, before it's smoothed, is that of its lines under the filter (`trend.stet`).
+
+The claims go by `ledger.stet` and `formulas.stet`, which say again which lines count and what the formulas are. Those call none of the code's functions, and have to stay that way. They do share the catalog's table of categories with it.
+
+**Only tested,** since the proofs stop at amounts in cents:
+
+- That the page asks about the periods and filter that were chosen, and shows each amount under the right name, with the right sign and color.
+- The words for each cause in both directions, and that the cautions are shown beside the result.
+- The summary and the CSV. Both are compared whole with a case worked by hand, and with the screen under a filter.
+- Where the bars are drawn. They're measured upright and on their side, on axes that are cut, start at zero or go below it. Of the lines between them, only the level given to the style sheet is read back.
+- The timeline's smoothing and outline, the gestures and the address. `brush.stet` and `periods.stet` prove a few things about a drag, such as that the edge that isn't held stays put, but not where it snaps to.
+
+**Checked at run time,** wherever the compiler can't tell: that a period runs forward within the two years, and that a line has at least one unit and no negative price.
 
 ## The code
 
-It's all in `site/src`. The files named above, with `orders`, `periods`, `brush` and `segments`, have the rules, and no vars or views. `story` and `sample` make up the data, `dashboard` has the state, and `app` puts the views together.
+It's all in `site/src`. The files named above, with `orders` and `steps`, have the rules, and no vars or views. Their longer lemmas are in `site/src/proofs`. `story` and `sample` make up the data, `dashboard` has the state, and `app` puts the views together.
 
 The page uses Stet's look, icons, data table, menus, popovers, dialog and toasts. It leaves these parts:
 
