@@ -173,3 +173,11 @@ test "the flag on periods that overlap goes with whatever is taken away" {
   expect summary(question, bridge).lines()[5] == flag
   expect rows_of(spreadsheet(question, bridge))[3][0] == flag
 }
+
+test "a product that gained isn't said to lead a loss" with test_tabs {
+  tab = open_tab("/?only=cold")
+  tab.click("Copy summary")
+
+  // The step's other product, Cold Brew Concentrate, gained $395.97.
+  expect (tab.copied() else "").lines()[7] == "Volume: −$177.50, led by Steeping Pouches (−$573.47)"
+}
