@@ -1,5 +1,5 @@
 import test_tabs { css, open_tab }
-import ./catalog { Category, Channel, Region }
+import ./catalog { Category, Channel, Product, Region }
 import ./helpers { cents, click_segment, shown_amounts, shown_dates, sold, two_days }
 import ./orders { Filter, OrderLine }
 
@@ -180,4 +180,33 @@ test "a product that gained isn't said to lead a loss" with test_tabs {
 
   // The step's other product, Cold Brew Concentrate, gained $395.97.
   expect (tab.copied() else "").lines()[7] == "Volume: −$177.50, led by Steeping Pouches (−$573.47)"
+}
+
+type FewUnits = Int where 1 <= it <= 9
+
+// A product's units and price in each period, if it sold then.
+data Drawn { before: (FewUnits, u8)?, after: (FewUnits, u8)? }
+
+test "each step is led by the three products that pushed it hardest, or as many as did" (
+  drawn: List<Drawn>,
+) {
+  var lines = List<OrderLine>()
+  for at, sales in drawn {
+    product = Product.all[at % Product.all.size]
+    if sales.before is some((units, price)) { lines.push(sold(0, product, units, price)) }
+    if sales.after is some((units, price)) { lines.push(sold(1, product, units, price)) }
+  }
+
+  bridge = Bridge(lines, two_days)
+  written = summary(two_days, bridge)
+  for step in causes {
+    line = written.lines().last_where(it => it.starts_with(step.label)) else panic("it's missing")
+    pushes =
+      Map.of(Product.all, it => (it, bridge.of(it).amount(step) * bridge.amount(step).sign()))
+    named = Product.all.filter(it => line.contains(it.label))
+    expect named.size == min(3, pushes.count((_, push) => push > 0))
+    for leader in named {
+      expect pushes.all((other, push) => named.has(other) or push <= pushes[leader])
+    }
+  }
 }
