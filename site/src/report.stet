@@ -35,7 +35,10 @@ pub fn summary(question: Question, bridge: Bridge) -> Text {
 }
 
 fn step_line(bridge: Bridge, step: Step) -> Text {
-  var leaders = rank(bridge, step).map(it => "{it.product.label} ({signed_money(it.amount)})")
+  // The ranking also has the products that pushed against the step, and those didn't lead it.
+  var leaders = rank(bridge, step)
+    .filter(it => it.amount.sign() == bridge.amount(step).sign())
+    .map(it => "{it.product.label} ({signed_money(it.amount)})")
   leaders.truncate(products_named)
   total = "{step.label}: {signed_money(bridge.amount(step))}"
   if leaders.is_empty() { total } else { "{total}, led by {leaders.join(", ")}" }
