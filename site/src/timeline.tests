@@ -135,3 +135,18 @@ test "each lane draws the curve of the orders that pass the filter" {
     expect tab.attribute(css(".lane.{side.name} .whole"), "points") == trend.outline(west, all_days)
   }
 }
+
+const black_fridays = "/?base=2025-11-24_2025-11-30&comparison=2026-11-23_2026-11-29"
+
+test "a hand that slips on a week's edge doesn't turn it into a month" {
+  tab = open_tab(black_fridays)
+  brush_over(tab, "Base period", "2025-11-24", each("2025-11-23", "2025-11-26"))
+  expect shown_dates(tab)[0] == "Nov 24 – Nov 30, 2025"
+}
+
+test "on a phone, an edge that's pulled to the left doesn't go to the right" {
+  tab = open_tab("/")
+  tab.resize(360, 800)
+  brush_over(tab, "Base period", "2025-10-19", "2025-10-17")
+  expect shown_dates(tab) == opening_dates
+}
