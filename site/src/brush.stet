@@ -55,6 +55,17 @@ pub fn Drag.to(self, day: Day) -> Period {
   claim if @grip == :end { result.first == @period.first }
   claim if @grip == :outside { result.has(@from) and result.has(day) }
 
+  // The one that's held goes where the pointer takes it. By days, that's exact.
+  claim if @grip == :start { follows(result.first - @period.first, day - @from) }
+  claim if @grip == :end { follows(result.last - @period.last, day - @from) }
+  claim if @grip == :start and @snap == :day {
+    result.first == max(0, min(@period.first + day - @from, @period.last))
+  }
+
+  claim if @grip == :end and @snap == :day {
+    result.last == max(@period.first, min(@period.last + day - @from, day_count - 1))
+  }
+
   match @grip {
     :start => Period { ..@period, first: @snap.around(min(day + @snap.pull, @period.last)).first }
     :end => Period { ..@period, last: @snap.around(max(day - @snap.pull, @period.first)).last }
@@ -64,6 +75,12 @@ pub fn Drag.to(self, day: Day) -> Period {
       last: @snap.around(max(@from, day)).last,
     }
   }
+}
+
+// An edge stays put, or else ends up nearer to where it was dragged than it began. So it never goes
+// against the pointer, or twice as far.
+spec fn follows(edge_move: Int, pointer_move: Int) -> Bool {
+  edge_move == 0 or 0 < edge_move < 2 * pointer_move or 2 * pointer_move < edge_move < 0
 }
 
 fn Snap.count_between(self, from: Day, to: Day) -> Int {
