@@ -2,11 +2,11 @@
 import time
 import ./periods { Day, Period, date_of, day_count, nearest_day }
 
-// What a drag snaps to. An edge goes to the nearest boundary, which is at most `pull` days away.
-pub table Snap | label: Str | pull: Size {
-  month        | "Months"   | 15
-  week         | "Weeks"    | 3
-  day          | "Days"     | 0
+// What a drag snaps to.
+pub table Snap | label: Str {
+  month        | "Months"
+  week         | "Weeks"
+  day          | "Days"
 }
 
 // The month, the week from Monday, or the day that has this day in it.
@@ -46,14 +46,15 @@ pub fn grip_at(period: Period, day: Day, reach: Int) -> Grip {
 // `period` is as it was when the pointer went down on the day `from`.
 pub data Drag { period: Period, grip: Grip, from: Day, snap: Snap }
 
-pub fn Drag.to(self, day: Day) -> Period {
+// The pointer may have left the lane, so `day` can be outside the two years.
+pub fn Drag.to(self, day: Int) -> Period {
   // Unless it goes by whole months, moving a period never changes its length.
   claim if @grip == :middle and @snap != :month { result.days() == @period.days() }
 
   // The edge that isn't held stays where it is.
   claim if @grip == :start { result.last == @period.last }
   claim if @grip == :end { result.first == @period.first }
-  claim if @grip == :outside { result.has(@from) and result.has(day) }
+  claim if @grip == :outside { result.has(@from) and result.has(nearest_day(day)) }
 
   // The one that's held goes where the pointer takes it. By days, that's exact.
   claim if @grip == :start { follows(result.first - @period.first, day - @from) }
@@ -66,15 +67,34 @@ pub fn Drag.to(self, day: Day) -> Period {
     result.last == max(@period.first, min(@period.last + day - @from, day_count - 1))
   }
 
+  (travel, pointed_at) = (day - @from, nearest_day(day))
   match @grip {
-    :start => Period { ..@period, first: @snap.around(min(day + @snap.pull, @period.last)).first }
-    :end => Period { ..@period, last: @snap.around(max(day - @snap.pull, @period.first)).last }
-    :middle => moved(@period, @snap, @snap.count_between(@from, day))
+    :start => Period { ..@period, first: @snap.first_near(@period.first + travel, @period) }
+    :end => Period { ..@period, last: @snap.last_near(@period.last + travel, @period) }
+    :middle => moved(@period, @snap, @snap.count_between(@from, pointed_at))
     :outside => Period {
-      first: @snap.around(min(@from, day)).first,
-      last: @snap.around(max(@from, day)).last,
+      first: @snap.around(min(@from, pointed_at)).first,
+      last: @snap.around(max(@from, pointed_at)).last,
     }
   }
+}
+
+// An edge snaps to where it began as well as to the boundaries, so that a slip of the hand doesn't
+// lose exact dates.
+fn Snap.first_near(self, wanted: Int, period: Period) -> Day {
+  unit = @around(wanted.clamp(0, period.last))
+  best = nearer(wanted, period.first, unit.first)
+  if unit.last < period.last { nearer(wanted, best, unit.last + 1) } else { best }
+}
+
+fn Snap.last_near(self, wanted: Int, period: Period) -> Day {
+  unit = @around(wanted.clamp(period.first, day_count - 1))
+  best = nearer(wanted, period.last, unit.last)
+  if unit.first > period.first { nearer(wanted, best, unit.first - 1) } else { best }
+}
+
+fn nearer(wanted: Int, favorite: Day, other: Day) -> Day {
+  if (other - wanted).abs() < (favorite - wanted).abs() { other } else { favorite }
 }
 
 // An edge stays put, or else ends up nearer to where it was dragged than it began. So it never goes

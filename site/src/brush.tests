@@ -21,6 +21,24 @@ test "an edge goes to the nearest boundary, and stops at the other edge" {
   expect dragged(spring, :day, "2025-05-30", "2025-01-01") == "Mar 1, 2025"
 }
 
+test "an edge ends on the nearest day that it may, which is a boundary or where it began" (
+  period: Period,
+  from: Day,
+  to: Day,
+  snap: Snap,
+) {
+  days = List.filled_by(day_count, nearest_day)
+  firsts = days.filter(it => it <= period.last and snap.around(it).first == it)
+  lasts = days.filter(it => it >= period.first and snap.around(it).last == it)
+  for (before, after, boundaries) in [
+    (period.first, Drag { period, grip: :start, from, snap }.to(to).first, firsts),
+    (period.last, Drag { period, grip: :end, from, snap }.to(to).last, lasts),
+  ] {
+    (stops, wanted) = (boundaries + [before], before + to - from)
+    expect stops.has(after) and stops.all(it => (it - wanted).abs() >= (after - wanted).abs())
+  }
+}
+
 test "whole months stay whole as they move, up to the ends of the two years" {
   expect dragged(spring, :month, "2025-04-15", "2026-01-03") == "Dec 1, 2025 – Feb 28, 2026"
   expect dragged(spring, :month, "2025-04-15", "2025-01-01") == "Jan 1 – Mar 31, 2025"

@@ -4,7 +4,7 @@ import ./address
 import ./bridge { Bridge }
 import ./brush { Drag }
 import ./orders { Filter, Question, Side }
-import ./periods { Day, Period, during }
+import ./periods { Period, during }
 import ./sample
 import ./steps { Step }
 
@@ -50,12 +50,12 @@ pub fn start_drag(side: Side, pointer: Int, drag: Drag) {
   @brushing = Brushing { side, pointer, drag, period: drag.period }
 }
 
-pub fn drag_to(pointer: Int, day: Day) {
+pub fn drag_to(pointer: Int, day: Int) {
   if edit @brushing is some(it) and it.pointer == pointer { it.period = it.drag.to(day) }
 }
 
 // A plain click outside the period picks the month, week or day that it's on.
-pub fn finish_drag(pointer: Int, day: Day) {
+pub fn finish_drag(pointer: Int, day: Int) {
   held = copy (@brushing else return)
   if held.pointer != pointer { return }
   set_period(held.side, if held.drag.grip == :outside { held.drag.to(day) } else { held.period })

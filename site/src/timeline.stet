@@ -20,11 +20,12 @@ live curve = trend.smoothed(@daily_revenue)
 
 fn across(days: Int) -> F64 { 100.0 * F64(days) / F64(day_count) }
 
-fn days_in(pixels: F64, event: PointerEvent) -> Day {
-  (pixels * F64(day_count) / max(event.width, 1.0)).floor().to_int_clamped(0, day_count - 1)
+fn days_in(pixels: F64, event: PointerEvent) -> Int {
+  days = pixels * F64(day_count) / max(event.width, 1.0)
+  days.floor().to_int() else panic("a pointer's position is finite")
 }
 
-fn day_under(event: PointerEvent) -> Day { days_in(event.x, event) }
+fn day_under(event: PointerEvent) -> Day { periods.nearest_day(days_in(event.x, event)) }
 
 pub view Timeline() {
   <section class="panel timeline" aria-label="Periods">
@@ -97,10 +98,10 @@ view Lane(side: Side) {
     aria-valuetext={@period.label()}
     on.pointerdown={press(event)}
     on.pointermove={
-      dashboard.drag_to(event.id, day_under(event))
+      dashboard.drag_to(event.id, days_in(event.x, event))
       point(event)
     }
-    on.pointerup={dashboard.finish_drag(event.id, day_under(event))}
+    on.pointerup={dashboard.finish_drag(event.id, days_in(event.x, event))}
     on.pointercancel={dashboard.cancel_drag()}
     on.pointerleave={@hovered = none}
     on.keydown.left.prevent={nudge(-1)}

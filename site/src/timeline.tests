@@ -150,3 +150,13 @@ test "on a phone, an edge that's pulled to the left doesn't go to the right" {
   brush_over(tab, "Base period", "2025-10-19", "2025-10-17")
   expect shown_dates(tab) == opening_dates
 }
+
+test "an edge that's held from a little way off can still be pulled to the first day" {
+  tab = open_tab("/")
+  tab.click("Days")
+  start_brushing(tab, "Base period", "2025-09-28", "2025-09-18")
+  expect shown_dates(tab)[0] == "Sep 21 – Dec 31, 2025"
+  tab.point_at("Base period", -10.0, 20.0)
+  tab.pointer_up()
+  expect shown_dates(tab)[0] == "Jan 1 – Dec 31, 2025"
+}
