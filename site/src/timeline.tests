@@ -160,3 +160,9 @@ test "an edge that's held from a little way off can still be pulled to the first
   tab.pointer_up()
   expect shown_dates(tab)[0] == "Jan 1 – Dec 31, 2025"
 }
+
+test "the browser's key for Back doesn't move a period" {
+  tab = open_tab("/")
+  tab.press_in("Base period", "alt+left")
+  expect shown_dates(tab) == opening_dates
+}
