@@ -37,3 +37,21 @@ test "whatever is colored as a gain has a plus sign, and as a loss a minus" {
     }
   }
 }
+
+test "wherever the focus is, an arrow that's pressed with Alt, Ctrl or Cmd changes no choice" {
+  set_time_limit(120s)
+  tab = open_tab("/")
+  tab.focus("Method")
+
+  // That's the page's first control, and this is its last.
+  while not tab.is_focused(css("th button", text: "Effect")) {
+    for modifier in ["alt", "ctrl", "meta"] {
+      for arrow in ["left", "right"] {
+        tab.press("{modifier}+{arrow}")
+        expect tab.address() == "/"
+      }
+    }
+
+    tab.press("tab")
+  }
+}
