@@ -83,7 +83,10 @@ view Lane(side: Side) {
     })
   }
 
-  fn nudge(count: Int) {
+  fn nudge(count: Int, event: KeyEvent) {
+    // With one of these held, an arrow is the browser's own shortcut, such as Back.
+    if event.alt or event.ctrl or event.meta { return }
+    event.prevent_default()
     dashboard.set_period(side, brush.moved(@period, @snap, count))
   }
 
@@ -104,8 +107,8 @@ view Lane(side: Side) {
     on.pointerup={dashboard.finish_drag(event.id, days_in(event.x, event))}
     on.pointercancel={dashboard.cancel_drag()}
     on.pointerleave={@hovered = none}
-    on.keydown.left.prevent={nudge(-1)}
-    on.keydown.right.prevent={nudge(1)}
+    on.keydown.left={nudge(-1, event)}
+    on.keydown.right={nudge(1, event)}
   >
     <svg viewBox="0 0 {day_count} {trend.height}" preserveAspectRatio="none" aria-hidden="true">
       <polygon class="whole" points={trend.outline(@curve, all_days)}/>
