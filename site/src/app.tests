@@ -10,6 +10,15 @@ test "the method can be read and put away" {
   expect tab.count(css("dialog")) == 0
 }
 
+test "on a screen that's too short for it, the method opens at its beginning" {
+  tab = open_tab("/")
+  (width, height) = each((360, 640), (800, 360))
+  tab.resize(width, height)
+  tab.click("Method")
+  wait(1s)
+  expect tab.bounding_box(css("dialog h2")).y > tab.bounding_box(css("dialog")).y
+}
+
 test "the page, and the amounts in its ranking, fit a phone, a tablet and a desktop" {
   set_time_limit(120s)
   tab = open_tab("/?base=2025-01-01_2026-06-30")
