@@ -7,7 +7,8 @@ pub view Method() {
   <button class="ghost small" on.click={@is_open = true}><Icon name={icons.info}/>"Method"</button>
   if @is_open {
     <dialog.Dialog class="method" aria-label="How the change is split" on.close={@is_open = false}>
-      <h2>"How the change is split"</h2>
+      // Otherwise Close would get the focus, and a short screen would scroll down to it.
+      <h2 tabindex="-1" autofocus>"How the change is split"</h2>
       <p>
         "Price, volume and mix cover only the products that sold in both periods, under the filters you've chosen."
       </p>
