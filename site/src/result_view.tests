@@ -53,3 +53,12 @@ test "the flag on unequal periods lies between the headline and the chart, on an
     expect flag.y + flag.height <= tab.bounding_box(css(".waterfall")).y
   }
 }
+
+test "no shift between products is reported when every product kept its share" {
+  // House Blend went from 21 units to 15, and Breakfast Roast from 14 to 10.
+  tab = open_tab(
+    "/?base=2026-08-27_2026-08-27&comparison=2025-04-26_2025-04-26&only=midwest_blends"
+  )
+  expect helpers.shown_amounts(tab)[3] == "$0.00"
+  expect tab.is_visible("No product adds to this step.")
+}
