@@ -1,7 +1,9 @@
 // The bridge from the base period's revenue to the comparison period's: five causes, each of which
 // is a sum over the products. No cause is a remainder that's there to make the others add up.
 import ./catalog { Product }
-import ./formulas { is_blamed_fairly, is_mix_effect, is_price_effect, is_volume_effect }
+import ./formulas {
+  is_blamed_fairly, is_mix_blamed_fairly, is_mix_effect, is_price_effect, is_volume_effect,
+}
 import ./ledger { are_sales_of, is_pool, is_sold_in_both, revenue_in, revenue_of, units_of }
 import ./orders { Cents, OrderLine, Question, Sales }
 import ./steps { Effects, Step }
@@ -74,14 +76,11 @@ pub fn Bridge.new(lines: [OrderLine], question: Question) -> Bridge {
     is_volume_effect(result.amount(:volume), result.pool, result.pool)
   }
 
-  // Not even a cent is put down to a price or to units that didn't move that way, or to mix when
-  // neither the product's units nor the pool's changed.
+  // Not even a cent is put down to a price, units or a share that didn't move that way.
   claim every product: Product {
     effects = result.of(product)
     is_blamed_fairly(effects.amount(:price), effects.amount(:volume), effects.sales)
-      and if has_same_units(effects.sales) and has_same_units(result.pool) {
-        effects.amount(:mix) == 0
-      }
+      and is_mix_blamed_fairly(effects.amount(:mix), effects.sales, result.pool)
   }
 
   products = orders.sales_by_product(lines, question)
@@ -179,7 +178,7 @@ spec fn is_split_rightly(effects: Effects, pool: Sales) -> Bool {
       and is_volume_effect(effects.volume, effects.sales, pool)
       and is_mix_effect(effects.mix, effects.sales, pool)
       and is_blamed_fairly(effects.price, effects.volume, effects.sales)
-      and (effects.mix == 0 or not has_same_units(effects.sales) or not has_same_units(pool))
+      and is_mix_blamed_fairly(effects.mix, effects.sales, pool)
       and effects.added == 0
       and effects.dropped == 0
   } else {
@@ -190,8 +189,6 @@ spec fn is_split_rightly(effects: Effects, pool: Sales) -> Bool {
       and effects.dropped == -effects.sales.base.revenue
   }
 }
-
-spec fn has_same_units(sales: Sales) -> Bool { sales.base.units == sales.comparison.units }
 
 spec fn sum_of(all: [Effects], step: Step) -> Int { all.sum(it => it.amount(step)) }
 

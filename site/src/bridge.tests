@@ -96,3 +96,37 @@ test "each product's effects are those of the textbook's formulas, apart from ro
     expect is_within(1.5, effects.mix, share_gained * all_after * (old_price - average))
   }
 }
+
+type TinyUnits = Int where 1 <= it <= 3
+
+// With few units, exact zeros and halves are common. Each period has two lines, as above.
+data Tiny { before: [(TinyUnits, u8); 2], after: [(TinyUnits, u8); 2] }
+
+test "each whole step is less than a cent from its exact amount, so none is made of rounding" (
+  drawn: List<Tiny>,
+) {
+  products = drawn[..min(drawn.size, Product.all.size)]
+  if products.is_empty() { return }
+  all_before = products.sum(it => it.before.sum(line => line.0))
+  all_after = products.sum(it => it.after.sum(line => line.0))
+
+  // `at_old_prices` is in sixtieths of a cent, which any product's two to six units divide.
+  var lines = List<OrderLine>(), old_revenue = 0, new_revenue = 0, at_old_prices = 0
+  for at, product in products {
+    for (count, price) in product.before { lines.push(sold(0, Product.all[at], count, price)) }
+    for (count, price) in product.after { lines.push(sold(1, Product.all[at], count, price)) }
+    earned = product.before.sum(it => it.0 * it.1)
+    old_revenue += earned
+    new_revenue += product.after.sum(it => it.0 * it.1)
+    at_old_prices += 60 * earned * product.after.sum(it => it.0) / product.before.sum(it => it.0)
+  }
+
+  (bridge, cent) = (Bridge(lines, two_days), 60 * all_before)
+  for (step, exact) in [
+    (Step.price, (60 * new_revenue - at_old_prices) * all_before),
+    (Step.volume, 60 * old_revenue * (all_after - all_before)),
+    (Step.mix, at_old_prices * all_before - 60 * old_revenue * all_after),
+  ] {
+    expect (bridge.amount(step) * cent - exact).abs() < cent
+  }
+}

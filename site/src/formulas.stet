@@ -47,3 +47,13 @@ pub spec fn is_blamed_fairly(price: Int, volume: Int, sales: Sales) -> Bool {
     and (volume <= 0 or after.units > before.units)
     and (volume >= 0 or after.units < before.units)
 }
+
+// Likewise, a gain is put down to a product's mix only if it's dear and won share, or cheap and lost
+// it. A loss needs the reverse.
+pub spec fn is_mix_blamed_fairly(mix: Int, sales: Sales, pool: Sales) -> Bool {
+  opaque
+
+  share_rise = sales.comparison.units * pool.base.units - sales.base.units * pool.comparison.units
+  premium = sales.base.revenue * pool.base.units - pool.base.revenue * sales.base.units
+  (mix <= 0 or share_rise * premium > 0) and (mix >= 0 or share_rise * premium < 0)
+}

@@ -1,6 +1,6 @@
 // What one product adds to each cause of a change in revenue. The *pool* is the sum of the products
 // that sold in both periods, and it's what volume and mix are measured against.
-import ./formulas { is_blamed_fairly, is_mix_effect, is_price_effect, is_volume_effect }
+import ./formulas { is_blamed_fairly, is_mix_blamed_fairly, is_mix_effect, is_price_effect, is_volume_effect }
 import ./orders { Cents, Sales }
 
 part proofs/steps
@@ -44,20 +44,13 @@ pub fn Effects.amount(self, step: Step) -> Cents {
 // is rounded, and a product gets what it adds to `so_far`.
 pub fn continuing_effects(sales: Sales, edit so_far: Sales, pool: Sales) -> Effects {
   proved require sales.is_in_both() and pool.is_in_both()
-  spec before = sales.base
-  spec after = sales.comparison
   claim is_price_effect(result.price, sales)
   claim is_volume_effect(result.volume, sales, pool)
   claim is_mix_effect(result.mix, sales, pool)
 
-  // Rounding never blames a price, or a number of units, that didn't change.
-  claim if after.revenue * before.units == before.revenue * after.units { result.price == 0 }
-  claim if after.units == before.units { result.volume == 0 }
-  claim if after.units == before.units and pool.comparison.units == pool.base.units {
-    result.mix == 0
-  }
-
+  // Rounding never blames a price, units or a share that didn't move that way.
   claim is_blamed_fairly(result.price, result.volume, sales)
+  claim is_mix_blamed_fairly(result.mix, sales, pool)
 
   // This is what makes the products' effects add up to the change in revenue.
   claim sales.change() - result.price - result.volume - result.mix
