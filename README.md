@@ -30,7 +30,7 @@ The brief leaves the formulas open, so these are this page's choices. The first 
 | Dropped | minus its revenue, if it sold only in the base period |
 
 - Mix goes by share, so products that all grow alike have none. The cost is that one product's effects needn't add up to its own change. Those of all the products do.
-- Amounts are whole cents. Rounding can leave a cent of mix on a product whose exact mix is zero. Such cents count in the step, which is then called a shift like any other.
+- Amounts are whole cents. It's the waterfall's running total that is rounded, so a product's amount may go up or down to a cent. One that's exactly zero stays zero.
 - A discount moves a price, and so does a shift between channels.
 - Unequal periods are flagged, and never rescaled. Periods may overlap, which is flagged too, and a shared day counts in both.
 
@@ -43,8 +43,8 @@ Of the split that the page shows (`bridge.stet`):
 - The five steps add up to the change in the order lines' revenue, to the cent, and each step is the sum of its products' amounts.
 - Each product has the units and revenue of its own lines. A line counts if its day is in the period, ends included, and it matches a choice in every list that has any.
 - A product sold in only one period has no price, volume or mix effect, and all its revenue is added or dropped. One sold in both is neither added nor dropped.
-- A product sold in both follows the formulas above: price to the nearest cent, volume to less than a cent, and mix to less than a cent and a half. The average price and the shares are those of just such products. The whole volume step is less than a cent off too, but in price and mix the products' rounding can add up.
-- A gain or a loss is put down to a product's price, or its units, only if they moved that way. It has no mix if neither its units nor those products' total changed.
+- A product sold in both follows the formulas above, each to less than a cent. The average price and the shares are those of just such products. The whole volume step is less than a cent off too.
+- A gain or a loss is put down to a product's price, its units or its share only if that moved in the way that would cause it.
 
 Of the rest:
 
@@ -56,8 +56,9 @@ Of the rest:
 
 The claims go by `ledger.stet` and `formulas.stet`, which say again which lines count and what the formulas are. Those call none of the code's functions, and have to stay that way. They do share the catalog's table of categories with it.
 
-**Only tested,** since the proofs stop at amounts in cents:
+**Only tested:**
 
+- That the whole price step and the whole mix step are each less than a cent from their exact amounts.
 - That the page asks about the periods and filter that were chosen, and shows each amount under the right name, with the right sign and color.
 - The words for each cause in both directions, and that the cautions are shown beside the result.
 - The summary and the CSV. Both are compared whole with a case worked by hand, and with the screen under a filter.

@@ -6,7 +6,7 @@ import ./formulas {
 }
 import ./ledger { are_sales_of, is_pool, is_sold_in_both, revenue_in, revenue_of, units_of }
 import ./orders { Cents, OrderLine, Question, Sales }
-import ./steps { Effects, Step }
+import ./steps { Effects, Levels, Step, parts_per_cent }
 
 part proofs/bridge
 
@@ -146,30 +146,64 @@ spec fn is_pool_of(pool: Sales, products: [Sales]) -> Bool {
 }
 
 fn split(products: [Sales], pool: Sales) -> List<Effects> {
-  proved require is_pool_of(pool, products)
+  proved require is_pool_of(pool, products) and products.size == Product.all.size
   claim result.map(it => it.sales) == products
   claim every effects in result { is_split_rightly(effects, pool) }
   claim unexplained(result) == 0
-  claim sum_of(result, :volume) == steps.volume_formula(pool, pool)
+  claim if pool.base.units > 0 { is_volume_effect(sum_of(result, :volume), pool, pool) }
 
-  var all = List<Effects>(), so_far = Sales {}
+  // Each step starts at the level where the one before it will end.
+  price = products.sum(it => if it.is_in_both() { steps.price_effect(it) } else { 0 })
+  volume = if pool.base.units > 0 { steps.volume_effect(pool, pool) } else { 0 }
+  starts = Levels { price: 0, volume: price, mix: price + volume }
+  prove price == price_of(products)
+
+  var all = List<Effects>(), so_far = Sales {}, levels = copy starts
   for at, sales in products {
     invariant is_pool_of(so_far, products[..at])
     invariant all.map(it => it.sales) == products[..at]
     invariant every effects in all { is_split_rightly(effects, pool) }
-    invariant unexplained(all) == steps.passed_on(so_far, pool)
-    invariant sum_of(all, :volume) == steps.volume_formula(so_far, pool)
+    invariant levels.price == price_of(products[..at])
+    invariant levels.volume == starts.volume + steps.volume_formula(so_far, pool)
+    invariant sum_of(all, :volume) == in_cents(levels.volume) - in_cents(starts.volume)
+    invariant unexplained(all)
+      == so_far.comparison.revenue
+        - so_far.base.revenue
+        - (sum_in_cents(levels) - sum_in_cents(starts))
+    invariant -2 * at <= parts_lost(so_far, starts, levels, pool) <= 2 * at
 
     if sales.is_in_both() {
-      all.push(steps.continuing_effects(sales, edit so_far, pool))
+      all.push(steps.continuing_effects(sales, edit so_far, edit levels, pool))
     } else {
       all.push(Effects { sales, added: sales.comparison.revenue, dropped: -sales.base.revenue })
     }
   }
 
   proof steps.shifts_cancel_out(so_far, pool)
+  prove levels.price == starts.volume and levels.volume == starts.mix
+  prove in_cents(levels.mix) == so_far.comparison.revenue - so_far.base.revenue
+  prove if pool.base.units > 0 { is_volume_effect(sum_of(all, :volume), pool, pool) } by {
+    amount = (pool.comparison.units - pool.base.units) * pool.base.revenue
+    steps.stays_near(sum_of(all, :volume), volume, amount, pool.base.units)
+  }
 
   all
+}
+
+spec fn price_of(products: [Sales]) -> Int {
+  products.sum(it => if it.is_in_both() { steps.price_formula(it) } else { 0 })
+}
+
+spec fn in_cents(parts: Int) -> Int { steps.rounded(parts, parts_per_cent) }
+
+spec fn sum_in_cents(levels: Levels) -> Int {
+  in_cents(levels.price) + in_cents(levels.volume) + in_cents(levels.mix)
+}
+
+spec fn parts_lost(so_far: Sales, starts: Levels, levels: Levels, pool: Sales) -> Int {
+  parts_per_cent * (so_far.comparison.revenue - so_far.base.revenue)
+    - (steps.sum_of_levels(levels) - steps.sum_of_levels(starts))
+    - steps.passed_on(so_far, pool)
 }
 
 spec fn is_split_rightly(effects: Effects, pool: Sales) -> Bool {

@@ -33,14 +33,14 @@ test "no product has a mix effect when they all grow alike" {
   expect Bridge(lines, two_days).effects.all(it => it.mix == 0)
 }
 
-test "rounding can leave a cent of mix where no share moved" {
+test "rounding leaves no mix where no share moved" {
   // Each product's price rose by exactly half a cent, on its one unit.
   lines = [Product.kenya, :house].flat_map(it => [
     sold(0, it, 1, 100),
     sold(0, it, 1, 101),
     sold(1, it, 1, 101),
   ])
-  expect causes_of(lines) == [0, -201, 1, 0, 0]
+  expect causes_of(lines) == [1, -201, 0, 0, 0]
 }
 
 test "a product that was given away still counts as sold" {
@@ -57,6 +57,9 @@ test "a filter can leave a product in just one period" {
 test "billions of units don't overflow" {
   lines = [sold(0, :house, 3_000_000_000, 1000), sold(1, :house, 4_000_000_000, 1001)]
   expect causes_of(lines) == [4_000_000_000, 1_000_000_000_000, 0, 0, 0]
+
+  dearer = [sold(0, :kenya, 2_000_000_000, 3000), sold(1, :kenya, 1_000_000_000, 3000)]
+  expect causes_of(lines[..] + dearer[..]) == [4_000_000_000, 0, -2_000_000_000_000, 0, 0]
 }
 
 type FewUnits = Int where 1 <= it <= 999
@@ -67,9 +70,7 @@ data Drawn { before: [(FewUnits, u16); 2], after: [(FewUnits, u16); 2] }
 fn units(lines: [(FewUnits, u16)]) -> F64 { F64(lines.sum(it => it.0)) }
 fn revenue(lines: [(FewUnits, u16)]) -> F64 { F64(lines.sum(it => it.0 * it.1)) }
 
-fn is_within(cents: F64, found: Cents, exact: F64) -> Bool {
-  (F64(found) - exact).abs() < cents + 0.001
-}
+fn is_within_a_cent(found: Cents, exact: F64) -> Bool { (F64(found) - exact).abs() < 1.001 }
 
 test "each product's effects are those of the textbook's formulas, apart from rounding" (
   drawn: List<Drawn>,
@@ -91,9 +92,9 @@ test "each product's effects are those of the textbook's formulas, apart from ro
     average = all_revenue / all_before
     share_gained = after / all_after - before / all_before
     effects = bridge.of(Product.all[at])
-    expect is_within(0.5, effects.price, (new_price - old_price) * after)
-    expect is_within(1.0, effects.volume, (after - before) * average)
-    expect is_within(1.5, effects.mix, share_gained * all_after * (old_price - average))
+    expect is_within_a_cent(effects.price, (new_price - old_price) * after)
+    expect is_within_a_cent(effects.volume, (after - before) * average)
+    expect is_within_a_cent(effects.mix, share_gained * all_after * (old_price - average))
   }
 }
 

@@ -3,13 +3,13 @@
 // code.
 import ./orders { Sales }
 
-// Price is (new price - old price) * new units, to the nearest cent.
+// Price is (new price - old price) * new units, to less than a cent.
 pub spec fn is_price_effect(cents: Int, sales: Sales) -> Bool {
   opaque
 
   (before, after) = (sales.base, sales.comparison)
   error = cents * before.units - (after.revenue * before.units - before.revenue * after.units)
-  -before.units <= 2 * error <= before.units
+  -before.units < error < before.units
 }
 
 // Volume is (new units - old units) * the pool's old price, to less than a cent.
@@ -21,7 +21,7 @@ pub spec fn is_volume_effect(cents: Int, sales: Sales, pool: Sales) -> Bool {
 }
 
 // Mix is (new share of units - old share) * the pool's new units * (old price - the pool's old
-// price), to less than a cent and a half.
+// price), to less than a cent.
 pub spec fn is_mix_effect(cents: Int, sales: Sales, pool: Sales) -> Bool {
   opaque
 
@@ -32,7 +32,7 @@ pub spec fn is_mix_effect(cents: Int, sales: Sales, pool: Sales) -> Bool {
   premium = sales.base.revenue * pool.base.units - pool.base.revenue * sales.base.units
   divisor = sales.base.units * pool.base.units * pool.base.units
   error = cents * divisor - units_won * premium
-  -3 * divisor < 2 * error < 3 * divisor
+  -divisor < error < divisor
 }
 
 // This is the harm, whatever the formulas are: a gain or a loss is put down to a product's price,
@@ -48,8 +48,8 @@ pub spec fn is_blamed_fairly(price: Int, volume: Int, sales: Sales) -> Bool {
     and (volume >= 0 or after.units < before.units)
 }
 
-// Likewise, a gain is put down to a product's mix only if it's dear and won share, or cheap and lost
-// it. A loss needs the reverse.
+// Likewise, a gain is put down to a product's mix only if it's dear and won share, or cheap and
+// lost it. A loss needs the reverse.
 pub spec fn is_mix_blamed_fairly(mix: Int, sales: Sales, pool: Sales) -> Bool {
   opaque
 

@@ -120,7 +120,7 @@ test "the spreadsheet's rows add up to the waterfall's steps" with test_tabs {
       .filter(row => row[0] == step.label)
       .sum(row => Dollars.read(row[3])?.units else panic("{row[3]} isn't an amount"))
   )
-  expect totals == [485956_77, 17746_55, -19603_70, -28737_53, 22962_53, -22313_34, 456011_28]
+  expect totals == [485956_77, 17746_54, -19603_70, -28737_52, 22962_53, -22313_34, 456011_28]
 }
 
 test "the flag on unequal periods goes with whatever is taken away" with test_tabs {

@@ -7,8 +7,8 @@ test "the result says how far revenue fell, and why" {
   tab = open_tab("/")
   expect tab.texts(css(".result header > *")) == ["Revenue fell $29,945.49", "−6.2%"]
   expect tab.texts(css(".reasons")) == [
-    "We lost $28,737.53 to a shift toward cheaper products, $22,313.34 to dropped products and "
-      + "$19,603.70 to fewer units. We gained $22,962.53 from added products and $17,746.55 from "
+    "We lost $28,737.52 to a shift toward cheaper products, $22,313.34 to dropped products and "
+      + "$19,603.70 to fewer units. We gained $22,962.53 from added products and $17,746.54 from "
       + "higher prices.",
   ]
   expect tab.count(css(".caution")) == 0

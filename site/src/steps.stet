@@ -1,7 +1,9 @@
 // What one product adds to each cause of a change in revenue. The *pool* is the sum of the products
 // that sold in both periods, and it's what volume and mix are measured against.
-import ./formulas { is_blamed_fairly, is_mix_blamed_fairly, is_mix_effect, is_price_effect, is_volume_effect }
-import ./orders { Cents, Sales }
+import ./formulas {
+  is_blamed_fairly, is_mix_blamed_fairly, is_mix_effect, is_price_effect, is_volume_effect,
+}
+import ./orders { Cents, Sales, Tally }
 
 part proofs/steps
 
@@ -40,9 +42,22 @@ pub fn Effects.amount(self, step: Step) -> Cents {
   }
 }
 
-// Rounding each product's volume and mix by itself would lose cents. So it's the running total that
-// is rounded, and a product gets what it adds to `so_far`.
-pub fn continuing_effects(sales: Sales, edit so_far: Sales, pool: Sales) -> Effects {
+// Rounding each product's effects by themselves would lose cents, and giving those to one cause
+// would blame it for nothing. So effects are worked out in *parts* of a cent, and what's rounded is
+// the waterfall's level, as each effect is added to it.
+pub type Parts = Int
+pub const parts_per_cent = 1000
+
+// How far above the base each step has got, with the products so far.
+pub data Levels { price: Parts, volume: Parts, mix: Parts }
+
+// `so_far` adds up the earlier products of the pool.
+pub fn continuing_effects(
+  sales: Sales,
+  edit so_far: Sales,
+  edit levels: Levels,
+  pool: Sales,
+) -> Effects {
   proved require sales.is_in_both() and pool.is_in_both()
   claim is_price_effect(result.price, sales)
   claim is_volume_effect(result.volume, sales, pool)
@@ -52,42 +67,61 @@ pub fn continuing_effects(sales: Sales, edit so_far: Sales, pool: Sales) -> Effe
   claim is_blamed_fairly(result.price, result.volume, sales)
   claim is_mix_blamed_fairly(result.mix, sales, pool)
 
-  // This is what makes the products' effects add up to the change in revenue.
-  claim sales.change() - result.price - result.volume - result.mix
-    == passed_on(so_far, pool) - passed_on(old so_far, pool)
-  claim result.volume == volume_formula(so_far, pool) - volume_formula(old so_far, pool)
+  // A product leaves at most two parts unexplained, so all of them together can't shift a cent.
+  claim -2
+    <= parts_per_cent * sales.change()
+      - (sum_of_levels(levels) - sum_of_levels(old levels))
+      - (passed_on(so_far, pool) - passed_on(old so_far, pool))
+    <= 2
 
   earlier = so_far
   so_far = earlier.plus(sales)
-  at_base_price = nearest(i128(sales.comparison.units) * sales.base.revenue, sales.base.units)
-  mix = at_base_price - (worth_without_mix(so_far, pool) - worth_without_mix(earlier, pool))
-  proof mix_is_near(mix, sales, earlier, so_far, pool)
+  price = raise(edit levels.price, price_effect(sales))
+  volume = raise(edit levels.volume, volume_effect(so_far, pool) - volume_effect(earlier, pool))
+  mix = raise(edit levels.mix, mix_effect(sales, pool))
+  proof price_is_near(price, sales)
+  proof volume_is_near(volume, sales, earlier, so_far, pool)
+  proof mix_is_near(mix, sales, pool)
+  proof little_is_lost(sales, earlier, so_far, pool)
 
-  Effects {
-    sales,
-    price: sales.comparison.revenue - at_base_price,
-    volume: volume_effect(so_far, pool) - volume_effect(earlier, pool),
-    mix,
-  }
+  Effects { sales, price, volume, mix }
+}
+
+// Returns how far that moves the level once it's rounded.
+fn raise(edit level: Parts, amount: Parts) -> Cents {
+  claim -parts_per_cent < result * parts_per_cent - amount < parts_per_cent
+
+  before = nearest(level, parts_per_cent)
+  level += amount
+  nearest(level, parts_per_cent) - before
+}
+
+// What the comparison units earned, less what they would have at the product's base price.
+pub fn price_effect(sales: Sales) -> Parts {
+  claim result == price_formula(sales)
+
+  parts_per_cent * sales.comparison.revenue - worth(sales.comparison.units, sales.base)
 }
 
 // The change in units, at the pool's average price in the base period.
-fn volume_effect(sales: Sales, pool: Sales) -> Cents {
+pub fn volume_effect(sales: Sales, pool: Sales) -> Parts {
   claim result == volume_formula(sales, pool)
 
-  nearest(i128(sales.comparison.units - sales.base.units) * pool.base.revenue, pool.base.units)
+  worth(sales.comparison.units - sales.base.units, pool.base)
 }
 
-// What the comparison units would be worth if a shift between products made no difference. That's
-// the base revenue, grown as the pool's units grew, plus the units that were won from the other
-// products, at the pool's average price. Both terms are scaled up, so that there's one division.
-fn worth_without_mix(sales: Sales, pool: Sales) -> Cents {
-  claim result == worth_formula(sales, pool)
+// The units that were won from the other products, at the product's base price less the pool's.
+fn mix_effect(sales: Sales, pool: Sales) -> Parts {
+  claim result == mix_formula(sales, pool)
 
   (all_before, all_after) = (i128(pool.base.units), i128(pool.comparison.units))
-  grown = sales.base.revenue * all_after * all_before
-  won = (sales.comparison.units * all_before - sales.base.units * all_after) * pool.base.revenue
-  nearest(grown + won, all_before * all_before)
+  won = sales.comparison.units * all_before - sales.base.units * all_after
+  worth(won, sales.base, divisor: all_before) - worth(won, pool.base, divisor: all_before)
+}
+
+// What `units / divisor` units come to, at the average price of what was `sold`.
+fn worth(units: i128, sold: Tally, divisor: i128 = 1) -> Parts {
+  nearest(parts_per_cent * units * sold.revenue, sold.units * divisor)
 }
 
 // Divides, and rounds to the nearest whole number. A half goes up.
@@ -98,9 +132,9 @@ pub fn nearest(amount: i128, divisor: i128) -> Int {
   Int((2 * amount + divisor).floor_div(2 * divisor))
 }
 
-// The rest is for the proofs, which need those three again in numbers that can't overflow.
+// The rest is for the proofs, which need those again in numbers that can't overflow.
 
-spec fn rounded(amount: Int, divisor: Int) -> Int {
+pub spec fn rounded(amount: Int, divisor: Int) -> Int {
   opaque
 
   claim if divisor > 0 { -divisor < 2 * (result * divisor - amount) <= divisor }
@@ -108,26 +142,45 @@ spec fn rounded(amount: Int, divisor: Int) -> Int {
   if divisor > 0 { (2 * amount + divisor).floor_div(2 * divisor) } else { 0 }
 }
 
-pub spec fn volume_formula(sales: Sales, pool: Sales) -> Int {
-  rounded((sales.comparison.units - sales.base.units) * pool.base.revenue, pool.base.units)
+pub spec fn price_formula(sales: Sales) -> Int {
+  parts_per_cent * sales.comparison.revenue
+    - rounded(parts_per_cent * sales.comparison.units * sales.base.revenue, sales.base.units)
 }
 
-spec fn worth_formula(sales: Sales, pool: Sales) -> Int {
-  rounded(scaled_worth(sales, pool), pool.base.units * pool.base.units)
+pub spec fn volume_formula(sales: Sales, pool: Sales) -> Int {
+  gained = sales.comparison.units - sales.base.units
+  rounded(parts_per_cent * gained * pool.base.revenue, pool.base.units)
+}
+
+spec fn mix_formula(sales: Sales, pool: Sales) -> Int {
+  won = parts_per_cent * scaled_units_won(sales, pool)
+  rounded(won * sales.base.revenue, sales.base.units * pool.base.units)
+    - rounded(won * pool.base.revenue, pool.base.units * pool.base.units)
+}
+
+spec fn scaled_units_won(sales: Sales, pool: Sales) -> Int {
+  sales.comparison.units * pool.base.units - sales.base.units * pool.comparison.units
+}
+
+pub spec fn sum_of_levels(levels: Levels) -> Int { levels.price + levels.volume + levels.mix }
+
+// What the comparison units would be worth if a shift between products made no difference. That's
+// the base revenue, grown as the pool's units grew, plus the units that were won from the other
+// products, at the pool's average price.
+spec fn worth_without_mix(sales: Sales, pool: Sales) -> Int {
+  rounded(parts_per_cent * scaled_worth(sales, pool), pool.base.units * pool.base.units)
 }
 
 spec fn scaled_worth(sales: Sales, pool: Sales) -> Int {
-  (all_before, all_after) = (pool.base.units, pool.comparison.units)
-  grown = sales.base.revenue * all_after * all_before
-  won = (sales.comparison.units * all_before - sales.base.units * all_after) * pool.base.revenue
-  grown + won
+  grown = sales.base.revenue * pool.comparison.units * pool.base.units
+  grown + scaled_units_won(sales, pool) * pool.base.revenue
 }
 
-// How much of a group's change in revenue is credited to the rest of the pool.
+// How many parts of a group's change in revenue are credited to the rest of the pool.
 pub spec fn passed_on(group: Sales, pool: Sales) -> Int {
   opaque
 
-  worth_formula(group, pool) - group.base.revenue - volume_formula(group, pool)
+  worth_without_mix(group, pool) - parts_per_cent * group.base.revenue - volume_formula(group, pool)
 }
 
 // What one product wins, another loses, so the whole pool passes nothing on.
@@ -137,10 +190,9 @@ pub proof fn shifts_cancel_out(all: Sales, pool: Sales) {
 
   units = pool.base.units
   if units > 0 {
-    exact = pool.comparison.units * pool.base.revenue
-    worth = worth_formula(all, pool)
+    exact = parts_per_cent * pool.comparison.units * pool.base.revenue
 
     // The whole pool wins no units, which leaves just its new units at its old average price.
-    prove worth == rounded(exact * units, units * units)
+    prove worth_without_mix(all, pool) == rounded(exact * units, units * units)
   }
 }

@@ -7,9 +7,9 @@ test "the waterfall opens on the last two fourth quarters" {
   tab = open_tab("/")
   expect tab.texts(css(".step")) == [
     "Base $485,956.77",
-    "Price +$17,746.55",
+    "Price +$17,746.54",
     "Volume −$19,603.70",
-    "Mix −$28,737.53",
+    "Mix −$28,737.52",
     "Added +$22,962.53",
     "Dropped −$22,313.34",
     "Comparison $456,011.28",
@@ -128,7 +128,7 @@ test "a cause's bar is marked as a gain, a loss or neither" {
   set_time_limit(120s)
   tab = open_tab(Screen.below_zero.address)
   expect tab.texts(css(".step:has(.bar.up)")) == ["Volume +$1,660,779.11", "Added +$71,508.91"]
-  expect tab.texts(css(".step:has(.bar.down)")) == ["Price −$101,580.36", "Mix −$2,195.92"]
+  expect tab.texts(css(".step:has(.bar.down)")) == ["Price −$101,580.37", "Mix −$2,195.91"]
   expect tab.texts(css(".step:has(.bar.flat)")) == ["Dropped $0.00"]
 }
 

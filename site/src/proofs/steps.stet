@@ -1,36 +1,94 @@
 part of steps
 
-// Unrounded, a product's mix is exactly the formula's. Its three roundings add half a cent each.
-proof fn mix_is_near(mix: Int, sales: Sales, earlier: Sales, later: Sales, pool: Sales) {
+// Parts that are less than one from `amount / divisor`, rounded either way to cents, are less than
+// a cent from it.
+pub proof fn stays_near(cents: Int, parts: Int, amount: Int, divisor: Int) {
+  require -divisor < parts * divisor - parts_per_cent * amount < divisor
+  require -parts_per_cent < cents * parts_per_cent - parts < parts_per_cent
+  claim -divisor < cents * divisor - amount < divisor
+
+  mul_monotonic(cents * parts_per_cent - parts, parts_per_cent - 1, divisor)
+  mul_monotonic(1 - parts_per_cent, cents * parts_per_cent - parts, divisor)
+}
+
+proof fn price_is_near(cents: Int, sales: Sales) {
+  require sales.is_in_both()
+  require -parts_per_cent < cents * parts_per_cent - price_formula(sales) < parts_per_cent
+  claim is_price_effect(cents, sales)
+
+  (before, after) = (sales.base, sales.comparison)
+  amount = after.revenue * before.units - before.revenue * after.units
+  stays_near(cents, price_formula(sales), amount, before.units)
+}
+
+proof fn volume_is_near(cents: Int, sales: Sales, earlier: Sales, later: Sales, pool: Sales) {
+  require pool.is_in_both() and is_sum(later, earlier, sales)
+
+  spec parts = volume_formula(later, pool) - volume_formula(earlier, pool)
+
+  require -parts_per_cent < cents * parts_per_cent - parts < parts_per_cent
+
+  claim is_volume_effect(cents, sales, pool)
+
+  amount = (sales.comparison.units - sales.base.units) * pool.base.revenue
+  stays_near(cents, parts, amount, pool.base.units)
+}
+
+proof fn mix_is_near(cents: Int, sales: Sales, pool: Sales) {
   require sales.is_in_both() and pool.is_in_both()
-  require later.base.units == earlier.base.units + sales.base.units
-  require later.base.revenue == earlier.base.revenue + sales.base.revenue
-  require later.comparison.units == earlier.comparison.units + sales.comparison.units
+  require -parts_per_cent < cents * parts_per_cent - mix_formula(sales, pool) < parts_per_cent
+  claim is_mix_effect(cents, sales, pool)
+  claim is_mix_blamed_fairly(cents, sales, pool)
 
-  spec at_base_price = rounded(sales.comparison.units * sales.base.revenue, sales.base.units)
-  spec worth = worth_formula(later, pool) - worth_formula(earlier, pool)
+  (own, all, won) = (sales.base, pool.base, scaled_units_won(sales, pool))
+  amount = won * (own.revenue * all.units - all.revenue * own.units)
+  divisor = own.units * all.units * all.units
+  scaled_error(parts_per_cent * won * own.revenue, own.units * all.units, all.units)
+  scaled_error(parts_per_cent * won * all.revenue, all.units * all.units, own.units)
+  stays_near(cents, mix_formula(sales, pool), amount, divisor)
+  keeps_sign(cents, amount, divisor)
+}
 
-  require mix == at_base_price - worth
+// Unrounded, price and mix are all that lies between a product's revenue and its worth without mix.
+// The five roundings come to less than two and a half parts.
+proof fn little_is_lost(sales: Sales, earlier: Sales, later: Sales, pool: Sales) {
+  require sales.is_in_both() and pool.is_in_both() and is_sum(later, earlier, sales)
 
-  claim is_mix_effect(mix, sales, pool)
+  spec unmixed = worth_without_mix(later, pool) - worth_without_mix(earlier, pool)
+  spec lost = parts_per_cent * sales.comparison.revenue
+    - price_formula(sales)
+    - mix_formula(sales, pool)
+    - unmixed
+  claim -2 <= lost <= 2
 
-  (units, scale) = (sales.base.units, pool.base.units * pool.base.units)
-  price_error = at_base_price * units - sales.comparison.units * sales.base.revenue
-  worth_error = worth * scale - scaled_worth(sales, pool)
+  (own, all, won) = (sales.base, pool.base, scaled_units_won(sales, pool))
+  scale = all.units * all.units
 
   // The products that came earlier cancel out of the running total.
   prove scaled_worth(later, pool) == scaled_worth(earlier, pool) + scaled_worth(sales, pool)
-
-  // That leaves only its two roundings, which come to less than a cent.
-  prove -scale < worth_error < scale
-  errors_add_up(price_error, units, worth_error, scale)
+  scaled_error(parts_per_cent * sales.comparison.units * own.revenue, own.units, scale)
+  scaled_error(parts_per_cent * won * own.revenue, own.units * all.units, all.units)
+  scaled_error(parts_per_cent * won * all.revenue, scale, own.units)
+  scaled_error(parts_per_cent * scaled_worth(earlier, pool), scale, own.units)
+  scaled_error(parts_per_cent * scaled_worth(later, pool), scale, own.units)
+  prove -5 * own.units * scale <= 2 * lost * own.units * scale <= 5 * own.units * scale
 }
 
-// Half a cent and less than one more make less than a cent and a half.
-proof fn errors_add_up(first: Int, first_divisor: Int, second: Int, second_divisor: Int) {
-  require first_divisor > 0 and -first_divisor <= 2 * first <= first_divisor
-  require -second_divisor < second < second_divisor
+// This puts a rounding's error over a larger divisor, so that it can be added to others.
+proof fn scaled_error(amount: Int, divisor: Int, factor: Int) {
+  require divisor > 0 and factor > 0
+  claim -divisor * factor
+    < 2 * (rounded(amount, divisor) * divisor - amount) * factor
+    <= divisor * factor
+}
 
-  spec divisor = first_divisor * second_divisor
-  claim -3 * divisor < 2 * (first * second_divisor - second * first_divisor) < 3 * divisor
+proof fn keeps_sign(cents: Int, amount: Int, divisor: Int) {
+  require -divisor < cents * divisor - amount < divisor
+  claim (cents <= 0 or amount > 0) and (cents >= 0 or amount < 0)
+}
+
+spec fn is_sum(total: Sales, first: Sales, second: Sales) -> Bool {
+  total.base.units == first.base.units + second.base.units
+    and total.base.revenue == first.base.revenue + second.base.revenue
+    and total.comparison.units == first.comparison.units + second.comparison.units
 }
