@@ -37,6 +37,13 @@ pub fn Period.days_shared_with(self, other: Period) -> Int {
 // Moves the period, and stops it at either end of the two years.
 pub fn Period.shifted(self, days: Int) -> Period {
   claim result.days() == @days()
+  claim if @first + days < 0 {
+    result.first == 0
+  } else if @last + days >= day_count {
+    result.last == day_count - 1
+  } else {
+    result.first == @first + days
+  }
 
   shift = days.clamp(-@first, day_count - 1 - @last)
   Period { first: @first + shift, last: @last + shift }

@@ -1,6 +1,6 @@
 import ./bridge { Bridge }
 import ./orders { Filter, Question }
-import ./periods { during }
+import ./periods { all_days, during }
 
 const last_quarters = Question {
   base: during("2025-10-01", "2025-12-31"),
@@ -30,4 +30,12 @@ test "the lost account costs the West's grocers most of their volume" {
 test "tea in our own shops never changed its price" {
   filter = Filter { channels: [:shops], categories: [:tea] }
   expect Bridge(order_lines(), Question { ..last_quarters, filter }).total.price == 0
+}
+
+test "the longest and shortest periods can be compared, either way round, without overflow" {
+  one_day = during("2025-01-01", "2025-01-01")
+  question = Question { base: each(all_days, one_day), comparison: each(all_days, one_day) }
+  total = Bridge(order_lines(), question).total
+  expect total.price + total.volume + total.mix + total.added + total.dropped
+    == total.sales.change()
 }
