@@ -6,19 +6,12 @@ pub proof fn stays_near(cents: Int, parts: Int, amount: Int, divisor: Int) {
   require -divisor < parts * divisor - parts_per_cent * amount < divisor
   require -parts_per_cent < cents * parts_per_cent - parts < parts_per_cent
   claim -divisor < cents * divisor - amount < divisor
-
-  mul_monotonic(cents * parts_per_cent - parts, parts_per_cent - 1, divisor)
-  mul_monotonic(1 - parts_per_cent, cents * parts_per_cent - parts, divisor)
 }
 
 proof fn price_is_near(cents: Int, sales: Sales) {
   require sales.is_in_both()
   require -parts_per_cent < cents * parts_per_cent - price_formula(sales) < parts_per_cent
   claim is_price_effect(cents, sales)
-
-  (before, after) = (sales.base, sales.comparison)
-  amount = after.revenue * before.units - before.revenue * after.units
-  stays_near(cents, price_formula(sales), amount, before.units)
 }
 
 proof fn volume_is_near(cents: Int, sales: Sales, earlier: Sales, later: Sales, pool: Sales) {
@@ -29,9 +22,6 @@ proof fn volume_is_near(cents: Int, sales: Sales, earlier: Sales, later: Sales, 
   require -parts_per_cent < cents * parts_per_cent - parts < parts_per_cent
 
   claim is_volume_effect(cents, sales, pool)
-
-  amount = (sales.comparison.units - sales.base.units) * pool.base.revenue
-  stays_near(cents, parts, amount, pool.base.units)
 }
 
 proof fn mix_is_near(cents: Int, sales: Sales, pool: Sales) {
@@ -43,10 +33,7 @@ proof fn mix_is_near(cents: Int, sales: Sales, pool: Sales) {
   (own, all, won) = (sales.base, pool.base, scaled_units_won(sales, pool))
   amount = won * (own.revenue * all.units - all.revenue * own.units)
   divisor = own.units * all.units * all.units
-  scaled_error(parts_per_cent * won * own.revenue, own.units * all.units, all.units)
-  scaled_error(parts_per_cent * won * all.revenue, all.units * all.units, own.units)
   stays_near(cents, mix_formula(sales, pool), amount, divisor)
-  keeps_sign(cents, amount, divisor)
 }
 
 // Unrounded, price and mix are all that lies between a product's revenue and its worth without mix.
@@ -80,11 +67,6 @@ proof fn scaled_error(amount: Int, divisor: Int, factor: Int) {
   claim -divisor * factor
     < 2 * (rounded(amount, divisor) * divisor - amount) * factor
     <= divisor * factor
-}
-
-proof fn keeps_sign(cents: Int, amount: Int, divisor: Int) {
-  require -divisor < cents * divisor - amount < divisor
-  claim (cents <= 0 or amount > 0) and (cents >= 0 or amount < 0)
 }
 
 spec fn is_sum(total: Sales, first: Sales, second: Sales) -> Bool {
