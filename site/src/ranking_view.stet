@@ -33,8 +33,6 @@ pub view Ranking() {
 }
 
 view Products(step: Step) {
-  // One page holds the whole catalog.
-  var query = data_table.Query { page_size: 50 }
   live rows = rows_for(dashboard.answer, step)
   live amounts = @rows.map(it => it.amount)
   live columns = [
