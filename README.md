@@ -8,12 +8,23 @@ It's written in Stet, whose pages are experimental. It has been tried only in Ch
     stet test           # runs the tests
     stet prove          # proves the claims
 
+## Questions for the owner
+
+The spec leaves these open.
+
+1. **Should a shift between channels count as price?** It does. Tea outside Online never changed its price, yet for the opening periods the page credits $184.27 to "higher prices". Prices could be compared within each channel, with the shift as a step of its own.
+2. **Should a product's volume be valued at its own price?** It's valued at the average, so a cheap product can be blamed for more than it ever earned, and mix gives some back. Its own price would read better, but would leave nothing for mix, unless volume were shared out by base revenue.
+3. **Should "dropped" mean withdrawn?** It means no order in the comparison period, and likewise for "added". So it includes a seasonal product, or a slow one in a short period, and the copied summary doesn't say so.
+4. **May "Make the base 31 days" cause an overlap?** It keeps the base's first day, so February against March then shares three days, which is flagged. It could grow away from the comparison instead.
+5. **Should moving by months keep the day of the month?** A period that isn't whole months moves by its month's length, so January 31 goes to March 3. A drag moves a month whenever the pointer crosses into another, however short the move.
+6. **Should a damaged link be flagged?** The part that can't be read is ignored without a word, though the page shows the periods and filter that it used.
+
 ## Using it
 
-1. **Brush a period on each lane** of the timeline. Drag its middle to move it, or an edge to stretch it. Escape cancels a drag, and the arrow keys move a period. Click its dates to type them, or pick a ready-made pair under Compare.
+1. **Brush a period on each lane** of the timeline. Drag its middle to move it, or an edge to stretch it. An edge snaps to the nearest boundary, or back to where it began. Escape cancels a drag, and the arrow keys move a period. Click its dates to type them, or pick a ready-made pair under Compare.
 2. **Click regions, channels or categories.** Several in one list widen the filter, and the lists narrow each other. Each name shows its own change under the other two lists' filters.
 3. **Click a step of the waterfall** to rank its products. Those that pushed in the step's direction come first.
-4. **Take the answer away** as a summary or a CSV file, or send the address, which holds the periods, filters and step. Back undoes a change of period or filter. A part of an address that can't be read is ignored.
+4. **Take the answer away** as a summary or a CSV file, or send the address, which holds the periods, filters and step. The summary names up to three products that pushed each step's way. Back undoes a change of period or filter. A part of an address that can't be read is ignored.
 
 Try West and Grocery, and then look at the timeline and its flags.
 
@@ -53,6 +64,7 @@ Of the rest:
 - A step's ranking has each product with a part in it just once, at its own amount. It's in order, and adds up to the step (`ranking.stet`).
 - In cents, each bar is as long as its amount, each step starts where the bar before it ends, and the last ends level with the comparison. Every bar ends within the axis (`waterfall.stet`).
 - Each day's revenue on the timeline, before it's smoothed, is that of its lines under the filter (`trend.stet`).
+- When a period is stretched, the other edge stays put. The one that's held never goes against the pointer or twice as far, and by days it goes just as far, until it meets the other edge or the end of the two years (`brush.stet`).
 
 The claims go by `ledger.stet` and `formulas.stet`, which say again which lines count and what the formulas are. Those call none of the code's functions, and have to stay that way. They do share the catalog's table of categories with it.
 
@@ -61,9 +73,10 @@ The claims go by `ledger.stet` and `formulas.stet`, which say again which lines 
 - That the whole price step and the whole mix step are each less than a cent from their exact amounts.
 - That the page asks about the periods and filter that were chosen, and shows each amount under the right name, with the right sign and color.
 - The words for each cause in both directions, and that the cautions are shown beside the result.
-- The summary and the CSV. Both are compared whole with a case worked by hand, and with the screen under a filter.
+- The summary and the CSV. Both are compared whole with a case worked by hand, and with the screen under a filter. The summary's leaders are tested on drawn orders too.
 - Where the bars are drawn. They're measured upright and on their side, on axes that are cut, start at zero or go below it. Of the lines between them, only the level given to the style sheet is read back.
-- The timeline's smoothing and outline, the gestures and the address. `brush.stet` and `periods.stet` prove a few things about a drag, such as that the edge that isn't held stays put, but not where it snaps to.
+- The timeline's smoothing and outline, the keys and the address. So is the rest of a drag: which part is grabbed, turning pixels into days, and which week or month it snaps to.
+- That the made-up orders don't overflow, in the longest and shortest periods.
 
 **Checked at run time,** wherever the compiler can't tell: that a period runs forward within the two years, and that a line has at least one unit and no negative price.
 
