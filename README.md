@@ -13,11 +13,8 @@ It's written in Stet, whose pages are experimental. It has been tried only in Ch
 The spec leaves these open.
 
 1. **Should a shift between channels count as price?** It does. Tea outside Online never changed its price, yet for the opening periods the page credits $184.27 to "higher prices". Prices could be compared within each channel, with the shift as a step of its own.
-2. **Should a product's volume be valued at its own price?** It's valued at the average, so a cheap product can be blamed for more than it ever earned, and mix gives some back. Its own price would read better, but would leave nothing for mix, unless volume were shared out by base revenue.
-3. **Should "dropped" mean withdrawn?** It means no order in the comparison period, and likewise for "added". So it includes a seasonal product, or a slow one in a short period, and the copied summary doesn't say so.
-4. **May "Make the base 31 days" cause an overlap?** It keeps the base's first day, so February against March then shares three days, which is flagged. It could grow away from the comparison instead.
-5. **Should moving by months keep the day of the month?** A period that isn't whole months moves by its month's length, so January 31 goes to March 3. A drag moves a month whenever the pointer crosses into another, however short the move.
-6. **Should a damaged link be flagged?** The part that can't be read is ignored without a word, though the page shows the periods and filter that it used.
+2. **May "Make the base 31 days" cause an overlap?** It keeps the base's first day, so February against March then shares three days, which is flagged. It could grow away from the comparison instead.
+3. **Should a damaged link be flagged?** The part that can't be read is ignored without a word, though the page shows the periods and filter that it used.
 
 ## Using it
 
@@ -25,6 +22,8 @@ The spec leaves these open.
 2. **Click regions, channels or categories.** Several in one list widen the filter, and the lists narrow each other. Each name shows its own change under the other two lists' filters.
 3. **Click a step of the waterfall** to rank its products. Those that pushed in the step's direction come first.
 4. **Take the answer away** as a summary or a CSV file, or send the address, which holds the periods, filters and step. The summary names up to three products that pushed each step's way. Back undoes a change of period or filter. A part of an address that can't be read is ignored.
+
+Moving by months takes a period that isn't whole months along by its month's length, so January 31 goes to March 3. A drag moves a month whenever the pointer crosses into another, however short the move.
 
 Try West and Grocery, and then look at the timeline and its flags.
 
@@ -40,6 +39,8 @@ The brief leaves the formulas open, so these are this page's choices. The first 
 | Added | its revenue, if it sold only in the comparison period |
 | Dropped | minus its revenue, if it sold only in the base period |
 
+- Volume is at the average price, so a cheap product can be blamed for more than it ever earned, and mix gives some back.
+- Added and Dropped don't mean launched and withdrawn. They include a seasonal product, or a slow one in a short period. So the sentences say "products sold only in the comparison period" and "products sold only in the base period".
 - Mix goes by share, so products that all grow alike have none. The cost is that one product's effects needn't add up to its own change. Those of all the products do.
 - Amounts are whole cents. It's the waterfall's running total that is rounded, so a product's amount may go up or down to a cent. One that's exactly zero stays zero.
 - A discount moves a price, and so does a shift between channels.
