@@ -27,8 +27,8 @@ fn rows_of(sheet: Str) -> List<List<Text>> {
 test "a whole summary is as it was worked out by hand" {
   expect summary(west, Bridge(order_lines, west)).lines() == [
     "Revenue rose $1,044.15: $830.00 → $1,874.15. We gained $750.00 from more units, $280.00 from "
-      + "a shift toward dearer products, $75.15 from added products and $19.00 from higher prices. "
-      + "We lost $80.00 to dropped products.",
+      + "a shift toward dearer products, $75.15 from products sold only in the comparison period "
+      + "and $19.00 from higher prices. We lost $80.00 to products sold only in the base period.",
     "",
     "Base period: Jan 1, 2025",
     "Comparison period: Jan 2, 2025",
@@ -208,5 +208,15 @@ test "each step is led by the three products that pushed it hardest, or as many 
     for leader in named {
       expect pushes.all((other, push) => named.has(other) or push <= pushes[leader])
     }
+  }
+}
+
+test "a seasonal product isn't said to be added or dropped, on the page or in the summary"
+    with test_tabs {
+  tab = open_tab("/?base=2026-07-01_2026-09-30")
+  tab.click("Copy summary")
+  for said in [tab.texts(css(".reasons"))[0], tab.copied() else ""] {
+    expect said.contains("$21,390.00 from products sold only in the comparison period")
+    expect said.contains("$11,823.30 to products sold only in the base period")
   }
 }

@@ -7,9 +7,9 @@ test "the result says how far revenue fell, and why" {
   tab = open_tab("/")
   expect tab.texts(css(".result header > *")) == ["Revenue fell $29,945.49", "−6.2%"]
   expect tab.texts(css(".reasons")) == [
-    "We lost $28,737.52 to a shift toward cheaper products, $22,313.34 to dropped products and "
-      + "$19,603.70 to fewer units. We gained $22,962.53 from added products and $17,746.54 from "
-      + "higher prices.",
+    "We lost $28,737.52 to a shift toward cheaper products, $22,313.34 to products sold only in "
+      + "the base period and $19,603.70 to fewer units. We gained $22,962.53 from products sold "
+      + "only in the comparison period and $17,746.54 from higher prices.",
   ]
   expect tab.count(css(".caution")) == 0
 }

@@ -77,8 +77,8 @@ table cause_name(step: Step, is_gain: Bool) -> Str {
   :volume              | false => "fewer units"
   :mix                 | true  => "a shift toward dearer products"
   :mix                 | false => "a shift toward cheaper products"
-  :added               | _     => "added products"
-  :dropped             | _     => "dropped products"
+  :added               | _     => "products sold only in the comparison period"
+  :dropped             | _     => "products sold only in the base period"
   :base or :comparison | _     => panic("a total isn't a cause")
 }
 

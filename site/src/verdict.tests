@@ -18,8 +18,9 @@ test "each cause is called what happened, whichever way it went" {
     == "We gained $6.00 from a shift toward dearer products."
   expect reasons_for(before + [sold(1, :kenya, 2, 300), sold(1, :house, 8, 100)])
     == "We lost $6.00 to a shift toward cheaper products."
-  expect reasons_for([sold(1, :chai, 2, 100)]) == "We gained $2.00 from added products."
-  expect reasons_for(before) == "We lost $20.00 to dropped products."
+  expect reasons_for([sold(1, :chai, 2, 100)])
+    == "We gained $2.00 from products sold only in the comparison period."
+  expect reasons_for(before) == "We lost $20.00 to products sold only in the base period."
 }
 
 test "the cautions give each period's own length and daily revenue, and the days that they share" {
@@ -47,7 +48,8 @@ test "causes that cancel out are still named" {
   bridge = Bridge([sold(0, :house, 1, 100), sold(1, :chai, 1, 100)], two_days)
   expect headline(bridge) == "Revenue didn't change"
   expect reasons(bridge)
-    == "We lost $1.00 to dropped products. We gained $1.00 from added products."
+    == "We lost $1.00 to products sold only in the base period. "
+      + "We gained $1.00 from products sold only in the comparison period."
 }
 
 expect percent_change(Bridge([sold(1, :chai, 1, 100)], two_days)) is none
