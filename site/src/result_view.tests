@@ -27,6 +27,20 @@ test "unequal periods are flagged beside the result, until they're evened out" {
   expect tab.count(css(".caution")) == 0
 }
 
+test "February is made as long as March without running into it" {
+  tab = open_tab("/?base=2026-02-01_2026-02-28&comparison=2026-03-01_2026-03-31")
+  tab.click("Make the base 31 days")
+  expect shown_dates(tab) == ["Jan 29 – Feb 28, 2026", "Mar 1 – Mar 31, 2026"]
+  expect tab.count(css(".caution")) == 0
+}
+
+test "a base with no room before the comparison grows into it, and that's flagged" {
+  tab = open_tab("/?base=2025-01-01_2025-01-10&comparison=2025-01-11_2025-02-10")
+  tab.click("Make the base 31 days")
+  expect shown_dates(tab) == ["Jan 1 – Jan 31, 2025", "Jan 11 – Feb 10, 2025"]
+  expect tab.texts(css(".caution b")) == ["The periods share 21 days."]
+}
+
 test "periods that overlap are flagged, and a period doesn't differ from itself" {
   tab = open_tab("/?base=2026-10-01_2026-12-31")
   expect tab.texts(css(".caution b")) == ["The periods share 92 days."]
