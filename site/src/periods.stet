@@ -54,6 +54,9 @@ pub fn Period.as_long_as(self, other: Period) -> Period {
   claim result.days() == other.days()
   claim result.first == @first or result.last == day_count - 1
 
+  // A period that ended before the other began still does, if there are enough days for that.
+  claim if @last < other.first and other.days() <= other.first { result.last < other.first }
+
   first = min(@first, day_count - other.days())
   Period { first, last: first + other.days() - 1 }
 }
