@@ -13,8 +13,7 @@ It's written in Stet, whose pages are experimental. It has been tried only in Ch
 The spec leaves these open.
 
 1. **Should a shift between channels count as price?** It does. Tea outside Online never changed its price, yet for the opening periods the page credits $184.27 to "higher prices". Prices could be compared within each channel, with the shift as a step of its own.
-2. **May "Make the base 31 days" cause an overlap?** It keeps the base's first day, so February against March then shares three days, which is flagged. It could grow away from the comparison instead.
-3. **Should a damaged link be flagged?** The part that can't be read is ignored without a word, though the page shows the periods and filter that it used.
+2. **Should a damaged link be flagged?** The part that can't be read is ignored without a word, though the page shows the periods and filter that it used.
 
 ## Using it
 
@@ -45,6 +44,7 @@ The brief leaves the formulas open, so these are this page's choices. The first 
 - Amounts are whole cents. It's the waterfall's running total that is rounded, so a product's amount may go up or down to a cent. One that's exactly zero stays zero.
 - A discount moves a price, and so does a shift between channels.
 - Unequal periods are flagged, and never rescaled. Periods may overlap, which is flagged too, and a shared day counts in both.
+- "Make the base 31 days" keeps the base's first day, or else stops at the end of the two years. But a base that ended before the comparison, and would grow into it, ends on the day before the comparison begins, if that fits in the two years.
 
 ## Its rules
 
@@ -65,6 +65,7 @@ Of the rest:
 - A step's ranking has each product with a part in it just once, at its own amount. It's in order, and adds up to the step (`ranking.stet`).
 - In cents, each bar is as long as its amount, each step starts where the bar before it ends, and the last ends level with the comparison. Every bar ends within the axis (`waterfall.stet`).
 - Each day's revenue on the timeline, before it's smoothed, is that of its lines under the filter (`trend.stet`).
+- A base that's made as long as the comparison is placed as above. If it ended before the comparison it still does, unless there are too few days before it (`periods.stet`).
 - When a period is stretched, the other edge stays put. The one that's held never goes against the pointer or twice as far, and by days it goes just as far, until it meets the other edge or the end of the two years (`brush.stet`).
 
 The claims go by `ledger.stet` and `formulas.stet`, which say again which lines count and what the formulas are. Those call none of the code's functions, and have to stay that way. They do share the catalog's table of categories with it.

@@ -49,15 +49,24 @@ pub fn Period.shifted(self, days: Int) -> Period {
   Period { first: @first + shift, last: @last + shift }
 }
 
-// Keeps the first day, unless the period would then run past the end of the two years.
+// Keeps the first day, unless the period would then grow into the other one and has room to grow
+// backward, or would run past the end of the two years.
 pub fn Period.as_long_as(self, other: Period) -> Period {
   claim result.days() == other.days()
-  claim result.first == @first or result.last == day_count - 1
+  claim if @last < other.first < @first + other.days() and other.days() <= other.first {
+    result.last == other.first - 1
+  } else if @first + other.days() > day_count {
+    result.last == day_count - 1
+  } else {
+    result.first == @first
+  }
 
   // A period that ended before the other began still does, if there are enough days for that.
   claim if @last < other.first and other.days() <= other.first { result.last < other.first }
 
-  first = min(@first, day_count - other.days())
+  can_stay_before = @last < other.first and other.days() <= other.first
+  end = if can_stay_before { other.first } else { day_count }
+  first = min(@first, end - other.days())
   Period { first, last: first + other.days() - 1 }
 }
 
