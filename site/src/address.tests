@@ -1,4 +1,4 @@
-import test_tabs { css, open_tab }
+import test_tabs { BrowserTab, css, open_tab }
 import ./helpers { brush_over, click_segment, shown_dates }
 
 test "periods and filters read back as they were written" (period: Period, filter: Filter) {
@@ -36,4 +36,26 @@ test "the parts of an address that make no sense are passed over" with test_tabs
   expect shown_dates(tab) == ["Oct 1 – Dec 31, 2025", "Oct 1 – Dec 31, 2026"]
   expect tab.texts(css(".scope")) == ["West · All channels · All categories"]
   expect tab.is_visible("Products behind the mix step")
+}
+
+const damaged_link =
+  "/?base=2026-02-01_2026-02-30&comparison=2026-03-01_2026-03-31&only=wes_grocery"
+
+// The parts of the link that the notice beside the result names.
+fn named_parts(tab: BrowserTab) -> List<Text> {
+  notices = tab.texts(css(".result .damaged-link"))
+  parts: List<Text> = ["base period", "comparison period", "filter", "step"]
+  named = parts.filter(part => notices.any(it => it.contains(part)))
+  expect notices.size == min(named.size, 1)
+  expect notices.all(it => it.starts_with("Part of this link couldn't be read"))
+  named
+}
+
+test "a damaged link falls back, and says which of its parts couldn't be read" with test_tabs {
+  tab = open_tab(damaged_link)
+  expect shown_dates(tab) == ["Oct 1 – Dec 31, 2025", "Mar 1 – Mar 31, 2026"]
+  expect tab.texts(css(".scope")) == ["All regions · Grocery · All categories"]
+  expect named_parts(tab) == ["base period", "filter"]
+  click_segment(tab, "West")
+  expect named_parts(tab).is_empty()
 }
