@@ -59,3 +59,35 @@ test "a damaged link falls back, and says which of its parts couldn't be read" w
   click_segment(tab, "West")
   expect named_parts(tab).is_empty()
 }
+
+// What each part of a link may be. A part that's empty, or under another name, isn't damaged.
+table Piece  | called: Str         | sound: [Str; 3]                                    | damaged: [Str; 4] {
+  base       | "base period"       | ["base=2025-03-01_2025-03-31", "base=", "bass=1"]  | ["2025-03-01", "2025-03-02_2025-03-01", "2024-12-31_2025-01-31", "%E0%A4%A"]
+  comparison | "comparison period" | ["comparison=2026-03-01_2026-03-01", "comparison", "compare=1"] | ["2026-03-01_2026-03-3", "2026-12-01_2027-01-01", "_", "2026-03-01_2026-03-31."]
+  only       | "filter"            | ["only=tea_west_west", "only=", "utm_source=mail"] | ["mars", "west_groc", "West", "west_"]
+  step       | "step"              | ["step=price", "step=", "steps=2"]                 | ["luck", "pric", "price.", "%20"]
+}
+
+test "whichever parts of a link are damaged, and however, just those are named" with test_tabs {
+  set_time_limit(120s)
+  tab = open_tab("/?only=&utm_source=mail")
+  expect named_parts(tab).is_empty()
+
+  // Each bit says whether a part is damaged, and each part goes through its forms in turn.
+  var turns = [0; 4]
+  for bits in 0..16 {
+    var parameters = List<Text>(), expected = List<Text>()
+    for at, piece in Piece.all {
+      if (bits >> at) & 1 == 0 {
+        parameters.push(piece.sound[bits % 3])
+      } else {
+        parameters.push("{piece.name}={piece.damaged[turns[at] % 4]}")
+        expected.push(piece.called)
+        turns[at] += 1
+      }
+    }
+
+    tab.visit("/?{parameters.join("&")}")
+    expect named_parts(tab) == expected
+  }
+}
