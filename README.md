@@ -13,14 +13,15 @@ It's written in Stet, whose pages are experimental. It has been tried only in Ch
 The spec leaves these open.
 
 1. **Should a shift between channels count as price?** It does. Tea outside Online never changed its price, yet for the opening periods the page credits $184.27 to "higher prices". Prices could be compared within each channel, with the shift as a step of its own.
-2. **Should a damaged link be flagged?** The part that can't be read is ignored without a word, though the page shows the periods and filter that it used.
 
 ## Using it
 
 1. **Brush a period on each lane** of the timeline. Drag its middle to move it, or an edge to stretch it. An edge snaps to the nearest boundary, or back to where it began. Escape cancels a drag, and the arrow keys move a period. Click its dates to type them, or pick a ready-made pair under Compare.
 2. **Click regions, channels or categories.** Several in one list widen the filter, and the lists narrow each other. Each name shows its own change under the other two lists' filters.
 3. **Click a step of the waterfall** to rank its products. Those that pushed in the step's direction come first.
-4. **Take the answer away** as a summary or a CSV file, or send the address, which holds the periods, filters and step. The summary names up to three products that pushed each step's way. Back undoes a change of period or filter. A part of an address that can't be read is ignored.
+4. **Take the answer away** as a summary or a CSV file, or send the address, which holds the periods, filters and step. The summary names up to three products that pushed each step's way. Back undoes a change of period or filter.
+
+A damaged link falls back to the opening period or step, and to the filter's names that it knows. A notice beside the result then names each part that couldn't be read: base period, comparison period, filter or step. A part that's missing or empty isn't damaged, nor is an extra one. A filter with a stray underscore, such as `only=west_`, is, since a name may have been cut off. The notice goes at the next change of period, filter or step, and stays out of the summary and the CSV.
 
 Moving by months takes a period that isn't whole months along by its month's length, so January 31 goes to March 3. A drag moves a month whenever the pointer crosses into another, however short the move.
 
@@ -77,7 +78,7 @@ The claims go by `ledger.stet` and `formulas.stet`, which say again which lines 
 - The words for each cause in both directions, and that the cautions are shown beside the result.
 - The summary and the CSV. Both are compared whole with a case worked by hand, and with the screen under a filter. The summary's leaders are tested on drawn orders too.
 - Where the bars are drawn. They're measured upright and on their side, on axes that are cut, start at zero or go below it. Of the lines between them, only the level given to the style sheet is read back.
-- The timeline's smoothing and outline, the keys and the address. So is the rest of a drag: which part is grabbed, turning pixels into days, and which week or month it snaps to.
+- The timeline's smoothing and outline, the keys, the address and the notice of a damaged link. So is the rest of a drag: which part is grabbed, turning pixels into days, and which week or month it snaps to.
 - That the made-up orders don't overflow, in the longest and shortest periods.
 
 **Checked at run time,** wherever the compiler can't tell: that a period runs forward within the two years, and that a line has at least one unit and no negative price.

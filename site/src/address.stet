@@ -4,8 +4,17 @@ import ./orders { Filter, Question }
 import ./periods { Period, date_of, day_of }
 import ./segments { Dimension, Segment, is_chosen, toggled }
 import ./steps { Step }
+import ./verdict { listed }
 
 const all_segments: List<Segment> = Dimension.all.flat_map(it => it.segments())
+
+// Each part's name is that of its parameter in the address.
+pub table Part | label: Str {
+  base         | "base period"
+  comparison   | "comparison period"
+  only         | "filter"
+  step         | "step"
+}
 
 pub fn of(question: Question, step: Step) -> Href {
   (base, comparison) = (period_text(question.base), period_text(question.comparison))
@@ -41,4 +50,17 @@ pub fn read_filter(text: Str) -> Filter {
   }
 
   filter
+}
+
+pub fn Part.is_damaged(self, text: Str) -> Bool {
+  if text.is_empty() { return false }
+  match self {
+    :base | :comparison => read_period(text) is none
+    :only => text.split('_').list().any(name => all_segments.all(it => name_of(it) != name))
+    :step => Step.from_name(text) is none
+  }
+}
+
+pub fn notice(damaged: [Part]) -> Text {
+  "Part of this link couldn't be read: {listed(damaged.map(it => "the {it.label}"))}."
 }

@@ -91,3 +91,34 @@ test "whichever parts of a link are damaged, and however, just those are named" 
     expect named_parts(tab) == expected
   }
 }
+
+test "the notice goes at a change of period, filter or step, and not before" with test_tabs {
+  set_time_limit(120s)
+  tab = open_tab(damaged_link)
+  tab.click(css(".step.mix"))
+  brush_over(tab, "Base period", "2025-11-10", "2025-11-12")
+  tab.click("Weeks")
+  expect named_parts(tab) == ["base period", "filter"]
+  match each(Part.base, :comparison, :only, :step) {
+    :base => tab.press_in("Base period", "left")
+    :comparison => brush_over(tab, "Comparison period", "2026-06-10", "2026-08-10")
+    :only => tab.click("All channels")
+    :step => tab.click(css(".step.price"))
+  }
+
+  expect named_parts(tab).is_empty()
+}
+
+test "the notice stays out of the summary and the spreadsheet" with test_tabs {
+  set_time_limit(120s)
+  tab = open_tab(damaged_link)
+  other = open_tab("/?comparison=2026-03-01_2026-03-31&only=grocery", browser: "colleague")
+  for button in ["Copy summary", "Download CSV"] {
+    tab.click(button)
+    other.click(button)
+  }
+
+  expect tab.copied() is some(copied) and copied == other.copied() and not copied.contains("link")
+  expect tab.downloads()[0].text() == other.downloads()[0].text()
+  expect named_parts(tab) == ["base period", "filter"]
+}

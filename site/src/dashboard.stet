@@ -26,6 +26,9 @@ live settled = Question {
 
 pub live step = Step.from_name(router.query("step") else "") else :mix
 
+// A change of period, filter or step writes the whole address anew, which leaves none.
+pub live damaged_parts = address.Part.all.filter(it => it.is_damaged(router.query(it.name) else ""))
+
 pub live question = if @brushing is some(it) {
   @settled.with_period(it.side, it.period)
 } else {
@@ -44,7 +47,11 @@ pub fn set_period(side: Side, period: Period) { ask(@settled.with_period(side, p
 
 pub fn set_filter(chosen: Filter) { ask(Question { ..@settled, filter: chosen }) }
 
-pub fn open_step(chosen: Step) { router.replace(address.of(@settled, chosen)) }
+pub fn open_step(chosen: Step) {
+  // A click that changes nothing mustn't take away the notice of a damaged link.
+  if chosen == @step and not @damaged_parts.is_empty() { return }
+  router.replace(address.of(@settled, chosen))
+}
 
 pub fn start_drag(side: Side, pointer: Int, drag: Drag) {
   @brushing = Brushing { side, pointer, drag, period: drag.period }

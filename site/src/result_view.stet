@@ -1,4 +1,5 @@
 import icons { Icon }
+import ./address
 import ./dashboard
 import ./figures { direction }
 import ./segments
@@ -15,11 +16,22 @@ pub view Result() {
       }
     </header>
     <div class="cautions" role="status">
+      if not dashboard.damaged_parts.is_empty() { <DamagedLink/> }
       for caution in verdict.cautions(dashboard.question) { <Flag caution={caution}/> }
     </div>
     <p class="reasons">{verdict.reasons(dashboard.answer)}</p>
     if verdict.has_orders(dashboard.answer) { <Waterfall/> }
   </section>
+}
+
+view DamagedLink() {
+  <div class="damaged-link">
+    <Icon name={icons.unlink}/>
+    <p>
+      <b>{address.notice(dashboard.damaged_parts)}</b>
+      " What's shown may not be what its sender saw."
+    </p>
+  </div>
 }
 
 view Flag(caution: Caution) {

@@ -82,7 +82,7 @@ table cause_name(step: Step, is_gain: Bool) -> Str {
   :base or :comparison | _     => panic("a total isn't a cause")
 }
 
-fn listed(parts: [Text]) -> Text {
+pub fn listed(parts: [Text]) -> Text {
   if parts.size <= 1 { return parts.join("") }
   "{parts[..parts.size - 1].join(", ")} and {parts[parts.size - 1]}"
 }
