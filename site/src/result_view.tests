@@ -76,3 +76,14 @@ test "no shift between products is reported when every product kept its share" {
   expect helpers.shown_amounts(tab)[3] == "$0.00"
   expect tab.is_visible("No product adds to this step.")
 }
+
+test "tea outside Online, whose prices never changed, has no price effect" {
+  tab = open_tab("/?only=shops_grocery_wholesale_tea&step=price")
+  expect tab.texts(css(".step.price")) == ["Price $0.00"]
+  expect tab.is_visible("No product adds to this step.")
+}
+
+test "brewing gear, whose only change was a bigger sale, lost to lower prices" {
+  tab = open_tab("/?only=gear")
+  expect tab.has_text(css(".reasons"), "$551.01 to lower prices")
+}
