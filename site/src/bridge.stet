@@ -1,10 +1,12 @@
 // The bridge from the base period's revenue to the comparison period's: five causes, each of which
 // is a sum over the products. No cause is a remainder that's there to make the others add up.
-import ./catalog { Product }
+import ./catalog { Channel, Product }
 import ./formulas {
   is_blamed_fairly, is_mix_blamed_fairly, is_mix_effect, is_price_effect, is_volume_effect,
 }
-import ./ledger { are_sales_of, is_pool, is_sold_in_both, revenue_in, revenue_of, units_of }
+import ./ledger {
+  are_sales_of, is_pool, is_sold_in_both, price_rise, revenue_in, revenue_of, units_of,
+}
 import ./orders { Cents, OrderLine, Question, Sales }
 import ./steps { Effects, Levels, Step, parts_per_cent }
 
@@ -81,6 +83,13 @@ pub fn Bridge.new(lines: [OrderLine], question: Question) -> Bridge {
     effects = result.of(product)
     is_blamed_fairly(effects.amount(:price), effects.amount(:volume), effects.sales)
       and is_mix_blamed_fairly(effects.amount(:mix), effects.sales, result.pool)
+  }
+
+  // A product gains from price only if its price rose in some channel, and loses only if it fell.
+  claim every product: Product {
+    price = result.of(product).amount(:price)
+    (price <= 0 or any channel: Channel { price_rise(product, channel, lines, question) > 0 })
+      and (price >= 0 or any channel: Channel { price_rise(product, channel, lines, question) < 0 })
   }
 
   products = orders.sales_by_product(lines, question)

@@ -131,3 +131,15 @@ test "each whole step is less than a cent from its exact amount, so none is made
     expect (bridge.amount(step) * cent - exact).abs() < cent
   }
 }
+
+test "where each channel keeps its price, no orders give a price effect" (
+  prices: [u16; 4],
+  drawn: List<(Bool, Channel, FewUnits)>,
+) {
+  lines = drawn.map(((is_later, channel, count)) => OrderLine {
+    ..sold(if is_later { 1 } else { 0 }, :house, count, prices[Int(channel)]),
+    channel,
+  })
+
+  expect Bridge(lines, two_days).amount(:price) == 0
+}

@@ -1,6 +1,6 @@
 // What the order lines say, read the slow and obvious way. The claims hold the code to this, so it
 // must call none of the code's functions: a slip in one would then be on both sides.
-import ./catalog { Product }
+import ./catalog { Channel, Product }
 import ./orders { Filter, OrderLine, Question, Sales }
 import ./periods { Period }
 
@@ -69,4 +69,17 @@ pub spec fn is_pool(pool: Sales, lines: [OrderLine], question: Question) -> Bool
     and pool.base.revenue == pooled.sum(it => revenue_of(it, lines, base, filter))
     and pool.comparison.units == pooled.sum(it => units_of(it, lines, comparison, filter))
     and pool.comparison.revenue == pooled.sum(it => revenue_of(it, lines, comparison, filter))
+}
+
+pub spec fn lines_in(channel: Channel, lines: [OrderLine]) -> [OrderLine] {
+  lines.filter(line => line.channel == channel)
+}
+
+// This has the sign of the change in a product's price in one channel. It's zero unless the channel
+// sold the product in both periods.
+pub spec fn price_rise(product: Product, channel: Channel, lines: [OrderLine], question: Question) -> Int {
+  Question { base, comparison, filter } = question
+  own = lines_in(channel, lines)
+  revenue_of(product, own, comparison, filter) * units_of(product, own, base, filter)
+    - revenue_of(product, own, base, filter) * units_of(product, own, comparison, filter)
 }
