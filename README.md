@@ -1,18 +1,12 @@
 # Why Sales Changed
 
-Revenue fell, and you have to say why. This page splits the difference between two periods into price, volume, product mix, and products added or dropped. The data is two years of made-up order lines from a coffee roaster, with real causes planted in them. It runs in the browser, with no server.
+Revenue fell, and you have to say why. This page splits the difference between two periods into price, channel, volume, product mix, and products added or dropped. The data is two years of made-up order lines from a coffee roaster, with real causes planted in them. It runs in the browser, with no server.
 
 It's written in Stet, whose pages are experimental. It has been tried only in Chromium.
 
     stet run --watch    # serves the page
     stet test           # runs the tests
     stet prove          # proves the claims
-
-## Questions for the owner
-
-The spec leaves these open.
-
-1. **Should a shift between channels count as price?** It does. Tea outside Online never changed its price, yet for the opening periods the page credits $184.27 to "higher prices". Prices could be compared within each channel, with the shift as a step of its own.
 
 ## Using it
 
@@ -29,21 +23,22 @@ Try West and Grocery, and then look at the timeline and its flags.
 
 ## How the change is split
 
-The brief leaves the formulas open, so these are this page's choices. The first three cover only the products that sold in both periods under the filter.
+The first four steps cover only the products that sold in both periods under the filter.
 
 | Step | For each product |
 |-|-|
-| Price | (new price − old price) × new units, where a price is revenue ÷ units |
+| Price | (new price there − old price there) × new units there, added up over the channels that sold it in the comparison period |
+| Channel | (old price there − old price over all the filter's channels) × new units there, added up likewise |
 | Volume | (new units − old units) × the old average price of all those products |
 | Mix | (new share of units − old share) × all new units × (old price − old average price) |
 | Added | its revenue, if it sold only in the comparison period |
 | Dropped | minus its revenue, if it sold only in the base period |
 
+- A price is revenue ÷ units, so a discount moves it. Where a channel didn't sell the product in the base period, its new price there stands in for its old one.
 - Volume is at the average price, so a cheap product can be blamed for more than it ever earned, and mix gives some back.
-- Added and Dropped don't mean launched and withdrawn. They include a seasonal product, or a slow one in a short period. So the sentences say "products sold only in the comparison period" and "products sold only in the base period".
+- Added and Dropped go by product alone, and don't mean launched and withdrawn. They include a seasonal product, or a slow one in a short period. So the sentences say "products sold only in the comparison period" and "products sold only in the base period".
 - Mix goes by share, so products that all grow alike have none. The cost is that one product's effects needn't add up to its own change. Those of all the products do.
 - Amounts are whole cents. It's the waterfall's running total that is rounded, so a product's amount may go up or down to a cent. One that's exactly zero stays zero.
-- A discount moves a price, and so does a shift between channels.
 - Unequal periods are flagged, and never rescaled. Periods may overlap, which is flagged too, and a shared day counts in both.
 - "Make the base 31 days" keeps the base's first day, or else stops at the end of the two years. But a base that ended before the comparison, and would grow into it, ends on the day before the comparison begins, if that fits in the two years.
 
@@ -53,11 +48,12 @@ The brief leaves the formulas open, so these are this page's choices. The first 
 
 Of the split that the page shows (`bridge.stet`):
 
-- The five steps add up to the change in the order lines' revenue, to the cent, and each step is the sum of its products' amounts.
-- Each product has the units and revenue of its own lines. A line counts if its day is in the period, ends included, and it matches a choice in every list that has any.
-- A product sold in only one period has no price, volume or mix effect, and all its revenue is added or dropped. One sold in both is neither added nor dropped.
+- The six steps add up to the change in the order lines' revenue, to the cent, and each step is the sum of its products' amounts.
+- Each product has the units and revenue of its own lines, in all and in each channel. A line counts if its day is in the period, ends included, and it matches a choice in every list that has any.
+- A product sold in only one period has no price, channel, volume or mix effect, and all its revenue is added or dropped. One sold in both is neither added nor dropped.
 - A product sold in both follows the formulas above, each to less than a cent. The average price and the shares are those of just such products. The whole volume step is less than a cent off too.
-- A gain or a loss is put down to a product's price, its units or its share only if that moved in the way that would cause it.
+- A product gains from Price only if its price rose in some channel, and loses only if it fell in one. It has no Channel effect if each channel kept its share of the product's units.
+- A gain or a loss is put down to a product's units or its share only if that moved in the way that would cause it.
 
 Of the rest:
 
@@ -73,7 +69,7 @@ The claims go by `ledger.stet` and `formulas.stet`, which say again which lines 
 
 **Only tested:**
 
-- That the whole price step and the whole mix step are each less than a cent from their exact amounts.
+- That the whole price, channel and mix steps are each less than a cent from their exact amounts.
 - That the page asks about the periods and filter that were chosen, and shows each amount under the right name, with the right sign and color.
 - The words for each cause in both directions, and that the cautions are shown beside the result.
 - The summary and the CSV. Both are compared whole with a case worked by hand, and with the screen under a filter. The summary's leaders are tested on drawn orders too.

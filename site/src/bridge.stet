@@ -1,13 +1,15 @@
-// The bridge from the base period's revenue to the comparison period's: five causes, each of which
+// The bridge from the base period's revenue to the comparison period's: six causes, each of which
 // is a sum over the products. No cause is a remainder that's there to make the others add up.
 import ./catalog { Channel, Product }
 import ./formulas {
-  is_blamed_fairly, is_mix_blamed_fairly, is_mix_effect, is_price_effect, is_volume_effect,
+  is_channel_blamed_fairly, is_channel_effect, is_mix_blamed_fairly, is_mix_effect,
+  is_price_blamed_fairly, is_price_effect, is_volume_blamed_fairly, is_volume_effect,
 }
 import ./ledger {
-  are_sales_of, is_pool, is_sold_in_both, price_rise, revenue_in, revenue_of, units_of,
+  are_channel_sales_of, are_sales_of, is_pool, is_sold_in_both, price_rise, revenue_in, revenue_of,
+  units_of,
 }
-import ./orders { Cents, OrderLine, Question, Sales }
+import ./orders { Cents, OrderLine, ProductSales, Question, Sales }
 import ./steps { Effects, Levels, Step, parts_per_cent }
 
 part proofs/bridge
@@ -32,6 +34,7 @@ pub fn Bridge.new(lines: [OrderLine], question: Question) -> Bridge {
   claim result.amount(:base) == revenue_in(lines, base, filter)
   claim result.amount(:comparison) == revenue_in(lines, comparison, filter)
   claim result.amount(:price)
+      + result.amount(:channel)
       + result.amount(:volume)
       + result.amount(:mix)
       + result.amount(:added)
@@ -43,16 +46,18 @@ pub fn Bridge.new(lines: [OrderLine], question: Question) -> Bridge {
   claim every product: Product {
     effects = result.of(product)
     are_sales_of(product, effects.sales, lines, question)
+      and are_channel_sales_of(product, effects.channels, lines, question)
       and effects.amount(:base) == revenue_of(product, lines, base, filter)
       and effects.amount(:comparison) == revenue_of(product, lines, comparison, filter)
   }
 
-  // A product that's missing from either period has no price, volume or mix effect, and all of its
-  // revenue is added or dropped. One that's in both is neither added nor dropped.
+  // A product that's missing from either period has no price, channel, volume or mix effect, and
+  // all of its revenue is added or dropped. One that's in both is neither added nor dropped.
   claim every product: Product {
     effects = result.of(product)
     if not is_sold_in_both(product, lines, question) {
       effects.amount(:price) == 0
+        and effects.amount(:channel) == 0
         and effects.amount(:volume) == 0
         and effects.amount(:mix) == 0
         and effects.amount(:added) == revenue_of(product, lines, comparison, filter)
@@ -67,7 +72,8 @@ pub fn Bridge.new(lines: [OrderLine], question: Question) -> Bridge {
   claim every product: Product {
     effects = result.of(product)
     if is_sold_in_both(product, lines, question) {
-      is_price_effect(effects.amount(:price), effects.sales)
+      is_price_effect(effects.amount(:price), effects.sales, effects.channels)
+        and is_channel_effect(effects.amount(:channel), effects.sales, effects.channels)
         and is_volume_effect(effects.amount(:volume), effects.sales, result.pool)
         and is_mix_effect(effects.amount(:mix), effects.sales, result.pool)
     }
@@ -78,10 +84,11 @@ pub fn Bridge.new(lines: [OrderLine], question: Question) -> Bridge {
     is_volume_effect(result.amount(:volume), result.pool, result.pool)
   }
 
-  // Not even a cent is put down to a price, units or a share that didn't move that way.
+  // Not even a cent is put down to units or a share that didn't move that way.
   claim every product: Product {
     effects = result.of(product)
-    is_blamed_fairly(effects.amount(:price), effects.amount(:volume), effects.sales)
+    is_channel_blamed_fairly(effects.amount(:channel), effects.sales, effects.channels)
+      and is_volume_blamed_fairly(effects.amount(:volume), effects.sales)
       and is_mix_blamed_fairly(effects.amount(:mix), effects.sales, result.pool)
   }
 
@@ -90,14 +97,16 @@ pub fn Bridge.new(lines: [OrderLine], question: Question) -> Bridge {
     price = result.of(product).amount(:price)
     (price <= 0 or any channel: Channel { price_rise(product, channel, lines, question) > 0 })
       and (price >= 0 or any channel: Channel { price_rise(product, channel, lines, question) < 0 })
+  } by {
+    price_moved(product, result.of(product), lines, question)
   }
 
   products = orders.sales_by_product(lines, question)
   pool = pool_of(products)
   prove is_pool(pool, lines, question) by { pools_agree(products, products.size, lines, question) }
   effects = split(products, pool)
-  prove sum_of(effects, :base) == products.sum(it => it.base.revenue)
-  prove sum_of(effects, :comparison) == products.sum(it => it.comparison.revenue)
+  prove sum_of(effects, :base) == products.sum(it => it.all.base.revenue)
+  prove sum_of(effects, :comparison) == products.sum(it => it.all.comparison.revenue)
   Bridge { total: add_up(effects), effects, pool }
 }
 
@@ -122,6 +131,7 @@ fn add_up(all: [Effects]) -> Effects {
   for effects in all {
     total.sales = total.sales.plus(effects.sales)
     total.price += effects.price
+    total.channel += effects.channel
     total.volume += effects.volume
     total.mix += effects.mix
     total.added += effects.added
@@ -131,48 +141,58 @@ fn add_up(all: [Effects]) -> Effects {
   total
 }
 
-fn pool_of(products: [Sales]) -> Sales {
+fn pool_of(products: [ProductSales]) -> Sales {
   claim is_pool_of(result, products)
 
   var pool = Sales {}
-  for sales in products {
-    if sales.is_in_both() { pool = pool.plus(sales) }
+  for product in products {
+    if product.all.is_in_both() { pool = pool.plus(product.all) }
   }
 
   pool
 }
 
-spec fn is_pool_of(pool: Sales, products: [Sales]) -> Bool {
-  pool.base.units == products.sum(it => if it.is_in_both() { it.base.units } else { 0 })
-    and pool.base.revenue == products.sum(it => if it.is_in_both() { it.base.revenue } else { 0 })
+spec fn is_pool_of(pool: Sales, products: [ProductSales]) -> Bool {
+  pool.base.units == products.sum(it => if it.all.is_in_both() { it.all.base.units } else { 0 })
+    and pool.base.revenue
+      == products.sum(it => if it.all.is_in_both() { it.all.base.revenue } else { 0 })
     and pool.comparison.units
-      == products.sum(it => if it.is_in_both() { it.comparison.units } else { 0 })
+      == products.sum(it => if it.all.is_in_both() { it.all.comparison.units } else { 0 })
     and pool.comparison.revenue
-      == products.sum(it => if it.is_in_both() { it.comparison.revenue } else { 0 })
-    and every sales in products {
-      if sales.is_in_both() { pool.is_in_both() }
+      == products.sum(it => if it.all.is_in_both() { it.all.comparison.revenue } else { 0 })
+    and every product in products {
+      if product.all.is_in_both() { pool.is_in_both() }
     }
 }
 
-fn split(products: [Sales], pool: Sales) -> List<Effects> {
+fn split(products: [ProductSales], pool: Sales) -> List<Effects> {
   proved require is_pool_of(pool, products) and products.size == Product.all.size
-  claim result.map(it => it.sales) == products
+  claim have_sales(result, products)
   claim every effects in result { is_split_rightly(effects, pool) }
   claim unexplained(result) == 0
   claim if pool.base.units > 0 { is_volume_effect(sum_of(result, :volume), pool, pool) }
 
   // Each step starts at the level where the one before it will end.
-  price = products.sum(it => if it.is_in_both() { steps.price_effect(it) } else { 0 })
+  price = products.sum(it => if it.all.is_in_both() { steps.price_effect(it) } else { 0 })
+  channel = products.sum(it => if it.all.is_in_both() { steps.channel_effect(it) } else { 0 })
   volume = if pool.base.units > 0 { steps.volume_effect(pool, pool) } else { 0 }
-  starts = Levels { price: 0, volume: price, mix: price + volume }
+  starts = Levels {
+    price: 0,
+    channel: price,
+    volume: price + channel,
+    mix: price + channel + volume,
+  }
+
   prove price == price_of(products)
+  prove channel == channel_of(products)
 
   var all = List<Effects>(), so_far = Sales {}, levels = copy starts
-  for at, sales in products {
+  for at, product in products {
     invariant is_pool_of(so_far, products[..at])
-    invariant all.map(it => it.sales) == products[..at]
+    invariant have_sales(all, products[..at])
     invariant every effects in all { is_split_rightly(effects, pool) }
     invariant levels.price == price_of(products[..at])
+    invariant levels.channel == starts.channel + channel_of(products[..at])
     invariant levels.volume == starts.volume + steps.volume_formula(so_far, pool)
     invariant sum_of(all, :volume) == in_cents(levels.volume) - in_cents(starts.volume)
     invariant unexplained(all)
@@ -181,15 +201,27 @@ fn split(products: [Sales], pool: Sales) -> List<Effects> {
         - (sum_in_cents(levels) - sum_in_cents(starts))
     invariant -2 * at <= parts_lost(so_far, starts, levels, pool) <= 2 * at
 
+    (sales, channels) = (product.all, product.channels)
     if sales.is_in_both() {
-      all.push(steps.continuing_effects(sales, edit so_far, edit levels, pool))
+      spec before = unexplained(all) + sum_in_cents(levels)
+      all.push(steps.continuing_effects(product, edit so_far, edit levels, pool))
+
+      // The product's effects are what it added to the rounded levels.
+      prove unexplained(all) + sum_in_cents(levels) == before + sales.change()
     } else {
-      all.push(Effects { sales, added: sales.comparison.revenue, dropped: -sales.base.revenue })
+      all.push(Effects {
+        sales,
+        channels,
+        added: sales.comparison.revenue,
+        dropped: -sales.base.revenue,
+      })
     }
   }
 
   proof steps.shifts_cancel_out(so_far, pool)
-  prove levels.price == starts.volume and levels.volume == starts.mix
+  prove levels.price == starts.channel
+    and levels.channel == starts.volume
+    and levels.volume == starts.mix
   prove in_cents(levels.mix) == so_far.comparison.revenue - so_far.base.revenue
   prove if pool.base.units > 0 { is_volume_effect(sum_of(all, :volume), pool, pool) } by {
     amount = (pool.comparison.units - pool.base.units) * pool.base.revenue
@@ -199,14 +231,24 @@ fn split(products: [Sales], pool: Sales) -> List<Effects> {
   all
 }
 
-spec fn price_of(products: [Sales]) -> Int {
-  products.sum(it => if it.is_in_both() { steps.price_formula(it) } else { 0 })
+spec fn have_sales(all: [Effects], products: [ProductSales]) -> Bool {
+  all.size == products.size and every at in 0..all.size {
+    all[at].sales == products[at].all and all[at].channels == products[at].channels
+  }
+}
+
+spec fn price_of(products: [ProductSales]) -> Int {
+  products.sum(it => if it.all.is_in_both() { steps.price_formula(it) } else { 0 })
+}
+
+spec fn channel_of(products: [ProductSales]) -> Int {
+  products.sum(it => if it.all.is_in_both() { steps.channel_formula(it) } else { 0 })
 }
 
 spec fn in_cents(parts: Int) -> Int { steps.rounded(parts, parts_per_cent) }
 
 spec fn sum_in_cents(levels: Levels) -> Int {
-  in_cents(levels.price) + in_cents(levels.volume) + in_cents(levels.mix)
+  in_cents(levels.price) + in_cents(levels.channel) + in_cents(levels.volume) + in_cents(levels.mix)
 }
 
 spec fn parts_lost(so_far: Sales, starts: Levels, levels: Levels, pool: Sales) -> Int {
@@ -217,15 +259,19 @@ spec fn parts_lost(so_far: Sales, starts: Levels, levels: Levels, pool: Sales) -
 
 spec fn is_split_rightly(effects: Effects, pool: Sales) -> Bool {
   if effects.sales.is_in_both() {
-    is_price_effect(effects.price, effects.sales)
+    is_price_effect(effects.price, effects.sales, effects.channels)
+      and is_channel_effect(effects.channel, effects.sales, effects.channels)
       and is_volume_effect(effects.volume, effects.sales, pool)
       and is_mix_effect(effects.mix, effects.sales, pool)
-      and is_blamed_fairly(effects.price, effects.volume, effects.sales)
+      and is_price_blamed_fairly(effects.price, effects.channels)
+      and is_channel_blamed_fairly(effects.channel, effects.sales, effects.channels)
+      and is_volume_blamed_fairly(effects.volume, effects.sales)
       and is_mix_blamed_fairly(effects.mix, effects.sales, pool)
       and effects.added == 0
       and effects.dropped == 0
   } else {
     effects.price == 0
+      and effects.channel == 0
       and effects.volume == 0
       and effects.mix == 0
       and effects.added == effects.sales.comparison.revenue
@@ -239,6 +285,7 @@ spec fn unexplained(all: [Effects]) -> Int {
   sum_of(all, :comparison)
     - sum_of(all, :base)
     - sum_of(all, :price)
+    - sum_of(all, :channel)
     - sum_of(all, :volume)
     - sum_of(all, :mix)
     - sum_of(all, :added)

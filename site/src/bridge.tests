@@ -2,18 +2,18 @@ import ./orders { Filter }
 import ./helpers { sold, two_days }
 import ./steps { causes }
 
-// Gives price, volume, mix, added and dropped, from day 0 to day 1.
+// Gives price, channel, volume, mix, added and dropped, from day 0 to day 1.
 fn causes_of(lines: [OrderLine]) -> List<Cents> {
   bridge = Bridge(lines, two_days)
   causes.map(step => bridge.amount(step))
 }
 
 test "a change with one cause shows in that step alone" {
-  expect causes_of([]) == [0, 0, 0, 0, 0]
-  expect causes_of([sold(0, :house, 10, 100), sold(1, :house, 10, 120)]) == [200, 0, 0, 0, 0]
-  expect causes_of([sold(0, :house, 10, 100), sold(1, :house, 7, 100)]) == [0, -300, 0, 0, 0]
-  expect causes_of([sold(1, :house, 3, 100)]) == [0, 0, 0, 300, 0]
-  expect causes_of([sold(0, :house, 3, 100)]) == [0, 0, 0, 0, -300]
+  expect causes_of([]) == [0, 0, 0, 0, 0, 0]
+  expect causes_of([sold(0, :house, 10, 100), sold(1, :house, 10, 120)]) == [200, 0, 0, 0, 0, 0]
+  expect causes_of([sold(0, :house, 10, 100), sold(1, :house, 7, 100)]) == [0, 0, -300, 0, 0, 0]
+  expect causes_of([sold(1, :house, 3, 100)]) == [0, 0, 0, 0, 300, 0]
+  expect causes_of([sold(0, :house, 3, 100)]) == [0, 0, 0, 0, 0, -300]
 }
 
 test "selling as many units, but cheaper ones, is all mix" {
@@ -21,7 +21,7 @@ test "selling as many units, but cheaper ones, is all mix" {
     sold(0, :kenya, 5, 300), sold(0, :house, 5, 100), sold(1, :kenya, 2, 300),
     sold(1, :house, 8, 100),
   ]
-  expect causes_of(lines) == [0, 0, -600, 0, 0]
+  expect causes_of(lines) == [0, 0, 0, -600, 0, 0]
 }
 
 test "no product has a mix effect when they all grow alike" {
@@ -29,7 +29,7 @@ test "no product has a mix effect when they all grow alike" {
     sold(0, :kenya, 5, 300), sold(0, :house, 7, 100), sold(1, :kenya, 10, 300),
     sold(1, :house, 14, 100),
   ]
-  expect causes_of(lines) == [0, 2200, 0, 0, 0]
+  expect causes_of(lines) == [0, 0, 2200, 0, 0, 0]
   expect Bridge(lines, two_days).effects.all(it => it.mix == 0)
 }
 
@@ -40,26 +40,40 @@ test "rounding leaves no mix where no share moved" {
     sold(0, it, 1, 101),
     sold(1, it, 1, 101),
   ])
-  expect causes_of(lines) == [1, -201, 0, 0, 0]
+  expect causes_of(lines) == [1, 0, -201, 0, 0, 0]
 }
 
 test "a product that was given away still counts as sold" {
-  expect causes_of([sold(0, :house, 2, 0), sold(1, :house, 3, 100)]) == [300, 0, 0, 0, 0]
+  expect causes_of([sold(0, :house, 2, 0), sold(1, :house, 3, 100)]) == [300, 0, 0, 0, 0, 0]
 }
 
 test "a filter can leave a product in just one period" {
   lines = [sold(0, :house, 1, 100), OrderLine { ..sold(1, :house, 1, 150), region: :south }]
   south = Bridge(lines, Question { ..two_days, filter: Filter { regions: [:south] } })
-  expect causes_of(lines) == [50, 0, 0, 0, 0]
-  expect causes.map(step => south.amount(step)) == [0, 0, 0, 150, 0]
+  expect causes_of(lines) == [50, 0, 0, 0, 0, 0]
+  expect causes.map(step => south.amount(step)) == [0, 0, 0, 0, 150, 0]
 }
 
 test "billions of units don't overflow" {
   lines = [sold(0, :house, 3_000_000_000, 1000), sold(1, :house, 4_000_000_000, 1001)]
-  expect causes_of(lines) == [4_000_000_000, 1_000_000_000_000, 0, 0, 0]
+  expect causes_of(lines) == [4_000_000_000, 0, 1_000_000_000_000, 0, 0, 0]
 
   dearer = [sold(0, :kenya, 2_000_000_000, 3000), sold(1, :kenya, 1_000_000_000, 3000)]
-  expect causes_of(lines[..] + dearer[..]) == [4_000_000_000, 0, -2_000_000_000_000, 0, 0]
+  expect causes_of(lines[..] + dearer[..]) == [4_000_000_000, 0, 0, -2_000_000_000_000, 0, 0]
+}
+
+test "billions of units in every channel don't overflow" {
+  lines = Channel.all.flat_map(it => [
+    sold(0, :house, 3_000_000_000, 1000 + Int(it), channel: it),
+    sold(
+      1,
+      :house,
+      if it == :online { 6_000_000_000 } else { 2_000_000_000 },
+      1001 + Int(it),
+      channel: it,
+    ),
+  ])
+  expect causes_of(lines) == [12_000_000_000, -6_000_000_000, 0, 0, 0, 0]
 }
 
 type FewUnits = Int where 1 <= it <= 999
@@ -136,10 +150,46 @@ test "where each channel keeps its price, no orders give a price effect" (
   prices: [u16; 4],
   drawn: List<(Bool, Channel, FewUnits)>,
 ) {
-  lines = drawn.map(((is_later, channel, count)) => OrderLine {
-    ..sold(if is_later { 1 } else { 0 }, :house, count, prices[Int(channel)]),
-    channel,
+  lines = drawn.map(((is_later, channel, count)) => {
+    sold(if is_later { 1 } else { 0 }, :house, count, prices[Int(channel)], channel: channel)
   })
 
   expect Bridge(lines, two_days).amount(:price) == 0
+}
+
+test "price and channel are the sums over channels that the owner gave, for products and in all" (
+  drawn: List<(Bool, Bool, Channel, TinyUnits, u8)>,
+) {
+  lines = drawn.map(((is_later, is_tea, channel, count, price)) => {
+    product = if is_tea { Product.chai } else { :house }
+    sold(if is_later { 1 } else { 0 }, product, count, price, channel: channel)
+  })
+
+  bridge = Bridge(lines, two_days)
+  var all_price = 0.0, all_shift = 0.0
+  for product in [Product.chai, :house] {
+    before = lines.filter(it => it.product == product and it.day == 0)
+    after = lines.filter(it => it.product == product and it.day == 1)
+    var price = 0.0, shift = 0.0
+    for channel in Channel.all {
+      there = after.filter(it => it.channel == channel)
+      (some(average), some(new_price)) = (price_in(before), price_in(there)) else continue
+      old_price = price_in(before.filter(it => it.channel == channel)) else new_price
+      price += (new_price - old_price) * F64(there.sum(it => it.units))
+      shift += (old_price - average) * F64(there.sum(it => it.units))
+    }
+
+    expect (F64(bridge.of(product).price) - price).abs() < 1.0
+    expect (F64(bridge.of(product).channel) - shift).abs() < 1.0
+    all_price += price
+    all_shift += shift
+  }
+
+  expect (F64(bridge.amount(:price)) - all_price).abs() < 1.0
+  expect (F64(bridge.amount(:channel)) - all_shift).abs() < 1.0
+}
+
+fn price_in(lines: [OrderLine]) -> F64? {
+  if lines.is_empty() { return none }
+  F64(lines.sum(it => it.units * it.price)) / F64(lines.sum(it => it.units))
 }

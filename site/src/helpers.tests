@@ -1,7 +1,7 @@
 // What the tests share. The amounts that the page tests expect were checked against a separate
 // working of the same order lines, in exact fractions, and agree with it apart from rounding.
 import test_tabs { BrowserTab, css }
-import ./catalog { Product }
+import ./catalog { Channel, Product }
 import ./orders { OrderLine, Price, Question, Units }
 import ./periods { Day, Period, day_count, on }
 
@@ -10,8 +10,14 @@ pub const two_days = Question {
   comparison: Period { first: 1, last: 1 },
 }
 
-pub fn sold(day: Day, product: Product, units: Units, price: Price) -> OrderLine {
-  OrderLine { day, region: :west, channel: :online, product, units, price }
+pub fn sold(
+  day: Day,
+  product: Product,
+  units: Units,
+  price: Price,
+  channel: Channel = :online,
+) -> OrderLine {
+  OrderLine { day, region: :west, channel, product, units, price }
 }
 
 pub fn point_at_date(tab: BrowserTab, lane: Str, date: Str) {

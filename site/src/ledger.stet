@@ -71,15 +71,63 @@ pub spec fn is_pool(pool: Sales, lines: [OrderLine], question: Question) -> Bool
     and pool.comparison.revenue == pooled.sum(it => revenue_of(it, lines, comparison, filter))
 }
 
-pub spec fn lines_in(channel: Channel, lines: [OrderLine]) -> [OrderLine] {
-  lines.filter(line => line.channel == channel)
+spec data Sold { units: Int, revenue: Int }
+
+// What one channel sold of a product.
+spec fn sold_in(
+  channel: Channel,
+  product: Product,
+  lines: [OrderLine],
+  period: Period,
+  filter: Filter,
+) -> Sold {
+  Sold {
+    units: lines.sum(line => if is_of(channel, product, line) and is_counted(line, period, filter) {
+      line.units
+    } else {
+      0
+    }),
+    revenue: lines.sum(
+      line => if is_of(channel, product, line) and is_counted(line, period, filter) {
+        line.units * line.price
+      } else {
+        0
+      }
+    ),
+  }
+}
+
+spec fn is_of(channel: Channel, product: Product, line: OrderLine) -> Bool {
+  line.channel == channel and line.product == product
+}
+
+// These are the product's sales in each channel, in the catalog's order.
+pub spec fn are_channel_sales_of(
+  product: Product,
+  channels: [Sales],
+  lines: [OrderLine],
+  question: Question,
+) -> Bool {
+  channels.size == Channel.all.size and every channel: Channel {
+    Sales { base, comparison } = channels[Int(channel)]
+    before = sold_in(channel, product, lines, question.base, question.filter)
+    after = sold_in(channel, product, lines, question.comparison, question.filter)
+    base.units == before.units
+      and base.revenue == before.revenue
+      and comparison.units == after.units
+      and comparison.revenue == after.revenue
+  }
 }
 
 // This has the sign of the change in a product's price in one channel. It's zero unless the channel
 // sold the product in both periods.
-pub spec fn price_rise(product: Product, channel: Channel, lines: [OrderLine], question: Question) -> Int {
-  Question { base, comparison, filter } = question
-  own = lines_in(channel, lines)
-  revenue_of(product, own, comparison, filter) * units_of(product, own, base, filter)
-    - revenue_of(product, own, base, filter) * units_of(product, own, comparison, filter)
+pub spec fn price_rise(
+  product: Product,
+  channel: Channel,
+  lines: [OrderLine],
+  question: Question,
+) -> Int {
+  before = sold_in(channel, product, lines, question.base, question.filter)
+  after = sold_in(channel, product, lines, question.comparison, question.filter)
+  after.revenue * before.units - before.revenue * after.units
 }

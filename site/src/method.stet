@@ -10,12 +10,16 @@ pub view Method() {
       // Otherwise Close would get the focus, and a short screen would scroll down to it.
       <h2 tabindex="-1" autofocus>"How the change is split"</h2>
       <p>
-        "Price, volume and mix cover only the products that sold in both periods, under the filters you've chosen."
+        "Price, channel, volume and mix cover only the products that sold in both periods, under the filters you've chosen."
       </p>
       <dl>
         <dt>"Price"</dt>
         <dd>
-          "(New price − old price) × new units. A price is revenue ÷ units, so a discount moves it, and so does selling more through a cheaper channel."
+          "In each channel, (new price − old price) × new units. A price is revenue ÷ units, so a discount moves it."
+        </dd>
+        <dt>"Channel"</dt>
+        <dd>
+          "In each channel, (old price there − the product's old price over all the chosen channels) × new units. Where a channel didn't sell the product in the base period, its new price stands in for its old one, here and in Price."
         </dd>
         <dt>"Volume"</dt>
         <dd>"(New units − old units) × the old average price of all those products."</dd>
@@ -31,7 +35,7 @@ pub view Method() {
         </dd>
       </dl>
       <p>
-        "The five add up to the change in revenue, to the cent. Each filter has its own products and average prices, so the regions' steps needn't add up to the company's, though their changes do."
+        "The six add up to the change in revenue, to the cent. Each filter has its own products and average prices, so the regions' steps needn't add up to the company's, though their changes do."
       </p>
       <button class="primary" on.click={@is_open = false}>"Close"</button>
     </dialog.Dialog>

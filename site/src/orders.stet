@@ -1,6 +1,6 @@
 // Order lines, and what each product sold in the two periods that a question asks about.
 import ./catalog { Category, Channel, Product, Region }
-import ./ledger { are_sales_of, revenue_in }
+import ./ledger { are_channel_sales_of, are_sales_of, revenue_in }
 import ./periods { Day, Period }
 
 pub type Cents = Int
@@ -68,6 +68,21 @@ pub fn Sales.change(self) -> Cents { @comparison.revenue - @base.revenue }
 
 pub fn Sales.is_in_both(self) -> Bool { @base.units > 0 and @comparison.units > 0 }
 
+// What a product sold in all, and in each channel, in the catalog's order.
+pub type ProductSales { pub readonly all: Sales, pub readonly channels: [Sales; Channel.all.size] }
+  claim @all.base.revenue == @channels.sum(it => it.base.revenue)
+  claim @all.comparison.revenue == @channels.sum(it => it.comparison.revenue)
+
+fn ProductSales.new() -> ProductSales {
+  ProductSales { all: Sales {}, channels: [Sales {}; Channel.all.size] }
+}
+
+fn ProductSales.plus(self, channel: Channel, sold: Sales) -> ProductSales {
+  var channels = @channels
+  channels[Int(channel)] = channels[Int(channel)].plus(sold)
+  ProductSales { all: @all.plus(sold), channels }
+}
+
 // The periods may overlap, and a line on a day that they share counts in both.
 fn sales_of(line: OrderLine, question: Question) -> Sales {
   sold = Tally { units: line.units, revenue: line.units * line.price }
@@ -78,26 +93,35 @@ fn sales_of(line: OrderLine, question: Question) -> Sales {
 }
 
 // Returns every product's sales, in the catalog's order.
-pub fn sales_by_product(lines: [OrderLine], question: Question) -> List<Sales> {
+pub fn sales_by_product(lines: [OrderLine], question: Question) -> List<ProductSales> {
   claim adds_up(result, lines, question)
+  claim every product: Product {
+    are_channel_sales_of(product, result[Int(product)].channels, lines, question)
+  }
 
-  var sales = List.filled(Product.all.size, Sales {})
+  var sales = List.filled(Product.all.size, ProductSales())
   for at, line in lines {
     invariant adds_up(sales, lines[..at], question)
+    invariant every product: Product {
+      are_channel_sales_of(product, sales[Int(product)].channels, lines[..at], question)
+    }
 
     is_in_either = question.base.has(line.day) or question.comparison.has(line.day)
     if is_in_either and question.filter.admits(line) {
-      sales[Int(line.product)] = sales[Int(line.product)].plus(sales_of(line, question))
+      sales[Int(line.product)] =
+        sales[Int(line.product)].plus(line.channel, sales_of(line, question))
     }
   }
 
   sales
 }
 
-spec fn adds_up(sales: [Sales], lines: [OrderLine], question: Question) -> Bool {
+spec fn adds_up(sales: [ProductSales], lines: [OrderLine], question: Question) -> Bool {
   Question { base, comparison, filter } = question
   sales.size == Product.all.size
-    and sales.sum(it => it.base.revenue) == revenue_in(lines, base, filter)
-    and sales.sum(it => it.comparison.revenue) == revenue_in(lines, comparison, filter)
-    and every product: Product { are_sales_of(product, sales[Int(product)], lines, question) }
+    and sales.sum(it => it.all.base.revenue) == revenue_in(lines, base, filter)
+    and sales.sum(it => it.all.comparison.revenue) == revenue_in(lines, comparison, filter)
+    and every product: Product {
+      are_sales_of(product, sales[Int(product)].all, lines, question)
+    }
 }

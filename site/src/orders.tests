@@ -12,11 +12,11 @@ const overlapping = Question {
 }
 
 fn comparison_units(filter: Filter) -> Int {
-  sales_by_product(lines, Question { ..overlapping, filter }).sum(it => it.comparison.units)
+  sales_by_product(lines, Question { ..overlapping, filter }).sum(it => it.all.comparison.units)
 }
 
 test "both ends of a period count, and a shared day counts in both periods" {
-  house = sales_by_product(lines, overlapping)[Int(Product.house)]
+  house = sales_by_product(lines, overlapping)[Int(Product.house)].all
   expect house.base == Tally { units: 3, revenue: 320 }
   expect house.comparison == Tally { units: 6, revenue: 700 }
 }

@@ -46,6 +46,7 @@ pub fn rank(bridge: Bridge, step: Step) -> List<Entry> {
 pub table title(step: Step) -> Str {
   :base       => "Best sellers in the base period"
   :price      => "Products behind the price step"
+  :channel    => "Products behind the channel step"
   :volume     => "Products behind the volume step"
   :mix        => "Products behind the mix step"
   :added      => "Products added"
@@ -58,8 +59,10 @@ pub fn meaning(bridge: Bridge, step: Step) -> Text {
   (pool, all) = (bridge.pool, bridge.total.sales)
   match step {
     :base => "All that sold in the base period: {units(all.base)}."
-    :price | :volume | :mix if not pool.is_in_both() => "No product sold in both periods."
-    :price => "The change in each product's average price, after discounts, on the units that it sold in the comparison period."
+    :price | :channel | :volume | :mix if not pool.is_in_both() =>
+      "No product sold in both periods."
+    :price => "The change in each product's price within each channel, after discounts, on the units that it sold there in the comparison period."
+    :channel => "Revenue rises when a product's units shift toward channels that paid more than its average in the base period. A shift toward cheaper ones lowers it."
     :volume => "Products sold in both periods went from {pool.base.units.with_commas()} to {units(pool.comparison)}. Each unit counts at their base average of {average_price(pool.base)}."
     :mix => "Revenue falls when products dearer than the base average of {average_price(pool.base)} lose their share of the units, or cheaper ones gain it. The reverse lifts it."
     :added =>
@@ -76,7 +79,7 @@ pub fn evidence(bridge: Bridge, step: Step, product: Product) -> Text {
   match step {
     :base | :dropped => "{units(before)} at {average_price(before)}"
     :comparison | :added => "{units(after)} at {average_price(after)}"
-    :price => "{average_price(before)} → {average_price(after)} on {units(after)}"
+    :price | :channel => "{average_price(before)} → {average_price(after)} on {units(after)}"
     :volume => "{before.units.with_commas()} → {units(after)}"
     :mix => {
       old_share = percent(before.units, bridge.pool.base.units)

@@ -9,7 +9,8 @@ fn first_row(tab: BrowserTab) -> Text {
 
 table leader(step: Step) -> (Str, Int) {
   :base       => ("1 | Ethiopia Guji 2,919 units at $21.15 | $61,727.52", 25)
-  :price      => ("1 | House Blend $12.32 → $12.95 on 5,133 units | +$3,255.28", 22)
+  :price      => ("1 | House Blend $12.32 → $12.95 on 5,133 units | +$2,810.90", 22)
+  :channel    => ("1 | House Blend $12.32 → $12.95 on 5,133 units | +$444.38", 22)
   :volume     => ("1 | Ethiopia Guji 2,919 → 1,581 units | −$21,153.03", 22)
   :mix        => ("1 | Ethiopia Guji Share 10.0% → 5.6%, at $21.15 | −$6,482.65", 22)
   :added      => ("1 | Everyday Ground 1,198 units at $9.20 | +$11,018.29", 3)

@@ -35,6 +35,7 @@ test "a whole summary is as it was worked out by hand" {
     "West · All channels · All categories",
     "",
     "Price: +$19.00, led by Kenya Nyeri (+$32.00), Steeping Pouches (+$5.00), Masala Chai (+$1.00)",
+    "Channel: $0.00",
     "Volume: +$750.00, led by Kenya Nyeri (+$330.00), House Blend (+$270.00), "
       + "Steeping Pouches (+$150.00)",
     "Mix: +$280.00, led by Kenya Nyeri (+$180.00), Masala Chai (+$90.00), House Blend (+$10.00)",
@@ -104,7 +105,12 @@ test "the summary that's copied has the result, its periods and the leading prod
   expect lines[0].starts_with("Revenue fell $29,945.49: $485,956.77 → $456,011.28. We lost")
   expect lines[2] == "Base period: Oct 1 – Dec 31, 2025"
   expect lines[3] == "Comparison period: Oct 1 – Dec 31, 2026"
-  expect lines[10]
+
+  // Hand Grinder's exact amount is $353.1752, which may be rounded either way.
+  expect lines[7]
+    == "Channel: +$2,986.22, led by House Blend (+$444.38), "
+      + "Hand Grinder (+$353.17), Espresso No. 4 (+$349.69)"
+  expect lines[11]
     == "Dropped: −$22,313.34, led by Panama Geisha (−$11,835.36), "
       + "Moka Pot (−$6,588.82), Vanilla Rooibos (−$3,889.16)"
   expect tab.is_visible("The summary is copied.")
@@ -120,7 +126,8 @@ test "the spreadsheet's rows add up to the waterfall's steps" with test_tabs {
       .filter(row => row[0] == step.label)
       .sum(row => Dollars.read(row[3])?.units else panic("{row[3]} isn't an amount"))
   )
-  expect totals == [485956_77, 17746_54, -19603_70, -28737_52, 22962_53, -22313_34, 456011_28]
+  expect totals
+    == [485956_77, 14760_32, 2986_22, -19603_70, -28737_52, 22962_53, -22313_34, 456011_28]
 }
 
 test "the flag on unequal periods goes with whatever is taken away" with test_tabs {
@@ -141,7 +148,7 @@ test "after a change of period and filters, the summary says what the screen doe
   [result, _, base, comparison, scope, caution, ..] = copied.lines() else panic("it's too short")
   (amounts, dates) = (shown_amounts(tab), shown_dates(tab))
   (headline, reasons) = (tab.texts(css(".result h2"))[0], tab.texts(css(".reasons"))[0])
-  expect result == "{headline}: {amounts[0]} → {amounts[6]}. {reasons}"
+  expect result == "{headline}: {amounts[0]} → {amounts[7]}. {reasons}"
   expect base == "Base period: {dates[0]}" and comparison == "Comparison period: {dates[1]}"
   expect scope == "South, West · Grocery · Tea"
   expect caution == tab.texts(css(".caution p"))[0]
@@ -151,10 +158,10 @@ test "after a change of filters, the spreadsheet has each step's ranking from th
     with test_tabs {
   set_time_limit(120s)
   tab = open_tab("/")
-  for name in ["West", "Online", "Single origins"] { click_segment(tab, name) }
+  for name in ["West", "Online", "Grocery", "Single origins"] { click_segment(tab, name) }
   tab.click("Download CSV")
   rows = rows_of(tab.downloads()[0].text())
-  expect rows[2][0] == "West · Online · Single origins"
+  expect rows[2][0] == "West · Online, Grocery · Single origins"
   expect rows[4..].all(row => row[2] == "Single origins")
   for step in Step.all {
     tab.click(css(".step.{step.name}"))
@@ -179,7 +186,7 @@ test "a product that gained isn't said to lead a loss" with test_tabs {
   tab.click("Copy summary")
 
   // The step's other product, Cold Brew Concentrate, gained $395.97.
-  expect (tab.copied() else "").lines()[7] == "Volume: −$177.50, led by Steeping Pouches (−$573.47)"
+  expect (tab.copied() else "").lines()[8] == "Volume: −$177.50, led by Steeping Pouches (−$573.47)"
 }
 
 type FewUnits = Int where 1 <= it <= 9

@@ -9,7 +9,8 @@ test "the result says how far revenue fell, and why" {
   expect tab.texts(css(".reasons")) == [
     "We lost $28,737.52 to a shift toward cheaper products, $22,313.34 to products sold only in "
       + "the base period and $19,603.70 to fewer units. We gained $22,962.53 from products sold "
-      + "only in the comparison period and $17,746.54 from higher prices.",
+      + "only in the comparison period, $14,760.32 from higher prices and $2,986.22 from a shift "
+      + "toward dearer channels.",
   ]
   expect tab.count(css(".caution")) == 0
 }
@@ -45,7 +46,7 @@ test "periods that overlap are flagged, and a period doesn't differ from itself"
   tab = open_tab("/?base=2026-10-01_2026-12-31")
   expect tab.texts(css(".caution b")) == ["The periods share 92 days."]
   expect tab.is_visible("Revenue didn't change")
-  expect helpers.shown_amounts(tab)[1..6].all(amount => amount == "$0.00")
+  expect helpers.shown_amounts(tab)[1..7].all(amount => amount == "$0.00")
 }
 
 test "with no orders there's advice in place of a chart" {
@@ -54,7 +55,7 @@ test "with no orders there's advice in place of a chart" {
   )
   expect tab.is_visible("Try longer periods, or fewer filters.") and tab.count(css(".step")) == 0
   tab.click("All regions")
-  expect tab.is_visible("Revenue rose $64.80") and tab.count(css(".step")) == 7
+  expect tab.is_visible("Revenue rose $64.80") and tab.count(css(".step")) == 8
 }
 
 test "the flag on unequal periods lies between the headline and the chart, on any screen" {
@@ -73,17 +74,37 @@ test "no shift between products is reported when every product kept its share" {
   tab = open_tab(
     "/?base=2026-08-27_2026-08-27&comparison=2025-04-26_2025-04-26&only=midwest_blends"
   )
-  expect helpers.shown_amounts(tab)[3] == "$0.00"
+  expect helpers.shown_amounts(tab)[4] == "$0.00"
   expect tab.is_visible("No product adds to this step.")
 }
 
 test "tea outside Online, whose prices never changed, has no price effect" {
   tab = open_tab("/?only=shops_grocery_wholesale_tea&step=price")
   expect tab.texts(css(".step.price")) == ["Price $0.00"]
+  expect tab.has_text(css(".reasons"), "$184.27 from a shift toward dearer channels")
   expect tab.is_visible("No product adds to this step.")
 }
 
 test "brewing gear, whose only change was a bigger sale, lost to lower prices" {
   tab = open_tab("/?only=gear")
   expect tab.has_text(css(".reasons"), "$551.01 to lower prices")
+  expect tab.texts(css(".step.channel")) == ["Channel +$630.82"]
+}
+
+test "one channel alone has no shift between channels" {
+  tab = open_tab("/?only=grocery&step=channel")
+  expect tab.texts(css(".step"))[1..3] == ["Price +$5,298.10", "Channel $0.00"]
+  expect tab.is_visible("Products behind the channel step")
+  expect tab.is_visible("No product adds to this step.")
+}
+
+test "a channel that's new to a product is a shift between channels, and adds no product" {
+  tab = open_tab("/?base=2025-08-25_2025-08-25&comparison=2026-08-24_2026-08-24&only=west_cold")
+  expect tab.texts(css(".step.price, .step.added")) == ["Price $0.00", "Added $0.00"]
+  for (step, amount) in [("channel", "−$33.32"), ("volume", "+$34.00")] {
+    tab.click(css(".step.{step}"))
+    expect tab.address().ends_with("&step={step}")
+    expect tab.has_text(css(".ranking .product"), "Cold Brew Concentrate")
+    expect tab.texts(css(".ranking td .amount")) == [amount]
+  }
 }

@@ -36,6 +36,6 @@ test "the longest and shortest periods can be compared, either way round, withou
   one_day = during("2025-01-01", "2025-01-01")
   question = Question { base: each(all_days, one_day), comparison: each(all_days, one_day) }
   total = Bridge(order_lines(), question).total
-  expect total.price + total.volume + total.mix + total.added + total.dropped
+  expect total.price + total.channel + total.volume + total.mix + total.added + total.dropped
     == total.sales.change()
 }

@@ -136,8 +136,9 @@ pub proof fn a_click_shows_its_change(
   require 0 <= at < dimension.segments().size
 
   spec filter = toggled(cleared(question.filter, dimension), dimension.segments()[at])
-  claim changes(lines, question, dimension)[at]
-    == Bridge(lines, Question { ..question, filter }).change()
+  claim if Bridge(lines, Question { ..question, filter }) returns bridge {
+    changes(lines, question, dimension)[at] == bridge.change()
+  }
 
   alone = only(dimension.segments()[at], question.filter)
   prove filter == alone
@@ -151,9 +152,10 @@ spec fn included(filter: Filter, dimension: Dimension) -> [Segment] {
 
 // However many of a list's names are chosen, their changes add up to the waterfall's.
 pub proof fn chosen_changes_add_up(lines: [OrderLine], question: Question, dimension: Dimension) {
-  claim included(question.filter, dimension)
-      .sum(it => change_under(only(it, question.filter), lines, question))
-    == Bridge(lines, question).change()
+  claim if Bridge(lines, question) returns bridge {
+    names = included(question.filter, dimension)
+    names.sum(it => change_under(only(it, question.filter), lines, question)) == bridge.change()
+  }
 
   revenue_splits(lines, question.base, question.filter, dimension)
   revenue_splits(lines, question.comparison, question.filter, dimension)

@@ -9,7 +9,7 @@ test "clicks narrow the result, and each list goes by the other lists' filters" 
   for name in ["West", "South", "Grocery"] { click_segment(tab, name) }
   expect tab.texts(css(".scope")) == ["South, West · Grocery · All categories"]
   expect shown_amounts(tab) == [
-    "$82,576.87", "+$2,276.20", "−$30,930.39", "−$3,140.20", "+$2,794.62", "−$4,086.06",
+    "$82,576.87", "+$2,276.20", "$0.00", "−$30,930.39", "−$3,140.20", "+$2,794.62", "−$4,086.06",
     "$49,491.04",
   ]
   expect tab.texts(css(".regions .segment"))
@@ -24,8 +24,8 @@ test "for each segment, the steps on the screen add up to the change that's besi
   for at, name in tab.texts(css(".segment .name")) {
     click_segment(tab, name)
     amounts = shown_amounts(tab).map(it => cents(it))
-    expect amounts[1..6].sum() == cents(changes[at])
-    expect amounts[6] - amounts[0] == cents(changes[at])
+    expect amounts[1..7].sum() == cents(changes[at])
+    expect amounts[7] - amounts[0] == cents(changes[at])
     click_segment(tab, name)
   }
 }
@@ -35,7 +35,7 @@ test "with choices in every list, the chosen names' changes add up to the steps 
   tab = open_tab("/?only=west_grocery_blends")
   for name in ["South", "Online", "Tea", "West", "Wholesale", "Blends", "Grocery"] {
     click_segment(tab, name)
-    change = shown_amounts(tab)[1..6].sum(it => cents(it))
+    change = shown_amounts(tab)[1..7].sum(it => cents(it))
     for list in Dimension.all {
       chosen = tab.texts(css(".{list.name} .segment[aria-pressed=true] .amount"))
       expect chosen.sum(it => cents(it)) == change and change != 0
@@ -49,9 +49,9 @@ test "with choices in the other lists, a click moves the result by the change be
   names = tab.texts(css(".segment .name"))
   for name in ["Midwest", "Own shops", "Cold brew", "Northeast", "Online", "Brewing gear"] {
     promised = cents(tab.texts(css(".segment .amount"))[names.find(name) else panic("it's listed")])
-    before = shown_amounts(tab)[1..6].sum(it => cents(it))
+    before = shown_amounts(tab)[1..7].sum(it => cents(it))
     click_segment(tab, name)
-    expect shown_amounts(tab)[1..6].sum(it => cents(it)) == before + promised and promised != 0
+    expect shown_amounts(tab)[1..7].sum(it => cents(it)) == before + promised and promised != 0
   }
 }
 

@@ -1,9 +1,12 @@
 // What one product adds to each cause of a change in revenue. The *pool* is the sum of the products
 // that sold in both periods, and it's what volume and mix are measured against.
+import big
 import ./formulas {
-  is_blamed_fairly, is_mix_blamed_fairly, is_mix_effect, is_price_effect, is_volume_effect,
+  Fraction, at_old_prices, is_channel_blamed_fairly, is_channel_effect, is_mix_blamed_fairly,
+  is_mix_effect, is_price_blamed_fairly, is_price_effect, is_volume_blamed_fairly, is_volume_effect,
+  rise_in_price, rise_in_share,
 }
-import ./orders { Cents, Sales, Tally }
+import ./orders { Cents, ProductSales, Sales, Tally }
 
 part proofs/steps
 
@@ -11,6 +14,7 @@ part proofs/steps
 pub table Step | label: Str   | is_total: Bool {
   base         | "Base"       | true
   price        | "Price"      | false
+  channel      | "Channel"    | false
   volume       | "Volume"     | false
   mix          | "Mix"        | false
   added        | "Added"      | false
@@ -20,10 +24,13 @@ pub table Step | label: Str   | is_total: Bool {
 
 pub const causes: List<Step> = Step.all.filter(step => not step.is_total)
 
-// One product's part in each cause.
+// One product's part in each cause, and the sales that it comes from. A sum of products has no
+// `channels`.
 pub data Effects {
   sales: Sales,
+  channels: List<Sales> = [],
   price: Cents = 0,
+  channel: Cents = 0,
   volume: Cents = 0,
   mix: Cents = 0,
   added: Cents = 0,
@@ -34,6 +41,7 @@ pub fn Effects.amount(self, step: Step) -> Cents {
   match step {
     :base => @sales.base.revenue
     :price => @price
+    :channel => @channel
     :volume => @volume
     :mix => @mix
     :added => @added
@@ -49,42 +57,48 @@ pub type Parts = Int
 pub const parts_per_cent = 1000
 
 // How far above the base each step has got, with the products so far.
-pub data Levels { price: Parts, volume: Parts, mix: Parts }
+pub data Levels { price: Parts, channel: Parts, volume: Parts, mix: Parts }
 
 // `so_far` adds up the earlier products of the pool.
 pub fn continuing_effects(
-  sales: Sales,
+  product: ProductSales,
   edit so_far: Sales,
   edit levels: Levels,
   pool: Sales,
 ) -> Effects {
-  proved require sales.is_in_both() and pool.is_in_both()
-  claim is_price_effect(result.price, sales)
-  claim is_volume_effect(result.volume, sales, pool)
-  claim is_mix_effect(result.mix, sales, pool)
+  proved require product.all.is_in_both() and pool.is_in_both()
+  claim is_price_effect(result.price, product.all, product.channels)
+  claim is_channel_effect(result.channel, product.all, product.channels)
+  claim is_volume_effect(result.volume, product.all, pool)
+  claim is_mix_effect(result.mix, product.all, pool)
 
   // Rounding never blames a price, units or a share that didn't move that way.
-  claim is_blamed_fairly(result.price, result.volume, sales)
-  claim is_mix_blamed_fairly(result.mix, sales, pool)
+  claim is_price_blamed_fairly(result.price, product.channels)
+  claim is_channel_blamed_fairly(result.channel, product.all, product.channels)
+  claim is_volume_blamed_fairly(result.volume, product.all)
+  claim is_mix_blamed_fairly(result.mix, product.all, pool)
 
   // A product leaves at most two parts unexplained, so all of them together can't shift a cent.
   claim -2
-    <= parts_per_cent * sales.change()
+    <= parts_per_cent * product.all.change()
       - (sum_of_levels(levels) - sum_of_levels(old levels))
       - (passed_on(so_far, pool) - passed_on(old so_far, pool))
     <= 2
 
+  (sales, channels) = (product.all, product.channels)
   earlier = so_far
   so_far = earlier.plus(sales)
-  price = raise(edit levels.price, price_effect(sales))
+  price = raise(edit levels.price, price_effect(product))
+  channel = raise(edit levels.channel, channel_effect(product))
   volume = raise(edit levels.volume, volume_effect(so_far, pool) - volume_effect(earlier, pool))
   mix = raise(edit levels.mix, mix_effect(sales, pool))
-  proof price_is_near(price, sales)
+  proof price_is_near(price, product)
+  proof channel_is_near(channel, product)
   proof volume_is_near(volume, sales, earlier, so_far, pool)
   proof mix_is_near(mix, sales, pool)
-  proof little_is_lost(sales, earlier, so_far, pool)
+  proof little_is_lost(product, earlier, so_far, pool)
 
-  Effects { sales, price, volume, mix }
+  Effects { sales, channels, price, channel, volume, mix }
 }
 
 // Returns how far that moves the level once it's rounded.
@@ -96,11 +110,18 @@ fn raise(edit level: Parts, amount: Parts) -> Cents {
   nearest(level, parts_per_cent) - before
 }
 
-// What the comparison units earned, less what they would have at the product's base price.
-pub fn price_effect(sales: Sales) -> Parts {
-  claim result == price_formula(sales)
+// What the comparison units earned, less what they would have at each channel's base price.
+pub fn price_effect(product: ProductSales) -> Parts {
+  claim result == price_formula(product)
 
-  parts_per_cent * sales.comparison.revenue - worth(sales.comparison.units, sales.base)
+  parts_per_cent * product.all.comparison.revenue - worth_by_channel(product.channels)
+}
+
+// The comparison units at each channel's base price, less the same at the product's average one.
+pub fn channel_effect(product: ProductSales) -> Parts {
+  claim result == channel_formula(product)
+
+  worth_by_channel(product.channels) - worth(product.all.comparison.units, product.all.base)
 }
 
 // The change in units, at the pool's average price in the base period.
@@ -124,6 +145,32 @@ fn worth(units: i128, sold: Tally, divisor: i128 = 1) -> Parts {
   nearest(parts_per_cent * units * sold.revenue, sold.units * divisor)
 }
 
+// What the comparison units come to at each channel's base price, or its new one if it had none.
+// The sum is exact until it's rounded, and its common divisor can outgrow an i128.
+fn worth_by_channel(channels: [Sales]) -> Parts {
+  claim result == rounded_parts(at_old_prices(channels))
+
+  var amount = big.Integer.from_int(0), divisor = big.Integer.from_int(1)
+  for at, sales in channels {
+    invariant amount.value() == at_old_prices(channels[..at]).amount
+    invariant divisor.value() == at_old_prices(channels[..at]).divisor
+
+    (before, after) = (sales.base, sales.comparison)
+    if before.units == 0 {
+      amount = amount.add(divisor.mul_int(after.revenue))
+    } else {
+      amount =
+        amount.mul_int(before.units).add(divisor.mul_int(before.revenue).mul_int(after.units))
+      divisor = divisor.mul_int(before.units)
+    }
+  }
+
+  // A half goes up, as in `nearest`.
+  division = amount.mul_int(2 * parts_per_cent).add(divisor).div_rem_floor(divisor.mul_int(2))
+    else panic("the divisor is positive")
+  division.quotient.to_int() else panic("the worth overflows")
+}
+
 // Divides, and rounds to the nearest whole number. A half goes up.
 pub fn nearest(amount: i128, divisor: i128) -> Int {
   require divisor > 0
@@ -142,8 +189,17 @@ pub spec fn rounded(amount: Int, divisor: Int) -> Int {
   if divisor > 0 { (2 * amount + divisor).floor_div(2 * divisor) } else { 0 }
 }
 
-pub spec fn price_formula(sales: Sales) -> Int {
-  parts_per_cent * sales.comparison.revenue
+spec fn rounded_parts(cents: Fraction) -> Int {
+  rounded(parts_per_cent * cents.amount, cents.divisor)
+}
+
+pub spec fn price_formula(product: ProductSales) -> Int {
+  parts_per_cent * product.all.comparison.revenue - rounded_parts(at_old_prices(product.channels))
+}
+
+pub spec fn channel_formula(product: ProductSales) -> Int {
+  sales = product.all
+  rounded_parts(at_old_prices(product.channels))
     - rounded(parts_per_cent * sales.comparison.units * sales.base.revenue, sales.base.units)
 }
 
@@ -162,7 +218,9 @@ spec fn scaled_units_won(sales: Sales, pool: Sales) -> Int {
   sales.comparison.units * pool.base.units - sales.base.units * pool.comparison.units
 }
 
-pub spec fn sum_of_levels(levels: Levels) -> Int { levels.price + levels.volume + levels.mix }
+pub spec fn sum_of_levels(levels: Levels) -> Int {
+  levels.price + levels.channel + levels.volume + levels.mix
+}
 
 // What the comparison units would be worth if a shift between products made no difference. That's
 // the base revenue, grown as the pool's units grew, plus the units that were won from the other

@@ -15,7 +15,7 @@ test "brushing each lane sets its period, and the waterfall follows" {
   expect shown_dates(tab) == ["Apr 1 – Jun 30, 2025", "May 1 – Jun 30, 2026"]
   expect tab.texts(css(".period h2")) == ["Base 91 days", "Comparison 61 days"]
   expect shown_amounts(tab) == [
-    "$392,618.44", "+$14,665.83", "−$126,596.34", "−$1,876.52", "+$21,494.92", "$0.00",
+    "$392,618.44", "+$14,469.97", "+$195.86", "−$126,596.34", "−$1,876.52", "+$21,494.92", "$0.00",
     "$300,306.33",
   ]
 }

@@ -73,6 +73,8 @@ fn sentence(bridge: Bridge, sign: Int) -> Text? {
 table cause_name(step: Step, is_gain: Bool) -> Str {
   :price               | true  => "higher prices"
   :price               | false => "lower prices"
+  :channel             | true  => "a shift toward dearer channels"
+  :channel             | false => "a shift toward cheaper channels"
   :volume              | true  => "more units"
   :volume              | false => "fewer units"
   :mix                 | true  => "a shift toward dearer products"

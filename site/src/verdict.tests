@@ -18,6 +18,11 @@ test "each cause is called what happened, whichever way it went" {
     == "We gained $6.00 from a shift toward dearer products."
   expect reasons_for(before + [sold(1, :kenya, 2, 300), sold(1, :house, 8, 100)])
     == "We lost $6.00 to a shift toward cheaper products."
+  mixed: List<OrderLine> = [sold(0, :chai, 1, 300), sold(0, :chai, 1, 100, channel: :grocery)]
+  expect reasons_for(mixed + [sold(1, :chai, 2, 300)])
+    == "We gained $2.00 from a shift toward dearer channels."
+  expect reasons_for(mixed + [sold(1, :chai, 2, 100, channel: :grocery)])
+    == "We lost $2.00 to a shift toward cheaper channels."
   expect reasons_for([sold(1, :chai, 2, 100)])
     == "We gained $2.00 from products sold only in the comparison period."
   expect reasons_for(before) == "We lost $20.00 to products sold only in the base period."

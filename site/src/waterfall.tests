@@ -11,7 +11,7 @@ test "the axis starts at zero when the change is large" {
   expect axis_for(ending_at([1000_00, 450_00])).low == 0
 }
 
-test "every bar ends on the axis, which has a handful of ticks" (levels: [i32; 7]) {
+test "every bar ends on the axis, which has a handful of ticks" (levels: [i32; 8]) {
   axis = axis_for(ending_at(levels.map(it => Int(it))))
   expect levels.all(level => axis.low <= level < axis.high)
   expect axis.ticks().size is 3..=8

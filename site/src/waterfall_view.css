@@ -21,7 +21,7 @@ figcaption { color: var(--muted-foreground); font-size: 0.75rem; }
 }
 
 @container (width >= 33rem) {
-  .plot { grid-template-columns: repeat(7, minmax(0, 1fr)); min-height: 17rem; padding-left: 2.75rem; }
+  .plot { grid-template-columns: repeat(8, minmax(0, 1fr)); min-height: 17rem; padding-left: 2.75rem; }
   .ticks { position: absolute; inset: 0.75rem 0 2rem 2.75rem; }
   .tick { position: absolute; inset: auto 0 var(--at); border-top: 1px solid var(--grid); }
   .tick span { position: absolute; right: calc(100% + 0.4rem); translate: 0 -50%; color: var(--muted-foreground); font-size: 0.6875rem; white-space: nowrap; }

@@ -21,7 +21,7 @@ pub view Waterfall() {
       for bar in @bars { <StepButton bar={bar} axis={@axis}/> }
     </div>
     <figcaption>
-      <b>"The five steps add up to {signed_money(@explained)}."</b>
+      <b>"The six steps add up to {signed_money(@explained)}."</b>
       " Click one to rank its products."
       if @axis.is_cut() { " The axis starts at {short_money(@axis.low)}." }
     </figcaption>

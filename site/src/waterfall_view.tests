@@ -7,7 +7,8 @@ test "the waterfall opens on the last two fourth quarters" {
   tab = open_tab("/")
   expect tab.texts(css(".step")) == [
     "Base $485,956.77",
-    "Price +$17,746.54",
+    "Price +$14,760.32",
+    "Channel +$2,986.22",
     "Volume −$19,603.70",
     "Mix −$28,737.52",
     "Added +$22,962.53",
@@ -15,7 +16,7 @@ test "the waterfall opens on the last two fourth quarters" {
     "Comparison $456,011.28",
   ]
   expect tab.has_text(css("figcaption"), "The axis starts at $420k")
-  expect tab.is_visible("The five steps add up to −$29,945.49.")
+  expect tab.is_visible("The six steps add up to −$29,945.49.")
   expect tab.count(css(".bar.cut")) == 2
 }
 
@@ -30,8 +31,8 @@ test "each bar is drawn between the right amounts on the axis" {
 
   // These are each bar's bottom and top, in thousands of dollars.
   ends = [
-    (420.0, 485.96), (485.96, 503.70), (484.10, 503.70), (455.36, 484.10), (455.36, 478.32),
-    (456.01, 478.32), (420.0, 456.01),
+    (420.0, 485.96), (485.96, 500.72), (500.72, 503.70), (484.10, 503.70), (455.36, 484.10),
+    (455.36, 478.32), (456.01, 478.32), (420.0, 456.01),
   ]
   bars = tab.bounding_boxes(css(".step .bar"))
   for at, (bottom, top) in ends {
@@ -61,8 +62,8 @@ fn Screen.open(self, width: Int) -> BrowserTab {
 // Each bar's lower and upper end, in dollars from the axis's start, going by the printed amounts.
 fn Screen.bar_ends(self, tab: BrowserTab) -> List<(F64, F64)> {
   dollars = shown_amounts(tab).map(it => F64(cents(it)) / 100.0)
-  List.filled_by(7, at => {
-    from = if at is 0 | 6 { 0.0 } else { dollars[..at].sum() }
+  List.filled_by(8, at => {
+    from = if at is 0 | 7 { 0.0 } else { dollars[..at].sum() }
     to = from + dollars[at]
     (max(min(from, to) - @low, 0.0), max(from, to) - @low)
   })
@@ -102,7 +103,7 @@ test "on a phone, the bars lie on their side and share one scale, on any kind of
 
   // There are no ticks here, so the last bar sets the scale.
   track = tab.bounding_box(css(".step.comparison .track"))
-  scale = (bars[6].x + bars[6].width - track.x) / ends[6].1
+  scale = (bars[7].x + bars[7].width - track.x) / ends[7].1
   expect bars.any(bar => bar.x + bar.width > track.x + 0.9 * track.width)
   for at, (left, right) in ends {
     (name, bar, amount) = (names[at], bars[at], amounts[at])
@@ -128,7 +129,8 @@ test "a cause's bar is marked as a gain, a loss or neither" {
   set_time_limit(120s)
   tab = open_tab(Screen.below_zero.address)
   expect tab.texts(css(".step:has(.bar.up)")) == ["Volume +$1,660,779.11", "Added +$71,508.91"]
-  expect tab.texts(css(".step:has(.bar.down)")) == ["Price −$101,580.37", "Mix −$2,195.91"]
+  expect tab.texts(css(".step:has(.bar.down)"))
+    == ["Price −$95,317.41", "Channel −$6,262.96", "Mix −$2,195.91"]
   expect tab.texts(css(".step:has(.bar.flat)")) == ["Dropped $0.00"]
 }
 

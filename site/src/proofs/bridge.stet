@@ -1,10 +1,10 @@
 part of bridge
 
 // Adding up the products' sales gives the pool that the order lines do, by induction on `count`.
-proof fn pools_agree(products: [Sales], count: Int, lines: [OrderLine], question: Question) {
+proof fn pools_agree(products: [ProductSales], count: Int, lines: [OrderLine], question: Question) {
   require 0 <= count <= products.size and products.size == Product.all.size
   require every product: Product {
-    are_sales_of(product, products[Int(product)], lines, question)
+    are_sales_of(product, products[Int(product)].all, lines, question)
   }
 
   spec base = question.base
@@ -12,17 +12,36 @@ proof fn pools_agree(products: [Sales], count: Int, lines: [OrderLine], question
   spec filter = question.filter
   spec done = products[..count]
   spec pooled = Product.all[..count].filter(it => is_sold_in_both(it, lines, question))
-  claim done.sum(it => if it.is_in_both() { it.base.units } else { 0 })
+  claim done.sum(it => if it.all.is_in_both() { it.all.base.units } else { 0 })
     == pooled.sum(it => units_of(it, lines, base, filter))
-  claim done.sum(it => if it.is_in_both() { it.base.revenue } else { 0 })
+  claim done.sum(it => if it.all.is_in_both() { it.all.base.revenue } else { 0 })
     == pooled.sum(it => revenue_of(it, lines, base, filter))
-  claim done.sum(it => if it.is_in_both() { it.comparison.units } else { 0 })
+  claim done.sum(it => if it.all.is_in_both() { it.all.comparison.units } else { 0 })
     == pooled.sum(it => units_of(it, lines, comparison, filter))
-  claim done.sum(it => if it.is_in_both() { it.comparison.revenue } else { 0 })
+  claim done.sum(it => if it.all.is_in_both() { it.all.comparison.revenue } else { 0 })
     == pooled.sum(it => revenue_of(it, lines, comparison, filter))
 
   if count > 0 {
     pools_agree(products, count - 1, lines, question)
-    prove are_sales_of(Product.all[count - 1], products[count - 1], lines, question)
+    prove are_sales_of(Product.all[count - 1], products[count - 1].all, lines, question)
   }
+}
+
+// A price that moved in a product's sales moved in its order lines.
+proof fn prices_agree(product: Product, channels: [Sales], lines: [OrderLine], question: Question) {
+  require are_channel_sales_of(product, channels, lines, question)
+  claim every at in 0..channels.size {
+    formulas.rise_in_price(channels[at]) == price_rise(product, Channel.all[at], lines, question)
+  }
+}
+
+proof fn price_moved(product: Product, effects: Effects, lines: [OrderLine], question: Question) {
+  require are_channel_sales_of(product, effects.channels, lines, question)
+  require effects.price == 0 or is_price_blamed_fairly(effects.price, effects.channels)
+  claim effects.price <= 0
+    or any channel: Channel { price_rise(product, channel, lines, question) > 0 }
+  claim effects.price >= 0
+    or any channel: Channel { price_rise(product, channel, lines, question) < 0 }
+
+  prices_agree(product, effects.channels, lines, question)
 }

@@ -8,10 +8,62 @@ pub proof fn stays_near(cents: Int, parts: Int, amount: Int, divisor: Int) {
   claim -divisor < cents * divisor - amount < divisor
 }
 
-proof fn price_is_near(cents: Int, sales: Sales) {
-  require sales.is_in_both()
-  require -parts_per_cent < cents * parts_per_cent - price_formula(sales) < parts_per_cent
-  claim is_price_effect(cents, sales)
+proof fn price_is_near(cents: Int, product: ProductSales) {
+  require -parts_per_cent < cents * parts_per_cent - price_formula(product) < parts_per_cent
+  claim is_price_effect(cents, product.all, product.channels)
+  claim is_price_blamed_fairly(cents, product.channels)
+
+  Fraction { amount, divisor } = at_old_prices(product.channels)
+  stays_near(
+    cents,
+    price_formula(product),
+    product.all.comparison.revenue * divisor - amount,
+    divisor,
+  )
+  some_price_moved(product.channels)
+}
+
+// Units earn more or less than at their old prices only if a price moved, by induction.
+proof fn some_price_moved(channels: [Sales]) {
+  spec worth = at_old_prices(channels)
+  spec gain = channels.sum(it => it.comparison.revenue) * worth.divisor - worth.amount
+  claim gain <= 0 or channels.any(it => rise_in_price(it) > 0)
+  claim gain >= 0 or channels.any(it => rise_in_price(it) < 0)
+
+  if channels.size > 0 { some_price_moved(channels[..channels.size - 1]) }
+}
+
+proof fn channel_is_near(cents: Int, product: ProductSales) {
+  require product.all.is_in_both()
+  require -parts_per_cent < cents * parts_per_cent - channel_formula(product) < parts_per_cent
+  claim is_channel_effect(cents, product.all, product.channels)
+  claim is_channel_blamed_fairly(cents, product.all, product.channels)
+
+  Fraction { amount, divisor } = at_old_prices(product.channels)
+  units = product.all.base.units
+  at_average = product.all.comparison.units * product.all.base.revenue
+  scaled_error(parts_per_cent * amount, divisor, units)
+  scaled_error(parts_per_cent * at_average, units, divisor)
+  stays_near(
+    cents,
+    channel_formula(product),
+    amount * units - at_average * divisor,
+    divisor * units,
+  )
+  if product.channels.all(it => rise_in_share(it, product.all) == 0) {
+    grows_alike(product.channels, product.all)
+  }
+}
+
+// At their old prices, channels that keep their shares grow as the product's units do.
+proof fn grows_alike(channels: [Sales], all: Sales) {
+  require channels.all(it => rise_in_share(it, all) == 0) and all.base.units > 0
+
+  spec worth = at_old_prices(channels)
+  claim worth.amount * all.base.units
+    == channels.sum(it => it.base.revenue) * all.comparison.units * worth.divisor
+
+  if channels.size > 0 { grows_alike(channels[..channels.size - 1], all) }
 }
 
 proof fn volume_is_near(cents: Int, sales: Sales, earlier: Sales, later: Sales, pool: Sales) {
@@ -36,14 +88,17 @@ proof fn mix_is_near(cents: Int, sales: Sales, pool: Sales) {
   stays_near(cents, mix_formula(sales, pool), amount, divisor)
 }
 
-// Unrounded, price and mix are all that lies between a product's revenue and its worth without mix.
-// The five roundings come to less than two and a half parts.
-proof fn little_is_lost(sales: Sales, earlier: Sales, later: Sales, pool: Sales) {
+// Unrounded, price, channel and mix are all that lies between a product's revenue and its worth
+// without mix. The five roundings come to less than two and a half parts.
+proof fn little_is_lost(product: ProductSales, earlier: Sales, later: Sales, pool: Sales) {
+  spec sales = product.all
+
   require sales.is_in_both() and pool.is_in_both() and is_sum(later, earlier, sales)
 
   spec unmixed = worth_without_mix(later, pool) - worth_without_mix(earlier, pool)
   spec lost = parts_per_cent * sales.comparison.revenue
-    - price_formula(sales)
+    - price_formula(product)
+    - channel_formula(product)
     - mix_formula(sales, pool)
     - unmixed
   claim -2 <= lost <= 2
