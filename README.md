@@ -39,6 +39,7 @@ The first four steps cover only the products that sold in both periods under the
 - Added and Dropped go by product alone, and don't mean launched and withdrawn. They include a seasonal product, or a slow one in a short period. So the sentences say "products sold only in the comparison period" and "products sold only in the base period".
 - Mix goes by share, so products that all grow alike have none. The cost is that one product's effects needn't add up to its own change. Those of all the products do.
 - Amounts are whole cents. It's the waterfall's running total that is rounded, so a product's amount may go up or down to a cent. One that's exactly zero stays zero.
+- Beside a product's Price are its old price, new price and new units in each channel where the price moved. Beside its Channel are each channel's share, new units and old price, and the product's old average. Those prices have four decimals unless they're whole cents, so they give the amount to a hundredth of a cent a unit.
 - Unequal periods are flagged, and never rescaled. Periods may overlap, which is flagged too, and a shared day counts in both.
 - "Make the base 31 days" keeps the base's first day, or else stops at the end of the two years. But a base that ended before the comparison, and would grow into it, ends on the day before the comparison begins, if that fits in the two years.
 
@@ -72,6 +73,7 @@ The claims go by `ledger.stet` and `formulas.stet`, which say again which lines 
 - That the whole price, channel and mix steps are each less than a cent from their exact amounts.
 - That the page asks about the periods and filter that were chosen, and shows each amount under the right name, with the right sign and color.
 - The words for each cause in both directions, and that the cautions are shown beside the result.
+- That a product's Price or Channel amount can be worked out from the evidence beside it.
 - The summary and the CSV. Both are compared whole with a case worked by hand, and with the screen under a filter. The summary's leaders are tested on drawn orders too.
 - Where the bars are drawn. They're measured upright and on their side, on axes that are cut, start at zero or go below it. Of the lines between them, only the level given to the style sheet is read back.
 - The timeline's smoothing and outline, the keys, the address and the notice of a damaged link. So is the rest of a drag: which part is grabbed, turning pixels into days, and which week or month it snaps to.

@@ -15,6 +15,15 @@ pub fn money(cents: Cents) -> Text {
 
 pub fn signed_money(cents: Cents) -> Text { "{sign(cents)}{money(cents.abs())}" }
 
+// A price that isn't whole cents gets two more digits, since it's multiplied by thousands of units.
+pub fn unit_price(revenue: Cents, units: Int) -> Text {
+  require revenue >= 0 and units > 0
+
+  if revenue % units == 0 { return money(revenue / units) }
+  hundredths = nearest(i128(revenue) * 100, units)
+  "{money(hundredths / 100)}{(hundredths % 100).zero_pad(2)}"
+}
+
 // Shortens an axis's round amount, as in "$450k", but never rounds it.
 pub fn short_money(cents: Cents) -> Text {
   for (unit, suffix) in [(1_000_000_00, "M"), (1_000_00, "k")] {

@@ -1,9 +1,9 @@
 // The products behind a step, and the evidence against each.
 import ./bridge { Bridge }
-import ./catalog { Product }
-import ./figures { money, percent }
-import ./orders { Cents, Tally }
-import ./steps { Step, nearest }
+import ./catalog { Channel, Product }
+import ./figures { money, percent, unit_price }
+import ./orders { Cents, Sales, Tally }
+import ./steps { Effects, Step, nearest }
 
 pub data Entry { product: Product, amount: Cents }
 
@@ -62,7 +62,7 @@ pub fn meaning(bridge: Bridge, step: Step) -> Text {
     :price | :channel | :volume | :mix if not pool.is_in_both() =>
       "No product sold in both periods."
     :price => "The change in each product's price within each channel, after discounts, on the units that it sold there in the comparison period."
-    :channel => "Revenue rises when a product's units shift toward channels that paid more than its average in the base period. A shift toward cheaper ones lowers it."
+    :channel => "Revenue rises when a product's dearer channels get a larger share of its units, and falls when cheaper ones do. Each channel's new units count at its base price."
     :volume => "Products sold in both periods went from {pool.base.units.with_commas()} to {units(pool.comparison)}. Each unit counts at their base average of {average_price(pool.base)}."
     :mix => "Revenue falls when products dearer than the base average of {average_price(pool.base)} lose their share of the units, or cheaper ones gain it. The reverse lifts it."
     :added =>
@@ -73,21 +73,53 @@ pub fn meaning(bridge: Bridge, step: Step) -> Text {
   }
 }
 
-// The figures that a ranked product's amount comes from.
-pub fn evidence(bridge: Bridge, step: Step, product: Product) -> Text {
+// The figures that a ranked product's amount comes from, in one line or several.
+pub fn evidence(bridge: Bridge, step: Step, product: Product) -> List<Text> {
   (before, after) = (bridge.of(product).sales.base, bridge.of(product).sales.comparison)
   match step {
-    :base | :dropped => "{units(before)} at {average_price(before)}"
-    :comparison | :added => "{units(after)} at {average_price(after)}"
-    :price | :channel => "{average_price(before)} → {average_price(after)} on {units(after)}"
-    :volume => "{before.units.with_commas()} → {units(after)}"
+    :base | :dropped => ["{units(before)} at {average_price(before)}"]
+    :comparison | :added => ["{units(after)} at {average_price(after)}"]
+    :price => price_evidence(bridge.of(product))
+    :channel => channel_evidence(bridge.of(product))
+    :volume => ["{before.units.with_commas()} → {units(after)}"]
     :mix => {
       old_share = percent(before.units, bridge.pool.base.units)
       new_share = percent(after.units, bridge.pool.comparison.units)
-      "Share {old_share} → {new_share}, at {average_price(before)}"
+      ["Share {old_share} → {new_share}, at {average_price(before)}"]
     }
   }
 }
+
+// There's a line for each channel where the price moved.
+fn price_evidence(effects: Effects) -> List<Text> {
+  Channel.all.filter_map(channel => {
+    Sales { base, comparison } = effects.channels[Int(channel)]
+    if i128(base.revenue) * comparison.units == i128(comparison.revenue) * base.units {
+      return none
+    }
+
+    "{channel.label} {fine_price(base)} → {fine_price(comparison)} on {units(comparison)}"
+  })
+}
+
+// There's a line for each channel that sold the product: its share, its new units and its old
+// price.
+fn channel_evidence(effects: Effects) -> List<Text> {
+  var lines = List<Text>()
+  for channel in Channel.all {
+    Sales { base, comparison } = effects.channels[Int(channel)]
+    if base.units == 0 and comparison.units == 0 { continue }
+    old_share = percent(base.units, effects.sales.base.units)
+    new_share = percent(comparison.units, effects.sales.comparison.units)
+    price = if base.units > 0 { fine_price(base) } else { "{fine_price(comparison)} (new price)" }
+    lines.push("{channel.label} {old_share} → {new_share}, {units(comparison)} at {price}")
+  }
+
+  lines.push("against a base average of {fine_price(effects.sales.base)}")
+  lines
+}
+
+fn fine_price(tally: Tally) -> Text { unit_price(tally.revenue, tally.units) }
 
 fn units(tally: Tally) -> Text { tally.units.with_noun("unit") }
 

@@ -1,4 +1,4 @@
-import ./helpers { sold, two_days }
+import ./helpers { cents, sold, two_days }
 
 type FewUnits = Int where 1 <= it <= 9
 
@@ -41,4 +41,39 @@ test "each step's heading names it, and gives its own figures" {
     .starts_with("These sold in the comparison period but not in the base")
   expect meaning(bridge, :dropped)
     .starts_with("These sold in the base period but not in the comparison")
+}
+
+type ManyUnits = Int where 1 <= it <= 999
+
+// The prices in a line of evidence, in hundredths of a cent.
+fn prices_in(line: Str) -> List<Int> {
+  prices = line.split(' ').list().filter(it => it.starts_with("$"))
+  prices.map(it => if it[it.size - 3] == '.' { 100 * cents(it) } else { cents(it) })
+}
+
+fn units_in(line: Str) -> Int {
+  cents(line.cut_text(" unit").0.cut_last(' ').1 else panic("{line} has no units"))
+}
+
+test "a reader can work out a product's price or channel amount from its evidence" (
+  drawn: List<(Bool, Channel, ManyUnits, u16)>,
+) {
+  lines = drawn.map(((is_later, channel, count, price)) => {
+    sold(if is_later { 1 } else { 0 }, :house, count, price, channel: channel)
+  })
+
+  bridge = Bridge(lines, two_days)
+  for step in [Step.price, :channel] {
+    entry = rank(bridge, step).first() else continue
+    shown = evidence(bridge, step, :house)
+    worked_out = if step == :price {
+      shown.sum(it => (prices_in(it)[1] - prices_in(it)[0]) * units_in(it))
+    } else {
+      average = prices_in(shown[shown.size - 1])[0]
+      shown[..shown.size - 1].sum(it => (prices_in(it)[0] - average) * units_in(it))
+    }
+
+    // The amount is rounded to a cent, and a gap between prices to a hundredth of one.
+    expect (worked_out - 100 * entry.amount).abs() < 100 + bridge.pool.comparison.units
+  }
 }

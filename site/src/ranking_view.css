@@ -12,6 +12,11 @@ hgroup p { margin-top: 0.25rem; color: var(--muted-foreground); font-size: 0.812
 .product small { display: block; color: var(--muted-foreground); font-size: 0.75rem; }
 .amount { display: grid; gap: 0.2rem; min-width: 5.5rem; color: var(--tone); font-variant-numeric: tabular-nums; font-weight: 700; text-align: right; }
 
+/* Evidence with a line for each channel runs on below the amount, so that the lines needn't wrap. */
+.by-channel .products :global(td) { overflow: visible; vertical-align: top; }
+.by-channel .product small { position: relative; margin-right: -6.5rem; }
+.by-channel .product small:first-of-type { margin-top: 0.875rem; }
+
 footer { display: flex; justify-content: space-between; padding: 0.625rem 0.5rem; border-top: 1px solid var(--input); font-weight: 700; }
 
 /* Beside the waterfall, the table scrolls in whatever height the row has. */

@@ -8,7 +8,7 @@ import ./orders { Cents }
 import ./ranking
 import ./steps { Step }
 
-pub data Row { rank: Int, product: Text, evidence: Text, amount: Cents }
+pub data Row { rank: Int, product: Text, evidence: List<Text>, amount: Cents }
 pub Row is fields.Fields
 
 fn rows_for(bridge: Bridge, step: Step) -> List<Row> {
@@ -22,7 +22,11 @@ fn rows_for(bridge: Bridge, step: Step) -> List<Row> {
 }
 
 pub view Ranking() {
-  <section class="panel ranking" aria-label="Products">
+  <section
+    class="panel ranking"
+    class.by-channel={dashboard.step is :price | :channel}
+    aria-label="Products"
+  >
     <hgroup>
       <h2>{ranking.title(dashboard.step)}</h2>
       <p>{ranking.meaning(dashboard.answer, dashboard.step)}</p>
@@ -50,7 +54,10 @@ view Products(step: Step) {
       view cell(row, field) {
         match field {
           "rank" => <span class="muted">"{row.rank}"</span>
-          "product" => <div class="product">"{row.product} "<small>{row.evidence}</small></div>
+          "product" => <div class="product">
+            "{row.product} "
+            for line in row.evidence { <small>"{line} "</small> }
+          </div>
           else => <Amount step={step} amount={row.amount}>
             <Meter amount={row.amount} among={@amounts}/>
           </Amount>

@@ -7,10 +7,21 @@ fn first_row(tab: BrowserTab) -> Text {
   tab.texts(css(".ranking tbody td:has(*)"))[..3].join(" | ")
 }
 
+const price_leader = "1 | House Blend Online $13.6063 → $13.8407 on 1,704 units "
+  + "Own shops $14.00 → $14.84 on 1,016 units "
+  + "Grocery $11.48 → $12.16 on 1,378 units "
+  + "Wholesale $10.08 → $10.68 on 1,035 units | +$2,810.90"
+
+const channel_leader = "1 | House Blend Online 30.2% → 33.2%, 1,704 units at $13.6063 "
+  + "Own shops 18.2% → 19.8%, 1,016 units at $14.00 "
+  + "Grocery 32.9% → 26.8%, 1,378 units at $11.48 "
+  + "Wholesale 18.8% → 20.2%, 1,035 units at $10.08 "
+  + "against a base average of $12.3158 | +$444.38"
+
 table leader(step: Step) -> (Str, Int) {
   :base       => ("1 | Ethiopia Guji 2,919 units at $21.15 | $61,727.52", 25)
-  :price      => ("1 | House Blend $12.32 → $12.95 on 5,133 units | +$2,810.90", 22)
-  :channel    => ("1 | House Blend $12.32 → $12.95 on 5,133 units | +$444.38", 22)
+  :price      => (price_leader, 22)
+  :channel    => (channel_leader, 22)
   :volume     => ("1 | Ethiopia Guji 2,919 → 1,581 units | −$21,153.03", 22)
   :mix        => ("1 | Ethiopia Guji Share 10.0% → 5.6%, at $21.15 | −$6,482.65", 22)
   :added      => ("1 | Everyday Ground 1,198 units at $9.20 | +$11,018.29", 3)

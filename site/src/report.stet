@@ -51,7 +51,7 @@ pub fn spreadsheet(question: Question, bridge: Bridge) -> Text {
   for step in Step.all {
     for entry in rank(bridge, step) {
       product = entry.product
-      evidence = ranking.evidence(bridge, step, product)
+      evidence = ranking.evidence(bridge, step, product).join("; ")
       sheet.write_row([
         step.label,
         product.label,

@@ -57,10 +57,10 @@ test "a whole spreadsheet is as it was worked out by hand" {
     "Base|Steeping Pouches|Cold brew|190.00|10 units at $19.00",
     "Base|Moka Pot|Brewing gear|80.00|2 units at $40.00",
     "Base|Masala Chai|Tea|60.00|10 units at $6.00",
-    "Price|Kenya Nyeri|Single origins|32.00|$30.00 → $31.00 on 32 units",
-    "Price|Steeping Pouches|Cold brew|5.00|$19.00 → $19.25 on 20 units",
-    "Price|Masala Chai|Tea|1.00|$6.00 → $6.10 on 10 units",
-    "Price|House Blend|Blends|-19.00|$10.00 → $9.50 on 38 units",
+    "Price|Kenya Nyeri|Single origins|32.00|Online $30.00 → $31.00 on 32 units",
+    "Price|Steeping Pouches|Cold brew|5.00|Online $19.00 → $19.25 on 20 units",
+    "Price|Masala Chai|Tea|1.00|Online $6.00 → $6.10 on 10 units",
+    "Price|House Blend|Blends|-19.00|Online $10.00 → $9.50 on 38 units",
     "Volume|Kenya Nyeri|Single origins|330.00|10 → 32 units",
     "Volume|House Blend|Blends|270.00|20 → 38 units",
     "Volume|Steeping Pouches|Cold brew|150.00|10 → 20 units",
@@ -75,6 +75,17 @@ test "a whole spreadsheet is as it was worked out by hand" {
     "Comparison|Rwanda Huye|Single origins|75.15|3 units at $25.05",
     "Comparison|Masala Chai|Tea|61.00|10 units at $6.10",
   ]
+}
+
+test "the spreadsheet gives each channel's figures for a shift between them" {
+  lines = [
+    sold(0, :concentrate, 7, 17_00),
+    sold(1, :concentrate, 2, 17_00),
+    sold(1, :concentrate, 7, 12_24, channel: :wholesale),
+  ]
+  expect rows_of(spreadsheet(two_days, Bridge(lines, two_days)))[5].join("|")
+    == "Channel|Cold Brew Concentrate|Cold brew|-33.32|Online 100.0% → 22.2%, 2 units at $17.00; "
+      + "Wholesale 0.0% → 77.8%, 7 units at $12.24 (new price); against a base average of $17.00"
 }
 
 test "whatever is taken away names just the choices that it was filtered by" (filter: Filter) {
@@ -167,7 +178,8 @@ test "after a change of filters, the spreadsheet has each step's ranking from th
     tab.click(css(".step.{step.name}"))
     exported = rows.filter(row => row[0] == step.label)
     expect not exported.is_empty()
-    expect exported.map(row => "{row[1]} {row[4]}") == tab.texts(css(".ranking .product"))
+    expect exported.map(row => "{row[1]} {row[4].replace("; ", " ")}")
+      == tab.texts(css(".ranking .product"))
     expect exported.map(row => cents(row[3]))
       == tab.texts(css(".ranking td .amount")).map(it => cents(it))
   }
