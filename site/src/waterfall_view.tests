@@ -149,3 +149,18 @@ fn percent_in(style: Str, property: Str) -> Text {
   rest = style.cut_text("--{property}:").1 else panic("there's no {property} in {style}")
   rest.cut('%').0
 }
+
+test "a laptop's opening screen has all eight bars in view, with their names and amounts" {
+  set_time_limit(120s)
+  tab = open_tab("/")
+  for (width, height) in [(1280, 720), (1265, 720), (1366, 768), (1280, 801), (1440, 900)] {
+    tab.resize(width, height)
+    wait(1s)
+    boxes = tab.bounding_boxes(css(".step :is(.name, .bar, .amount)"))
+    expect boxes.size == 3 * 8
+    for box in boxes {
+      expect 0.0 <= box.x < box.x + box.width <= F64(width)
+      expect 0.0 <= box.y < box.y + box.height <= F64(height)
+    }
+  }
+}
