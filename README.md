@@ -76,6 +76,7 @@ The claims go by `ledger.stet` and `formulas.stet`, which say again which lines 
 - That a product's Price or Channel amount can be worked out from the evidence beside it.
 - The summary and the CSV. Both are compared whole with a case worked by hand, and with the screen under a filter. The summary's leaders are tested on drawn orders too.
 - Where the bars are drawn. They're measured upright and on their side, on axes that are cut, start at zero or go below it. Of the lines between them, only the level given to the style sheet is read back.
+- That the opening screen at 1280×720 has all eight bars in view with their names and amounts, and that the chart's labels don't collide, from a phone to a desktop.
 - The timeline's smoothing and outline, the keys, the address and the notice of a damaged link. So is the rest of a drag: which part is grabbed, turning pixels into days, and which week or month it snaps to.
 - That the made-up orders don't overflow, in the longest and shortest periods.
 

@@ -20,21 +20,28 @@ figcaption { color: var(--muted-foreground); font-size: 0.75rem; }
   .bar, .amount, .track::after, .tick { transition: inset 0.2s ease-out; }
 }
 
-@container (width >= 33rem) {
-  .plot { grid-template-columns: repeat(8, minmax(0, 1fr)); min-height: 17rem; padding-left: 2.75rem; }
+@container (width >= 34rem) {
+  /* A column is never narrower than its name or its amount, so they can't run into the next one's. */
+  .plot { grid-template-columns: repeat(8, minmax(max-content, 1fr)); min-height: 17rem; padding-left: 2.75rem; }
   .ticks { position: absolute; inset: 0.75rem 0 2rem 2.75rem; }
   .tick { position: absolute; inset: auto 0 var(--at); border-top: 1px solid var(--grid); }
   .tick span { position: absolute; right: calc(100% + 0.4rem); translate: 0 -50%; color: var(--muted-foreground); font-size: 0.6875rem; white-space: nowrap; }
 
   .step { flex-direction: column-reverse; padding-top: 0.75rem; }
-  .name { line-height: 2rem; text-align: center; }
-  .bar { inset: calc(100% - var(--end)) 16% var(--start); min-height: 2px; }
+  .name { padding-inline: 0.1rem; font-size: min(2.1cqi, 0.8125rem); line-height: 2rem; text-align: center; }
+  .track { display: grid; align-items: end; }
+  .bar { inset: calc(100% - var(--end)) 1.85cqi var(--start); min-height: 2px; }
   .bar.cut { border-radius: 3px 3px 0 0; mask: conic-gradient(from -45deg at bottom, #000 90deg, #0000 0) bottom / 10px 200% repeat-x; }
-  .amount { inset: auto -1rem var(--end); padding-bottom: 0.15rem; font-size: clamp(0.6875rem, 2cqi, 0.875rem); text-align: center; }
-  .step:not(.comparison) .track::after { inset: auto -16% var(--level) 84%; border-top-width: 1px; }
+  .amount { position: relative; bottom: var(--end); padding: 0 0.1rem 0.15rem; font-size: min(1.85cqi, 0.875rem); text-align: center; }
+  .step:not(.comparison) .track::after { inset: auto -1.85cqi var(--level) calc(100% - 1.85cqi); border-top-width: 1px; }
+
+  /* The filters beside the chart may run below the fold, but it gets only what the text above leaves. */
+  @media screen and (width >= 78rem) {
+    .plot { min-height: 15rem; max-height: calc(100dvh - 30rem); }
+  }
 }
 
-@container (width < 33rem) {
+@container (width < 34rem) {
   .ticks { display: none; }
   .step { height: 2.5rem; padding: 0 6.75rem 0 0.5rem; }
   .name { width: 5.5rem; line-height: 2.5rem; text-align: left; }

@@ -1,5 +1,6 @@
 import test_tabs { BrowserTab, css, open_tab, wait }
 import ./helpers { cents, shown_amounts }
+import ./steps { Step }
 
 with test_tabs
 
@@ -161,6 +162,34 @@ test "a laptop's opening screen has all eight bars in view, with their names and
     for box in boxes {
       expect 0.0 <= box.x < box.x + box.width <= F64(width)
       expect 0.0 <= box.y < box.y + box.height <= F64(height)
+    }
+  }
+}
+
+test "no label runs into another or into a bar, on any screen, even with the longest amounts" {
+  set_time_limit(120s)
+  tab = open_tab(
+    each("/", "/?base=2026-09-30_2026-10-29&comparison=2025-01-01_2026-12-31&step=comparison")
+  )
+
+  // The chart is at its narrowest upright at 600.
+  for width in [320, 390, 600, 992, 1248, 1280, 1600] {
+    tab.resize(width, 720)
+    wait(1s)
+    panel = tab.bounding_box(css(".result"))
+    boxes = tab.bounding_boxes(css(".tick span, .step :is(.name, .bar, .amount)"))
+    for at, box in boxes {
+      expect box.width == 0.0 or panel.x < box.x < box.x + box.width < panel.x + panel.width
+      for other in boxes[..at] {
+        across = min(box.x + box.width, other.x + other.width) - max(box.x, other.x)
+        down = min(box.y + box.height, other.y + other.height) - max(box.y, other.y)
+        expect min(across, down) < 0.25
+      }
+    }
+
+    for step in Step.all {
+      expect not tab.overflows_horizontally(css(".step.{step.name} .name"))
+      expect not tab.overflows_horizontally(css(".step.{step.name} .amount"))
     }
   }
 }
