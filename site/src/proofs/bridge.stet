@@ -28,13 +28,6 @@ proof fn pools_agree(products: [ProductSales], count: Int, lines: [OrderLine], q
 }
 
 // A price that moved in a product's sales moved in its order lines.
-proof fn prices_agree(product: Product, channels: [Sales], lines: [OrderLine], question: Question) {
-  require are_channel_sales_of(product, channels, lines, question)
-  claim every at in 0..channels.size {
-    formulas.rise_in_price(channels[at]) == price_rise(product, Channel.all[at], lines, question)
-  }
-}
-
 proof fn price_moved(product: Product, effects: Effects, lines: [OrderLine], question: Question) {
   require are_channel_sales_of(product, effects.channels, lines, question)
   require effects.price == 0 or is_price_blamed_fairly(effects.price, effects.channels)
@@ -42,6 +35,4 @@ proof fn price_moved(product: Product, effects: Effects, lines: [OrderLine], que
     or any channel: Channel { price_rise(product, channel, lines, question) > 0 }
   claim effects.price >= 0
     or any channel: Channel { price_rise(product, channel, lines, question) < 0 }
-
-  prices_agree(product, effects.channels, lines, question)
 }

@@ -13,13 +13,6 @@ proof fn price_is_near(cents: Int, product: ProductSales) {
   claim is_price_effect(cents, product.all, product.channels)
   claim is_price_blamed_fairly(cents, product.channels)
 
-  Fraction { amount, divisor } = at_old_prices(product.channels)
-  stays_near(
-    cents,
-    price_formula(product),
-    product.all.comparison.revenue * divisor - amount,
-    divisor,
-  )
   some_price_moved(product.channels)
 }
 
@@ -41,15 +34,7 @@ proof fn channel_is_near(cents: Int, product: ProductSales) {
 
   Fraction { amount, divisor } = at_old_prices(product.channels)
   units = product.all.base.units
-  at_average = product.all.comparison.units * product.all.base.revenue
   scaled_error(parts_per_cent * amount, divisor, units)
-  scaled_error(parts_per_cent * at_average, units, divisor)
-  stays_near(
-    cents,
-    channel_formula(product),
-    amount * units - at_average * divisor,
-    divisor * units,
-  )
   if product.channels.all(it => rise_in_share(it, product.all) == 0) {
     grows_alike(product.channels, product.all)
   }
