@@ -94,11 +94,11 @@ pub fn evidence(bridge: Bridge, step: Step, product: Product) -> List<Text> {
 fn price_evidence(effects: Effects) -> List<Text> {
   Channel.all.filter_map(channel => {
     Sales { base, comparison } = effects.channels[Int(channel)]
-    if i128(base.revenue) * comparison.units == i128(comparison.revenue) * base.units {
-      return none
-    }
-
-    "{channel.label} {fine_price(base)} → {fine_price(comparison)} on {units(comparison)}"
+    rise = i128(comparison.revenue) * base.units - i128(base.revenue) * comparison.units
+    if rise == 0 { return none }
+    line = "{channel.label} {fine_price(base)} → {fine_price(comparison)} on {units(comparison)}"
+    if rise.abs() * 100 >= i128(base.units) * comparison.units { return line }
+    "{line} ({if rise > 0 { "up" } else { "down" }} by under a hundredth of a cent)"
   })
 }
 

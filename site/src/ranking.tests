@@ -77,3 +77,11 @@ test "a reader can work out a product's price or channel amount from its evidenc
     expect (worked_out - 100 * entry.amount).abs() < 100 + bridge.pool.comparison.units
   }
 }
+
+test "a price that moved too little for its digits to show is said to have moved" {
+  lines = [sold(0, :house, 999, 10_00), sold(0, :house, 1, 10_01), sold(1, :house, 4000, 10_00)]
+  bridge = Bridge(lines, two_days)
+  expect bridge.amount(:price) == -4
+  expect evidence(bridge, :price, :house)
+    == ["Online $10.0000 → $10.00 on 4,000 units (down by under a hundredth of a cent)"]
+}
