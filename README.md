@@ -21,6 +21,33 @@ Moving by months takes a period that isn't whole months along by its month's len
 
 Try West and Grocery, and then look at the timeline and its flags.
 
+## Your own sales
+
+"Open a file" explains your own order lines, "Use the sample" goes back to Kestrel's, and "Download the sample" gives those as a file to imitate. Your rows are never sent or stored anywhere.
+
+**The file** is a UTF-8 CSV, as a spreadsheet saves one. Its first row names the columns, in any order and capitals. Other columns, empty rows and spaces around a cell are ignored.
+
+| Column | What it holds |
+|-|-|
+| date | `2026-03-09`, or `3/9/2026` with the month first |
+| product | a name |
+| units | a whole number, at least 1, which may have thousands commas |
+| revenue or price | the row's total, or the price of one unit. It isn't negative, has two decimals at most, and may have a `$` and thousands commas. With both columns, price is ignored |
+| region, channel, category | a name. Each is optional, and a blank or missing one is "(none)" |
+
+- **Returns are refused,** since they have negative units or money.
+- Names that differ only in capitals are one, spelled as first met. Lists, and ties in a ranking, go alphabetically.
+- A product has one category throughout: that of its latest-dated row, the last of them on a tie.
+- **The limits** are 200,000 order lines, 2,000 products, 60 names in a list, 60 calendar months, $100,000 a unit, and 100 million units and $10 billion in all. There must be two different dates.
+
+Any other file is refused whole, and the page's answer stays as it was. The page names the missing or repeated column, or the limit. It counts the bad rows, and shows the first ten, each with its spreadsheet row number and what's wrong where. A row with more cells than the first is bad.
+
+**With a file open,** the top of the page, the summary and the CSV give its name and number of order lines. The timeline runs from its first date to its last, with no flags. A month or week that's cut off by either end is just shorter.
+
+The comparison opens as the last three calendar months, up to the last date. The base is the same dates a year earlier, with February 28 for the 29th. If that doesn't fit, they're the timeline's two halves, with any odd middle day in neither. Compare offers one, three and twelve months against a year earlier, each only where it fits.
+
+**The address** names the file, and carries any name in a filter. If that file isn't open, as after a reload, the page shows no figures and asks for it. Opening a file of that name answers the address's question, with the damaged-link notice for parts that no longer fit. Any other file starts afresh. An address that names no file shows the sample, so Back and Forward move between the two.
+
 ## How the change is split
 
 The first four steps cover only the products that sold in both periods under the filter.
@@ -41,7 +68,7 @@ The first four steps cover only the products that sold in both periods under the
 - Amounts are whole cents. It's the waterfall's running total that is rounded, so a product's amount may go up or down to a cent. One that's exactly zero stays zero.
 - Beside a product's Price are its old price, new price and new units in each channel where the price moved. Beside its Channel are each channel's share, new units and old price, and the product's old average. Those prices have four decimals unless they're whole cents, so they give the amount to a hundredth of a cent a unit.
 - Unequal periods are flagged, and never rescaled. Periods may overlap, which is flagged too, and a shared day counts in both.
-- "Make the base 31 days" keeps the base's first day, or else stops at the end of the two years. But a base that ended before the comparison, and would grow into it, ends on the day before the comparison begins, if that fits in the two years.
+- "Make the base 31 days" keeps the base's first day, or else stops at the end of the timeline. But a base that ended before the comparison, and would grow into it, ends on the day before the comparison begins, if that fits in the timeline.
 
 ## Its rules
 
@@ -64,7 +91,7 @@ Of the rest:
 - In cents, each bar is as long as its amount, each step starts where the bar before it ends, and the last ends level with the comparison. Every bar ends within the axis (`waterfall.stet`).
 - Each day's revenue on the timeline, before it's smoothed, is that of its lines under the filter (`trend.stet`).
 - A base that's made as long as the comparison is placed as above. If it ended before the comparison it still does, unless there are too few days before it (`periods.stet`).
-- When a period is stretched, the other edge stays put. The one that's held never goes against the pointer or twice as far, and by days it goes just as far, until it meets the other edge or the end of the two years (`brush.stet`).
+- When a period is stretched, the other edge stays put. The one that's held never goes against the pointer or twice as far, and by days it goes just as far, until it meets the other edge or the end of the timeline (`brush.stet`).
 
 The claims go by `ledger.stet` and `formulas.stet`, which say again which lines count and what the formulas are. Those call none of the code's functions, and have to stay that way. They do share the catalog's table of categories with it.
 
