@@ -47,6 +47,11 @@ test "a product that was given away still counts as sold" {
   expect causes_of([sold(0, :house, 2, 0), sold(1, :house, 3, 100)]) == [300, 0, 0, 0, 0, 0]
 }
 
+test "revenue that doesn't divide by its units loses no cent" {
+  lines = [sold(0, :house, 3, 10_00), OrderLine { ..sold(1, :house, 3, 0), revenue: 35_00 }]
+  expect causes_of(lines) == [5_00, 0, 0, 0, 0, 0]
+}
+
 test "a filter can leave a product in just one period" {
   lines = [sold(0, :house, 1, 100), OrderLine { ..sold(1, :house, 1, 150), region: :south }]
   south = Bridge(lines, Question { ..two_days, filter: Filter { regions: [:south] } })
@@ -191,5 +196,5 @@ test "price and channel are the sums over channels that the owner gave, for prod
 
 fn price_in(lines: [OrderLine]) -> F64? {
   if lines.is_empty() { return none }
-  F64(lines.sum(it => it.units * it.price)) / F64(lines.sum(it => it.units))
+  F64(lines.sum(it => it.revenue)) / F64(lines.sum(it => it.units))
 }

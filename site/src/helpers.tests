@@ -2,7 +2,7 @@
 // working of the same order lines, in exact fractions, and agree with it apart from rounding.
 import test_tabs { BrowserTab, css }
 import ./catalog { Channel, Product }
-import ./orders { OrderLine, Price, Question, Units }
+import ./orders { OrderLine, Paid, Question, Units }
 import ./periods { Day, Period, day_count, on }
 
 pub const two_days = Question {
@@ -14,10 +14,10 @@ pub fn sold(
   day: Day,
   product: Product,
   units: Units,
-  price: Price,
+  price: Paid,
   channel: Channel = :online,
 ) -> OrderLine {
-  OrderLine { day, region: :west, channel, product, units, price }
+  OrderLine { day, region: :west, channel, product, units, revenue: units * price }
 }
 
 pub fn point_at_date(tab: BrowserTab, lane: Str, date: Str) {

@@ -16,7 +16,7 @@ pub spec fn is_counted(line: OrderLine, period: Period, filter: Filter) -> Bool 
 }
 
 pub spec fn revenue_in(lines: [OrderLine], period: Period, filter: Filter) -> Int {
-  lines.sum(line => if is_counted(line, period, filter) { line.units * line.price } else { 0 })
+  lines.sum(line => if is_counted(line, period, filter) { line.revenue } else { 0 })
 }
 
 pub spec fn units_of(product: Product, lines: [OrderLine], period: Period, filter: Filter) -> Int {
@@ -34,7 +34,7 @@ pub spec fn revenue_of(
   filter: Filter,
 ) -> Int {
   lines.sum(line => if line.product == product and is_counted(line, period, filter) {
-    line.units * line.price
+    line.revenue
   } else {
     0
   })
@@ -89,7 +89,7 @@ spec fn sold_in(
     }),
     revenue: lines.sum(
       line => if is_of(channel, product, line) and is_counted(line, period, filter) {
-        line.units * line.price
+        line.revenue
       } else {
         0
       }

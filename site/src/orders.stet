@@ -5,16 +5,16 @@ import ./periods { Day, Period }
 
 pub type Cents = Int
 pub type Units = Int where it >= 1
-pub type Price = Int where it >= 0
+pub type Paid = Int where it >= 0
 
-// The price is what was paid for one unit, in cents, after any discount.
+// The revenue is what was paid for all the units, in cents. It needn't divide evenly by them.
 pub data OrderLine {
   day: Day,
   region: Region,
   channel: Channel,
   product: Product,
   units: Units,
-  price: Price,
+  revenue: Paid,
 }
 
 // An empty list lets everything through.
@@ -85,7 +85,7 @@ fn ProductSales.plus(self, channel: Channel, sold: Sales) -> ProductSales {
 
 // The periods may overlap, and a line on a day that they share counts in both.
 fn sales_of(line: OrderLine, question: Question) -> Sales {
-  sold = Tally { units: line.units, revenue: line.units * line.price }
+  sold = Tally { units: line.units, revenue: line.revenue }
   Sales {
     base: if question.base.has(line.day) { sold } else { Tally {} },
     comparison: if question.comparison.has(line.day) { sold } else { Tally {} },

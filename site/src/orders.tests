@@ -1,9 +1,9 @@
 const lines = [
-  OrderLine { day: 0, region: :west, channel: :online, product: :house, units: 1, price: 100 },
-  OrderLine { day: 1, region: :south, channel: :online, product: :house, units: 2, price: 110 },
-  OrderLine { day: 2, region: :west, channel: :grocery, product: :house, units: 4, price: 120 },
-  OrderLine { day: 2, region: :midwest, channel: :online, product: :chai, units: 8, price: 50 },
-  OrderLine { day: 3, region: :west, channel: :online, product: :house, units: 16, price: 130 },
+  OrderLine { day: 0, region: :west, channel: :online, product: :house, units: 1, revenue: 100 },
+  OrderLine { day: 1, region: :south, channel: :online, product: :house, units: 2, revenue: 220 },
+  OrderLine { day: 2, region: :west, channel: :grocery, product: :house, units: 4, revenue: 480 },
+  OrderLine { day: 2, region: :midwest, channel: :online, product: :chai, units: 8, revenue: 400 },
+  OrderLine { day: 3, region: :west, channel: :online, product: :house, units: 16, revenue: 2080 },
 ]
 
 const overlapping = Question {

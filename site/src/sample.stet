@@ -37,8 +37,8 @@ fn market_lines(
     if demand[day] == 0.0 { continue }
     wanted += demand[day] * story.market_share(region, channel, day)
     while wanted >= F64(units) {
-      price = story.price(product, channel, day)
-      lines.push(OrderLine { day, region, channel, product, units, price })
+      revenue = units * story.price(product, channel, day)
+      lines.push(OrderLine { day, region, channel, product, units, revenue })
       wanted -= F64(units)
       units = order_size(channel, edit rng)
     }

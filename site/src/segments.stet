@@ -93,8 +93,8 @@ pub fn changes(lines: [OrderLine], question: Question, dimension: Dimension) -> 
 
     if not filter.admits(line) { continue }
     edit amount = amounts[dimension.place_of(line)]
-    if question.base.has(line.day) { amount -= line.units * line.price }
-    if question.comparison.has(line.day) { amount += line.units * line.price }
+    if question.base.has(line.day) { amount -= line.revenue }
+    if question.comparison.has(line.day) { amount += line.revenue }
   }
 
   amounts

@@ -13,7 +13,7 @@ pub fn daily_revenue(lines: [OrderLine], filter: Filter) -> List<Cents> {
 
   var days = List.filled(day_count, 0)
   for line in lines {
-    if filter.admits(line) { days[line.day] += line.units * line.price }
+    if filter.admits(line) { days[line.day] += line.revenue }
   }
 
   days

@@ -5,7 +5,7 @@ test "a day's revenue is that of its lines that pass the filter" {
     channel: :online,
     product: :house,
     units: 2,
-    price: 100,
+    revenue: 200,
   }
 
   lines = [line, line, OrderLine { ..line, region: :south }]

@@ -8,7 +8,7 @@ proof fn revenue_splits(lines: [OrderLine], period: Period, filter: Filter, dime
   if lines.last() is some(line) {
     earlier = lines[..lines.size - 1]
     revenue_splits(earlier, period, filter, dimension)
-    counted_once(line, line.units * line.price, period, filter, dimension)
+    counted_once(line, line.revenue, period, filter, dimension)
   }
 }
 
