@@ -1,7 +1,7 @@
 // The page keeps its choices in its address, so a link shows the same answer and Back undoes.
 import time { Date }
 import ./orders { Filter, Question }
-import ./periods { Period, date_of, day_of }
+import ./periods { Period, date_of }
 import ./segments { Dimension, Segment, is_chosen, toggled }
 import ./steps { Step }
 import ./verdict { listed }
@@ -23,9 +23,10 @@ pub fn of(question: Question, step: Step) -> Href {
 
 fn period_text(period: Period) -> Text { "{date_of(period.first)}_{date_of(period.last)}" }
 
-pub fn read_period(text: Str) -> Period? {
+pub fn read_period(text: Str, timeline: Period) -> Period? {
   (from, some(to)) = text.cut('_') else return none
-  (first, last) = (try day_of(try Date.parse(from)), try day_of(try Date.parse(to)))
+  first = try timeline.day_of(try Date.parse(from))
+  last = try timeline.day_of(try Date.parse(to))
   if first <= last { Period { first, last } } else { none }
 }
 
@@ -52,10 +53,10 @@ pub fn read_filter(text: Str) -> Filter {
   filter
 }
 
-pub fn Part.is_damaged(self, text: Str) -> Bool {
+pub fn Part.is_damaged(self, text: Str, timeline: Period) -> Bool {
   if text.is_empty() { return false }
   match self {
-    :base | :comparison => read_period(text) is none
+    :base | :comparison => read_period(text, timeline) is none
     :only => text.split('_').list().any(name => all_segments.all(it => name_of(it) != name))
     :step => Step.from_name(text) is none
   }

@@ -2,7 +2,7 @@ import test_tabs { BrowserTab, css, open_tab }
 import ./helpers { brush_over, click_segment, shown_dates }
 
 test "periods and filters read back as they were written" (period: Period, filter: Filter) {
-  expect read_period(period_text(period)) == period
+  expect read_period(period_text(period), period) == period
   found = read_filter(filter_text(filter))
   expect all_segments.all(it => is_chosen(found, it) == is_chosen(filter, it))
 }

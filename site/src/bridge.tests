@@ -1,5 +1,5 @@
 import ./orders { Filter }
-import ./helpers { sold, two_days }
+import ./helpers { day_after, sold, two_days }
 import ./steps { causes }
 
 // Gives price, channel, volume, mix, added and dropped, from day 0 to day 1.
@@ -53,7 +53,7 @@ test "revenue that doesn't divide by its units loses no cent" {
 }
 
 test "a filter can leave a product in just one period" {
-  lines = [sold(0, :house, 1, 100), OrderLine { ..sold(1, :house, 1, 150), region: :south }]
+  lines = [sold(0, :house, 1, 100), sold(1, :house, 1, 150, region: :south)]
   south = Bridge(lines, Question { ..two_days, filter: Filter { regions: [:south] } })
   expect causes_of(lines) == [50, 0, 0, 0, 0, 0]
   expect causes.map(step => south.amount(step)) == [0, 0, 0, 0, 150, 0]
@@ -173,8 +173,8 @@ test "price and channel are the sums over channels that the owner gave, for prod
   bridge = Bridge(lines, two_days)
   var all_price = 0.0, all_shift = 0.0
   for product in [Product.chai, :house] {
-    before = lines.filter(it => it.product == product and it.day == 0)
-    after = lines.filter(it => it.product == product and it.day == 1)
+    before = lines.filter(it => it.product == product and it.day == day_after(0))
+    after = lines.filter(it => it.product == product and it.day == day_after(1))
     var price = 0.0, shift = 0.0
     for channel in Channel.all {
       there = after.filter(it => it.channel == channel)

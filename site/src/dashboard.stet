@@ -7,6 +7,7 @@ import ./orders { Filter, Question, Side }
 import ./periods { Period, during }
 import ./sample
 import ./steps { Step }
+import ./story
 
 const opening_base = during("2025-10-01", "2025-12-31")
 const opening_comparison = during("2026-10-01", "2026-12-31")
@@ -14,20 +15,23 @@ const opening_comparison = during("2026-10-01", "2026-12-31")
 // A drag that's under way. The page shows `period`, but it's only kept if the drag is finished.
 data Brushing { side: Side, pointer: Int, drag: Drag, period: Period }
 
+pub live timeline = story.two_years
 pub live lines = sample.order_lines()
 
 var brushing: Brushing? = none
 
 live settled = Question {
-  base: address.read_period(router.query("base") else "") else opening_base,
-  comparison: address.read_period(router.query("comparison") else "") else opening_comparison,
+  base: address.read_period(router.query("base") else "", @timeline) else opening_base,
+  comparison: address.read_period(router.query("comparison") else "", @timeline)
+    else opening_comparison,
   filter: address.read_filter(router.query("only") else ""),
 }
 
 pub live step = Step.from_name(router.query("step") else "") else :mix
 
 // A change of period, filter or step writes the whole address anew, which leaves none.
-pub live damaged_parts = address.Part.all.filter(it => it.is_damaged(router.query(it.name) else ""))
+pub live damaged_parts =
+  address.Part.all.filter(it => it.is_damaged(router.query(it.name) else "", @timeline))
 
 pub live question = if @brushing is some(it) {
   @settled.with_period(it.side, it.period)

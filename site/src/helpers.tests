@@ -1,28 +1,39 @@
 // What the tests share. The amounts that the page tests expect were checked against a separate
 // working of the same order lines, in exact fractions, and agree with it apart from rounding.
 import test_tabs { BrowserTab, css }
-import ./catalog { Channel, Product }
+import ./catalog { Channel, Product, Region }
 import ./orders { OrderLine, Paid, Question, Units }
-import ./periods { Day, Period, day_count, on }
+import ./periods { Day, Period, during, on }
+import ./story { two_years }
+
+// The tests count days from the start of the sample's two years.
+pub type Elapsed = Int where 0 <= it < 730
+
+pub fn day_after(elapsed: Elapsed) -> Day { two_years.first + elapsed }
+
+pub fn between(one: Elapsed, other: Elapsed) -> Period {
+  Period { first: day_after(min(one, other)), last: day_after(max(one, other)) }
+}
 
 pub const two_days = Question {
-  base: Period { first: 0, last: 0 },
-  comparison: Period { first: 1, last: 1 },
+  base: during("2025-01-01", "2025-01-01"),
+  comparison: during("2025-01-02", "2025-01-02"),
 }
 
 pub fn sold(
-  day: Day,
+  day: Elapsed,
   product: Product,
   units: Units,
   price: Paid,
   channel: Channel = :online,
+  region: Region = :west,
 ) -> OrderLine {
-  OrderLine { day, region: :west, channel, product, units, revenue: units * price }
+  OrderLine { day: day_after(day), region, channel, product, units, revenue: units * price }
 }
 
 pub fn point_at_date(tab: BrowserTab, lane: Str, date: Str) {
   width = tab.bounding_box(lane).width
-  tab.point_at(lane, (F64(on(date)) + 0.5) * width / F64(day_count), 20.0)
+  tab.point_at(lane, (F64(on(date) - two_years.first) + 0.5) * width / F64(two_years.days()), 20.0)
 }
 
 // Presses on one date and moves to another, without letting go.

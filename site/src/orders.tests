@@ -1,15 +1,14 @@
+import ./helpers { between, sold }
+
 const lines = [
-  OrderLine { day: 0, region: :west, channel: :online, product: :house, units: 1, revenue: 100 },
-  OrderLine { day: 1, region: :south, channel: :online, product: :house, units: 2, revenue: 220 },
-  OrderLine { day: 2, region: :west, channel: :grocery, product: :house, units: 4, revenue: 480 },
-  OrderLine { day: 2, region: :midwest, channel: :online, product: :chai, units: 8, revenue: 400 },
-  OrderLine { day: 3, region: :west, channel: :online, product: :house, units: 16, revenue: 2080 },
+  sold(0, :house, 1, 100),
+  sold(1, :house, 2, 110, region: :south),
+  sold(2, :house, 4, 120, channel: :grocery),
+  sold(2, :chai, 8, 50, region: :midwest),
+  sold(3, :house, 16, 130),
 ]
 
-const overlapping = Question {
-  base: Period { first: 0, last: 1 },
-  comparison: Period { first: 1, last: 2 },
-}
+const overlapping = Question { base: between(0, 1), comparison: between(1, 2) }
 
 fn comparison_units(filter: Filter) -> Int {
   sales_by_product(lines, Question { ..overlapping, filter }).sum(it => it.all.comparison.units)

@@ -4,7 +4,7 @@ import time { Date }
 import widgets/menus
 import ./dashboard
 import ./orders { Question, Side }
-import ./periods { Period, all_days, date_of, day_of, during }
+import ./periods { Period, date_of, during }
 
 table Preset      | label: Str                        | base: Period                       | comparison: Period {
   fourth_quarters | "Q4 2025 to Q4 2026"              | during("2025-10-01", "2025-12-31") | during("2026-10-01", "2026-12-31")
@@ -55,7 +55,7 @@ view DatesForm(period: Period, on.choose: Period) {
 
   fn submit() {
     (some(from), some(to)) = (day_in(@first), day_in(@last)) else {
-      @problem = "Give two dates in {all_days.label()}."
+      @problem = "Give two dates in {dashboard.timeline.label()}."
       return
     }
 
@@ -74,4 +74,4 @@ view DatesForm(period: Period, on.choose: Period) {
   </form>
 }
 
-fn day_in(field: Date?) -> periods.Day? { day_of(try field) }
+fn day_in(field: Date?) -> periods.Day? { dashboard.timeline.day_of(try field) }

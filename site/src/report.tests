@@ -15,7 +15,7 @@ const order_lines = [
   sold(1, :pouches, 20, 19_25),
   sold(0, :moka, 2, 40_00),
   sold(1, :rwanda, 3, 25_05),
-  OrderLine { ..sold(1, :kenya, 99, 1_00), region: :south },
+  sold(1, :kenya, 99, 1_00, region: :south),
 ]
 
 const west = Question { ..two_days, filter: Filter { regions: [:west] } }

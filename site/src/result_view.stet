@@ -43,7 +43,10 @@ view Flag(caution: Caution) {
     if caution == :unequal_lengths {
       <button
         class="small"
-        on.click={dashboard.set_period(:base, @question.base.as_long_as(@question.comparison))}
+        on.click={dashboard.set_period(
+          :base,
+          @question.base.as_long_as(@question.comparison, dashboard.timeline),
+        )}
       >
         "Make the base {@question.comparison.days().with_noun("day")}"
       </button>

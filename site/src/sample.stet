@@ -2,16 +2,15 @@
 import random { Rng }
 import ./catalog { Channel, Product, Region }
 import ./orders { OrderLine, Units }
-import ./periods { day_count }
-import ./story
+import ./story { two_years }
 
 const seed = 2025
 
 pub fn order_lines() -> List<OrderLine> {
   var rng = random.new(seed), lines = List<OrderLine>()
-  luck = List.filled_by(day_count, _ => 0.8 + 0.4 * rng.float())
+  luck = List.filled_by(two_years.days(), _ => 0.8 + 0.4 * rng.float())
   for product in Product.all {
-    demand = List.filled_by(day_count, day => story.demand(product, day) * luck[day])
+    demand = List.filled_by(luck.size, at => story.demand(product, two_years.first + at) * luck[at])
     for region in Region.all {
       for channel in Channel.all {
         lines.append(market_lines(product, region, channel, demand, edit rng))
@@ -33,9 +32,10 @@ fn market_lines(
 ) -> List<OrderLine> {
   var lines = List<OrderLine>(), units = order_size(channel, edit rng)
   var wanted = F64(units) * rng.float()
-  for day in 0..day_count {
-    if demand[day] == 0.0 { continue }
-    wanted += demand[day] * story.market_share(region, channel, day)
+  for at, days_demand in demand {
+    if days_demand == 0.0 { continue }
+    day = two_years.first + at
+    wanted += days_demand * story.market_share(region, channel, day)
     while wanted >= F64(units) {
       revenue = units * story.price(product, channel, day)
       lines.push(OrderLine { day, region, channel, product, units, revenue })

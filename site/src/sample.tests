@@ -1,6 +1,6 @@
 import ./bridge { Bridge }
 import ./orders { Filter, Question }
-import ./periods { all_days, during }
+import ./periods { during }
 
 const last_quarters = Question {
   base: during("2025-10-01", "2025-12-31"),
@@ -10,7 +10,7 @@ const last_quarters = Question {
 test "the orders are the same each time, and every day and product has some" {
   lines = order_lines()
   expect lines == order_lines()
-  expect Set.of(lines.map(it => it.day)).size == day_count
+  expect Set.of(lines.map(it => it.day)).size == two_years.days()
   expect Set.of(lines.map(it => it.product)).size == Product.all.size
 }
 
@@ -34,7 +34,7 @@ test "tea in our own shops never changed its price" {
 
 test "the longest and shortest periods can be compared, either way round, without overflow" {
   one_day = during("2025-01-01", "2025-01-01")
-  question = Question { base: each(all_days, one_day), comparison: each(all_days, one_day) }
+  question = Question { base: each(two_years, one_day), comparison: each(two_years, one_day) }
   total = Bridge(order_lines(), question).total
   expect total.price + total.channel + total.volume + total.mix + total.added + total.dropped
     == total.sales.change()

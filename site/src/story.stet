@@ -3,6 +3,8 @@
 import ./catalog { Category, Channel, Product, Region }
 import ./periods { Day, date_of, during, on }
 
+pub const two_years = during("2025-01-01", "2026-12-31")
+
 const price_rise = on("2026-02-02")
 const spring_launch = on("2026-04-06")
 const range_cut = on("2026-06-01")
@@ -119,7 +121,8 @@ fn is_on_sale(product: Product, day: Day) -> Bool {
 
 // Slides from the middle of one month to the middle of the next.
 fn season(category: Category, day: Day) -> F64 {
-  (month, part) = ((day + 350) * 12 / 365, (day + 350) * 12 % 365)
+  elapsed = day - two_years.first
+  (month, part) = ((elapsed + 350) * 12 / 365, (elapsed + 350) * 12 % 365)
   percents = seasons(category)
   F64(percents[month % 12] * (365 - part) + percents[(month + 1) % 12] * part) / 36_500.0
 }
@@ -149,7 +152,7 @@ fn percent_off(channel: Channel, day: Day) -> Int {
 // How much of the demand turns into orders from one region and channel. The South grows throughout.
 pub fn market_share(region: Region, channel: Channel, day: Day) -> F64 {
   var share = region_share(region) * channel_terms(channel).0
-  if region == :south { share *= 1.0 + F64(day) / 2400.0 }
+  if region == :south { share *= 1.0 + F64(day - two_years.first) / 2400.0 }
   if region == :west and channel == :grocery and day >= lost_account { share *= 0.25 }
   if percent_off(channel, day) > 0 {
     share *= if first_sale.has(day) { 2.3 } else { 1.8 }

@@ -6,7 +6,7 @@ import ./dashboard
 import ./figures { money }
 import ./orders { Side }
 import ./period_picker { Dates, Presets }
-import ./periods { Day, all_days, date_of, day_count }
+import ./periods { Day, date_of }
 import ./story
 import ./trend
 
@@ -15,17 +15,23 @@ const edge_reach = 8.0
 
 var snap = Snap.month
 
-live daily_revenue = trend.daily_revenue(dashboard.lines, dashboard.filter)
+live timeline = dashboard.timeline
+live daily_revenue = trend.daily_revenue(dashboard.lines, @timeline, dashboard.filter)
 live curve = trend.smoothed(@daily_revenue)
 
-fn across(days: Int) -> F64 { 100.0 * F64(days) / F64(day_count) }
+// These are in percent of a lane's width.
+fn across(days: Int) -> F64 { 100.0 * F64(days) / F64(@timeline.days()) }
+fn place_of(day: Day) -> F64 { across(day - @timeline.first) }
 
 fn days_in(pixels: F64, event: PointerEvent) -> Int {
-  days = pixels * F64(day_count) / max(event.width, 1.0)
+  days = pixels * F64(@timeline.days()) / max(event.width, 1.0)
   days.floor().to_int() else panic("a pointer's position is finite")
 }
 
-fn day_under(event: PointerEvent) -> Day { periods.nearest_day(days_in(event.x, event)) }
+// The pointer may be past either end of the timeline.
+fn day_at(event: PointerEvent) -> Int { @timeline.first + days_in(event.x, event) }
+
+fn day_under(event: PointerEvent) -> Day { @timeline.nearest_day(day_at(event)) }
 
 pub view Timeline() {
   <section class="panel timeline" aria-label="Periods">
@@ -68,7 +74,7 @@ view Lane(side: Side) {
 
   fn point(event: PointerEvent) {
     @hovered = day_under(event)
-    @grip = brush.grip_at(@period, day_under(event), days_in(edge_reach, event))
+    @grip = brush.grip_at(@period, day_under(event), days_in(edge_reach, event), @timeline)
   }
 
   fn press(event: PointerEvent) {
@@ -80,6 +86,7 @@ view Lane(side: Side) {
       grip: @grip,
       from: day_under(event),
       snap: @snap,
+      timeline: @timeline,
     })
   }
 
@@ -87,7 +94,7 @@ view Lane(side: Side) {
     // With one of these held, an arrow is the browser's own shortcut, such as Back.
     if event.alt or event.ctrl or event.meta { return }
     event.prevent_default()
-    dashboard.set_period(side, brush.moved(@period, @snap, count))
+    dashboard.set_period(side, brush.moved(@period, @snap, count, @timeline))
   }
 
   <div
@@ -96,32 +103,36 @@ view Lane(side: Side) {
     tabindex="0"
     aria-label="{side.label} period"
     aria-valuemin="0"
-    aria-valuemax={day_count - @period.days()}
-    aria-valuenow={@period.first}
+    aria-valuemax={@timeline.days() - @period.days()}
+    aria-valuenow={@period.first - @timeline.first}
     aria-valuetext={@period.label()}
     on.pointerdown={press(event)}
     on.pointermove={
-      dashboard.drag_to(event.id, days_in(event.x, event))
+      dashboard.drag_to(event.id, day_at(event))
       point(event)
     }
-    on.pointerup={dashboard.finish_drag(event.id, days_in(event.x, event))}
+    on.pointerup={dashboard.finish_drag(event.id, day_at(event))}
     on.pointercancel={dashboard.cancel_drag()}
     on.pointerleave={@hovered = none}
     on.keydown.left={nudge(-1, event)}
     on.keydown.right={nudge(1, event)}
   >
-    <svg viewBox="0 0 {day_count} {trend.height}" preserveAspectRatio="none" aria-hidden="true">
-      <polygon class="whole" points={trend.outline(@curve, all_days)}/>
-      <polygon class="picked" points={trend.outline(@curve, @period)}/>
+    <svg
+      viewBox="0 0 {@timeline.days()} {trend.height}"
+      preserveAspectRatio="none"
+      aria-hidden="true"
+    >
+      <polygon class="whole" points={trend.outline(@curve, @timeline, @timeline)}/>
+      <polygon class="picked" points={trend.outline(@curve, @period, @timeline)}/>
     </svg>
     <div
       class="band"
-      style.left="{across(@period.first)}%"
+      style.left="{place_of(@period.first)}%"
       style.width="{across(@period.days())}%"
     ></div>
     if @hovered is some(day) {
-      <div class="readout" class.leftward={day > day_count / 2} style.left="{across(day)}%">
-        <span>"{periods.day_label(day)}: {money(@daily_revenue[day])}"</span>
+      <div class="readout" class.leftward={place_of(day) > 50.0} style.left="{place_of(day)}%">
+        <span>"{periods.day_label(day)}: {money(@daily_revenue[day - @timeline.first])}"</span>
       </div>
     }
   </div>
@@ -131,7 +142,7 @@ view Lane(side: Side) {
 view Events() {
   <div class="events">
     for happening in story.events {
-      <div class="event" style.left="{across(happening.day)}%">
+      <div class="event" style.left="{place_of(happening.day)}%">
         <menus.Popover class="plain" aria-label={happening.title} popup_label={happening.title}>
           view label() {
             <Icon name={icons.flag_triangle_right}/><span class="title">{happening.title}</span>
@@ -145,9 +156,9 @@ view Events() {
 
 view MonthAxis() {
   <div class="months" aria-hidden="true">
-    for month in brush.months key month.first {
+    for month in brush.months(@timeline) key month.first {
       date = date_of(month.first)
-      <span class.quarter={date.month % 3 == 1} style.left="{across(month.first)}%">
+      <span class.quarter={date.month % 3 == 1} style.left="{place_of(month.first)}%">
         if date.month == 1 { <b>"{date.year}"</b> } else { {periods.month_name(date)} }
       </span>
     }

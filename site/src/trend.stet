@@ -1,19 +1,20 @@
 // The revenue curve that the periods are brushed on.
 import ./ledger { revenue_in }
 import ./orders { Cents, Filter, OrderLine }
-import ./periods { Day, Period, day_count }
+import ./periods { Period }
 
 pub const height = 100
 
-pub fn daily_revenue(lines: [OrderLine], filter: Filter) -> List<Cents> {
-  claim result.size == day_count
-  claim every day: Day {
-    result[day] == revenue_in(lines, Period { first: day, last: day }, filter)
+// Has an amount for each day of the timeline.
+pub fn daily_revenue(lines: [OrderLine], timeline: Period, filter: Filter) -> List<Cents> {
+  claim result.size == timeline.days()
+  claim every day in timeline.first..=timeline.last {
+    result[day - timeline.first] == revenue_in(lines, Period { first: day, last: day }, filter)
   }
 
-  var days = List.filled(day_count, 0)
+  var days = List.filled(timeline.days(), 0)
   for line in lines {
-    if filter.admits(line) { days[line.day] += line.revenue }
+    if filter.admits(line) { days[line.day - timeline.first] += line.revenue }
   }
 
   days
@@ -29,13 +30,14 @@ pub fn smoothed(days: [Cents]) -> List<Cents> {
 
 // The corners of the area under a period's part of the curve. Each day is one unit wide, and the
 // curve's peak leaves a tenth of the height free.
-pub fn outline(curve: [Cents], period: Period) -> Text {
+pub fn outline(curve: [Cents], period: Period, timeline: Period) -> Text {
+  (first, last) = (period.first - timeline.first, period.last - timeline.first)
   peak = max(1, curve.max() else 0)
-  var points = "{period.first},{height}"
-  for day in period.first..=period.last {
+  var points = "{first},{height}"
+  for day in first..=last {
     y = (F64(height) * (1.0 - 0.9 * F64(curve[day]) / F64(peak))).to_fixed(1)
     points.add(" {day},{y} {day + 1},{y}")
   }
 
-  "{points} {period.last + 1},{height}"
+  "{points} {last + 1},{height}"
 }

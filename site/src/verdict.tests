@@ -1,6 +1,5 @@
-import ./helpers { sold, two_days }
+import ./helpers { between, sold, two_days }
 import ./orders { OrderLine }
-import ./periods { Period }
 
 fn reasons_for(lines: [OrderLine]) -> Text { reasons(Bridge(lines, two_days)) }
 
@@ -29,10 +28,7 @@ test "each cause is called what happened, whichever way it went" {
 }
 
 test "the cautions give each period's own length and daily revenue, and the days that they share" {
-  question = Question {
-    base: Period { first: 0, last: 3 },
-    comparison: Period { first: 3, last: 4 },
-  }
+  question = Question { base: between(0, 3), comparison: between(3, 4) }
 
   bridge =
     Bridge([sold(0, :house, 6, 100), sold(3, :house, 2, 100), sold(4, :house, 8, 100)], question)
