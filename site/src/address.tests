@@ -1,10 +1,17 @@
 import test_tabs { BrowserTab, css, open_tab }
-import ./helpers { brush_over, click_segment, shown_dates }
+import ./helpers { book_of, filter_of, brush_over, click_segment, shown_dates }
 
-test "periods and filters read back as they were written" (period: Period, filter: Filter) {
+test "periods and filters read back as they were written" (
+  period: Period,
+  regions: List<kestrel.Region>,
+  channels: List<kestrel.Channel>,
+  categories: List<kestrel.Category>,
+) {
+  book = book_of([])
+  filter = filter_of(regions: regions, channels: channels, categories: categories)
   expect read_period(period_text(period), period) == period
-  found = read_filter(filter_text(filter))
-  expect all_segments.all(it => is_chosen(found, it) == is_chosen(filter, it))
+  found = read_filter(filter_text(filter, book), book)
+  expect all_segments(book).all(it => is_chosen(found, it) == is_chosen(filter, it))
 }
 
 test "the address shows someone else the same page" with test_tabs {

@@ -27,7 +27,9 @@ view Page() {
 view Masthead() {
   <header class="masthead">
     <h1>"Why Sales Changed"</h1>
-    <p class="muted">"Kestrel Coffee · {dashboard.lines.size.with_commas()} made-up order lines"</p>
+    <p class="muted">
+      "Kestrel Coffee · {dashboard.book.lines.size.with_commas()} made-up order lines"
+    </p>
     <div class="row">
       <Method/>
       <button class="ghost small" on.click={download_spreadsheet()}>
@@ -43,7 +45,7 @@ view Masthead() {
 action copy_summary() {
   skip if running
 
-  if await Clipboard.write(report.summary(dashboard.question, dashboard.answer)) {
+  if await Clipboard.write(report.summary(dashboard.book, dashboard.question, dashboard.answer)) {
     toasts.show("The summary is copied.", kind: :success)
   } else {
     toasts.show("This browser wouldn't copy the summary.", kind: :error)
@@ -51,6 +53,6 @@ action copy_summary() {
 }
 
 fn download_spreadsheet() {
-  sheet = report.spreadsheet(dashboard.question, dashboard.answer)
+  sheet = report.spreadsheet(dashboard.book, dashboard.question, dashboard.answer)
   Files.download(File([sheet], "why-sales-changed.csv"))
 }

@@ -1,6 +1,6 @@
 // The bridge from the base period's revenue to the comparison period's: six causes, each of which
 // is a sum over the products. No cause is a remainder that's there to make the others add up.
-import ./catalog { Channel, Product }
+import ./catalog { Product }
 import ./formulas {
   is_channel_blamed_fairly, is_channel_effect, is_mix_blamed_fairly, is_mix_effect,
   is_price_blamed_fairly, is_price_effect, is_volume_blamed_fairly, is_volume_effect,
@@ -9,7 +9,7 @@ import ./ledger {
   are_channel_sales_of, are_sales_of, is_pool, is_sold_in_both, price_rise, revenue_in, revenue_of,
   units_of,
 }
-import ./orders { Cents, OrderLine, ProductSales, Question, Sales }
+import ./orders { Book, Cents, OrderLine, ProductSales, Question, Sales }
 import ./steps { Effects, Levels, Step, parts_per_cent }
 
 part proofs/bridge
@@ -20,12 +20,14 @@ pub type Bridge {
   pub readonly total: Effects,
   pub readonly pool: Sales,
 }
-  claim @effects.size == Product.all.size
   claim every step: Step { @total.amount(step) == sum_of(@effects, step) }
   // This holds of any Bridge, however a later change makes or alters one.
   claim unexplained(@effects) == 0
 
-pub fn Bridge.new(lines: [OrderLine], question: Question) -> Bridge {
+pub fn Bridge.new(book: Book, question: Question) -> Bridge {
+  spec lines = book.lines
+  spec product_count = book.catalog.products.size
+  spec channel_count = book.catalog.channels.size
   spec base = question.base
   spec comparison = question.comparison
   spec filter = question.filter
@@ -43,9 +45,11 @@ pub fn Bridge.new(lines: [OrderLine], question: Question) -> Bridge {
 
   // Each product has the units and revenue of its own order lines. From here on, the claims read
   // amounts by the step's name, as the page does, so that two names can't be swapped.
-  claim every product: Product {
+  claim result.effects.size == product_count
+  claim every product in 0..product_count {
     effects = result.of(product)
     are_sales_of(product, effects.sales, lines, question)
+      and effects.channels.size == channel_count
       and are_channel_sales_of(product, effects.channels, lines, question)
       and effects.amount(:base) == revenue_of(product, lines, base, filter)
       and effects.amount(:comparison) == revenue_of(product, lines, comparison, filter)
@@ -53,7 +57,7 @@ pub fn Bridge.new(lines: [OrderLine], question: Question) -> Bridge {
 
   // A product that's missing from either period has no price, channel, volume or mix effect, and
   // all of its revenue is added or dropped. One that's in both is neither added nor dropped.
-  claim every product: Product {
+  claim every product in 0..product_count {
     effects = result.of(product)
     if not is_sold_in_both(product, lines, question) {
       effects.amount(:price) == 0
@@ -68,8 +72,8 @@ pub fn Bridge.new(lines: [OrderLine], question: Question) -> Bridge {
   }
 
   // The pool is the sum of the products that sold in both, and each of them follows the formulas.
-  claim is_pool(result.pool, lines, question)
-  claim every product: Product {
+  claim is_pool(result.pool, book, question)
+  claim every product in 0..product_count {
     effects = result.of(product)
     if is_sold_in_both(product, lines, question) {
       is_price_effect(effects.amount(:price), effects.sales, effects.channels)
@@ -85,7 +89,7 @@ pub fn Bridge.new(lines: [OrderLine], question: Question) -> Bridge {
   }
 
   // Not even a cent is put down to units or a share that didn't move that way.
-  claim every product: Product {
+  claim every product in 0..product_count {
     effects = result.of(product)
     is_channel_blamed_fairly(effects.amount(:channel), effects.sales, effects.channels)
       and is_volume_blamed_fairly(effects.amount(:volume), effects.sales)
@@ -93,27 +97,29 @@ pub fn Bridge.new(lines: [OrderLine], question: Question) -> Bridge {
   }
 
   // A product gains from price only if its price rose in some channel, and loses only if it fell.
-  claim every product: Product {
+  claim every product in 0..product_count {
     price = result.of(product).amount(:price)
-    (price <= 0 or any channel: Channel { price_rise(product, channel, lines, question) > 0 })
-      and (price >= 0 or any channel: Channel { price_rise(product, channel, lines, question) < 0 })
+    (price <= 0
+        or any channel in 0..channel_count { price_rise(product, channel, lines, question) > 0 })
+      and (price >= 0
+        or any channel in 0..channel_count { price_rise(product, channel, lines, question) < 0 })
   } by {
     price_moved(product, result.of(product), lines, question)
   }
 
-  products = orders.sales_by_product(lines, question)
+  products = orders.sales_by_product(book, question)
   pool = pool_of(products)
-  prove is_pool(pool, lines, question) by { pools_agree(products, products.size, lines, question) }
+  prove is_pool(pool, book, question) by { pools_agree(products, products.size, lines, question) }
   effects = split(products, pool)
   prove sum_of(effects, :base) == products.sum(it => it.all.base.revenue)
   prove sum_of(effects, :comparison) == products.sum(it => it.all.comparison.revenue)
   Bridge { total: add_up(effects), effects, pool }
 }
 
-pub fn Bridge.of(self, product: Product) -> Effects { @effects[Int(product)] }
+pub fn Bridge.of(self, product: Product) -> Effects { @effects[product] }
 
 pub fn Bridge.amount(self, step: Step) -> Cents {
-  claim result == Product.all.sum(product => @of(product).amount(step))
+  claim result == @effects.sum(it => it.amount(step))
 
   @total.amount(step)
 }
@@ -166,7 +172,7 @@ spec fn is_pool_of(pool: Sales, products: [ProductSales]) -> Bool {
 }
 
 fn split(products: [ProductSales], pool: Sales) -> List<Effects> {
-  proved require is_pool_of(pool, products) and products.size == Product.all.size
+  proved require is_pool_of(pool, products)
   claim have_sales(result, products)
   claim every effects in result { is_split_rightly(effects, pool) }
   claim unexplained(result) == 0

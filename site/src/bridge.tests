@@ -1,10 +1,10 @@
-import ./orders { Filter }
-import ./helpers { day_after, sold, two_days }
+import ./helpers { filter_of, bridge_of, day_after, sold, two_days }
+import ./kestrel { Channel }
 import ./steps { causes }
 
 // Gives price, channel, volume, mix, added and dropped, from day 0 to day 1.
 fn causes_of(lines: [OrderLine]) -> List<Cents> {
-  bridge = Bridge(lines, two_days)
+  bridge = bridge_of(lines, two_days)
   causes.map(step => bridge.amount(step))
 }
 
@@ -30,12 +30,12 @@ test "no product has a mix effect when they all grow alike" {
     sold(1, :house, 14, 100),
   ]
   expect causes_of(lines) == [0, 0, 2200, 0, 0, 0]
-  expect Bridge(lines, two_days).effects.all(it => it.mix == 0)
+  expect bridge_of(lines, two_days).effects.all(it => it.mix == 0)
 }
 
 test "rounding leaves no mix where no share moved" {
   // Each product's price rose by exactly half a cent, on its one unit.
-  lines = [Product.kenya, :house].flat_map(it => [
+  lines = [kestrel.Product.kenya, :house].flat_map(it => [
     sold(0, it, 1, 100),
     sold(0, it, 1, 101),
     sold(1, it, 1, 101),
@@ -54,7 +54,7 @@ test "revenue that doesn't divide by its units loses no cent" {
 
 test "a filter can leave a product in just one period" {
   lines = [sold(0, :house, 1, 100), sold(1, :house, 1, 150, region: :south)]
-  south = Bridge(lines, Question { ..two_days, filter: Filter { regions: [:south] } })
+  south = bridge_of(lines, Question { ..two_days, filter: filter_of(regions: [:south]) })
   expect causes_of(lines) == [50, 0, 0, 0, 0, 0]
   expect causes.map(step => south.amount(step)) == [0, 0, 0, 0, 150, 0]
 }
@@ -94,23 +94,29 @@ fn is_within_a_cent(found: Cents, exact: F64) -> Bool { (F64(found) - exact).abs
 test "each product's effects are those of the textbook's formulas, apart from rounding" (
   drawn: List<Drawn>,
 ) {
-  products = drawn[..min(drawn.size, Product.all.size)]
+  products = drawn[..min(drawn.size, kestrel.Product.all.size)]
   var lines = List<OrderLine>(), all_before = 0.0, all_after = 0.0, all_revenue = 0.0
   for at, product in products {
-    for (count, price) in product.before { lines.push(sold(0, Product.all[at], count, price)) }
-    for (count, price) in product.after { lines.push(sold(1, Product.all[at], count, price)) }
+    for (count, price) in product.before {
+      lines.push(sold(0, kestrel.Product.all[at], count, price))
+    }
+
+    for (count, price) in product.after {
+      lines.push(sold(1, kestrel.Product.all[at], count, price))
+    }
+
     all_before += units(product.before)
     all_after += units(product.after)
     all_revenue += revenue(product.before)
   }
 
-  bridge = Bridge(lines, two_days)
+  bridge = bridge_of(lines, two_days)
   for at, product in products {
     (before, after) = (units(product.before), units(product.after))
     (old_price, new_price) = (revenue(product.before) / before, revenue(product.after) / after)
     average = all_revenue / all_before
     share_gained = after / all_after - before / all_before
-    effects = bridge.of(Product.all[at])
+    effects = bridge.of(at)
     expect is_within_a_cent(effects.price, (new_price - old_price) * after)
     expect is_within_a_cent(effects.volume, (after - before) * average)
     expect is_within_a_cent(effects.mix, share_gained * all_after * (old_price - average))
@@ -125,7 +131,7 @@ data Tiny { before: [(TinyUnits, u8); 2], after: [(TinyUnits, u8); 2] }
 test "each whole step is less than a cent from its exact amount, so none is made of rounding" (
   drawn: List<Tiny>,
 ) {
-  products = drawn[..min(drawn.size, Product.all.size)]
+  products = drawn[..min(drawn.size, kestrel.Product.all.size)]
   if products.is_empty() { return }
   all_before = products.sum(it => it.before.sum(line => line.0))
   all_after = products.sum(it => it.after.sum(line => line.0))
@@ -133,15 +139,21 @@ test "each whole step is less than a cent from its exact amount, so none is made
   // `at_old_prices` is in sixtieths of a cent, which any product's two to six units divide.
   var lines = List<OrderLine>(), old_revenue = 0, new_revenue = 0, at_old_prices = 0
   for at, product in products {
-    for (count, price) in product.before { lines.push(sold(0, Product.all[at], count, price)) }
-    for (count, price) in product.after { lines.push(sold(1, Product.all[at], count, price)) }
+    for (count, price) in product.before {
+      lines.push(sold(0, kestrel.Product.all[at], count, price))
+    }
+
+    for (count, price) in product.after {
+      lines.push(sold(1, kestrel.Product.all[at], count, price))
+    }
+
     earned = product.before.sum(it => it.0 * it.1)
     old_revenue += earned
     new_revenue += product.after.sum(it => it.0 * it.1)
     at_old_prices += 60 * earned * product.after.sum(it => it.0) / product.before.sum(it => it.0)
   }
 
-  (bridge, cent) = (Bridge(lines, two_days), 60 * all_before)
+  (bridge, cent) = (bridge_of(lines, two_days), 60 * all_before)
   for (step, exact) in [
     (Step.price, (60 * new_revenue - at_old_prices) * all_before),
     (Step.volume, 60 * old_revenue * (all_after - all_before)),
@@ -159,33 +171,33 @@ test "where each channel keeps its price, no orders give a price effect" (
     sold(if is_later { 1 } else { 0 }, :house, count, prices[Int(channel)], channel: channel)
   })
 
-  expect Bridge(lines, two_days).amount(:price) == 0
+  expect bridge_of(lines, two_days).amount(:price) == 0
 }
 
 test "price and channel are the sums over channels that the owner gave, for products and in all" (
   drawn: List<(Bool, Bool, Channel, TinyUnits, u8)>,
 ) {
   lines = drawn.map(((is_later, is_tea, channel, count, price)) => {
-    product = if is_tea { Product.chai } else { :house }
+    product = if is_tea { kestrel.Product.chai } else { :house }
     sold(if is_later { 1 } else { 0 }, product, count, price, channel: channel)
   })
 
-  bridge = Bridge(lines, two_days)
+  bridge = bridge_of(lines, two_days)
   var all_price = 0.0, all_shift = 0.0
-  for product in [Product.chai, :house] {
-    before = lines.filter(it => it.product == product and it.day == day_after(0))
-    after = lines.filter(it => it.product == product and it.day == day_after(1))
+  for product in [kestrel.Product.chai, :house] {
+    before = lines.filter(it => it.product == Int(product) and it.day == day_after(0))
+    after = lines.filter(it => it.product == Int(product) and it.day == day_after(1))
     var price = 0.0, shift = 0.0
     for channel in Channel.all {
-      there = after.filter(it => it.channel == channel)
+      there = after.filter(it => it.channel == Int(channel))
       (some(average), some(new_price)) = (price_in(before), price_in(there)) else continue
-      old_price = price_in(before.filter(it => it.channel == channel)) else new_price
+      old_price = price_in(before.filter(it => it.channel == Int(channel))) else new_price
       price += (new_price - old_price) * F64(there.sum(it => it.units))
       shift += (old_price - average) * F64(there.sum(it => it.units))
     }
 
-    expect (F64(bridge.of(product).price) - price).abs() < 1.0
-    expect (F64(bridge.of(product).channel) - shift).abs() < 1.0
+    expect (F64(bridge.of(Int(product)).price) - price).abs() < 1.0
+    expect (F64(bridge.of(Int(product)).channel) - shift).abs() < 1.0
     all_price += price
     all_shift += shift
   }

@@ -7,7 +7,6 @@ import ./orders { Filter, Question, Side }
 import ./periods { Period, during }
 import ./sample
 import ./steps { Step }
-import ./story
 
 const opening_base = during("2025-10-01", "2025-12-31")
 const opening_comparison = during("2026-10-01", "2026-12-31")
@@ -15,8 +14,8 @@ const opening_comparison = during("2026-10-01", "2026-12-31")
 // A drag that's under way. The page shows `period`, but it's only kept if the drag is finished.
 data Brushing { side: Side, pointer: Int, drag: Drag, period: Period }
 
-pub live timeline = story.two_years
-pub live lines = sample.order_lines()
+pub live book = sample.book()
+pub live timeline = @book.timeline
 
 var brushing: Brushing? = none
 
@@ -24,14 +23,14 @@ live settled = Question {
   base: address.read_period(router.query("base") else "", @timeline) else opening_base,
   comparison: address.read_period(router.query("comparison") else "", @timeline)
     else opening_comparison,
-  filter: address.read_filter(router.query("only") else ""),
+  filter: address.read_filter(router.query("only") else "", @book),
 }
 
 pub live step = Step.from_name(router.query("step") else "") else :mix
 
 // A change of period, filter or step writes the whole address anew, which leaves none.
 pub live damaged_parts =
-  address.Part.all.filter(it => it.is_damaged(router.query(it.name) else "", @timeline))
+  address.Part.all.filter(it => it.is_damaged(router.query(it.name) else "", @book))
 
 pub live question = if @brushing is some(it) {
   @settled.with_period(it.side, it.period)
@@ -40,11 +39,11 @@ pub live question = if @brushing is some(it) {
 }
 
 pub live filter = @settled.filter
-pub live answer = Bridge(@lines, @question)
+pub live answer = Bridge(@book, @question)
 
 pub fn ask(next: Question) {
   @brushing = none
-  if next != @settled { router.step(address.of(next, @step)) }
+  if next != @settled { router.step(address.of(@book, next, @step)) }
 }
 
 pub fn set_period(side: Side, period: Period) { ask(@settled.with_period(side, period)) }
@@ -54,7 +53,7 @@ pub fn set_filter(chosen: Filter) { ask(Question { ..@settled, filter: chosen })
 pub fn open_step(chosen: Step) {
   // A click that changes nothing mustn't take away the notice of a damaged link.
   if chosen == @step and not @damaged_parts.is_empty() { return }
-  router.replace(address.of(@settled, chosen))
+  router.replace(address.of(@book, @settled, chosen))
 }
 
 pub fn start_drag(side: Side, pointer: Int, drag: Drag) {

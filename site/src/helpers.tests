@@ -1,9 +1,11 @@
 // What the tests share. The amounts that the page tests expect were checked against a separate
 // working of the same order lines, in exact fractions, and agree with it apart from rounding.
 import test_tabs { BrowserTab, css }
-import ./catalog { Channel, Product, Region }
-import ./orders { OrderLine, Paid, Question, Units }
+import ./bridge { Bridge }
+import ./kestrel { Category, Channel, Product, Region }
+import ./orders { Book, Filter, OrderLine, Paid, Question, Units }
 import ./periods { Day, Period, during, on }
+import ./sample
 import ./story { two_years }
 
 // The tests count days from the start of the sample's two years.
@@ -28,7 +30,36 @@ pub fn sold(
   channel: Channel = :online,
   region: Region = :west,
 ) -> OrderLine {
-  OrderLine { day: day_after(day), region, channel, product, units, revenue: units * price }
+  OrderLine {
+    day: day_after(day),
+    region: Int(region),
+    channel: Int(channel),
+    category: Int(product.category),
+    product: Int(product),
+    units,
+    revenue: units * price,
+  }
+}
+
+// Lines of a test's own, with the sample's names and timeline.
+pub fn book_of(lines: [OrderLine]) -> Book {
+  Book { catalog: sample.names, timeline: two_years, lines }
+}
+
+pub fn bridge_of(lines: [OrderLine], question: Question) -> Bridge {
+  Bridge(book_of(lines), question)
+}
+
+pub fn filter_of(
+  regions: [Region] = [],
+  channels: [Channel] = [],
+  categories: [Category] = [],
+) -> Filter {
+  Filter {
+    regions: regions.map(it => Size(Int(it))),
+    channels: channels.map(it => Size(Int(it))),
+    categories: categories.map(it => Size(Int(it))),
+  }
 }
 
 pub fn point_at_date(tab: BrowserTab, lane: Str, date: Str) {

@@ -1,5 +1,5 @@
 // Order lines, and what each product sold in the two periods that a question asks about.
-import ./catalog { Category, Channel, Product, Region }
+import ./catalog { Catalog, Category, Channel, Product, Region }
 import ./ledger { are_channel_sales_of, are_sales_of, revenue_in }
 import ./periods { Day, Period }
 
@@ -12,9 +12,23 @@ pub data OrderLine {
   day: Day,
   region: Region,
   channel: Channel,
+  category: Category,
   product: Product,
   units: Units,
   revenue: Paid,
+}
+
+// All the orders that the page explains at one time.
+pub data Book { catalog: Catalog, timeline: Period, lines: List<OrderLine> }
+  where lines.all(line => timeline.has(line.day) and is_listed(line, catalog))
+
+// A product has one category throughout.
+fn is_listed(line: OrderLine, catalog: Catalog) -> Bool {
+  line.region < catalog.regions.size
+    and line.channel < catalog.channels.size
+    and line.category < catalog.categories.size
+    and line.product < catalog.products.size
+    and line.category == catalog.products[line.product].category
 }
 
 // An empty list lets everything through.
@@ -27,7 +41,7 @@ pub data Filter {
 pub fn Filter.admits(self, line: OrderLine) -> Bool {
   (@regions.is_empty() or @regions.has(line.region))
     and (@channels.is_empty() or @channels.has(line.channel))
-    and (@categories.is_empty() or @categories.has(line.product.category))
+    and (@categories.is_empty() or @categories.has(line.category))
 }
 
 // Why did the revenue that passes this filter change from one period to the other?
@@ -69,18 +83,17 @@ pub fn Sales.change(self) -> Cents { @comparison.revenue - @base.revenue }
 pub fn Sales.is_in_both(self) -> Bool { @base.units > 0 and @comparison.units > 0 }
 
 // What a product sold in all, and in each channel, in the catalog's order.
-pub type ProductSales { pub readonly all: Sales, pub readonly channels: [Sales; Channel.all.size] }
+pub type ProductSales { pub readonly all: Sales, pub readonly channels: List<Sales> }
   claim @all.base.revenue == @channels.sum(it => it.base.revenue)
   claim @all.comparison.revenue == @channels.sum(it => it.comparison.revenue)
 
-fn ProductSales.new() -> ProductSales {
-  ProductSales { all: Sales {}, channels: [Sales {}; Channel.all.size] }
+fn ProductSales.new(channel_count: Size) -> ProductSales {
+  ProductSales { all: Sales {}, channels: List.filled(channel_count, Sales {}) }
 }
 
-fn ProductSales.plus(self, channel: Channel, sold: Sales) -> ProductSales {
-  var channels = @channels
-  channels[Int(channel)] = channels[Int(channel)].plus(sold)
-  ProductSales { all: @all.plus(sold), channels }
+fn ProductSales.add(edit self, channel: Channel, sold: Sales) {
+  @channels[channel] = @channels[channel].plus(sold)
+  @all = @all.plus(sold)
 }
 
 // The periods may overlap, and a line on a day that they share counts in both.
@@ -93,35 +106,36 @@ fn sales_of(line: OrderLine, question: Question) -> Sales {
 }
 
 // Returns every product's sales, in the catalog's order.
-pub fn sales_by_product(lines: [OrderLine], question: Question) -> List<ProductSales> {
-  claim adds_up(result, lines, question)
-  claim every product: Product {
-    are_channel_sales_of(product, result[Int(product)].channels, lines, question)
-  }
+pub fn sales_by_product(book: Book, question: Question) -> List<ProductSales> {
+  claim adds_up(result, book.catalog, book.lines, question)
 
-  var sales = List.filled(Product.all.size, ProductSales())
+  Book { catalog, lines, .. } = book
+  var sales = List.filled(catalog.products.size, ProductSales(catalog.channels.size))
   for at, line in lines {
-    invariant adds_up(sales, lines[..at], question)
-    invariant every product: Product {
-      are_channel_sales_of(product, sales[Int(product)].channels, lines[..at], question)
-    }
+    invariant adds_up(sales, catalog, lines[..at], question)
 
     is_in_either = question.base.has(line.day) or question.comparison.has(line.day)
     if is_in_either and question.filter.admits(line) {
-      sales[Int(line.product)] =
-        sales[Int(line.product)].plus(line.channel, sales_of(line, question))
+      sales[line.product].add(line.channel, sales_of(line, question))
     }
   }
 
   sales
 }
 
-spec fn adds_up(sales: [ProductSales], lines: [OrderLine], question: Question) -> Bool {
+spec fn adds_up(
+  sales: [ProductSales],
+  catalog: Catalog,
+  lines: [OrderLine],
+  question: Question,
+) -> Bool {
   Question { base, comparison, filter } = question
-  sales.size == Product.all.size
+  sales.size == catalog.products.size
     and sales.sum(it => it.all.base.revenue) == revenue_in(lines, base, filter)
     and sales.sum(it => it.all.comparison.revenue) == revenue_in(lines, comparison, filter)
-    and every product: Product {
-      are_sales_of(product, sales[Int(product)].all, lines, question)
+    and every product, sold in sales {
+      are_sales_of(product, sold.all, lines, question)
+        and sold.channels.size == catalog.channels.size
+        and are_channel_sales_of(product, sold.channels, lines, question)
     }
 }

@@ -1,6 +1,6 @@
 // The products behind a step, and the evidence against each.
 import ./bridge { Bridge }
-import ./catalog { Channel, Product }
+import ./catalog { Catalog, Product }
 import ./figures { money, percent, unit_price }
 import ./orders { Cents, Sales, Tally }
 import ./steps { Effects, Step, nearest }
@@ -8,15 +8,17 @@ import ./steps { Effects, Step, nearest }
 pub data Entry { product: Product, amount: Cents }
 
 // The product that pushed hardest in the step's own direction comes first, and any that pushed
-// against it come last.
+// against it come last. Ties are in the catalog's order.
 pub fn rank(bridge: Bridge, step: Step) -> List<Entry> {
   claim result.sum(it => it.amount) == bridge.amount(step)
   claim every entry in result {
-    entry.amount != 0 and entry.amount == bridge.of(entry.product).amount(step)
+    entry.product < bridge.effects.size
+      and entry.amount != 0
+      and entry.amount == bridge.of(entry.product).amount(step)
   }
 
   // Nobody is left out or listed twice, even where their amounts would cancel.
-  claim every product: Product {
+  claim every product in 0..bridge.effects.size {
     result.count(it => it.product == product)
       == if bridge.of(product).amount(step) == 0 { 0 } else { 1 }
   }
@@ -29,13 +31,13 @@ pub fn rank(bridge: Bridge, step: Step) -> List<Entry> {
   var entries = List<Entry>()
   for at, effects in bridge.effects {
     invariant entries.sum(it => it.amount) == bridge.effects[..at].sum(it => it.amount(step))
-    invariant every product: Product {
-      is_due = Int(product) < at and bridge.of(product).amount(step) != 0
+    invariant every product in 0..bridge.effects.size {
+      is_due = product < at and bridge.of(product).amount(step) != 0
       entries.count(it => it.product == product) == if is_due { 1 } else { 0 }
     }
 
     amount = effects.amount(step)
-    if amount != 0 { entries.push(Entry { product: Product.all[at], amount }) }
+    if amount != 0 { entries.push(Entry { product: at, amount }) }
   }
 
   is_loss = bridge.amount(step) < 0
@@ -74,13 +76,13 @@ pub fn meaning(bridge: Bridge, step: Step) -> Text {
 }
 
 // The figures that a ranked product's amount comes from, in one line or several.
-pub fn evidence(bridge: Bridge, step: Step, product: Product) -> List<Text> {
+pub fn evidence(bridge: Bridge, step: Step, product: Product, catalog: Catalog) -> List<Text> {
   (before, after) = (bridge.of(product).sales.base, bridge.of(product).sales.comparison)
   match step {
     :base | :dropped => ["{units(before)} at {average_price(before)}"]
     :comparison | :added => ["{units(after)} at {average_price(after)}"]
-    :price => price_evidence(bridge.of(product))
-    :channel => channel_evidence(bridge.of(product))
+    :price => price_evidence(bridge.of(product), catalog.channels)
+    :channel => channel_evidence(bridge.of(product), catalog.channels)
     :volume => ["{before.units.with_commas()} → {units(after)}"]
     :mix => {
       old_share = percent(before.units, bridge.pool.base.units)
@@ -91,28 +93,34 @@ pub fn evidence(bridge: Bridge, step: Step, product: Product) -> List<Text> {
 }
 
 // There's a line for each channel where the price moved.
-fn price_evidence(effects: Effects) -> List<Text> {
-  Channel.all.filter_map(channel => {
-    Sales { base, comparison } = effects.channels[Int(channel)]
+fn price_evidence(effects: Effects, names: [Text]) -> List<Text> {
+  var lines = List<Text>()
+  for channel, name in names {
+    Sales { base, comparison } = effects.channels[channel]
     rise = i128(comparison.revenue) * base.units - i128(base.revenue) * comparison.units
-    if rise == 0 { return none }
-    line = "{channel.label} {fine_price(base)} → {fine_price(comparison)} on {units(comparison)}"
-    if rise.abs() * 100 >= i128(base.units) * comparison.units { return line }
-    "{line} ({if rise > 0 { "up" } else { "down" }} by under a hundredth of a cent)"
-  })
+    if rise == 0 { continue }
+    line = "{name} {fine_price(base)} → {fine_price(comparison)} on {units(comparison)}"
+    if rise.abs() * 100 >= i128(base.units) * comparison.units {
+      lines.push(line)
+    } else {
+      lines.push("{line} ({if rise > 0 { "up" } else { "down" }} by under a hundredth of a cent)")
+    }
+  }
+
+  lines
 }
 
 // There's a line for each channel that sold the product: its share, its new units and its old
 // price.
-fn channel_evidence(effects: Effects) -> List<Text> {
+fn channel_evidence(effects: Effects, names: [Text]) -> List<Text> {
   var lines = List<Text>()
-  for channel in Channel.all {
-    Sales { base, comparison } = effects.channels[Int(channel)]
+  for channel, name in names {
+    Sales { base, comparison } = effects.channels[channel]
     if base.units == 0 and comparison.units == 0 { continue }
     old_share = percent(base.units, effects.sales.base.units)
     new_share = percent(comparison.units, effects.sales.comparison.units)
     price = if base.units > 0 { fine_price(base) } else { "{fine_price(comparison)} (new price)" }
-    lines.push("{channel.label} {old_share} → {new_share}, {units(comparison)} at {price}")
+    lines.push("{name} {old_share} → {new_share}, {units(comparison)} at {price}")
   }
 
   lines.push("against a base average of {fine_price(effects.sales.base)}")

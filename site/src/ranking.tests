@@ -1,12 +1,14 @@
-import ./helpers { cents, sold, two_days }
+import ./helpers { bridge_of, cents, sold, two_days }
+import ./kestrel { Channel }
+import ./sample
 
 type FewUnits = Int where 1 <= it <= 9
 
 test "every product with a part in a step is ranked once, and can be described" (
-  drawn: List<(Bool, Product, FewUnits, u8)>,
+  drawn: List<(Bool, kestrel.Product, FewUnits, u8)>,
   step: Step,
 ) {
-  bridge = Bridge(
+  bridge = bridge_of(
     drawn.map(
       ((is_later, product, count, price)) => sold(
         if is_later { 1 } else { 0 },
@@ -18,9 +20,9 @@ test "every product with a part in a step is ranked once, and can be described" 
     two_days,
   )
   ranked = rank(bridge, step).map(it => it.product)
-  expect ranked.sorted_by(it => Int(it))
-    == Product.all.filter(it => bridge.of(it).amount(step) != 0)
-  expect ranked.all(it => not evidence(bridge, step, it).is_empty())
+  expect ranked.sorted().map(it => kestrel.Product.all[it])
+    == kestrel.Product.all.filter(it => bridge.of(Int(it)).amount(step) != 0)
+  expect ranked.all(it => not evidence(bridge, step, it, sample.names).is_empty())
   expect not meaning(bridge, step).is_empty()
 }
 
@@ -29,7 +31,7 @@ test "each step's heading names it, and gives its own figures" {
     sold(0, :kenya, 1, 400), sold(0, :house, 3, 200), sold(0, :moka, 5, 900),
     sold(1, :kenya, 4, 500), sold(1, :house, 2, 200), sold(1, :chai, 7, 100),
   ]
-  bridge = Bridge(lines, two_days)
+  bridge = bridge_of(lines, two_days)
   expect Step.all.all(step => title(step).contains(step.name))
   expect meaning(bridge, :base) == "All that sold in the base period: 9 units."
   expect meaning(bridge, :comparison) == "All that sold in the comparison period: 13 units."
@@ -62,10 +64,10 @@ test "a reader can work out a product's price or channel amount from its evidenc
     sold(if is_later { 1 } else { 0 }, :house, count, price, channel: channel)
   })
 
-  bridge = Bridge(lines, two_days)
+  bridge = bridge_of(lines, two_days)
   for step in [Step.price, :channel] {
     entry = rank(bridge, step).first() else continue
-    shown = evidence(bridge, step, :house)
+    shown = evidence(bridge, step, Int(kestrel.Product.house), sample.names)
     worked_out = if step == :price {
       shown.sum(it => (prices_in(it)[1] - prices_in(it)[0]) * units_in(it))
     } else {
@@ -80,8 +82,8 @@ test "a reader can work out a product's price or channel amount from its evidenc
 
 test "a price that moved too little for its digits to show is said to have moved" {
   lines = [sold(0, :house, 999, 10_00), sold(0, :house, 1, 10_01), sold(1, :house, 4000, 10_00)]
-  bridge = Bridge(lines, two_days)
+  bridge = bridge_of(lines, two_days)
   expect bridge.amount(:price) == -4
-  expect evidence(bridge, :price, :house)
+  expect evidence(bridge, :price, Int(kestrel.Product.house), sample.names)
     == ["Online $10.0000 → $10.00 on 4,000 units (down by under a hundredth of a cent)"]
 }

@@ -1,6 +1,7 @@
 import fields
 import extra/data_table
 import ./bridge { Bridge }
+import ./catalog { Catalog }
 import ./dashboard
 import ./figures { direction, money, signed_money }
 import ./meter { Meter }
@@ -11,11 +12,16 @@ import ./steps { Step }
 pub data Row { rank: Int, product: Text, evidence: List<Text>, amount: Cents }
 pub Row is fields.Fields
 
-fn rows_for(bridge: Bridge, step: Step) -> List<Row> {
+fn rows_for(bridge: Bridge, step: Step, catalog: Catalog) -> List<Row> {
   var rows = List<Row>()
   for at, entry in ranking.rank(bridge, step) {
-    evidence = ranking.evidence(bridge, step, entry.product)
-    rows.push(Row { rank: at + 1, product: entry.product.label, evidence, amount: entry.amount })
+    evidence = ranking.evidence(bridge, step, entry.product, catalog)
+    rows.push(Row {
+      rank: at + 1,
+      product: catalog.products[entry.product].name,
+      evidence,
+      amount: entry.amount,
+    })
   }
 
   rows
@@ -37,7 +43,7 @@ pub view Ranking() {
 }
 
 view Products(step: Step) {
-  live rows = rows_for(dashboard.answer, step)
+  live rows = rows_for(dashboard.answer, step, dashboard.book.catalog)
   live amounts = @rows.map(it => it.amount)
   live columns = [
     data_table.column("rank", "#", width: 48),

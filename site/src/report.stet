@@ -3,7 +3,7 @@
 import csv
 import ./bridge { Bridge }
 import ./figures { money, signed_money }
-import ./orders { Question, Side }
+import ./orders { Book, Question, Side }
 import ./ranking { rank }
 import ./segments
 import ./steps { Step, causes }
@@ -13,9 +13,9 @@ const products_named = 3
 
 type Dollars = Decimal(2)
 
-fn context(question: Question, bridge: Bridge) -> List<Text> {
+fn context(book: Book, question: Question, bridge: Bridge) -> List<Text> {
   var lines = Side.all.map(side => "{side.label} period: {question.period(side).label()}")
-  lines.push(segments.scope(question.filter))
+  lines.push(segments.scope(question.filter, book.catalog))
   for caution in verdict.cautions(question) {
     lines.push("{caution.title(question)} {caution.detail(question, bridge)}")
   }
@@ -23,39 +23,39 @@ fn context(question: Question, bridge: Bridge) -> List<Text> {
   lines
 }
 
-pub fn summary(question: Question, bridge: Bridge) -> Text {
+pub fn summary(book: Book, question: Question, bridge: Bridge) -> Text {
   (before, after) = (money(bridge.amount(:base)), money(bridge.amount(:comparison)))
   paragraphs = [
     "{verdict.headline(bridge)}: {before} → {after}. {verdict.reasons(bridge)}",
-    context(question, bridge).join("\n"),
-    causes.map(step => step_line(bridge, step)).join("\n"),
+    context(book, question, bridge).join("\n"),
+    causes.map(step => step_line(book, bridge, step)).join("\n"),
   ]
 
   paragraphs.join("\n\n")
 }
 
-fn step_line(bridge: Bridge, step: Step) -> Text {
+fn step_line(book: Book, bridge: Bridge, step: Step) -> Text {
   // The ranking also has the products that pushed against the step, and those didn't lead it.
   var leaders = rank(bridge, step)
     .filter(it => it.amount.sign() == bridge.amount(step).sign())
-    .map(it => "{it.product.label} ({signed_money(it.amount)})")
+    .map(it => "{book.catalog.products[it.product].name} ({signed_money(it.amount)})")
   leaders.truncate(products_named)
   total = "{step.label}: {signed_money(bridge.amount(step))}"
   if leaders.is_empty() { total } else { "{total}, led by {leaders.join(", ")}" }
 }
 
-pub fn spreadsheet(question: Question, bridge: Bridge) -> Text {
+pub fn spreadsheet(book: Book, question: Question, bridge: Bridge) -> Text {
   var sheet = csv.Writer.for_people(',')
-  for line in context(question, bridge) { sheet.write_row([line, "", "", "", ""]) }
+  for line in context(book, question, bridge) { sheet.write_row([line, "", "", "", ""]) }
   sheet.write_row(["Step", "Product", "Category", "Amount", "Evidence"])
   for step in Step.all {
     for entry in rank(bridge, step) {
-      product = entry.product
-      evidence = ranking.evidence(bridge, step, product).join("; ")
+      product = book.catalog.products[entry.product]
+      evidence = ranking.evidence(bridge, step, entry.product, book.catalog).join("; ")
       sheet.write_row([
         step.label,
-        product.label,
-        product.category.label,
+        product.name,
+        book.catalog.categories[product.category],
         "{Dollars.units(entry.amount)}",
         evidence,
       ])

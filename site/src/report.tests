@@ -1,7 +1,9 @@
 import test_tabs { css, open_tab }
-import ./catalog { Category, Channel, Product, Region }
-import ./helpers { cents, click_segment, shown_amounts, shown_dates, sold, two_days }
-import ./orders { Filter, OrderLine }
+import ./kestrel { Category, Channel, Product, Region }
+import ./helpers {
+  book_of, filter_of, bridge_of, cents, click_segment, shown_amounts, shown_dates, sold, two_days,
+}
+import ./orders { OrderLine }
 
 // The West's four continuing products go from 50 units, at an average of $15, to 100.
 const order_lines = [
@@ -18,14 +20,15 @@ const order_lines = [
   sold(1, :kenya, 99, 1_00, region: :south),
 ]
 
-const west = Question { ..two_days, filter: Filter { regions: [:west] } }
+const book = book_of(order_lines)
+const west = Question { ..two_days, filter: filter_of(regions: [:west]) }
 
 fn rows_of(sheet: Str) -> List<List<Text>> {
   csv.rows(sheet, ',') catch e { panic("the sheet can't be read: {e}") }
 }
 
 test "a whole summary is as it was worked out by hand" {
-  expect summary(west, Bridge(order_lines, west)).lines() == [
+  expect summary(book, west, bridge_of(order_lines, west)).lines() == [
     "Revenue rose $1,044.15: $830.00 → $1,874.15. We gained $750.00 from more units, $280.00 from "
       + "a shift toward dearer products, $75.15 from products sold only in the comparison period "
       + "and $19.00 from higher prices. We lost $80.00 to products sold only in the base period.",
@@ -45,7 +48,7 @@ test "a whole summary is as it was worked out by hand" {
 }
 
 test "a whole spreadsheet is as it was worked out by hand" {
-  sheet = spreadsheet(west, Bridge(order_lines, west))
+  sheet = spreadsheet(book, west, bridge_of(order_lines, west))
   expect sheet.starts_with("\u{feff}")
   expect rows_of(sheet).map(it => it.join("|")) == [
     "Base period: Jan 1, 2025||||",
@@ -83,25 +86,30 @@ test "the spreadsheet gives each channel's figures for a shift between them" {
     sold(1, :concentrate, 2, 17_00),
     sold(1, :concentrate, 7, 12_24, channel: :wholesale),
   ]
-  expect rows_of(spreadsheet(two_days, Bridge(lines, two_days)))[5].join("|")
+  expect rows_of(spreadsheet(book_of(lines), two_days, bridge_of(lines, two_days)))[5].join("|")
     == "Channel|Cold Brew Concentrate|Cold brew|-33.32|Online 100.0% → 22.2%, 2 units at $17.00; "
       + "Wholesale 0.0% → 77.8%, 7 units at $12.24 (new price); against a base average of $17.00"
 }
 
-test "whatever is taken away names just the choices that it was filtered by" (filter: Filter) {
+test "whatever is taken away names just the choices that it was filtered by" (
+  regions: List<Region>,
+  channels: List<Channel>,
+  categories: List<Category>,
+) {
+  filter = filter_of(regions: regions, channels: channels, categories: categories)
   question = Question { ..two_days, filter }
-  bridge = Bridge(order_lines, question)
+  bridge = bridge_of(order_lines, question)
   found: List<Text> = [
-    summary(question, bridge).lines()[4],
-    rows_of(spreadsheet(question, bridge))[2][0],
+    summary(book, question, bridge).lines()[4],
+    rows_of(spreadsheet(book, question, bridge))[2][0],
   ]
   for scope in found {
-    expect Region.all.all(it => scope.contains(it.label) == filter.regions.has(it))
-    expect Channel.all.all(it => scope.contains(it.label) == filter.channels.has(it))
-    expect Category.all.all(it => scope.contains(it.label) == filter.categories.has(it))
-    expect scope.contains("All regions") == filter.regions.is_empty()
-    expect scope.contains("All channels") == filter.channels.is_empty()
-    expect scope.contains("All categories") == filter.categories.is_empty()
+    expect Region.all.all(it => scope.contains(it.label) == regions.has(it))
+    expect Channel.all.all(it => scope.contains(it.label) == channels.has(it))
+    expect Category.all.all(it => scope.contains(it.label) == categories.has(it))
+    expect scope.contains("All regions") == regions.is_empty()
+    expect scope.contains("All channels") == channels.is_empty()
+    expect scope.contains("All categories") == categories.is_empty()
   }
 }
 
@@ -187,10 +195,10 @@ test "after a change of filters, the spreadsheet has each step's ranking from th
 
 test "the flag on periods that overlap goes with whatever is taken away" {
   question = Question { ..west, comparison: west.base }
-  bridge = Bridge(order_lines, question)
+  bridge = bridge_of(order_lines, question)
   flag = "The periods share 1 day. Orders in that time count in both."
-  expect summary(question, bridge).lines()[5] == flag
-  expect rows_of(spreadsheet(question, bridge))[3][0] == flag
+  expect summary(book, question, bridge).lines()[5] == flag
+  expect rows_of(spreadsheet(book, question, bridge))[3][0] == flag
 }
 
 test "a product that gained isn't said to lead a loss" with test_tabs {
@@ -216,12 +224,12 @@ test "each step is led by the three products that pushed it hardest, or as many 
     if sales.after is some((units, price)) { lines.push(sold(1, product, units, price)) }
   }
 
-  bridge = Bridge(lines, two_days)
-  written = summary(two_days, bridge)
+  bridge = bridge_of(lines, two_days)
+  written = summary(book_of(lines), two_days, bridge)
   for step in causes {
     line = written.lines().last_where(it => it.starts_with(step.label)) else panic("it's missing")
     pushes =
-      Map.of(Product.all, it => (it, bridge.of(it).amount(step) * bridge.amount(step).sign()))
+      Map.of(Product.all, it => (it, bridge.of(Int(it)).amount(step) * bridge.amount(step).sign()))
     named = Product.all.filter(it => line.contains(it.label))
     expect named.size == min(3, pushes.count((_, push) => push > 0))
     for leader in named {

@@ -8,7 +8,7 @@ import ./waterfall_view { Waterfall }
 
 pub view Result() {
   <section class="panel result" aria-label="Result">
-    <p class="scope">{segments.scope(dashboard.filter)}</p>
+    <p class="scope">{segments.scope(dashboard.filter, dashboard.book.catalog)}</p>
     <header>
       <h2 aria-live="polite">{verdict.headline(dashboard.answer)}</h2>
       if verdict.percent_change(dashboard.answer) is some(percent) {

@@ -1,12 +1,24 @@
 // Makes up two years of order lines. They're the same on every visit.
 import random { Rng }
-import ./catalog { Channel, Product, Region }
-import ./orders { OrderLine, Units }
+import ./catalog { Catalog, Listing }
+import ./kestrel { Category, Channel, Product, Region }
+import ./orders { Book, OrderLine, Units }
 import ./story { two_years }
 
 const seed = 2025
 
-pub fn order_lines() -> List<OrderLine> {
+pub const names = Catalog {
+  regions: Region.all.map(it => "{it.label}"),
+  channels: Channel.all.map(it => "{it.label}"),
+  categories: Category.all.map(it => "{it.label}"),
+  products: Product.all.map(it => Listing { name: it.label, category: Int(it.category) }),
+}
+
+pub fn book() -> Book {
+  Book { catalog: names, timeline: two_years, lines: order_lines() }
+}
+
+fn order_lines() -> List<OrderLine> {
   var rng = random.new(seed), lines = List<OrderLine>()
   luck = List.filled_by(two_years.days(), _ => 0.8 + 0.4 * rng.float())
   for product in Product.all {
@@ -38,7 +50,16 @@ fn market_lines(
     wanted += days_demand * story.market_share(region, channel, day)
     while wanted >= F64(units) {
       revenue = units * story.price(product, channel, day)
-      lines.push(OrderLine { day, region, channel, product, units, revenue })
+      lines.push(OrderLine {
+        day,
+        region: Int(region),
+        channel: Int(channel),
+        category: Int(product.category),
+        product: Int(product),
+        units,
+        revenue,
+      })
+
       wanted -= F64(units)
       units = order_size(channel, edit rng)
     }

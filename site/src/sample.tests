@@ -1,5 +1,6 @@
 import ./bridge { Bridge }
-import ./orders { Filter, Question }
+import ./helpers { filter_of }
+import ./orders { Question }
 import ./periods { during }
 
 const last_quarters = Question {
@@ -15,27 +16,27 @@ test "the orders are the same each time, and every day and product has some" {
 }
 
 test "the bridge finds each cause that the story put there" {
-  total = Bridge(order_lines(), last_quarters).total
+  total = Bridge(book(), last_quarters).total
   expect total.sales.change() < 0
   expect total.price > 0 and total.added > 0
   expect total.volume < 0 and total.mix < 0 and total.dropped < 0
 }
 
 test "the lost account costs the West's grocers most of their volume" {
-  filter = Filter { regions: [:west], channels: [:grocery] }
-  total = Bridge(order_lines(), Question { ..last_quarters, filter }).total
+  filter = filter_of(regions: [:west], channels: [:grocery])
+  total = Bridge(book(), Question { ..last_quarters, filter }).total
   expect total.volume < -total.sales.base.revenue / 2
 }
 
 test "tea in our own shops never changed its price" {
-  filter = Filter { channels: [:shops], categories: [:tea] }
-  expect Bridge(order_lines(), Question { ..last_quarters, filter }).total.price == 0
+  filter = filter_of(channels: [:shops], categories: [:tea])
+  expect Bridge(book(), Question { ..last_quarters, filter }).total.price == 0
 }
 
 test "the longest and shortest periods can be compared, either way round, without overflow" {
   one_day = during("2025-01-01", "2025-01-01")
   question = Question { base: each(two_years, one_day), comparison: each(two_years, one_day) }
-  total = Bridge(order_lines(), question).total
+  total = Bridge(book(), question).total
   expect total.price + total.channel + total.volume + total.mix + total.added + total.dropped
     == total.sales.change()
 }

@@ -1,8 +1,8 @@
 // The regions, channels and categories that can be clicked, and how each one's revenue changed.
 import ./bridge { Bridge }
-import ./catalog { Category, Channel, Region }
+import ./catalog { Catalog }
 import ./ledger { is_counted, revenue_in }
-import ./orders { Cents, Filter, OrderLine, Question }
+import ./orders { Book, Cents, Filter, OrderLine, Question }
 import ./periods { Period }
 
 part proofs/segments
@@ -13,38 +13,36 @@ pub table Dimension | label: Str {
   categories        | "Categories"
 }
 
-pub type Segment = region(Region) | channel(Channel) | category(Category)
-
-pub fn Segment.label(self) -> Str {
+pub fn Dimension.names(self, catalog: Catalog) -> [Text] {
   match self {
-    :region(region) => region.label
-    :channel(channel) => channel.label
-    :category(category) => category.label
+    :regions => catalog.regions
+    :channels => catalog.channels
+    :categories => catalog.categories
   }
 }
 
-pub fn Dimension.segments(self) -> List<Segment> {
-  match self {
-    :regions => Region.all.map(it => Segment.region(it))
-    :channels => Channel.all.map(it => Segment.channel(it))
-    :categories => Category.all.map(it => Segment.category(it))
-  }
+// `place` is where it comes among its dimension's names.
+pub data Segment { dimension: Dimension, place: Size }
+
+pub fn Segment.label(self, catalog: Catalog) -> Text { @dimension.names(catalog)[@place] }
+
+pub fn Dimension.segments(self, catalog: Catalog) -> List<Segment> {
+  List.filled_by(@names(catalog).size, place => Segment { dimension: self, place })
 }
 
-// Where a line's segment comes in `segments()`.
-fn Dimension.place_of(self, line: OrderLine) -> Int {
+fn Dimension.place_of(self, line: OrderLine) -> Size {
   match self {
-    :regions => Int(line.region)
-    :channels => Int(line.channel)
-    :categories => Int(line.product.category)
+    :regions => line.region
+    :channels => line.channel
+    :categories => line.category
   }
 }
 
 pub fn is_chosen(filter: Filter, segment: Segment) -> Bool {
-  match segment {
-    :region(region) => filter.regions.has(region)
-    :channel(channel) => filter.channels.has(channel)
-    :category(category) => filter.categories.has(category)
+  match segment.dimension {
+    :regions => filter.regions.has(segment.place)
+    :channels => filter.channels.has(segment.place)
+    :categories => filter.categories.has(segment.place)
   }
 }
 
@@ -53,10 +51,10 @@ pub fn toggled(take filter: Filter, segment: Segment) -> Filter {
     (is_chosen(result, other) != is_chosen(old filter, other)) == (other == segment)
   }
 
-  match segment {
-    :region(region) => toggle(edit filter.regions, region)
-    :channel(channel) => toggle(edit filter.channels, channel)
-    :category(category) => toggle(edit filter.categories, category)
+  match segment.dimension {
+    :regions => toggle(edit filter.regions, segment.place)
+    :channels => toggle(edit filter.channels, segment.place)
+    :categories => toggle(edit filter.categories, segment.place)
   }
 
   filter
@@ -70,8 +68,7 @@ fn toggle<T: Equal + Copy + Owned>(edit chosen: List<T>, item: T) {
 
 pub fn cleared(filter: Filter, dimension: Dimension) -> Filter {
   claim every segment: Segment {
-    is_chosen(result, segment)
-      == (is_chosen(filter, segment) and not dimension.segments().has(segment))
+    is_chosen(result, segment) == (is_chosen(filter, segment) and segment.dimension != dimension)
   }
 
   match dimension {
@@ -83,13 +80,14 @@ pub fn cleared(filter: Filter, dimension: Dimension) -> Filter {
 
 // The change in each of a dimension's segments, under the other two dimensions' filters. Its own is
 // left off, so that the segments that aren't chosen can still be compared.
-pub fn changes(lines: [OrderLine], question: Question, dimension: Dimension) -> List<Cents> {
-  claim are_changes(result, lines, question, dimension)
+pub fn changes(book: Book, question: Question, dimension: Dimension) -> List<Cents> {
+  claim result.size == dimension.names(book.catalog).size
+  claim are_changes(result, book.lines, question, dimension)
 
   filter = cleared(question.filter, dimension)
-  var amounts = List.filled(dimension.segments().size, 0)
-  for at, line in lines {
-    invariant are_changes(amounts, lines[..at], question, dimension)
+  var amounts = List.filled(dimension.names(book.catalog).size, 0)
+  for at, line in book.lines {
+    invariant are_changes(amounts, book.lines[..at], question, dimension)
 
     if not filter.admits(line) { continue }
     edit amount = amounts[dimension.place_of(line)]
@@ -107,17 +105,17 @@ spec fn are_changes(
   question: Question,
   dimension: Dimension,
 ) -> Bool {
-  names = dimension.segments()
-  amounts.size == names.size and every at in 0..names.size {
-    amounts[at] == change_under(only(names[at], question.filter), lines, question)
+  every place in 0..amounts.size {
+    amounts[place]
+      == change_under(only(Segment { dimension, place }, question.filter), lines, question)
   }
 }
 
 spec fn only(segment: Segment, filter: Filter) -> Filter {
-  match segment {
-    :region(region) => Filter { ..filter, regions: [region] }
-    :channel(channel) => Filter { ..filter, channels: [channel] }
-    :category(category) => Filter { ..filter, categories: [category] }
+  match segment.dimension {
+    :regions => Filter { ..filter, regions: [segment.place] }
+    :channels => Filter { ..filter, channels: [segment.place] }
+    :categories => Filter { ..filter, categories: [segment.place] }
   }
 }
 
@@ -127,45 +125,53 @@ spec fn change_under(filter: Filter, lines: [OrderLine], question: Question) -> 
 
 // Whatever is chosen in the other lists, clearing a name's list and clicking it gives a waterfall
 // with the change that was beside it.
-pub proof fn a_click_shows_its_change(
-  lines: [OrderLine],
-  question: Question,
-  dimension: Dimension,
-  at: Int,
-) {
-  require 0 <= at < dimension.segments().size
+pub proof fn a_click_shows_its_change(book: Book, question: Question, segment: Segment) {
+  require segment.place < segment.dimension.names(book.catalog).size
 
-  spec filter = toggled(cleared(question.filter, dimension), dimension.segments()[at])
-  claim if Bridge(lines, Question { ..question, filter }) returns bridge {
-    changes(lines, question, dimension)[at] == bridge.change()
+  spec filter = toggled(cleared(question.filter, segment.dimension), segment)
+  claim if Bridge(book, Question { ..question, filter }) returns bridge {
+    changes(book, question, segment.dimension)[segment.place] == bridge.change()
   }
 
-  alone = only(dimension.segments()[at], question.filter)
+  alone = only(segment, question.filter)
   prove filter == alone
 }
 
 // The names that a filter lets through. A list with no choices lets them all through.
-spec fn included(filter: Filter, dimension: Dimension) -> [Segment] {
-  names = dimension.segments()
-  names.filter(name => is_chosen(filter, name) or not names.any(it => is_chosen(filter, it)))
+spec fn included(filter: Filter, dimension: Dimension, catalog: Catalog) -> [Segment] {
+  dimension.segments(catalog)
+    .filter(it => is_chosen(filter, it) or has_no_choices(filter, dimension))
+}
+
+spec fn has_no_choices(filter: Filter, dimension: Dimension) -> Bool {
+  match dimension {
+    :regions => filter.regions.is_empty()
+    :channels => filter.channels.is_empty()
+    :categories => filter.categories.is_empty()
+  }
 }
 
 // However many of a list's names are chosen, their changes add up to the waterfall's.
-pub proof fn chosen_changes_add_up(lines: [OrderLine], question: Question, dimension: Dimension) {
-  claim if Bridge(lines, question) returns bridge {
-    names = included(question.filter, dimension)
-    names.sum(it => change_under(only(it, question.filter), lines, question)) == bridge.change()
+pub proof fn chosen_changes_add_up(book: Book, question: Question, dimension: Dimension) {
+  claim if Bridge(book, question) returns bridge {
+    names = included(question.filter, dimension, book.catalog)
+    names.sum(it => change_under(only(it, question.filter), book.lines, question))
+      == bridge.change()
   }
 
-  revenue_splits(lines, question.base, question.filter, dimension)
-  revenue_splits(lines, question.comparison, question.filter, dimension)
+  revenue_splits(book.lines, book.catalog, question.base, question.filter, dimension)
+  revenue_splits(book.lines, book.catalog, question.comparison, question.filter, dimension)
 }
 
 // Says what a filter covers, as in "South, West · All channels · Tea".
-pub fn scope(filter: Filter) -> Text {
+pub fn scope(filter: Filter, catalog: Catalog) -> Text {
   parts = Dimension.all.map(dimension => {
-    chosen = dimension.segments().filter(it => is_chosen(filter, it))
-    if chosen.is_empty() { "All {dimension.name}" } else { chosen.map(it => it.label()).join(", ") }
+    chosen = dimension.segments(catalog).filter(it => is_chosen(filter, it))
+    if chosen.is_empty() {
+      "All {dimension.name}"
+    } else {
+      chosen.map(it => it.label(catalog)).join(", ")
+    }
   })
 
   parts.join(" · ")

@@ -1,5 +1,12 @@
-expect scope(Filter {}) == "All regions · All channels · All categories"
+import ./helpers { filter_of }
+import ./kestrel { Category, Channel, Region }
+import ./sample
 
-expect scope(Filter { regions: Region.all, channels: Channel.all, categories: Category.all })
+expect scope(Filter {}, sample.names) == "All regions · All channels · All categories"
+
+expect scope(
+  filter_of(regions: Region.all, channels: Channel.all, categories: Category.all),
+  sample.names,
+)
   == "Northeast, South, Midwest, West · Online, Own shops, Grocery, Wholesale · "
     + "Single origins, Blends, Tea, Cold brew, Brewing gear"

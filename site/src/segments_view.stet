@@ -14,7 +14,7 @@ pub view Filters() {
 }
 
 view Group(dimension: Dimension) {
-  live changes = segments.changes(dashboard.lines, dashboard.question, dimension)
+  live changes = segments.changes(dashboard.book, dashboard.question, dimension)
   live is_narrowed = dashboard.filter != cleared(dashboard.filter, dimension)
 
   <div
@@ -32,14 +32,14 @@ view Group(dimension: Dimension) {
         </button>
       }
     </header>
-    for at, segment in dimension.segments() key at {
+    for at, segment in dimension.segments(dashboard.book.catalog) key at {
       <button
         class="plain segment {direction(@changes[at])}"
         aria-pressed={is_chosen(dashboard.filter, segment)}
         on.click={dashboard.set_filter(toggled(dashboard.filter, segment))}
       >
         <span class="box"><Icon name={icons.check}/></span>
-        <span class="name">"{segment.label()} "</span>
+        <span class="name">"{segment.label(dashboard.book.catalog)} "</span>
         <span class="amount">{signed_money(@changes[at])}</span>
         <Meter amount={@changes[at]} among={@changes}/>
       </button>

@@ -1,6 +1,6 @@
 // What happened at Kestrel Coffee: how much of each product was wanted, and at what price. The
 // made-up orders follow this, so that there are real causes for the dashboard to find.
-import ./catalog { Category, Channel, Product, Region }
+import ./kestrel { Category, Channel, Product, Region }
 import ./periods { Day, date_of, during, on }
 
 pub const two_years = during("2025-01-01", "2026-12-31")

@@ -16,7 +16,7 @@ const edge_reach = 8.0
 var snap = Snap.month
 
 live timeline = dashboard.timeline
-live daily_revenue = trend.daily_revenue(dashboard.lines, @timeline, dashboard.filter)
+live daily_revenue = trend.daily_revenue(dashboard.book, dashboard.filter)
 live curve = trend.smoothed(@daily_revenue)
 
 // These are in percent of a lane's width.

@@ -1,6 +1,7 @@
 import test_tabs { css, open_blank_tab, open_tab }
-import ./helpers { brush_over, point_at_date, shown_amounts, shown_dates, start_brushing }
-import ./orders { Filter }
+import ./helpers {
+  filter_of, brush_over, point_at_date, shown_amounts, shown_dates, start_brushing,
+}
 import ./sample
 import ./story { two_years }
 
@@ -131,9 +132,7 @@ test "each lane draws the curve of the orders that pass the filter" {
   set_time_limit(120s)
   tab = open_tab("/")
   helpers.click_segment(tab, "West")
-  west = trend.smoothed(trend.daily_revenue(sample.order_lines(), two_years, Filter {
-    regions: [:west],
-  }))
+  west = trend.smoothed(trend.daily_revenue(sample.book(), filter_of(regions: [:west])))
 
   for side in Side.all {
     expect tab.attribute(css(".lane.{side.name} .whole"), "points")

@@ -1,20 +1,21 @@
 // The revenue curve that the periods are brushed on.
 import ./ledger { revenue_in }
-import ./orders { Cents, Filter, OrderLine }
+import ./orders { Book, Cents, Filter }
 import ./periods { Period }
 
 pub const height = 100
 
 // Has an amount for each day of the timeline.
-pub fn daily_revenue(lines: [OrderLine], timeline: Period, filter: Filter) -> List<Cents> {
-  claim result.size == timeline.days()
-  claim every day in timeline.first..=timeline.last {
-    result[day - timeline.first] == revenue_in(lines, Period { first: day, last: day }, filter)
+pub fn daily_revenue(book: Book, filter: Filter) -> List<Cents> {
+  claim result.size == book.timeline.days()
+  claim every day in book.timeline.first..=book.timeline.last {
+    result[day - book.timeline.first]
+      == revenue_in(book.lines, Period { first: day, last: day }, filter)
   }
 
-  var days = List.filled(timeline.days(), 0)
-  for line in lines {
-    if filter.admits(line) { days[line.day - timeline.first] += line.revenue }
+  var days = List.filled(book.timeline.days(), 0)
+  for line in book.lines {
+    if filter.admits(line) { days[line.day - book.timeline.first] += line.revenue }
   }
 
   days

@@ -1,7 +1,7 @@
-import ./helpers { between, sold, two_days }
+import ./helpers { bridge_of, between, sold, two_days }
 import ./orders { OrderLine }
 
-fn reasons_for(lines: [OrderLine]) -> Text { reasons(Bridge(lines, two_days)) }
+fn reasons_for(lines: [OrderLine]) -> Text { reasons(bridge_of(lines, two_days)) }
 
 test "each cause is called what happened, whichever way it went" {
   before: List<OrderLine> = [sold(0, :kenya, 5, 300), sold(0, :house, 5, 100)]
@@ -31,7 +31,7 @@ test "the cautions give each period's own length and daily revenue, and the days
   question = Question { base: between(0, 3), comparison: between(3, 4) }
 
   bridge =
-    Bridge([sold(0, :house, 6, 100), sold(3, :house, 2, 100), sold(4, :house, 8, 100)], question)
+    bridge_of([sold(0, :house, 6, 100), sold(3, :house, 2, 100), sold(4, :house, 8, 100)], question)
   expect cautions(question).map(it => "{it.title(question)} {it.detail(question, bridge)}") == [
     "Unequal periods: 4 days against 2. Length alone moves volume. "
       + "Per day, revenue went from $2.00 to $5.00.",
@@ -40,18 +40,18 @@ test "the cautions give each period's own length and daily revenue, and the days
 }
 
 test "a rise names its gains first" {
-  bridge = Bridge([sold(0, :house, 10, 100), sold(1, :house, 20, 90)], two_days)
+  bridge = bridge_of([sold(0, :house, 10, 100), sold(1, :house, 20, 90)], two_days)
   expect headline(bridge) == "Revenue rose $8.00" and percent_change(bridge) == "+80.0%"
   expect reasons(bridge) == "We gained $10.00 from more units. We lost $2.00 to lower prices."
 }
 
 test "causes that cancel out are still named" {
-  bridge = Bridge([sold(0, :house, 1, 100), sold(1, :chai, 1, 100)], two_days)
+  bridge = bridge_of([sold(0, :house, 1, 100), sold(1, :chai, 1, 100)], two_days)
   expect headline(bridge) == "Revenue didn't change"
   expect reasons(bridge)
     == "We lost $1.00 to products sold only in the base period. "
       + "We gained $1.00 from products sold only in the comparison period."
 }
 
-expect percent_change(Bridge([sold(1, :chai, 1, 100)], two_days)) is none
-expect headline(Bridge([], two_days)) == "No orders in either period"
+expect percent_change(bridge_of([sold(1, :chai, 1, 100)], two_days)) is none
+expect headline(bridge_of([], two_days)) == "No orders in either period"

@@ -1,14 +1,21 @@
 part of segments
 
 // The revenue under a filter is the sum of that under each name that it lets through.
-proof fn revenue_splits(lines: [OrderLine], period: Period, filter: Filter, dimension: Dimension) {
-  claim included(filter, dimension).sum(it => revenue_in(lines, period, only(it, filter)))
+proof fn revenue_splits(
+  lines: [OrderLine],
+  catalog: Catalog,
+  period: Period,
+  filter: Filter,
+  dimension: Dimension,
+) {
+  require every line in lines { dimension.place_of(line) < dimension.names(catalog).size }
+  claim included(filter, dimension, catalog).sum(it => revenue_in(lines, period, only(it, filter)))
     == revenue_in(lines, period, filter)
 
   if lines.last() is some(line) {
     earlier = lines[..lines.size - 1]
-    revenue_splits(earlier, period, filter, dimension)
-    counted_once(line, line.revenue, period, filter, dimension)
+    revenue_splits(earlier, catalog, period, filter, dimension)
+    counted_once(line, line.revenue, catalog, period, filter, dimension)
   }
 }
 
@@ -16,16 +23,19 @@ proof fn revenue_splits(lines: [OrderLine], period: Period, filter: Filter, dime
 proof fn counted_once(
   line: OrderLine,
   worth: Int,
+  catalog: Catalog,
   period: Period,
   filter: Filter,
   dimension: Dimension,
 ) {
-  spec names = included(filter, dimension)
+  require dimension.place_of(line) < dimension.names(catalog).size
+
+  spec names = included(filter, dimension, catalog)
   claim names.sum(it => if is_counted(line, period, only(it, filter)) { worth } else { 0 })
     == if is_counted(line, period, filter) { worth } else { 0 }
 
-  own = dimension.segments()[dimension.place_of(line)]
-  prove dimension.segments().count(it => it == own) == 1 by { cases dimension }
+  own = dimension.segments(catalog)[dimension.place_of(line)]
+  prove dimension.segments(catalog).count(it => it == own) == 1 by { cases dimension }
   prove every it in names {
     is_counted(line, period, only(it, filter)) == (it == own and is_counted(line, period, filter))
   } by {
