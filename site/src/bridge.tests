@@ -1,5 +1,7 @@
-import ./helpers { filter_of, bridge_of, day_after, sold, two_days }
+import ./catalog { Catalog }
+import ./helpers { book_of, filter_of, bridge_of, day_after, sold, two_days }
 import ./kestrel { Channel }
+import ./sample
 import ./steps { causes }
 
 // Gives price, channel, volume, mix, added and dropped, from day 0 to day 1.
@@ -79,6 +81,28 @@ test "billions of units in every channel don't overflow" {
     ),
   ])
   expect causes_of(lines) == [12_000_000_000, -6_000_000_000, 0, 0, 0, 0]
+}
+
+test "the largest effects that a file can have don't overflow" {
+  lines = [sold(0, :house, 1, 100_000_00), sold(1, :house, 99_999_999, 1)]
+  expect causes_of(lines) == [-9_999_998_900_000_01, 0, 9_999_999_800_000_00, 0, 0, 0]
+}
+
+test "with 2,000 products that all round the same way, the steps add up to the cent" (
+  units_before: FewUnits,
+  units_after: FewUnits,
+  paid: u16,
+) {
+  products = List.filled(2000, sample.names.products[0])
+  var lines = List<OrderLine>()
+  for product in 0..products.size {
+    lines.push(OrderLine { ..sold(0, :ethiopia, units_before, 0), product, revenue: paid })
+    lines.push(OrderLine { ..sold(1, :ethiopia, units_after, 0), product, revenue: paid })
+  }
+
+  book = Book { ..book_of([]), catalog: Catalog { ..sample.names, products }, lines }
+  bridge = Bridge(book, two_days)
+  expect causes.sum(step => bridge.amount(step)) == 0 and bridge.amount(:mix) == 0
 }
 
 type FewUnits = Int where 1 <= it <= 999

@@ -1,5 +1,8 @@
 // The names that order lines refer to. Each is known by its place in its list.
 
+// The split's rounding relies on this limit.
+pub const max_products = 2000
+
 pub type Region = Size
 pub type Channel = Size
 pub type Category = Size
@@ -13,4 +16,4 @@ pub data Catalog {
   channels: List<Text>,
   categories: List<Text>,
   products: List<Listing>,
-}
+} where products.size <= max_products

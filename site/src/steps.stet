@@ -53,8 +53,8 @@ pub fn Effects.amount(self, step: Step) -> Cents {
 // Rounding each product's effects by themselves would lose cents, and giving those to one cause
 // would blame it for nothing. So effects are worked out in *parts* of a cent, and what's rounded is
 // the waterfall's level, as each effect is added to it.
-pub type Parts = Int
-pub const parts_per_cent = 1000
+pub type Parts = i128
+pub const parts_per_cent = 1_000_000
 
 // How far above the base each step has got, with the products so far.
 pub data Levels { price: Parts, channel: Parts, volume: Parts, mix: Parts }
@@ -114,7 +114,7 @@ fn raise(edit level: Parts, amount: Parts) -> Cents {
 pub fn price_effect(product: ProductSales) -> Parts {
   claim result == price_formula(product)
 
-  parts_per_cent * product.all.comparison.revenue - worth_by_channel(product.channels)
+  parts_per_cent * i128(product.all.comparison.revenue) - worth_by_channel(product.channels)
 }
 
 // The comparison units at each channel's base price, less the same at the product's average one.
@@ -142,7 +142,7 @@ fn mix_effect(sales: Sales, pool: Sales) -> Parts {
 
 // What `units / divisor` units come to, at the average price of what was `sold`.
 fn worth(units: i128, sold: Tally, divisor: i128 = 1) -> Parts {
-  nearest(parts_per_cent * units * sold.revenue, sold.units * divisor)
+  wide_nearest(parts_per_cent * units * sold.revenue, sold.units * divisor)
 }
 
 // What the comparison units come to at each channel's base price, or its new one if it had none.
@@ -168,7 +168,7 @@ fn worth_by_channel(channels: [Sales]) -> Parts {
   // A half goes up, as in `nearest`.
   division = amount.mul_int(2 * parts_per_cent).add(divisor).div_rem_floor(divisor.mul_int(2))
     else panic("the divisor is positive")
-  division.quotient.to_int() else panic("the worth overflows")
+  division.quotient.to_i128() else panic("the worth overflows")
 }
 
 // Divides, and rounds to the nearest whole number. A half goes up.
@@ -176,7 +176,14 @@ pub fn nearest(amount: i128, divisor: i128) -> Int {
   require divisor > 0
   claim result == rounded(amount, divisor)
 
-  Int((2 * amount + divisor).floor_div(2 * divisor))
+  Int(wide_nearest(amount, divisor))
+}
+
+fn wide_nearest(amount: i128, divisor: i128) -> i128 {
+  require divisor > 0
+  claim result == rounded(amount, divisor)
+
+  (2 * amount + divisor).floor_div(2 * divisor)
 }
 
 // The rest is for the proofs, which need those again in numbers that can't overflow.
