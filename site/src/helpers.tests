@@ -89,3 +89,18 @@ pub fn cents(shown: Str) -> Int {
   digits = shown.replace("−", "-").replace("$", "").replace(",", "").replace(".", "")
   digits.to_int() else panic("{shown} isn't an amount")
 }
+
+// The owner's example of a file.
+pub const shop = [
+  "Order,Date,Region,Channel,Category,Product,Units,Revenue",
+  "1,2023-01-01,East,Web,Tools,Hammer,10,$100.00",
+  `2,2/15/2023,North_West & Isles,Store,Tools,"Saw, 20""",5,150`,
+  "3,2023-03-10,East,Store,Paint,Primer,4,48.00",
+  `4,2023-03-20,East,Web,Tools,Hammer,100,"$1,000.00"`,
+  ",,,,,,,",
+  "5,2024-01-05,east,Web,Tools, hammer ,3,35.00",
+  `6,2024-02-29,North_West & Isles,Store,Garden,"Saw, 20""",8,232`,
+  "7,2024-03-10,,Web,Garden,Hose,2,50.5",
+].join("\n")
+
+pub const bad_shop = shop.replace("2/15/2023", "15/2/2023").replace(`"$1,000.00"`, "$1,000.00").replace(",3,35", ",-3,35").replace("Hose", "")

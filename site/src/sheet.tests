@@ -1,0 +1,116 @@
+import ./helpers { bad_shop, shop }
+import ./periods { date_of }
+
+const header = "date,product,units,revenue\n"
+
+fn rows_in(text: Str) -> List<Text> {
+  read_rows(text).map(it => {
+    names = [it.region, it.channel, it.category, it.product].join("|")
+    "{date_of(it.day)}|{names}|{it.units}|{it.revenue}"
+  })
+}
+
+// Gives what the page would say of a file, which is nothing if its rows are all read.
+fn refusal_of(text: Str) -> List<Text> {
+  _ = read_rows(text) catch e { return [e.reason()] + e.details() }
+  []
+}
+
+test "the owner's file reads alike with any line ending, and with or without a byte order mark" {
+  text =
+    each("", "\u{feff}") + (shop + each("", "\n", "\n\n")).replace("\n", each("\n", "\r\n", "\r"))
+  expect rows_in(text) == [
+    "2023-01-01|East|Web|Tools|Hammer|10|10000",
+    `2023-02-15|North_West & Isles|Store|Tools|Saw, 20"|5|15000`,
+    "2023-03-10|East|Store|Paint|Primer|4|4800",
+    "2023-03-20|East|Web|Tools|Hammer|100|100000",
+    "2024-01-05|east|Web|Tools|hammer|3|3500",
+    `2024-02-29|North_West & Isles|Store|Garden|Saw, 20"|8|23200`,
+    "2024-03-10|(none)|Web|Garden|Hose|2|5050",
+  ]
+}
+
+test "a price is for one unit, and is ignored beside revenue" {
+  tea: List<Text> = ["2026-05-05|(none)|(none)|(none)|Tea|1000|250000"]
+  expect rows_in("PRICE,units,product,date\n2.50,\"1,000\",Tea,2026-05-05") == tea
+  expect rows_in("price,units,product,date,Revenue,price\nfree,1000.00,Tea,5/5/2026,2500,-1") == tea
+}
+
+test "other columns, empty rows and spaces are ignored, and a short row's last cells are blank" {
+  text = each("", "\u{feff}", "\n,,\n")
+    + "\"Date\" , product,units,revenue,note,note,,,region\n"
+    + " ,\t,,,,,,,,,,,,\n 1/2/2026\u{a0}, \" Tea, green \" , 1 , $2 \n"
+  expect rows_in(text) == ["2026-01-02|(none)|(none)|(none)|Tea, green|1|200"]
+}
+
+test "each bad row is given with its number, and what's wrong where" {
+  expect refusal_of(bad_shop) == [
+    "It has 4 bad rows.",
+    "Row 3: date “15/2/2023” isn't a date like 2026-03-09, or 3/9/2026 with the month first.",
+    "Row 5: too many cells (9, where the first row has 8).",
+    "Row 7: units “-3” is negative, and returns are refused.",
+    "Row 9: product is blank.",
+  ]
+}
+
+test "each kind of fault has its own words, and a row can have several" {
+  for (row, faults) in [
+    (",Tea", "date is blank; units is blank; revenue is blank"),
+    (
+      "1/2/2026,Tea,0,1.005",
+      "units “0” is less than 1; revenue “1.005” has more than two decimals",
+    ),
+    ("1/2/2026,Tea,2.5,free", "units “2.5” isn't a whole number; revenue “free” isn't a number"),
+    ("1/2/2026,Tea,1,-$5", "revenue “-$5” is negative, and returns are refused"),
+    ("1/2/2026,Tea,2,200000.01", "revenue “200000.01” is over the limit of $100,000 a unit"),
+    ("1/2/2026,Tea,100000001,1", "units “100000001” is over the limit of 100 million units in all"),
+    ("1/2/2026,Tea,1,1,", "too many cells (5, where the first row has 4)"),
+    (`1/2/2026,Saw 20",1,1`, "a cell has a stray quote"),
+    (`1/2/2026,"Saw,1,1`, "a cell's quote is never closed"),
+  ] {
+    expect refusal_of("{header}{row}\n1/3/2026,Tea,2,200000")
+      == ["It has 1 bad row.", "Row 2: {faults}."]
+  }
+
+  expect refusal_of("date,product,units,price\n1/2/2026,Tea,2,100000\n1/2/2026,Tea,2,100000.01")[1]
+    == "Row 3: price “100000.01” is over the limit of $100,000 a unit."
+}
+
+test "rows are numbered as in a spreadsheet, past blank lines, stray quotes and breaks in cells" {
+  text = "{header}\n1/2/2026,\"Tea\n\nbags\",1,1\n1/2/2026,5\" pot,1,1\n\n1/2/2026,,1,1\n1/2/2026,6\" pot,1,1"
+  expect refusal_of(text.replace("\n", each("\n", "\r\n")))[1..] == [
+    "Row 4: a cell has a stray quote.",
+    "Row 6: product is blank.",
+    "Row 7: a cell has a stray quote.",
+  ]
+}
+
+test "all the bad rows are counted, and the first ten are shown" {
+  said = refusal_of(header + "1/2/2026,,1,1\n".repeat(1200))
+  expect said[0] == "It has 1,200 bad rows. These are the first 10."
+  expect said[1..] == List.filled_by(10, at => "Row {at + 2}: product is blank.")
+}
+
+test "a first row that won't do is refused, with the column's name" {
+  for (text, reason) in [
+    ("", "It's empty."),
+    ("\u{feff}\n,,\n", "It's empty."),
+    (shop.replace("Units", "Count"), "Its first row has no units column."),
+    ("product,units", "Its first row has no date column and no revenue or price column."),
+    (shop.replace("Order", " REGION"), "Its first row has more than one region column."),
+    ("date,product,units,price,Price", "Its first row has more than one price column."),
+    (shop.replace("Order", `Order"`), "It has 1 bad row."),
+  ] {
+    expect refusal_of(text)[0] == reason
+  }
+}
+
+const pieces = [",", "\n", "\r", "\"", " ", "1/2/2026", "é", "99999999999", "1", ".", "$", "-"]
+
+test "whatever is spliced into a file, it's read or refused with a reason" (
+  drawn: List<u8>,
+  at: u8,
+) {
+  (start, spliced) = (shop.first_bytes(at), drawn.map(it => pieces[it % pieces.size]).join(""))
+  expect refusal_of(shop.replace(start, start + spliced)).all(it => it.ends_with("."))
+}
