@@ -1,6 +1,6 @@
 // How dragging along the timeline changes a period.
 import time
-import ./periods { Day, Period, date_of }
+import ./periods { Day, Period, date_of, month_of }
 
 // What a drag snaps to.
 pub table Snap | label: Str {
@@ -27,8 +27,6 @@ pub fn Snap.around(self, day: Day, timeline: Period) -> Period {
     last: timeline.nearest_day(day - before + length - 1),
   }
 }
-
-fn month_of(day: Day) -> time.YearMonth { date_of(day).year_month() }
 
 pub fn months(timeline: Period) -> List<Period> {
   month_of(timeline.first)

@@ -1,5 +1,6 @@
 // What the tests share. The amounts that the page tests expect were checked against a separate
 // working of the same order lines, in exact fractions, and agree with it apart from rounding.
+import random
 import test_tabs { BrowserTab, css }
 import ./bridge { Bridge }
 import ./kestrel { Category, Channel, Product, Region }
@@ -43,7 +44,7 @@ pub fn sold(
 
 // Lines of a test's own, with the sample's names and timeline.
 pub fn book_of(lines: [OrderLine]) -> Book {
-  Book { catalog: sample.names, timeline: two_years, lines }
+  Book { file: none, catalog: sample.names, timeline: two_years, lines }
 }
 
 pub fn bridge_of(lines: [OrderLine], question: Question) -> Bridge {
@@ -103,4 +104,32 @@ pub const shop = [
   "7,2024-03-10,,Web,Garden,Hose,2,50.5",
 ].join("\n")
 
-pub const bad_shop = shop.replace("2/15/2023", "15/2/2023").replace(`"$1,000.00"`, "$1,000.00").replace(",3,35", ",-3,35").replace("Hose", "")
+pub const bad_shop = shop
+  .replace("2/15/2023", "15/2/2023")
+  .replace(`"$1,000.00"`, "$1,000.00")
+  .replace(",3,35", ",-3,35")
+  .replace("Hose", "")
+
+// A file that's at every limit on size, unless it's given other sizes. Its prices are uneven.
+pub data FullFile {
+  lines: Int = 200_000,
+  products: Int = 2000,
+  regions: Int = 60,
+  channels: Int = 60,
+  categories: Int = 60,
+  months: Int = 60,
+}
+
+pub fn FullFile.text(self) -> Text {
+  var rng = random.new(8), text = "date,region,channel,category,product,units,revenue\n"
+  for at in 0..@lines {
+    (month, product, units) = (at * @months / @lines, at % @products, rng.between(1, 500))
+    text.add("{month % 12 + 1}/{at % 28 + 1}/{2021 + month / 12},")
+    text.add(
+      "Region {at % @regions},Channel {rng.below(@channels)},Category {product % @categories},"
+    )
+    text.add("Product {product},{units},{units * rng.between(5, 90)}.{rng.between(10, 99)}\n")
+  }
+
+  text
+}

@@ -9,6 +9,8 @@ pub data Period { first: Day, last: Day } where first <= last
 
 pub fn date_of(day: Day) -> Date { Date.from_day_number(day) }
 
+pub fn month_of(day: Day) -> time.YearMonth { date_of(day).year_month() }
+
 // Returns none for a date outside the period.
 pub fn Period.day_of(self, date: Date) -> Day? {
   if @has(date.day_number()) { date.day_number() } else { none }

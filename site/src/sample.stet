@@ -15,7 +15,7 @@ pub const names = Catalog {
 }
 
 pub fn book() -> Book {
-  Book { catalog: names, timeline: two_years, lines: order_lines() }
+  Book { file: none, catalog: names, timeline: two_years, lines: order_lines() }
 }
 
 fn order_lines() -> List<OrderLine> {
