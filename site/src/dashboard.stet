@@ -4,12 +4,10 @@ import ./address
 import ./bridge { Bridge }
 import ./brush { Drag }
 import ./orders { Filter, Question, Side }
-import ./periods { Period, during }
+import ./pairs
+import ./periods { Period }
 import ./sample
 import ./steps { Step }
-
-const opening_base = during("2025-10-01", "2025-12-31")
-const opening_comparison = during("2026-10-01", "2026-12-31")
 
 // A drag that's under way. The page shows `period`, but it's only kept if the drag is finished.
 data Brushing { side: Side, pointer: Int, drag: Drag, period: Period }
@@ -19,10 +17,12 @@ pub live timeline = @book.timeline
 
 var brushing: Brushing? = none
 
+live opening = pairs.opening(@timeline)
+
 live settled = Question {
-  base: address.read_period(router.query("base") else "", @timeline) else opening_base,
+  base: address.read_period(router.query("base") else "", @timeline) else @opening.base,
   comparison: address.read_period(router.query("comparison") else "", @timeline)
-    else opening_comparison,
+    else @opening.comparison,
   filter: address.read_filter(router.query("only") else "", @book),
 }
 

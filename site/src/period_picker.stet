@@ -3,33 +3,26 @@ import icons { Icon }
 import time { Date }
 import widgets/menus
 import ./dashboard
-import ./orders { Question, Side }
-import ./periods { Period, date_of, during }
-
-table Preset      | label: Str                        | base: Period                       | comparison: Period {
-  fourth_quarters | "Q4 2025 to Q4 2026"              | during("2025-10-01", "2025-12-31") | during("2026-10-01", "2026-12-31")
-  last_quarters   | "Q3 2026 to Q4 2026"              | during("2026-07-01", "2026-09-30") | during("2026-10-01", "2026-12-31")
-  years           | "2025 to 2026"                    | during("2025-01-01", "2025-12-31") | during("2026-01-01", "2026-12-31")
-  price_rise      | "Before and after the price rise" | during("2026-01-05", "2026-02-01") | during("2026-02-02", "2026-03-01")
-  black_fridays   | "The two Black Friday weeks"      | during("2025-11-24", "2025-11-30") | during("2026-11-23", "2026-11-29")
-}
-
-fn Preset.applied_to(self, question: Question) -> Question {
-  Question { ..question, base: @base, comparison: @comparison }
-}
+import ./orders { Side }
+import ./pairs
+import ./periods { Period, date_of }
 
 pub view Presets() {
-  <menus.Menu class="small">
-    view label() { "Compare" <Icon name={icons.chevron_down}/> }
-    for preset in Preset.all {
-      <menus.RadioItem
-        checked={preset.applied_to(dashboard.question) == dashboard.question}
-        on.click={dashboard.ask(preset.applied_to(dashboard.question))}
-      >
-        {preset.label}
-      </menus.RadioItem>
-    }
-  </menus.Menu>
+  live offered = pairs.offered(dashboard.book)
+
+  if not @offered.is_empty() {
+    <menus.Menu class="small">
+      view label() { "Compare" <Icon name={icons.chevron_down}/> }
+      for pair in @offered {
+        <menus.RadioItem
+          checked={pair.applied_to(dashboard.question) == dashboard.question}
+          on.click={dashboard.ask(pair.applied_to(dashboard.question))}
+        >
+          {pair.label}
+        </menus.RadioItem>
+      }
+    </menus.Menu>
+  }
 }
 
 pub view Dates(side: Side) {

@@ -40,5 +40,3 @@ test "a ready-made comparison sets both periods, and keeps the filter" {
   expect shown_dates(tab) == ["Jan 1 – Dec 31, 2025", "Jan 1 – Dec 31, 2026"]
   expect tab.has_text(css(".scope"), "Tea")
 }
-
-expect Preset.all.all(preset => preset.base.days() == preset.comparison.days())
