@@ -1,5 +1,6 @@
 // The page keeps its choices in its address, so a link shows the same answer and Back undoes.
 import time { Date }
+import unicode
 import ./kestrel
 import ./orders { Book, Filter, Question }
 import ./periods { Period, date_of }
@@ -17,7 +18,12 @@ pub table Part | label: Str {
 
 pub fn of(book: Book, question: Question, step: Step) -> Href {
   (base, comparison) = (period_text(question.base), period_text(question.comparison))
-  "?base={base}&comparison={comparison}&only={filter_text(question.filter, book)}&step={step.name}"
+  only = filter_text(question.filter, book)
+  if book.file is some(file) {
+    "?file={file}&base={base}&comparison={comparison}&only={only}&step={step.name}"
+  } else {
+    "?base={base}&comparison={comparison}&only={only}&step={step.name}"
+  }
 }
 
 fn period_text(period: Period) -> Text { "{date_of(period.first)}_{date_of(period.last)}" }
@@ -33,7 +39,29 @@ fn all_segments(book: Book) -> List<Segment> {
   Dimension.all.flat_map(it => it.segments(book.catalog))
 }
 
-fn name_of(segment: Segment) -> Str {
+// A file's name goes after that of its list, since two lists may have the same one. It's written
+// without underscores, which come between names.
+fn name_of(segment: Segment, book: Book) -> Text {
+  if book.file is none { return name_in_sample(segment) }
+  escaped = segment.label(book.catalog).replace("~", "~0").replace("_", "~1")
+  "{segment.dimension.name}.{escaped}"
+}
+
+// Capitals don't count in a file's names, which may be spelled another way when it's next opened.
+fn key_of(name: Str, book: Book) -> Text {
+  if book.file is none { name } else { unicode.name_key(name) }
+}
+
+fn keys_in(text: Str, book: Book) -> Set<Text> {
+  Set.of(text.split('_').list().map(it => key_of(it, book)))
+}
+
+fn named_in(text: Str, book: Book) -> List<Segment> {
+  keys = keys_in(text, book)
+  all_segments(book).filter(it => keys.has(key_of(name_of(it, book), book)))
+}
+
+fn name_in_sample(segment: Segment) -> Str {
   match segment.dimension {
     :regions => kestrel.Region.all[segment.place].name
     :channels => kestrel.Channel.all[segment.place].name
@@ -42,17 +70,13 @@ fn name_of(segment: Segment) -> Str {
 }
 
 fn filter_text(filter: Filter, book: Book) -> Text {
-  all_segments(book).filter(it => is_chosen(filter, it)).map(it => name_of(it)).join("_")
+  all_segments(book).filter(it => is_chosen(filter, it)).map(it => name_of(it, book)).join("_")
 }
 
 // Names that aren't known are left out.
 pub fn read_filter(text: Str, book: Book) -> Filter {
-  names = text.split('_').list()
   var filter = Filter {}
-  for segment in all_segments(book) {
-    if names.has(name_of(segment)) { filter = toggled(filter, segment) }
-  }
-
+  for segment in named_in(text, book) { filter = toggled(filter, segment) }
   filter
 }
 
@@ -60,7 +84,7 @@ pub fn Part.is_damaged(self, text: Str, book: Book) -> Bool {
   if text.is_empty() { return false }
   match self {
     :base | :comparison => read_period(text, book.timeline) is none
-    :only => text.split('_').list().any(name => all_segments(book).all(it => name_of(it) != name))
+    :only => named_in(text, book).size < keys_in(text, book).size
     :step => Step.from_name(text) is none
   }
 }

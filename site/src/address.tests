@@ -1,4 +1,6 @@
 import test_tabs { BrowserTab, css, open_tab }
+import ./catalog { Catalog }
+import ./names { Names }
 import ./helpers { book_of, filter_of, brush_over, click_segment, shown_dates }
 
 test "periods and filters read back as they were written" (
@@ -12,6 +14,29 @@ test "periods and filters read back as they were written" (
   expect read_period(period_text(period), period) == period
   found = read_filter(filter_text(filter, book), book)
   expect all_segments(book).all(it => is_chosen(found, it) == is_chosen(filter, it))
+}
+
+test "each of a file's names reads back as itself alone, whatever is in it" (extra: Text) {
+  list = Names([
+    "a",
+    "b",
+    "a_b",
+    "a~1b",
+    "a~b",
+    "_",
+    "(none)",
+    "regions.a",
+    "50% + #1 & é",
+    "<{extra}>",
+  ]).list
+  catalog = Catalog { regions: list, channels: list, categories: list, products: [] }
+  book = Book { ..book_of([]), file: "a.csv", catalog }
+  for segment in all_segments(book) {
+    filter = toggled(Filter {}, segment)
+    for text in [filter_text(filter, book), filter_text(filter, book).upper_ascii()] {
+      expect read_filter(text, book) == filter and not Part.only.is_damaged(text, book)
+    }
+  }
 }
 
 test "the address shows someone else the same page" with test_tabs {

@@ -22,6 +22,11 @@ pub data OrderLine {
 pub data Book { file: Text?, catalog: Catalog, timeline: Period, lines: List<OrderLine> }
   where lines.all(line => timeline.has(line.day) and is_listed(line, catalog))
 
+pub fn Book.title(self) -> Text {
+  file = @file else return "Kestrel Coffee · {@lines.size.with_commas()} made-up order lines"
+  "{file} · {@lines.size.with_noun("order line")}"
+}
+
 // A product has one category throughout.
 fn is_listed(line: OrderLine, catalog: Catalog) -> Bool {
   line.region < catalog.regions.size

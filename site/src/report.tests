@@ -3,7 +3,9 @@ import ./kestrel { Category, Channel, Product, Region }
 import ./helpers {
   book_of, filter_of, bridge_of, cents, click_segment, shown_amounts, shown_dates, sold, two_days,
 }
+import ./intake
 import ./orders { OrderLine }
+import ./pairs
 
 // The West's four continuing products go from 50 units, at an average of $15, to 100.
 const order_lines = [
@@ -246,4 +248,19 @@ test "a seasonal product isn't said to be added or dropped, on the page or in th
     expect said.contains("$21,390.00 from products sold only in the comparison period")
     expect said.contains("$11,823.30 to products sold only in the base period")
   }
+}
+
+test "whatever is taken away from a file gives its name, its number of lines and its own names" {
+  hers = intake.open("shop.csv", helpers.shop.replace("Hose", "=1+1"))
+  question = pairs.opening(hers.timeline)
+  bridge = Bridge(hers, question)
+  said = summary(hers, question, bridge)
+  expect said.lines()[2] == "shop.csv · 7 order lines"
+  expect said.lines()[8] == `Price: −$3.00, led by Saw, 20" (−$8.00)`
+  rows = rows_of(spreadsheet(hers, question, bridge)).map(it => it.join("|"))
+  expect rows[0] == "shop.csv · 7 order lines||||"
+  expect rows.has(`Price|Saw, 20"|Garden|-8.00|Store $30.00 → $29.00 on 8 units`)
+
+  // A spreadsheet mustn't run a name as a formula.
+  expect rows.has("Added|'=1+1|Garden|50.50|2 units at $25.25")
 }
