@@ -34,7 +34,7 @@ main {
 
 .masthead { display: flex; flex-wrap: wrap; align-items: baseline; gap: 0.25rem 1rem; grid-column: 1 / -1; }
 .masthead h1 { font-size: 1.625rem; }
-.masthead p { flex: 1 0 auto; }
+.masthead .source { flex: 1 1 auto; overflow-wrap: anywhere; }
 .masthead .row { --gap: 0.25rem; }
 
 .panel {

@@ -26,6 +26,18 @@ pub fn of(book: Book, question: Question, step: Step) -> Href {
   }
 }
 
+// The orders that an address is about, if they're open. One that names no file is about the sample.
+pub fn book_for(file: Text?, sample: Book, opened: Book?) -> Book? {
+  require sample.file is none
+
+  // Figures never appear under another file's name, or the sample's under hers.
+  claim if result is some(book) { book.file == file and (book == sample or opened == book) }
+  claim (result is not none) == (file is none or (opened is some(hers) and hers.file == file))
+
+  if file is none { return sample }
+  if opened is some(book) and book.file == file { book } else { none }
+}
+
 fn period_text(period: Period) -> Text { "{date_of(period.first)}_{date_of(period.last)}" }
 
 pub fn read_period(text: Str, timeline: Period) -> Period? {

@@ -8,6 +8,8 @@ import ./ranking_view { Ranking }
 import ./report
 import ./result_view { Result }
 import ./segments_view { Filters }
+import ./source
+import ./source_view { Attempt, FileButtons, MissingFile }
 import ./timeline { Timeline }
 
 // The built page works in any folder of a site.
@@ -16,10 +18,14 @@ const config = site.Config { base: "./" }
 view Page() {
   <main on.keydown.escape={dashboard.cancel_drag()}>
     <Masthead/>
-    <Timeline/>
-    <Filters/>
-    <Result/>
-    <Ranking/>
+    if source.book is not none {
+      <Timeline/>
+      <Filters/>
+      <Result/>
+      <Ranking/>
+    } else if source.named_file is some(file) {
+      <MissingFile file={file}/>
+    }
     <toasts.ToastList/>
   </main>
 }
@@ -27,18 +33,20 @@ view Page() {
 view Masthead() {
   <header class="masthead">
     <h1>"Why Sales Changed"</h1>
-    <p class="muted">
-      "Kestrel Coffee · {dashboard.book.lines.size.with_commas()} made-up order lines"
-    </p>
+    <p class="source muted">if source.book is some(book) { {book.title()} }</p>
     <div class="row">
+      <FileButtons/>
       <Method/>
-      <button class="ghost small" on.click={download_spreadsheet()}>
-        <Icon name={icons.download}/>"Download CSV"
-      </button>
-      <button class="primary small" on.click={copy_summary()}>
-        <Icon name={icons.clipboard}/>"Copy summary"
-      </button>
+      if source.book is not none {
+        <button class="ghost small" on.click={download_spreadsheet()}>
+          <Icon name={icons.download}/>"Download CSV"
+        </button>
+        <button class="primary small" on.click={copy_summary()}>
+          <Icon name={icons.clipboard}/>"Copy summary"
+        </button>
+      }
     </div>
+    <Attempt/>
   </header>
 }
 

@@ -6,13 +6,13 @@ import ./brush { Drag }
 import ./orders { Filter, Question, Side }
 import ./pairs
 import ./periods { Period }
-import ./sample
+import ./source
 import ./steps { Step }
 
 // A drag that's under way. The page shows `period`, but it's only kept if the drag is finished.
 data Brushing { side: Side, pointer: Int, drag: Drag, period: Period }
 
-pub live book = sample.book()
+pub live book = source.book else panic("no figures are drawn while the file is missing")
 pub live timeline = @book.timeline
 
 var brushing: Brushing? = none
@@ -32,7 +32,8 @@ pub live step = Step.from_name(router.query("step") else "") else :mix
 pub live damaged_parts =
   address.Part.all.filter(it => it.is_damaged(router.query(it.name) else "", @book))
 
-pub live question = if @brushing is some(it) {
+// Back, or a file that opens, can replace the timeline in the middle of a drag.
+pub live question = if @brushing is some(it) and it.drag.timeline == @timeline {
   @settled.with_period(it.side, it.period)
 } else {
   @settled
@@ -68,6 +69,7 @@ pub fn drag_to(pointer: Int, day: Int) {
 pub fn finish_drag(pointer: Int, day: Int) {
   held = copy (@brushing else return)
   if held.pointer != pointer { return }
+  if held.drag.timeline != @timeline { return cancel_drag() }
   set_period(held.side, if held.drag.grip == :outside { held.drag.to(day) } else { held.period })
 }
 

@@ -1,7 +1,7 @@
 // What the tests share. The amounts that the page tests expect were checked against a separate
 // working of the same order lines, in exact fractions, and agree with it apart from rounding.
 import random
-import test_tabs { BrowserTab, css }
+import test_tabs { BrowserTab, becomes_true, css, open_tab }
 import ./bridge { Bridge }
 import ./kestrel { Category, Channel, Product, Region }
 import ./orders { Book, Filter, OrderLine, Paid, Question, Units }
@@ -63,20 +63,20 @@ pub fn filter_of(
   }
 }
 
-pub fn point_at_date(tab: BrowserTab, lane: Str, date: Str) {
+pub fn point_at_date(tab: BrowserTab, lane: Str, date: Str, timeline: Period = two_years) {
   width = tab.bounding_box(lane).width
-  tab.point_at(lane, (F64(on(date) - two_years.first) + 0.5) * width / F64(two_years.days()), 20.0)
+  tab.point_at(lane, (F64(on(date) - timeline.first) + 0.5) * width / F64(timeline.days()), 20.0)
 }
 
 // Presses on one date and moves to another, without letting go.
-pub fn start_brushing(tab: BrowserTab, lane: Str, from: Str, to: Str) {
-  point_at_date(tab, lane, from)
+pub fn start_brushing(tab: BrowserTab, lane: Str, from: Str, to: Str, timeline: Period = two_years) {
+  point_at_date(tab, lane, from, timeline: timeline)
   tab.pointer_down()
-  point_at_date(tab, lane, to)
+  point_at_date(tab, lane, to, timeline: timeline)
 }
 
-pub fn brush_over(tab: BrowserTab, lane: Str, from: Str, to: Str) {
-  start_brushing(tab, lane, from, to)
+pub fn brush_over(tab: BrowserTab, lane: Str, from: Str, to: Str, timeline: Period = two_years) {
+  start_brushing(tab, lane, from, to, timeline: timeline)
   tab.pointer_up()
 }
 
@@ -110,6 +110,11 @@ pub const bad_shop = shop
   .replace(",3,35", ",-3,35")
   .replace("Hose", "")
 
+pub const tea = "PRICE,units,product,date\n2.50,4,Tea,2026-05-01\n2.50,4,Tea,2026-05-01\n"
+  + "9,1,Tea,2026-05-03\n3,\"1,000\",Tea,2026-05-05\n"
+
+pub const extreme = "date,product,units,price\n2026-01-01,A,1,100000\n2026-01-02,A,99999999,0.01"
+
 // A file that's at every limit on size, unless it's given other sizes. Its prices are uneven.
 pub data FullFile {
   lines: Int = 200_000,
@@ -133,3 +138,22 @@ pub fn FullFile.text(self) -> Text {
 
   text
 }
+
+pub fn choose_file(tab: BrowserTab, name: Str, contents: [u8]) {
+  tab.add_file(name, "text/csv", contents)
+  tab.type("Open a file", name)
+}
+
+pub fn open_file(tab: BrowserTab, name: Str, contents: [u8]) {
+  choose_file(tab, name, contents)
+  expect becomes_true(30s, () => tab.count(css(".reading")) == 0)
+}
+
+pub fn tab_with(name: Str, contents: [u8]) -> BrowserTab {
+  tab = open_tab("/")
+  open_file(tab, name, contents)
+  tab
+}
+
+// Gives the name at the top of the page, and the headline below it.
+pub fn shown_result(tab: BrowserTab) -> List<Text> { tab.texts(css(".source, .result h2")) }

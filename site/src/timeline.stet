@@ -36,7 +36,7 @@ fn day_under(event: PointerEvent) -> Day { @timeline.nearest_day(day_at(event)) 
 pub view Timeline() {
   <section class="panel timeline" aria-label="Periods">
     <div class="lanes">
-      <Events/>
+      if dashboard.book.file is none { <Events/> }
       for side in Side.all {
         <div class="period {side.name}">
           <h2>
@@ -130,7 +130,7 @@ view Lane(side: Side) {
       style.left="{place_of(@period.first)}%"
       style.width="{across(@period.days())}%"
     ></div>
-    if @hovered is some(day) {
+    if @hovered is some(day) and @timeline.has(day) {
       <div class="readout" class.leftward={place_of(day) > 50.0} style.left="{place_of(day)}%">
         <span>"{periods.day_label(day)}: {money(@daily_revenue[day - @timeline.first])}"</span>
       </div>

@@ -1,0 +1,107 @@
+import test_tabs { css, open_tab }
+import ./helpers {
+  bad_shop, brush_over, choose_file, click_segment, open_file, shop, shown_amounts, shown_dates,
+  shown_result, tab_with,
+}
+import ./periods
+
+with test_tabs
+
+test "the owner's file opens afresh, on its own periods and names" {
+  set_time_limit(120s)
+  tab = open_tab("/?base=2025-01-01_2025-01-31&only=west&step=added")
+  expect tab.count(css(".event")) == 7 and tab.screen().contains("Kestrel")
+  open_file(tab, "shop.csv", "\u{feff}" + shop.replace("\n", "\r\n"))
+  expect tab.count(css(".event, .damaged-link")) == 0 and not tab.screen().contains("Kestrel")
+  expect shown_result(tab) == ["shop.csv · 7 order lines", "Revenue rose $19.50"]
+  expect shown_dates(tab) == ["Jan 1 – Mar 10, 2023", "Jan 1 – Mar 10, 2024"]
+  expect tab.texts(css(".caution b")) == ["Unequal periods: 69 days against 70."]
+  expect shown_amounts(tab)
+    == ["$298.00", "−$3.00", "$0.00", "−$66.67", "+$86.67", "+$50.50", "−$48.00", "$317.50"]
+  expect tab.texts(css(".regions .segment"))
+    == ["(none) +$50.50", "East −$113.00", "North_West & Isles +$82.00"]
+  expect tab.is_visible("Products behind the mix step")
+  tab.click(css(".step.price"))
+  expect tab.texts(css(".ranking td :is(.product, .amount)")) == [
+    `Saw, 20" Store $30.00 → $29.00 on 8 units`,
+    "−$8.00",
+    "Hammer Web $10.00 → $11.6667 on 3 units",
+    "+$5.00",
+  ]
+  tab.click("Compare")
+  expect tab.texts(css("[role=menuitemradio]"))
+    == ["The last month against a year earlier", "The last three months against a year earlier"]
+  tab.click("The last month against a year earlier")
+  expect shown_dates(tab) == ["Mar 1 – Mar 10, 2023", "Mar 1 – Mar 10, 2024"]
+}
+
+test "a file's names can be chosen, and its periods typed and clicked" {
+  set_time_limit(120s)
+  tab = tab_with("shop.csv", shop)
+  click_segment(tab, "Garden")
+  expect shown_amounts(tab)
+    == ["$150.00", "−$8.00", "$0.00", "+$90.00", "$0.00", "+$50.50", "$0.00", "$282.50"]
+  tab.click("All categories")
+  for (side, year) in [("base", 2023), ("comparison", 2024)] {
+    tab.click(css(".{side} .dates"))
+    tab.type("First day", "{year}-01-01")
+    tab.type("Last day", "{year}-01-31")
+    tab.click("Use these dates")
+  }
+
+  timeline = periods.during("2023-01-01", "2024-03-10")
+  brush_over(tab, "Base period", "2023-03-15", "2023-03-15", timeline: timeline)
+  brush_over(tab, "Comparison period", "2024-03-05", "2024-03-05", timeline: timeline)
+  expect shown_dates(tab) == ["Mar 1 – Mar 31, 2023", "Mar 1 – Mar 10, 2024"]
+  expect tab.is_visible("Revenue fell $997.50")
+  expect tab.texts(css(".caution b")) == ["Unequal periods: 31 days against 10."]
+}
+
+test "a short file with prices and no lists opens on its halves, and is offered no pair" {
+  tab = tab_with("tea.csv", helpers.tea)
+  expect shown_dates(tab) == ["May 1 – May 2, 2026", "May 4 – May 5, 2026"]
+  expect shown_amounts(tab)
+    == ["$20.00", "+$500.00", "$0.00", "+$2,480.00", "$0.00", "$0.00", "$0.00", "$3,000.00"]
+  expect tab.texts(css(".segment .name")) == ["(none)", "(none)", "(none)"]
+  expect not tab.is_visible("Compare")
+}
+
+test "the largest effects are shown to the cent, and one more unit is refused" {
+  tab = tab_with("a.csv", helpers.extreme)
+  expect tab.is_visible("Revenue rose $899,999.99")
+  expect shown_amounts(tab)[1..4] == ["−$9,999,998,900,000.01", "$0.00", "+$9,999,999,800,000.00"]
+  open_file(tab, "a.csv", helpers.extreme.replace("99999999", "100000000"))
+  expect tab.texts(css(".refusal p"))
+    == ["a.csv wasn't opened. It's over the limit of 100 million units in all."]
+}
+
+test "a refused file leaves whatever was shown, under its own name" {
+  set_time_limit(120s)
+  tab = open_tab("/")
+  if each(true, false) { open_file(tab, "shop.csv", shop) }
+  before = (tab.screen(), tab.address())
+  open_file(tab, "shop.csv", bad_shop)
+  expect tab.texts(css(".refusal p")).map(it => "{it.cut(':').0}")
+    == ["shop.csv wasn't opened. It has 4 bad rows.", "Row 3", "Row 5", "Row 7", "Row 9"]
+  others: List<(List<u8>, Text)> = [
+    ([], "It's empty."),
+    (concat([shop.lines()[0]]), "It has no order lines below its first row."),
+    (concat([shop.replace("Units", "Count")]), "Its first row has no units column."),
+    (concat([shop, [0xe9]]), Refusal.not_text.reason()),
+  ]
+  for (contents, reason) in others {
+    open_file(tab, "other.csv", contents)
+    expect tab.texts(css(".refusal p")) == ["other.csv wasn't opened. {reason}"]
+    expect before.0.contains(shown_result(tab)[0]) and before.0.contains(shown_result(tab)[1])
+  }
+
+  tab.click("Dismiss")
+  expect (tab.screen(), tab.address()) == before
+}
+
+test "while it reads, the page says so, and keeps its answer under the old name" {
+  tab = open_tab("/")
+  before = shown_result(tab)
+  choose_file(tab, "shop.csv", shop)
+  expect tab.is_visible("Reading shop.csv…") and shown_result(tab) == before
+}
