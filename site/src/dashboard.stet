@@ -74,3 +74,10 @@ pub fn finish_drag(pointer: Int, day: Int) {
 }
 
 pub fn cancel_drag() { @brushing = none }
+
+// A lane that has been taken away never hears that its pointer was let go.
+task drop_drag {
+  restart on source.named_file
+
+  cancel_drag()
+}
