@@ -50,7 +50,7 @@ test "whatever is colored as a gain has a plus sign, and as a loss a minus" {
 test "wherever the focus is, an arrow that's pressed with Alt, Ctrl or Cmd changes no choice" {
   set_time_limit(120s)
   tab = open_tab("/")
-  tab.focus("Method")
+  tab.focus("Open a file")
 
   // That's the page's first control, and this is its last.
   while not tab.is_focused(css("th button", text: "Effect")) {

@@ -4,12 +4,16 @@ import csv
 import ./bridge { Bridge }
 import ./figures { money, signed_money }
 import ./orders { Book, Question, Side }
+import ./periods
 import ./ranking { rank }
 import ./segments
 import ./steps { Step, causes }
 import ./verdict
 
 const products_named = 3
+
+// Excel needs this mark to read a file as UTF-8.
+const utf8_mark = "\u{feff}"
 
 type Dollars = Decimal(2)
 
@@ -45,6 +49,26 @@ fn step_line(book: Book, bridge: Bridge, step: Step) -> Text {
   if leaders.is_empty() { total } else { "{total}, led by {leaders.join(", ")}" }
 }
 
+// The order lines themselves, oldest first, as a file that the page can open.
+pub fn order_file(book: Book) -> Text {
+  names = book.catalog
+  var sheet = csv.Writer.for_people(',')
+  sheet.write_row(["Date", "Region", "Channel", "Category", "Product", "Units", "Revenue"])
+  for line in book.lines.sorted_by(it => it.day) {
+    sheet.write_row([
+      "{periods.date_of(line.day)}",
+      names.regions[line.region],
+      names.channels[line.channel],
+      names.categories[line.category],
+      names.products[line.product].name,
+      "{line.units}",
+      "{Dollars.units(line.revenue)}",
+    ])
+  }
+
+  "{utf8_mark}{sheet.take_text()}"
+}
+
 pub fn spreadsheet(book: Book, question: Question, bridge: Bridge) -> Text {
   var sheet = csv.Writer.for_people(',')
   for line in context(book, question, bridge) { sheet.write_row([line, "", "", "", ""]) }
@@ -63,6 +87,5 @@ pub fn spreadsheet(book: Book, question: Question, bridge: Bridge) -> Text {
     }
   }
 
-  // Excel needs this mark to read the file as UTF-8.
-  "\u{feff}{sheet.take_text()}"
+  "{utf8_mark}{sheet.take_text()}"
 }

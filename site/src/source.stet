@@ -18,7 +18,7 @@ pub var attempt: Attempt? = none
 
 pub live named_file: Text? = if router.query("file") == "" { none } else { router.query("file") }
 
-live made_up = sample.book()
+pub live made_up = sample.book()
 
 // This is none while the address names a file that isn't open.
 pub live book = address.book_for(@named_file, @made_up, @opened)

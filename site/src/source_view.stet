@@ -1,6 +1,8 @@
+import browser
 import icons { Icon }
 import uploads
 import ./refusal { Refusal }
+import ./report
 import ./source
 
 pub view FileButtons() {
@@ -15,6 +17,11 @@ pub view FileButtons() {
   if source.named_file is not none {
     <button class="ghost small" on.click={source.use_sample()}>"Use the sample"</button>
   }
+  <button class="ghost small" on.click={download_sample()}>"Download the sample"</button>
+}
+
+fn download_sample() {
+  Files.download(File([report.order_file(source.made_up)], "sample-orders.csv"))
 }
 
 pub view Attempt() {

@@ -105,3 +105,19 @@ test "while it reads, the page says so, and keeps its answer under the old name"
   choose_file(tab, "shop.csv", shop)
   expect tab.is_visible("Reading shop.csv…") and shown_result(tab) == before
 }
+
+test "the sample can be downloaded, even from a file's page, and opens with the same answer" {
+  set_time_limit(120s)
+  tab = open_tab("/")
+  (dates, amounts, changes) = (shown_dates(tab), shown_amounts(tab), tab.texts(css(".segment")))
+  open_file(tab, "shop.csv", shop)
+  tab.click("Download the sample")
+  saved = tab.downloads()[0]
+  open_file(tab, saved.name, saved.body)
+  expect shown_result(tab) == ["sample-orders.csv · 28,728 order lines", "Revenue fell $29,945.49"]
+  expect shown_dates(tab) == dates and tab.count(css(".event, .caution")) == 0
+  expect tab.texts(css(".segment")).sorted() == changes.sorted()
+  for at, amount in shown_amounts(tab) {
+    expect (helpers.cents(amount) - helpers.cents(amounts[at])).abs() <= 1
+  }
+}
