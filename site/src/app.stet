@@ -33,7 +33,9 @@ view Page() {
 view Masthead() {
   <header class="masthead">
     <h1>"Why Sales Changed"</h1>
-    <p class="source muted">if source.book is some(book) { {book.title()} }</p>
+    <p class="source muted">
+      if source.book is some(book) { {book.title()} }
+    </p>
     <div class="row">
       <FileButtons/>
       <Method/>

@@ -179,8 +179,8 @@ fn split(products: [ProductSales], pool: Sales) -> List<Effects> {
   claim if pool.base.units > 0 { is_volume_effect(sum_of(result, :volume), pool, pool) }
 
   // Each step starts at the level where the one before it will end.
-  price = products.sum(it => if it.all.is_in_both() { steps.price_effect(it) } else { 0 })
-  channel = products.sum(it => if it.all.is_in_both() { steps.channel_effect(it) } else { 0 })
+  parts = products.map(it => steps.by_channel(it))
+  (price, channel) = (parts.sum(it => it.price), parts.sum(it => it.channel))
   volume = if pool.base.units > 0 { steps.volume_effect(pool, pool) } else { 0 }
   starts = Levels {
     price: 0,
@@ -210,7 +210,7 @@ fn split(products: [ProductSales], pool: Sales) -> List<Effects> {
     (sales, channels) = (product.all, product.channels)
     if sales.is_in_both() {
       spec before = unexplained(all) + sum_in_cents(levels)
-      all.push(steps.continuing_effects(product, edit so_far, edit levels, pool))
+      all.push(steps.continuing_effects(product, parts[at], edit so_far, edit levels, pool))
 
       // The product's effects are what it added to the rounded levels.
       prove unexplained(all) + sum_in_cents(levels) == before + sales.change()

@@ -69,7 +69,13 @@ pub fn point_at_date(tab: BrowserTab, lane: Str, date: Str, timeline: Period = t
 }
 
 // Presses on one date and moves to another, without letting go.
-pub fn start_brushing(tab: BrowserTab, lane: Str, from: Str, to: Str, timeline: Period = two_years) {
+pub fn start_brushing(
+  tab: BrowserTab,
+  lane: Str,
+  from: Str,
+  to: Str,
+  timeline: Period = two_years,
+) {
   point_at_date(tab, lane, from, timeline: timeline)
   tab.pointer_down()
   point_at_date(tab, lane, to, timeline: timeline)

@@ -18,7 +18,8 @@ pub data OrderLine {
   revenue: Paid,
 }
 
-// All the orders that the page explains at one time. They carry their file's name, and the sample has none.
+// All the orders that the page explains at one time. They carry their file's name, and the sample
+// has none.
 pub data Book { file: Text?, catalog: Catalog, timeline: Period, lines: List<OrderLine> }
   where lines.all(line => timeline.has(line.day) and is_listed(line, catalog))
 

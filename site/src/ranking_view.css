@@ -10,6 +10,7 @@ hgroup p { margin-top: 0.25rem; color: var(--muted-foreground); font-size: 0.812
 .products :global(:is(tr, th, td)) { background: var(--card); }
 .product { line-height: 1.3; }
 .product small { display: block; color: var(--muted-foreground); font-size: 0.75rem; }
+.product button { display: block; font-size: 0.75rem; }
 .amount { display: grid; gap: 0.2rem; min-width: 5.5rem; color: var(--tone); font-variant-numeric: tabular-nums; font-weight: 700; text-align: right; }
 
 /* Evidence with a line for each channel runs on below the amount, so that the lines needn't wrap. */

@@ -1,7 +1,7 @@
 import fields
 import extra/data_table
 import ./bridge { Bridge }
-import ./catalog { Catalog }
+import ./catalog { Catalog, Product }
 import ./dashboard
 import ./figures { direction, money, signed_money }
 import ./meter { Meter }
@@ -9,17 +9,20 @@ import ./orders { Cents }
 import ./ranking
 import ./steps { Step }
 
-pub data Row { rank: Int, product: Text, evidence: List<Text>, amount: Cents }
+// Longer evidence is folded away, or one product would fill the table.
+const most_lines_unfolded = 6
+
+// `place` is the product's place in the catalog.
+pub data Row { rank: Int, product: Text, place: Size, amount: Cents }
 pub Row is fields.Fields
 
 fn rows_for(bridge: Bridge, step: Step, catalog: Catalog) -> List<Row> {
   var rows = List<Row>()
   for at, entry in ranking.rank(bridge, step) {
-    evidence = ranking.evidence(bridge, step, entry.product, catalog)
     rows.push(Row {
       rank: at + 1,
       product: catalog.products[entry.product].name,
-      evidence,
+      place: entry.product,
       amount: entry.amount,
     })
   }
@@ -62,7 +65,7 @@ view Products(step: Step) {
           "rank" => <span class="muted">"{row.rank}"</span>
           "product" => <div class="product">
             "{row.product} "
-            for line in row.evidence { <small>"{line} "</small> }
+            <Evidence step={step} product={row.place}/>
           </div>
           else => <Amount step={step} amount={row.amount}>
             <Meter amount={row.amount} among={@amounts}/>
@@ -74,6 +77,21 @@ view Products(step: Step) {
       "{@rows.size.with_noun("product")} in all "
       <Amount step={step} amount={@amounts.sum()}/>
     </footer>
+  }
+}
+
+// This is worked out only for the rows that are drawn, since there may be thousands.
+view Evidence(step: Step, product: Product) {
+  var is_unfolded = false
+  live lines = ranking.evidence(dashboard.answer, step, product, dashboard.book.catalog)
+
+  if @lines.size > most_lines_unfolded {
+    <button class="link" aria-expanded={@is_unfolded} on.click={@is_unfolded = not @is_unfolded}>
+      if @is_unfolded { "Hide its channels" } else { "Show its channels" }
+    </button>
+  }
+  if @is_unfolded or @lines.size <= most_lines_unfolded {
+    for at, line in @lines key at { <small>"{line} "</small> }
   }
 }
 

@@ -78,3 +78,13 @@ test "the products' bars share a scale, with losses left of zero and gains right
     expect (bars[at].width - amount.abs() * scale).abs() < 0.25
   }
 }
+
+test "evidence for many channels is folded away until it's asked for" {
+  rows = List.filled_by(60, at => "1/1/2026,Tea,1,1,Shop {at}\n1/2/2026,Tea,1,2,Shop {at}\n")
+  tab = helpers.tab_with("a.csv", "date,product,units,price,channel\n{rows.join("")}")
+  tab.click(css(".step.price"))
+  expect tab.count(css(".product small")) == 0
+  tab.click("Show its channels")
+  expect tab.texts(css(".product small"))
+    == List.filled_by(60, at => "Shop {at} $1.00 → $2.00 on 1 unit")
+}

@@ -3,16 +3,16 @@ import ./catalog
 import ./verdict
 
 // Money is in cents.
-pub table Limit | most: Int | label: Str {
-  lines | 200_000 | "200,000 order lines"
-  products | catalog.max_products | "2,000 products"
-  regions | 60 | "60 regions"
-  channels | 60 | "60 channels"
-  categories | 60 | "60 categories"
-  months | 60 | "60 calendar months"
-  price | 100_000_00 | "$100,000 a unit"
-  units | 100_000_000 | "100 million units in all"
-  revenue | 10_000_000_000_00 | "$10 billion in all"
+pub table Limit | most: Int            | label: Str {
+  lines         | 200_000              | "200,000 order lines"
+  products      | catalog.max_products | "2,000 products"
+  regions       | 60                   | "60 regions"
+  channels      | 60                   | "60 channels"
+  categories    | 60                   | "60 categories"
+  months        | 60                   | "60 calendar months"
+  price         | 100_000_00           | "$100,000 a unit"
+  units         | 100_000_000          | "100 million units in all"
+  revenue       | 10_000_000_000_00    | "$10 billion in all"
 }
 
 // The number is the one that a spreadsheet shows beside the row.

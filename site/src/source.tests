@@ -1,8 +1,9 @@
-import test_tabs { css, open_tab, wait }
+import test_tabs { becomes_true, css, open_tab, wait }
 import ./helpers {
-  choose_file, click_segment, point_at_date, shop, shown_amounts, shown_dates, shown_result,
-  start_brushing, tab_with, tea,
+  choose_file, open_file, click_segment, point_at_date, shop, shown_amounts, shown_dates,
+  shown_result, start_brushing, tab_with, tea,
 }
+import ./periods
 
 with test_tabs
 
@@ -22,13 +23,13 @@ test "after a reload the page asks for the file, and then answers the address's 
   tab.reload()
   expect tab.is_visible("Open shop.csv to see this answer")
   expect ["$", "Kestrel", "Copy summary", "Download CSV"].all(it => not tab.screen().contains(it))
-  helpers.open_file(tab, "shop.csv", shop)
+  open_file(tab, "shop.csv", shop)
   expect (shown_amounts(tab)[0], shown_amounts(tab)[7]) == ("$150.00", "$232.00")
   expect tab.is_visible("Products behind the price step") and tab.count(css(".damaged-link")) == 0
 
   // The same goes for a new version of the file, whether or not the old one is open.
   if each(true, false) { tab.reload() }
-  helpers.open_file(tab, "shop.csv", shop.replace("North_West & Isles", "North"))
+  open_file(tab, "shop.csv", shop.replace("North_West & Isles", "North"))
   expect shown_result(tab) == shops
   expect tab.texts(css(".damaged-link b")) == ["Part of this link couldn't be read: the filter."]
   hers = tab.screen()
@@ -42,7 +43,7 @@ test "after a reload the page asks for the file, and then answers the address's 
 
 test "periods that no longer fit the file fall back to its opening ones, with a notice" {
   tab = open_tab("/?file=tea.csv&base=2026-04-30_2026-05-01&comparison=2026-05-03_2026-05-03")
-  helpers.open_file(tab, "tea.csv", tea)
+  open_file(tab, "tea.csv", tea)
   expect shown_dates(tab) == ["May 1 – May 2, 2026", "May 3, 2026"]
   expect tab.texts(css(".damaged-link b"))
     == ["Part of this link couldn't be read: the base period."]
@@ -52,7 +53,7 @@ test "another file starts afresh, and Back asks for the one that it replaced" {
   set_time_limit(120s)
   tab = tab_with("shop.csv", shop)
   click_segment(tab, "(none)")
-  helpers.open_file(tab, "tea.csv", tea)
+  open_file(tab, "tea.csv", tea)
   expect shown_result(tab) == teas and tab.has_text(css(".scope"), "All regions")
   tab.back()
   expect tab.is_visible("Open shop.csv to see this answer") and not tab.screen().contains("$")
@@ -68,7 +69,7 @@ test "any file's name, and any name in a filter, comes back from the address" {
   before = tab.screen()
   expect tab.is_visible("Revenue rose $50.50")
   tab.reload()
-  helpers.open_file(tab, name, text)
+  open_file(tab, name, text)
   expect tab.screen() == before
 }
 
@@ -116,4 +117,21 @@ test "a drag is dropped when Back takes its lane away" {
 test "random use doesn't break the page while a file is open" {
   set_time_limit(120s)
   tab_with("a.csv", each(shop, tea)).run_random_steps(40)
+}
+
+test "a file at every limit on size opens, and its steps add up as a period is dragged" {
+  set_time_limit(300s)
+  tab = open_tab("/")
+  choose_file(tab, "full.csv", helpers.FullFile {}.text())
+  expect tab.is_visible("Reading full.csv…")
+  expect becomes_true(30s, () => tab.is_visible("full.csv · 200,000 order lines"))
+  timeline = periods.during("2021-01-01", "2025-12-28")
+  helpers.brush_over(tab, "Base period", "2021-01-10", "2023-06-10", timeline: timeline)
+  tab.click(css(".step.channel"))
+  expect tab.is_visible("Products behind the channel step")
+  helpers.brush_over(tab, "Comparison period", "2023-07-10", "2025-12-10", timeline: timeline)
+  expect shown_dates(tab) == ["Jan 1, 2021 – Jun 30, 2023", "Jul 1, 2023 – Dec 28, 2025"]
+  amounts = shown_amounts(tab).map(it => helpers.cents(it))
+  expect amounts[..7].sum() == amounts[7]
+  expect tab.texts(css(".ranking footer")) == ["2,000 products in all {shown_amounts(tab)[2]}"]
 }

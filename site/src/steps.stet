@@ -62,11 +62,12 @@ pub data Levels { price: Parts, channel: Parts, volume: Parts, mix: Parts }
 // `so_far` adds up the earlier products of the pool.
 pub fn continuing_effects(
   product: ProductSales,
+  parts: ByChannel,
   edit so_far: Sales,
   edit levels: Levels,
   pool: Sales,
 ) -> Effects {
-  proved require product.all.is_in_both() and pool.is_in_both()
+  proved require product.all.is_in_both() and pool.is_in_both() and is_by_channel(parts, product)
   claim is_price_effect(result.price, product.all, product.channels)
   claim is_channel_effect(result.channel, product.all, product.channels)
   claim is_volume_effect(result.volume, product.all, pool)
@@ -88,8 +89,8 @@ pub fn continuing_effects(
   (sales, channels) = (product.all, product.channels)
   earlier = so_far
   so_far = earlier.plus(sales)
-  price = raise(edit levels.price, price_effect(product))
-  channel = raise(edit levels.channel, channel_effect(product))
+  price = raise(edit levels.price, parts.price)
+  channel = raise(edit levels.channel, parts.channel)
   volume = raise(edit levels.volume, volume_effect(so_far, pool) - volume_effect(earlier, pool))
   mix = raise(edit levels.mix, mix_effect(sales, pool))
   proof price_is_near(price, product)
@@ -110,18 +111,21 @@ fn raise(edit level: Parts, amount: Parts) -> Cents {
   nearest(level, parts_per_cent) - before
 }
 
-// What the comparison units earned, less what they would have at each channel's base price.
-pub fn price_effect(product: ProductSales) -> Parts {
-  claim result == price_formula(product)
+pub data ByChannel { price: Parts = 0, channel: Parts = 0 }
 
-  parts_per_cent * i128(product.all.comparison.revenue) - worth_by_channel(product.channels)
-}
+// Price is what the comparison units earned, less what they would have at each channel's base
+// price. Channel is the latter, less the same at the product's average one. With many channels,
+// this is the slowest part of the split, so it's worked out just once for a product.
+pub fn by_channel(product: ProductSales) -> ByChannel {
+  claim is_by_channel(result, product)
 
-// The comparison units at each channel's base price, less the same at the product's average one.
-pub fn channel_effect(product: ProductSales) -> Parts {
-  claim result == channel_formula(product)
-
-  worth_by_channel(product.channels) - worth(product.all.comparison.units, product.all.base)
+  Sales { base, comparison } = product.all
+  if not product.all.is_in_both() { return ByChannel {} }
+  at_base_prices = worth_by_channel(product.channels)
+  ByChannel {
+    price: parts_per_cent * i128(comparison.revenue) - at_base_prices,
+    channel: at_base_prices - worth(comparison.units, base),
+  }
 }
 
 // The change in units, at the pool's average price in the base period.
@@ -150,25 +154,26 @@ fn worth(units: i128, sold: Tally, divisor: i128 = 1) -> Parts {
 fn worth_by_channel(channels: [Sales]) -> Parts {
   claim result == rounded_parts(at_old_prices(channels))
 
-  var amount = big.Integer.from_int(0), divisor = big.Integer.from_int(1)
+  var whole = 0, amount = big.Integer.from_int(0), divisor = big.Integer.from_int(1)
   for at, sales in channels {
-    invariant amount.value() == at_old_prices(channels[..at]).amount
-    invariant divisor.value() == at_old_prices(channels[..at]).divisor
+    spec exact = at_old_prices(channels[..at])
+    invariant divisor.value() > 0
+    invariant (whole * divisor.value() + amount.value()) * exact.divisor == exact.amount * divisor.value()
 
     (before, after) = (sales.base, sales.comparison)
-    if before.units == 0 {
-      amount = amount.add(divisor.mul_int(after.revenue))
-    } else {
+    if sales.is_in_both() {
       amount =
         amount.mul_int(before.units).add(divisor.mul_int(before.revenue).mul_int(after.units))
       divisor = divisor.mul_int(before.units)
+    } else {
+      whole += after.revenue
     }
   }
 
   // A half goes up, as in `nearest`.
   division = amount.mul_int(2 * parts_per_cent).add(divisor).div_rem_floor(divisor.mul_int(2))
     else panic("the divisor is positive")
-  division.quotient.to_i128() else panic("the worth overflows")
+  parts_per_cent * i128(whole) + (division.quotient.to_i128() else panic("the worth overflows"))
 }
 
 // Divides, and rounds to the nearest whole number. A half goes up.
@@ -198,6 +203,14 @@ pub spec fn rounded(amount: Int, divisor: Int) -> Int {
 
 spec fn rounded_parts(cents: Fraction) -> Int {
   rounded(parts_per_cent * cents.amount, cents.divisor)
+}
+
+pub spec fn is_by_channel(parts: ByChannel, product: ProductSales) -> Bool {
+  if product.all.is_in_both() {
+    parts.price == price_formula(product) and parts.channel == channel_formula(product)
+  } else {
+    parts.price == 0 and parts.channel == 0
+  }
 }
 
 pub spec fn price_formula(product: ProductSales) -> Int {
