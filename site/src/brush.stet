@@ -37,15 +37,17 @@ pub fn months(timeline: Period) -> List<Period> {
 // The part of the period that was pressed. A press outside it draws a new one.
 pub type Grip = start | end | middle | outside
 
-// `reach` is how many days away from an edge still counts as that edge. Inside the period it's at
+// `at` is in days, so the middle of a day is half past it, and a day may be far wider than the
+// `reach`, which is how far from an edge still counts as that edge. Inside the period it's at
 // most a quarter of the length, so that a short period can still be moved.
-pub fn grip_at(period: Period, day: Day, reach: Int, timeline: Period) -> Grip {
-  inward = min(reach, period.days() / 4)
-  if period.first - reach <= day < period.first + inward { return :start }
-  if period.last - inward < day <= period.last + reach { return :end }
+pub fn grip_at(period: Period, at: F64, reach: F64, timeline: Period) -> Grip {
+  (start, end) = (F64(period.first), F64(period.last + 1))
+  inward = min(reach, F64(period.days()) / 4.0)
+  if start - reach <= at < start + inward { return :start }
+  if end - inward <= at < end + reach { return :end }
 
   // The whole timeline can't be moved, and leaves no room outside it to draw in.
-  if period.has(day) and period != timeline { :middle } else { :outside }
+  if start <= at < end and period != timeline { :middle } else { :outside }
 }
 
 // `period` is as it was when the pointer went down on the day `from`.

@@ -4,8 +4,10 @@ import ./story { two_years }
 
 const spring = during("2025-03-01", "2025-05-31")
 
+fn noon(date: Str) -> F64 { F64(on(date)) + 0.5 }
+
 fn dragged(period: Period, snap: Snap, from: Str, to: Str, timeline: Period = two_years) -> Text {
-  grip = grip_at(period, on(from), 5, timeline)
+  grip = grip_at(period, noon(from), 5.0, timeline)
   Drag { period, grip, from: on(from), snap, timeline }.to(on(to)).label()
 }
 
@@ -83,5 +85,5 @@ test "part of a month that's cut off keeps its days of the month as it moves" {
   expect moved(february, :month, 2, ragged).label() == "Apr 5 – Apr 10, 2024"
 }
 
-expect grip_at(during("2025-03-01", "2025-03-01"), on("2025-03-01"), 5, two_years) == :middle
-expect grip_at(two_years, day_after(300), 5, two_years) == :outside
+expect grip_at(during("2025-03-01", "2025-03-01"), noon("2025-03-01"), 5.0, two_years) == :middle
+expect grip_at(two_years, noon("2025-10-28"), 5.0, two_years) == :outside

@@ -46,7 +46,7 @@ footer p { flex: 1 1 18rem; }
 @media (width < 64rem) {
   footer p { flex-basis: 100%; order: 1; }
   .presets { width: auto; }
-  .months span:not(.quarter) { display: none; }
+  .months span:not(.major) { display: none; }
 }
 
 @media (width < 44rem) {

@@ -13,6 +13,10 @@ import ./trend
 // How near a press has to be to an edge to grab it, in pixels.
 const edge_reach = 8.0
 
+// How many months' labels fit below a lane, on a wide screen and on a narrow one.
+const wide_labels = 27
+const narrow_labels = 9
+
 var snap = Snap.month
 
 live timeline = dashboard.timeline
@@ -23,13 +27,16 @@ live curve = trend.smoothed(@daily_revenue)
 fn across(days: Int) -> F64 { 100.0 * F64(days) / F64(@timeline.days()) }
 fn place_of(day: Day) -> F64 { across(day - @timeline.first) }
 
-fn days_in(pixels: F64, event: PointerEvent) -> Int {
-  days = pixels * F64(@timeline.days()) / max(event.width, 1.0)
-  days.floor().to_int() else panic("a pointer's position is finite")
+fn days_in(pixels: F64, event: PointerEvent) -> F64 {
+  pixels * F64(@timeline.days()) / max(event.width, 1.0)
 }
 
+fn time_at(event: PointerEvent) -> F64 { F64(@timeline.first) + days_in(event.x, event) }
+
 // The pointer may be past either end of the timeline.
-fn day_at(event: PointerEvent) -> Int { @timeline.first + days_in(event.x, event) }
+fn day_at(event: PointerEvent) -> Int {
+  time_at(event).floor().to_int() else panic("a pointer's position is finite")
+}
 
 fn day_under(event: PointerEvent) -> Day { @timeline.nearest_day(day_at(event)) }
 
@@ -74,7 +81,7 @@ view Lane(side: Side) {
 
   fn point(event: PointerEvent) {
     @hovered = day_under(event)
-    @grip = brush.grip_at(@period, day_under(event), days_in(edge_reach, event), @timeline)
+    @grip = brush.grip_at(@period, time_at(event), days_in(edge_reach, event), @timeline)
   }
 
   fn press(event: PointerEvent) {
@@ -155,10 +162,12 @@ view Events() {
 }
 
 view MonthAxis() {
+  live on_a_phone = trend.labeled_months(@timeline, narrow_labels)
+
   <div class="months" aria-hidden="true">
-    for month in brush.months(@timeline) key month.first {
-      date = date_of(month.first)
-      <span class.quarter={date.month % 3 == 1} style.left="{place_of(month.first)}%">
+    for first in trend.labeled_months(@timeline, wide_labels) {
+      date = date_of(first)
+      <span class.major={@on_a_phone.has(first)} style.left="{place_of(first)}%">
         if date.month == 1 { <b>"{date.year}"</b> } else { {periods.month_name(date)} }
       </span>
     }

@@ -170,3 +170,18 @@ test "the browser's key for Back doesn't move a period" {
   tab.press_in("Base period", "alt+left")
   expect shown_dates(tab) == opening_dates
 }
+
+test "on a timeline of five days, an edge can be stretched, and a click beside it picks a day" {
+  set_time_limit(120s)
+  (tab, days) =
+    (helpers.tab_with("tea.csv", helpers.tea), periods.during("2026-05-01", "2026-05-05"))
+  tab.click("Days")
+  tab.point_at("Base period", tab.bounding_box(css(".base .band")).width - 2.0, 20.0)
+  tab.pointer_down()
+  point_at_date(tab, "Base period", "2026-05-03", timeline: days)
+  tab.pointer_up()
+  expect shown_dates(tab)[0] == "May 1 – May 3, 2026"
+  expect tab.texts(css(".readout")) == ["May 3, 2026: $9.00"]
+  brush_over(tab, "Base period", "2026-05-04", "2026-05-04", timeline: days)
+  expect shown_dates(tab)[0] == "May 4, 2026"
+}

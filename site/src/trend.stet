@@ -1,7 +1,8 @@
 // The revenue curve that the periods are brushed on.
+import ./brush
 import ./ledger { revenue_in }
 import ./orders { Book, Cents, Filter }
-import ./periods { Period }
+import ./periods { Day, Period, date_of }
 
 pub const height = 100
 
@@ -41,4 +42,19 @@ pub fn outline(curve: [Cents], period: Period, timeline: Period) -> Text {
   }
 
   "{points} {last + 1},{height}"
+}
+
+// The first days of the months that get a label, where `most` labels fit side by side. That's
+// every month, quarter, half year or year, but for one that's cut off too short for its label.
+pub fn labeled_months(timeline: Period, most: Int) -> List<Day> {
+  room = timeline.days().ceil_div(most)
+  stride = [1, 3, 6].first_where(it => 28 * it >= room) else 12
+  var labeled = List<Day>(), next = timeline.last + 1
+  for month in reverse brush.months(timeline) {
+    if (date_of(month.first).month - 1) % stride != 0 or next - month.first < room { continue }
+    labeled.insert(0, month.first)
+    next = month.first
+  }
+
+  labeled
 }
