@@ -1,4 +1,5 @@
-import test_tabs { css, open_tab, wait }
+import test_tabs { BrowserTab, css, open_tab, wait }
+import ./helpers
 
 with test_tabs
 
@@ -62,5 +63,53 @@ test "wherever the focus is, an arrow that's pressed with Alt, Ctrl or Cmd chang
     }
 
     tab.press("tab")
+  }
+}
+
+fn expect_within(tab: BrowserTab, panel: Str, parts: Str) {
+  (outer, boxes) = (tab.bounding_box(css(panel)), tab.bounding_boxes(css("{panel} :is({parts})")))
+  expect not boxes.is_empty()
+  for box in boxes {
+    expect outer.x <= box.x < box.x + box.width <= outer.x + outer.width
+  }
+}
+
+test "on a phone, every list's names and amounts show without sideways scrolling" {
+  set_time_limit(120s)
+  tab = open_tab("/")
+  for width in [320, 390, 600] {
+    tab.resize(width, 800)
+    expect not tab.overflows_horizontally(css("html"))
+      and not tab.overflows_horizontally(css(".groups"))
+    expect_within(tab, ".filters", "h2, .name, .amount")
+  }
+}
+
+test "long names, full lists, sixty months and huge amounts don't break the layout" {
+  set_time_limit(120s)
+  long = "W".repeat(120)
+  text = helpers.FullFile { lines: 4000 }.text()
+    + "11/1/2024,Region 1,Channel 1,Category 1,Product 1,1,100000\n11/1/2025,Region 1,Channel 1,Category 1,Product 1,90000000,1"
+  chosen = List.filled_by(59, at => "regions.Region{long}{at}").join("_")
+  tab = open_tab("/?file={long}.csv&only={chosen}&step=price")
+  expect not tab.overflows_horizontally(css("html"))
+  helpers.open_file(tab, "{long}.csv", text.replace(" ", long))
+  helpers.open_file(tab, "{long}.csv", helpers.bad_shop.replace("15/2/2023", long))
+  for width in [320, 700, 1024, 1280] {
+    tab.resize(width, 800)
+    wait(1s)
+    for part in ["html", ".regions .names", ".scope", ".products", ".products .amount"] {
+      expect not tab.overflows_horizontally(css(part))
+    }
+
+    expect_within(tab, ".filters", ".name, .amount")
+    expect_within(tab, ".ranking", ".product, small, .amount")
+    expect tab.bounding_box(css(".filters")).height < 900.0
+      and tab.bounding_box(css(".scope")).height < 80.0
+    labels = tab.bounding_boxes(css(".months span")).filter(it => it.width > 0.0)
+    expect labels.size >= 5
+    for at in 1..labels.size {
+      expect labels[at - 1].x + labels[at - 1].width <= labels[at].x
+    }
   }
 }

@@ -26,7 +26,9 @@ pub fn unit_price(revenue: Cents, units: Int) -> Text {
 
 // Shortens an axis's round amount, as in "$450k", but never rounds it.
 pub fn short_money(cents: Cents) -> Text {
-  for (unit, suffix) in [(1_000_000_00, "M"), (1_000_00, "k")] {
+  for (unit, suffix) in [
+    (1_000_000_000_000_00, "T"), (1_000_000_000_00, "B"), (1_000_000_00, "M"), (1_000_00, "k"),
+  ] {
     if cents.abs() >= unit and cents % (unit / 100) == 0 {
       hundredths = cents.abs() % unit / (unit / 100)
       decimals = if hundredths == 0 {

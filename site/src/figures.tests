@@ -10,3 +10,5 @@ expect signed_percent(25, 2) == "+1,250.0%"
 
 expect [(3_00, 2), (1_00, 3), (2_01, 2), (999_99, 1000)].map(it => unit_price(it.0, it.1))
   == ["$1.50", "$0.3333", "$1.0050", "$1.0000"]
+
+expect [2_500_000_000_00, -10_000_000_000_000_00].map(short_money) == ["$2.5B", "−$10T"]

@@ -8,10 +8,12 @@ hgroup p { margin-top: 0.25rem; color: var(--muted-foreground); font-size: 0.812
 .products :global(th) { padding-inline: 0.5rem; }
 .products :global(td:nth-child(2)) { padding-right: 0; }
 .products :global(:is(tr, th, td)) { background: var(--card); }
-.product { line-height: 1.3; }
+.product { line-height: 1.3; overflow-wrap: anywhere; }
 .product small { display: block; color: var(--muted-foreground); font-size: 0.75rem; }
 .product button { display: block; font-size: 0.75rem; }
 .amount { display: grid; gap: 0.2rem; min-width: 5.5rem; color: var(--tone); font-variant-numeric: tabular-nums; font-weight: 700; text-align: right; }
+.long-amounts .amount { font-size: 0.75rem; }
+.long-amounts :global(table) { min-width: 0 !important; }
 
 /* Evidence with a line for each channel runs on below the amount, so that the lines needn't wrap. */
 .by-channel .products :global(td) { overflow: visible; vertical-align: top; }

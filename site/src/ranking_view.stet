@@ -48,10 +48,15 @@ pub view Ranking() {
 view Products(step: Step) {
   live rows = rows_for(dashboard.answer, step, dashboard.book.catalog)
   live amounts = @rows.map(it => it.amount)
+  live longest = signed_money(@amounts.map(it => it.abs()).max() else 0).size
   live columns = [
     data_table.column("rank", "#", width: 48),
     data_table.column("product", "Product", cell_class: "wrap"),
-    data_table.column("amount", if step.is_total { "Revenue" } else { "Effect" }, width: 112),
+    data_table.column(
+      "amount",
+      if step.is_total { "Revenue" } else { "Effect" },
+      width: max(112, 7 * @longest + 8),
+    ),
   ]
   live table =
     data_table.table(@rows, row => row.product, @columns, default_sort: "rank", is_paged: false)
@@ -59,7 +64,13 @@ view Products(step: Step) {
   if @rows.is_empty() {
     <p class="empty">"No product adds to this step."</p>
   } else {
-    <data_table.Table table={@table} label="Ranked products" cards={false} class="products">
+    <data_table.Table
+      table={@table}
+      label="Ranked products"
+      cards={false}
+      class="products"
+      class.long-amounts={@longest > 12}
+    >
       view cell(row, field) {
         match field {
           "rank" => <span class="muted">"{row.rank}"</span>

@@ -1,5 +1,5 @@
 .result { gap: 0; }
-.scope { color: var(--primary-text); font-size: 0.75rem; font-weight: 700; }
+.scope { color: var(--primary-text); font-size: 0.75rem; font-weight: 700; overflow-wrap: anywhere; }
 header { display: flex; flex-wrap: wrap; align-items: center; gap: 0.25rem 0.75rem; }
 h2 { font-size: clamp(1.375rem, 2.4vw, 2rem); font-variant-numeric: lining-nums; }
 .percent { padding: 0.1rem 0.6rem; border-radius: 1rem; background: color-mix(in srgb, var(--tone) 10%, transparent); color: var(--tone); font-weight: 700; }
@@ -7,3 +7,7 @@ h2 { font-size: clamp(1.375rem, 2.4vw, 2rem); font-variant-numeric: lining-nums;
 
 .caution, .damaged-link { display: flex; flex-wrap: wrap; align-items: center; gap: 0.375rem 0.625rem; margin-top: 0.375rem; padding: 0.5rem 0.75rem; border-radius: 0.5rem; background: var(--warning-soft); color: var(--warning); font-size: 0.8125rem; }
 .cautions p { flex: 1 1 14rem; }
+
+@media screen {
+  .scope { flex: none; max-height: 3.5lh; overflow-y: auto; }
+}

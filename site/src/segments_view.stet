@@ -32,17 +32,20 @@ view Group(dimension: Dimension) {
         </button>
       }
     </header>
-    for at, segment in dimension.segments(dashboard.book.catalog) key at {
-      <button
-        class="plain segment {direction(@changes[at])}"
-        aria-pressed={is_chosen(dashboard.filter, segment)}
-        on.click={dashboard.set_filter(toggled(dashboard.filter, segment))}
-      >
-        <span class="box"><Icon name={icons.check}/></span>
-        <span class="name">"{segment.label(dashboard.book.catalog)} "</span>
-        <span class="amount">{signed_money(@changes[at])}</span>
-        <Meter amount={@changes[at]} among={@changes}/>
-      </button>
-    }
+    <div class="names">
+      for at, segment in dimension.segments(dashboard.book.catalog) key at {
+        name = segment.label(dashboard.book.catalog)
+        <button
+          class="plain segment {direction(@changes[at])}"
+          aria-pressed={is_chosen(dashboard.filter, segment)}
+          on.click={dashboard.set_filter(toggled(dashboard.filter, segment))}
+        >
+          <span class="box"><Icon name={icons.check}/></span>
+          <span class="name" title={name}>"{name} "</span>
+          <span class="amount">{signed_money(@changes[at])}</span>
+          <Meter amount={@changes[at]} among={@changes}/>
+        </button>
+      }
+    </div>
   </div>
 }

@@ -157,8 +157,10 @@ fn worth_by_channel(channels: [Sales]) -> Parts {
   var whole = 0, amount = big.Integer.from_int(0), divisor = big.Integer.from_int(1)
   for at, sales in channels {
     spec exact = at_old_prices(channels[..at])
+
     invariant divisor.value() > 0
-    invariant (whole * divisor.value() + amount.value()) * exact.divisor == exact.amount * divisor.value()
+    invariant (whole * divisor.value() + amount.value()) * exact.divisor
+      == exact.amount * divisor.value()
 
     (before, after) = (sales.base, sales.comparison)
     if sales.is_in_both() {

@@ -50,3 +50,10 @@ figcaption { color: var(--muted-foreground); font-size: 0.75rem; }
   .amount { right: -6.25rem; font-size: 0.8125rem; line-height: 2.5rem; }
   .step:not(.comparison) .track::after { inset: 80% auto -20% var(--level); border-left-width: 1px; }
 }
+
+/* With very long amounts the chart is always on its side, and each bar is below its name. */
+.long-amounts { flex: none; max-width: 33.9rem; }
+.long-amounts .step { flex-direction: column; padding: 0 0.5rem; }
+.long-amounts :is(.name, .amount) { line-height: 1.25rem; }
+.long-amounts .amount { right: 0; bottom: 100%; }
+.long-amounts .track::after { display: none; }

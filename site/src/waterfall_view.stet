@@ -2,14 +2,21 @@ import ./dashboard
 import ./figures { direction, money, short_money, signed_money }
 import ./waterfall { Axis, Bar }
 
+// These many characters fit in one amount on a phone, and in all of them side by side, where a
+// step's name is as wide as eight.
+const longest_amount = 14
+const longest_in_all = 92
+
 // The chart is made of buttons and not SVG, so that the style sheet can lay it on its side for a
 // phone.
 pub view Waterfall() {
   live bars = waterfall.bars(dashboard.answer)
   live axis = waterfall.axis_for(@bars)
   live explained = @bars.filter(it => not it.step.is_total).sum(it => it.amount())
+  live lengths = @bars.map(it => max(8, money(it.amount().abs()).size))
+  live are_long = @lengths.any(it => it > longest_amount) or @lengths.sum() > longest_in_all
 
-  <figure class="waterfall">
+  <figure class="waterfall" class.long-amounts={@are_long}>
     <div class="plot">
       <div class="ticks" aria-hidden="true">
         for tick in @axis.ticks() {

@@ -168,10 +168,26 @@ test "a laptop's opening screen has all eight bars in view, with their names and
 
 test "no label runs into another or into a bar, on any screen, even with the longest amounts" {
   set_time_limit(120s)
-  tab = open_tab(
-    each("/", "/?base=2026-09-30_2026-10-29&comparison=2025-01-01_2026-12-31&step=comparison")
+  expect_labels_apart(
+    open_tab(
+      each("/", "/?base=2026-09-30_2026-10-29&comparison=2025-01-01_2026-12-31&step=comparison")
+    )
   )
+}
 
+test "nor do the labels of a file whose amounts run to millions, billions or trillions" {
+  set_time_limit(120s)
+  (units, price) = each((10_000, 90), (16_000_000, 4), (99_000_000, 100_000))
+  rows = [
+    "date,product,channel,units,price",
+    "1/1/2026,A,x,100,{price}", "1/1/2026,A,y,100,0", "1/1/2026,B,y,100,0",
+    "1/1/2026,D,y,11000,{price}",
+    "1/2/2026,A,x,{units},1", "1/2/2026,B,y,1,0", "1/2/2026,C,y,11000,{price}",
+  ]
+  expect_labels_apart(helpers.tab_with("a.csv", rows.join("\n")))
+}
+
+fn expect_labels_apart(tab: BrowserTab) {
   // The chart is at its narrowest upright at 600.
   for width in [320, 390, 600, 992, 1248, 1280, 1600] {
     tab.resize(width, 720)
