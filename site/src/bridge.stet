@@ -1,6 +1,6 @@
 // The bridge from the base period's revenue to the comparison period's: six causes, each of which
 // is a sum over the products. No cause is a remainder that's there to make the others add up.
-import ./catalog { Product }
+import ./catalog { Product, max_products }
 import ./formulas {
   is_channel_blamed_fairly, is_channel_effect, is_mix_blamed_fairly, is_mix_effect,
   is_price_blamed_fairly, is_price_effect, is_volume_blamed_fairly, is_volume_effect,
@@ -172,7 +172,7 @@ spec fn is_pool_of(pool: Sales, products: [ProductSales]) -> Bool {
 }
 
 fn split(products: [ProductSales], pool: Sales) -> List<Effects> {
-  proved require is_pool_of(pool, products)
+  proved require is_pool_of(pool, products) and products.size <= max_products
   claim have_sales(result, products)
   claim every effects in result { is_split_rightly(effects, pool) }
   claim unexplained(result) == 0

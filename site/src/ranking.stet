@@ -28,6 +28,10 @@ pub fn rank(bridge: Bridge, step: Step) -> List<Entry> {
     if bridge.amount(step) < 0 { above <= below } else { above >= below }
   }
 
+  claim every at in 1..result.size {
+    result[at - 1].amount != result[at].amount or result[at - 1].product <= result[at].product
+  }
+
   var entries = List<Entry>()
   for at, effects in bridge.effects {
     invariant entries.sum(it => it.amount) == bridge.effects[..at].sum(it => it.amount(step))
@@ -41,7 +45,7 @@ pub fn rank(bridge: Bridge, step: Step) -> List<Entry> {
   }
 
   is_loss = bridge.amount(step) < 0
-  entries.sort_by(it => if is_loss { it.amount } else { -it.amount })
+  entries.sort_by(it => (if is_loss { it.amount } else { -it.amount }, it.product))
   entries
 }
 

@@ -172,6 +172,8 @@ fn worth_by_channel(channels: [Sales]) -> Parts {
     }
   }
 
+  proof rounds_alike(at_old_prices(channels), whole, amount.value(), divisor.value())
+
   // A half goes up, as in `nearest`.
   division = amount.mul_int(2 * parts_per_cent).add(divisor).div_rem_floor(divisor.mul_int(2))
     else panic("the divisor is positive")

@@ -114,3 +114,13 @@ spec fn is_sum(total: Sales, first: Sales, second: Sales) -> Bool {
     and total.base.revenue == first.base.revenue + second.base.revenue
     and total.comparison.units == first.comparison.units + second.comparison.units
 }
+
+// A fraction rounds the same way in other terms, and with some whole cents taken out of it.
+proof fn rounds_alike(exact: Fraction, whole: Int, amount: Int, divisor: Int) {
+  require divisor > 0 and exact.divisor > 0
+  require (whole * divisor + amount) * exact.divisor == exact.amount * divisor
+  claim rounded_parts(exact) == parts_per_cent * whole + rounded(parts_per_cent * amount, divisor)
+
+  scaled_error(parts_per_cent * exact.amount, exact.divisor, divisor)
+  scaled_error(parts_per_cent * amount, divisor, exact.divisor)
+}
