@@ -5,7 +5,7 @@ import ./waterfall { Axis, Bar }
 // These many characters fit in one amount on a phone, and in all of them side by side, where a
 // step's name is as wide as eight.
 const longest_amount = 14
-const longest_in_all = 92
+const longest_in_all = 88
 
 // The chart is made of buttons and not SVG, so that the style sheet can lay it on its side for a
 // phone.

@@ -187,6 +187,19 @@ test "nor do the labels of a file whose amounts run to millions, billions or tri
   expect_labels_apart(helpers.tab_with("a.csv", rows.join("\n")))
 }
 
+test "nor do they with six figures in every bar, which is the most that stays upright" {
+  set_time_limit(120s)
+  rows = [
+    "date,product,channel,units,price", "1/1/2026,A,x,1000,200", "1/1/2026,A,y,1000,0",
+    "1/1/2026,B,y,2000,0", "1/1/2026,D,y,1000,200", "1/2/2026,A,x,6000,100", "1/2/2026,B,y,1,0",
+    "1/2/2026,C,y,1000,200",
+  ]
+  tab = helpers.tab_with("a.csv", rows.join("\n"))
+  expect shown_amounts(tab).all(it => cents(it).abs() >= 100_000_00)
+  expect tab.count(css(".waterfall.long-amounts")) == 0
+  expect_labels_apart(tab)
+}
+
 fn expect_labels_apart(tab: BrowserTab) {
   // The chart is at its narrowest upright at 600.
   for width in [320, 390, 600, 992, 1248, 1280, 1600] {
