@@ -1,8 +1,12 @@
 import ./bridge { Bridge }
 import ./helpers { Elapsed, FullFile, between, day_after, shop }
 import ./orders { Question }
+import ./pairs
 import ./periods { date_of, during }
 import ./ranking
+import ./report
+import ./steps { causes }
+import ./waterfall
 
 const header = "date,product,units,price,category\n"
 
@@ -97,4 +101,32 @@ test "whatever order a file's rows are in, each period's revenue is theirs" (
 
   bridge = Bridge(open("a.csv", text), question)
   expect (bridge.amount(:base), bridge.amount(:comparison)) == (before, after)
+}
+
+// Each is a row's units and revenue, at one extreme or another.
+const extremes = [
+  "1,0", "1,100000", "3,0.01", "49000,4900000000", "49000001,0.01", "49000003,4900000000.01", "7,1",
+]
+
+test "any file that opens can be split, drawn and reported, however extreme its amounts" (
+  drawn: List<(Bool, u8, Bool, u8)>,
+) {
+  var text = "date,product,channel,units,revenue\n1/1/2026,A,,1,0\n1/2/2026,A,,1,0\n"
+  var book = open("a.csv", text)
+  for (is_later, product, channel, amounts) in drawn {
+    row = "1/{if is_later { 2 } else { 1 }}/2026,{product % 3},{channel},{extremes[amounts % extremes.size]}\n"
+    book = open("a.csv", text + row) catch e {
+      expect e is :over(:units | :revenue)
+      continue
+    }
+
+    text.add(row)
+  }
+
+  question = pairs.opening(book.timeline)
+  bridge = Bridge(book, question)
+  expect causes.sum(it => bridge.amount(it)) == bridge.change()
+  expect waterfall.axis_for(waterfall.bars(bridge)).ticks().size is 1..=8
+  expect report.summary(book, question, bridge).contains(book.title())
+  expect report.spreadsheet(book, question, bridge).contains(book.title())
 }
