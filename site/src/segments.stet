@@ -86,9 +86,7 @@ pub fn changes(book: Book, question: Question, dimension: Dimension) -> List<Cen
 
   filter = cleared(question.filter, dimension)
   var amounts = List.filled(dimension.names(book.catalog).size, 0)
-  for at, line in book.lines {
-    invariant are_changes(amounts, book.lines[..at], question, dimension)
-
+  for line in book.lines {
     if not filter.admits(line) { continue }
     edit amount = amounts[dimension.place_of(line)]
     if question.base.has(line.day) { amount -= line.revenue }

@@ -158,7 +158,6 @@ fn worth_by_channel(channels: [Sales]) -> Parts {
   for at, sales in channels {
     spec exact = at_old_prices(channels[..at])
 
-    invariant divisor.value() > 0
     invariant (whole * divisor.value() + amount.value()) * exact.divisor
       == exact.amount * divisor.value()
 

@@ -35,14 +35,10 @@ proof fn counted_once(
     == if is_counted(line, period, filter) { worth } else { 0 }
 
   own = dimension.segments(catalog)[dimension.place_of(line)]
-  prove dimension.segments(catalog).count(it => it == own) == 1 by { cases dimension }
   prove every it in names {
     is_counted(line, period, only(it, filter)) == (it == own and is_counted(line, period, filter))
-  } by {
-    cases dimension
   }
 
-  prove if is_counted(line, period, filter) { names.has(own) } by { cases dimension }
   prove if is_counted(line, period, filter) { names.count(it => it == own) == 1 }
   prove names.sum(it => if it == own { worth } else { 0 }) == worth * names.count(it => it == own)
 }

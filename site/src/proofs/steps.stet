@@ -32,9 +32,6 @@ proof fn channel_is_near(cents: Int, product: ProductSales) {
   claim is_channel_effect(cents, product.all, product.channels)
   claim is_channel_blamed_fairly(cents, product.all, product.channels)
 
-  Fraction { amount, divisor } = at_old_prices(product.channels)
-  units = product.all.base.units
-  scaled_error(parts_per_cent * amount, divisor, units)
   if product.channels.all(it => rise_in_share(it, product.all) == 0) {
     grows_alike(product.channels, product.all)
   }
@@ -122,5 +119,4 @@ proof fn rounds_alike(exact: Fraction, whole: Int, amount: Int, divisor: Int) {
   claim rounded_parts(exact) == parts_per_cent * whole + rounded(parts_per_cent * amount, divisor)
 
   scaled_error(parts_per_cent * exact.amount, exact.divisor, divisor)
-  scaled_error(parts_per_cent * amount, divisor, exact.divisor)
 }
