@@ -40,8 +40,8 @@ pub view Ranking() {
       <h2>{ranking.title(dashboard.step)}</h2>
       <p>{ranking.meaning(dashboard.answer, dashboard.step)}</p>
     </hgroup>
-    // The key puts each step's table back in the order of rank, and scrolled to its top.
-    <Products key={dashboard.step} step={dashboard.step}/>
+    // The key puts each file's and step's table back in the order of rank, and at its top.
+    <Products key={(dashboard.book.file, dashboard.step)} step={dashboard.step}/>
   </section>
 }
 

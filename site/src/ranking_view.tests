@@ -58,6 +58,13 @@ test "a table that was sorted by name is back in rank order for the next step" {
   expect first_row(tab) == leader(:price).0
 }
 
+test "it's back in rank order for another file too" {
+  tab = open_tab("/")
+  tab.click(css("th button", text: "Product"))
+  helpers.open_file(tab, "shop.csv", helpers.shop)
+  expect first_row(tab).starts_with("1 | Saw")
+}
+
 test "a step with no products says so" {
   tab = open_tab("/?base=2026-10-01_2026-12-31")
   expect tab.is_visible("No product adds to this step.")
