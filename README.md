@@ -1,6 +1,6 @@
 # Why Sales Changed
 
-Revenue fell, and you have to say why. This page splits the difference between two periods into price, channel, volume, product mix, and products added or dropped. The data is two years of made-up order lines from a coffee roaster, with real causes planted in them. It runs in the browser, with no server.
+Revenue fell, and you have to say why. This page splits the difference between two periods into price, channel, volume, product mix, and products added or dropped. It explains a CSV file of your own, or a sample: two years of made-up order lines from Kestrel, a coffee roaster, with real causes planted in them. It runs in the browser, with no server.
 
 It's written in Stet, whose pages are experimental. It has been tried only in Chromium.
 
@@ -19,7 +19,7 @@ A damaged link falls back to the opening period or step, and to the filter's nam
 
 Moving by months takes a period that isn't whole months along by its month's length, so January 31 goes to March 3. A drag moves a month whenever the pointer crosses into another, however short the move.
 
-Try West and Grocery, and then look at the timeline and its flags.
+In the sample, try West and Grocery, and then look at the timeline and its flags.
 
 ## Your own sales
 
@@ -48,6 +48,16 @@ The comparison opens as the last three calendar months, up to the last date. The
 
 **The address** names the file, and carries any name in a filter. If that file isn't open, as after a reload, the page shows no figures and asks for it. Opening a file of that name answers the address's question, with the damaged-link notice for parts that no longer fit. Any other file starts afresh. An address that names no file shows the sample, so Back and Forward move between the two.
 
+The owner left these open, and may want them otherwise:
+
+- Only the latest file is kept, so going Back to an earlier one asks for it again.
+- Alphabetical order passes over accents and goes by a number's value, so "Store 9" comes before "Store 10". The sample keeps its own order.
+- Units may be written `3.00`, and money `$ 5` or `.50`. A comma out of place (`12,50`), a two-digit year, a time of day or a stray quote makes a row bad.
+- Only a column that's used counts as repeated. A category that no product ends up in isn't listed, and doesn't count toward the limit.
+- A month that's cut off moves as a whole one. Part of one moves by the calendar, and so keeps its days of the month.
+- "Use the sample" is hidden on the sample, and Compare where no pair fits.
+- A long list scrolls within itself, and a name in it is cut off after three lines. Evidence of more than six lines is folded away. When the amounts are too long to stand side by side, as from several million dollars a period, the chart lies on its side.
+
 ## How the change is split
 
 The first four steps cover only the products that sold in both periods under the filter.
@@ -72,7 +82,7 @@ The first four steps cover only the products that sold in both periods under the
 
 ## Its rules
 
-**Proved,** for any order lines, periods and filter. The proofs don't rule out a panic, which is what a sum that overflows causes.
+**Proved,** for any order lines of up to 2,000 products, and any periods and filter. The proofs don't rule out a panic, which is what a sum that overflows causes.
 
 Of the split that the page shows (`bridge.stet`):
 
@@ -83,39 +93,50 @@ Of the split that the page shows (`bridge.stet`):
 - A product gains from Price only if its price rose in some channel, and loses only if it fell in one. It has no Channel effect if each channel kept its share of the product's units.
 - A gain or a loss is put down to a product's units or its share only if that moved in the way that would cause it.
 
+Of a file:
+
+- If a file opens, each row that was read from it is one order line, with the same day, units and revenue. So each period's revenue is that of the rows in it (`intake.stet`). Reading the rows from the text is only tested.
+- The orders that are picked for an address carry the file's name that's in it, and are the sample's only if it names none. There are none just when that file isn't the open one (`address.stet`).
+- The opening periods lie within the timeline, and the comparison ends on its last day (`pairs.stet`).
+
 Of the rest:
 
 - The change beside a filter's name is the one that the waterfall gets with that name as its list's only choice, whatever the other lists hold. The changes of several chosen names add up to the waterfall's (`segments.stet`).
 - The cautions are raised exactly when the lengths differ, and when the periods share a day (`verdict.stet`).
-- A step's ranking has each product with a part in it just once, at its own amount. It's in order, and adds up to the step (`ranking.stet`).
+- A step's ranking has each product with a part in it just once, at its own amount. It's in order, with ties in the order of the list of products, and adds up to the step (`ranking.stet`).
 - In cents, each bar is as long as its amount, each step starts where the bar before it ends, and the last ends level with the comparison. Every bar ends within the axis (`waterfall.stet`).
 - Each day's revenue on the timeline, before it's smoothed, is that of its lines under the filter (`trend.stet`).
 - A base that's made as long as the comparison is placed as above. If it ended before the comparison it still does, unless there are too few days before it (`periods.stet`).
-- When a period is stretched, the other edge stays put. The one that's held never goes against the pointer or twice as far, and by days it goes just as far, until it meets the other edge or the end of the timeline (`brush.stet`).
+- A period that's dragged or moved stays within the timeline. When it's stretched, the other edge stays put. The one that's held never goes against the pointer or twice as far, and by days it goes just as far, until it meets the other edge or the end of the timeline (`brush.stet`).
 
-The claims go by `ledger.stet` and `formulas.stet`, which say again which lines count and what the formulas are. Those call none of the code's functions, and have to stay that way. They do share the catalog's table of categories with it.
+The claims go by `ledger.stet` and `formulas.stet`, which say again which lines count and what the formulas are. Those call none of the code's functions, and have to stay that way. They take each line's product, region, channel and category as given.
 
 **Only tested:**
 
-- That the whole price, channel and mix steps are each less than a cent from their exact amounts.
+- Which files open and which are refused, and what's said of them: the format, each limit at its edge, and the rows' numbers. So are merging and sorting the names, and finding each product's category.
+- Which dates open and are offered, and that the page draws just the orders that were picked for its address, through reloads, Back and Forward.
+- That the whole price, channel and mix steps are each less than a cent from their exact amounts, on drawn orders. Channel can be a full cent off if the running total is at half a cent both before and after it.
 - That the page asks about the periods and filter that were chosen, and shows each amount under the right name, with the right sign and color.
 - The words for each cause in both directions, and that the cautions are shown beside the result.
 - That a product's Price or Channel amount can be worked out from the evidence beside it.
 - The summary and the CSV. Both are compared whole with a case worked by hand, and with the screen under a filter. The summary's leaders are tested on drawn orders too.
 - Where the bars are drawn. They're measured upright and on their side, on axes that are cut, start at zero or go below it. Of the lines between them, only the level given to the style sheet is read back.
-- That the opening screen at 1280×720 has all eight bars in view with their names and amounts, and that the chart's labels don't collide, from a phone to a desktop.
+- That the opening screen at 1280×720 has all eight bars in view with their names and amounts, and that the chart's labels don't collide, from a phone to a desktop. Long names, full lists and amounts in the trillions are measured too.
 - The timeline's smoothing and outline, the keys, the address and the notice of a damaged link. So is the rest of a drag: which part is grabbed, turning pixels into days, and which week or month it snaps to.
-- That the made-up orders don't overflow, in the longest and shortest periods.
+- That the made-up orders don't overflow, in the longest and shortest periods, and that files with extreme amounts or damaged text cause no panic.
 
-**Checked at run time,** wherever the compiler can't tell: that a period runs forward within the two years, and that a line has at least one unit and no negative price.
+**Checked at run time,** wherever the compiler can't tell: that a period runs forward, and that a line is within the timeline, has at least one unit and no negative revenue, and is in its product's category.
+
+**Checked by the compiler:** no code can make a request or use the browser's storage (`package.stet`).
 
 ## The code
 
-It's all in `site/src`. The files named above, with `orders` and `steps`, have the rules, and no vars or views. Their longer lemmas are in `site/src/proofs`. `story` and `sample` make up the data, `dashboard` has the state, and `app` puts the views together.
+It's all in `site/src`. The files named above, with `orders` and `steps`, have the rules, and no vars or views. Their longer lemmas are in `site/src/proofs`. `cells`, `sheet`, `names` and `refusal` help `intake` to read a file. `kestrel`, `story` and `sample` make up the sample, `source` and `dashboard` have the state, and `app` puts the views together.
 
-The page uses Stet's look, icons, data table, menus, popovers, dialog and toasts. It leaves these parts:
+The page uses Stet's look, icons, data table, menus, popovers, dialog, toasts and file button. It leaves these parts:
 
 - `range_slider`, since a brush also has to be drawn afresh, moved whole, and snapped to months of different lengths.
 - `MultiSelect`, since the filters are a chart too, and have to stay in view.
 - `tooltips`, since the timeline's notes should open at a tap. They're popovers.
+- The queue and drop zone of `uploads`, since nothing is uploaded, and a file is opened by its button.
 - `shortcuts`, since the only keys are Escape and the arrows on a lane.
