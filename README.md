@@ -127,7 +127,7 @@ The claims go by `ledger.stet` and `formulas.stet`, which say again which lines 
 
 **Checked at run time,** wherever the compiler can't tell: that a period runs forward, and that a line is within the timeline, has at least one unit and no negative revenue, and is in its product's category.
 
-**Checked by the compiler:** no code can make a request or use the browser's storage (`package.stet`).
+**Checked by the compiler:** no code uses Stet's ports for HTTP requests or for the browser's storage (`package.stet`).
 
 ## The code
 
