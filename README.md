@@ -8,18 +8,35 @@ It's written in Stet, whose pages are experimental. It has been tried only in Ch
     stet test           # runs the tests
     stet prove          # proves the claims
 
+## A question for the owner
+
+**Should whole dollars still add up?** Each at its nearest dollar, they often don't. On the opening screen the steps would come to −$29,946, under "Revenue fell $29,945". SPEC.md says that they add up under every filter, so the page keeps that rule, and where it must it shows a figure at the dollar on its other side. There, Mix (−$28,737.52) reads −$28,737, and Comparison ($456,011.28) reads $456,012. "Whole dollars", below, has the rule.
+
 ## Using it
 
 1. **Brush a period on each lane** of the timeline. Drag its middle to move it, or an edge to stretch it. An edge snaps to the nearest boundary, or back to where it began. Escape cancels a drag, and the arrow keys move a period. Click its dates to type them, or pick a ready-made pair under Compare.
 2. **Click regions, channels or categories.** Several in one list widen the filter, and the lists narrow each other. Each name shows its own change under the other two lists' filters.
 3. **Click a step of the waterfall** to rank its products. Those that pushed in the step's direction come first.
-4. **Take the answer away** as a summary or a CSV file, or send the address, which holds the periods, filters and step. The summary names up to three products that pushed each step's way. Back undoes a change of period or filter.
+4. **Take the answer away** as a summary or a CSV file, or send the address, which holds the periods, filters, step and rounding. The summary names up to three products that pushed each step's way. Back undoes a change of period or filter.
 
-A damaged link falls back to the opening period or step, and to the filter's names that it knows. A notice beside the result then names each part that couldn't be read: base period, comparison period, filter or step. A part that's missing or empty isn't damaged, nor is an extra one. A filter with a stray underscore, such as `only=west_`, is, since a name may have been cut off. The notice goes at the next change of period, filter or step, and stays out of the summary and the CSV.
+On a phone, where the three lists don't fit side by side, the result comes above them, and the ranking below.
+
+A damaged link falls back to the opening period or step, to cents, and to the filter's names that it knows. A notice beside the result then names each part that couldn't be read: base period, comparison period, filter, step or rounding. A part that's missing or empty isn't damaged, nor is an extra one. A filter with a stray underscore, such as `only=west_`, is, since a name may have been cut off. The notice goes at the next change of period, filter, step or rounding, and stays out of the summary and the CSV.
 
 Moving by months takes a period that isn't whole months along by its month's length, so January 31 goes to March 3. A drag moves a month whenever the pointer crosses into another, however short the move.
 
 In the sample, try West and Grocery, and then look at the timeline and its flags.
+
+## Whole dollars
+
+The switch beside the result, which is off at first, takes the cents off the headline, the sentences, the chart's amounts, the sum beneath the chart, and the summary with its leading products. Each goes to the nearest dollar, with halves away from zero, so −$12.50 reads −$13.
+
+- **The figures still add up.** The change is always at its nearest dollar. If the six steps then miss it, as few as it takes go to the dollar on their other side, those closest to a half first, and the leftmost on a tie. If the two totals don't differ by the change, one of them goes likewise, the comparison on a tie. No amount is ever a dollar or more from what it is in cents.
+- A leading product is always at its nearest dollar, so it can be a dollar from a step that's all its own.
+- An amount that shows as $0 has no sign or color, and a step's bar is then gray. The sentences leave such a step out. The summary names no products for it, nor any product that shows as $0.
+- A change that shows as $0, but isn't zero, reads "Revenue changed by less than $1".
+- The percentage, the cautions, the bars' lengths, the axis and where it's said to start, the three lists, the ranking and the CSV stay as they are. So does whether the chart stands upright.
+- The address holds the choice as it holds the step, in `rounding=dollars`, so turning the switch isn't a step for Back to undo. A link without it shows cents.
 
 ## Your own sales
 
@@ -46,9 +63,9 @@ Any other file is refused whole, and the page's answer stays as it was. The page
 
 The comparison opens as the last three calendar months, up to the last date. The base is the same dates a year earlier, with February 28 for the 29th. If that doesn't fit, they're the timeline's two halves, with any odd middle day in neither. Compare offers one, three and twelve months against a year earlier, each only where it fits.
 
-**The address** names the file, and carries any name in a filter. If that file isn't open, as after a reload, the page shows no figures and asks for it. Opening a file of that name answers the address's question, with the damaged-link notice for parts that no longer fit. Any other file starts afresh. An address that names no file shows the sample, so Back and Forward move between the two.
+**The address** names the file, and carries any name in a filter. If that file isn't open, as after a reload, the page shows no figures and asks for it. Opening a file of that name answers the address's question, with the damaged-link notice for parts that no longer fit. Any other file starts afresh, in cents. An address that names no file shows the sample, so Back and Forward move between the two.
 
-The owner left these open, and may want them otherwise:
+The owner has accepted these choices:
 
 - Only the latest file is kept, so going Back to an earlier one asks for it again.
 - Alphabetical order passes over accents and goes by a number's value, so "Store 9" comes before "Store 10". The sample keeps its own order.
