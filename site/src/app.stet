@@ -55,7 +55,7 @@ view Masthead() {
 action copy_summary() {
   skip if running
 
-  if await Clipboard.write(report.summary(dashboard.book, dashboard.question, dashboard.answer)) {
+  if await Clipboard.write(report.summary(dashboard.book, dashboard.question, dashboard.answer, :cents)) {
     toasts.show("The summary is copied.", kind: :success)
   } else {
     toasts.show("This browser wouldn't copy the summary.", kind: :error)

@@ -2,10 +2,11 @@
 // cautions as the page.
 import csv
 import ./bridge { Bridge }
-import ./figures { money, signed_money }
+import ./figures { rounded_money, signed_rounded_money }
 import ./orders { Book, Question, Side }
 import ./periods
-import ./ranking { rank }
+import ./ranking { Entry, rank }
+import ./rounding { Rounded, Rounding }
 import ./segments
 import ./steps { Step, causes }
 import ./verdict
@@ -28,24 +29,31 @@ fn context(book: Book, question: Question, bridge: Bridge) -> List<Text> {
   lines
 }
 
-pub fn summary(book: Book, question: Question, bridge: Bridge) -> Text {
-  (before, after) = (money(bridge.amount(:base)), money(bridge.amount(:comparison)))
+pub fn summary(book: Book, question: Question, bridge: Bridge, rounding: Rounding) -> Text {
+  shown = Rounded(bridge, rounding)
+  before = rounded_money(shown.amount(:base), rounding)
+  after = rounded_money(shown.amount(:comparison), rounding)
   paragraphs = [
-    "{verdict.headline(bridge)}: {before} → {after}. {verdict.reasons(bridge)}",
+    "{verdict.headline(bridge, rounding)}: {before} → {after}. {verdict.reasons(bridge, rounding)}",
     context(book, question, bridge).join("\n"),
-    causes.map(step => step_line(book, bridge, step)).join("\n"),
+    causes.map(step => step_line(book, bridge, rounding, step)).join("\n"),
   ]
 
   paragraphs.join("\n\n")
 }
 
-fn step_line(book: Book, bridge: Bridge, step: Step) -> Text {
+fn step_line(book: Book, bridge: Bridge, rounding: Rounding, step: Step) -> Text {
+  shown = Rounded(bridge, rounding).amount(step)
+
   // The ranking also has the products that pushed against the step, and those didn't lead it.
   var leaders = rank(bridge, step)
-    .filter(it => it.amount.sign() == bridge.amount(step).sign())
-    .map(it => "{book.catalog.products[it.product].name} ({signed_money(it.amount)})")
+    .map(it => Entry { ..it, amount: rounding.nearest(it.amount) })
+    .filter(it => it.amount != 0 and it.amount.sign() == shown.sign())
+    .map(
+      it => "{book.catalog.products[it.product].name} ({signed_rounded_money(it.amount, rounding)})"
+    )
   leaders.truncate(products_named)
-  total = "{step.label}: {signed_money(bridge.amount(step))}"
+  total = "{step.label}: {signed_rounded_money(shown, rounding)}"
   if leaders.is_empty() { total } else { "{total}, led by {leaders.join(", ")}" }
 }
 

@@ -30,7 +30,7 @@ fn rows_of(sheet: Str) -> List<List<Text>> {
 }
 
 test "a whole summary is as it was worked out by hand" {
-  expect summary(book, west, bridge_of(order_lines, west)).lines() == [
+  expect summary(book, west, bridge_of(order_lines, west), :cents).lines() == [
     "Revenue rose $1,044.15: $830.00 → $1,874.15. We gained $750.00 from more units, $280.00 from "
       + "a shift toward dearer products, $75.15 from products sold only in the comparison period "
       + "and $19.00 from higher prices. We lost $80.00 to products sold only in the base period.",
@@ -47,6 +47,47 @@ test "a whole summary is as it was worked out by hand" {
     "Added: +$75.15, led by Rwanda Huye (+$75.15)",
     "Dropped: −$80.00, led by Moka Pot (−$80.00)",
   ]
+}
+
+fn in_dollars(lines: [OrderLine]) -> List<Text> {
+  summary(book_of(lines), two_days, bridge_of(lines, two_days), :dollars).lines().map(it => "{it}")
+}
+
+test "in whole dollars, the summary names no product that shows as $0, nor any for a step that does" {
+  // Price is $5.00 + $0.40 − $5.20, and Added is $12.50 + $0.49.
+  lines = [
+    sold(0, :kenya, 1, 30_00), sold(1, :kenya, 1, 35_00),
+    sold(0, :house, 1, 10_00), sold(1, :house, 1, 4_80),
+    sold(0, :chai, 1, 6_00), sold(1, :chai, 1, 6_40),
+    sold(1, :rwanda, 1, 12_50), sold(1, :moka, 1, 49),
+  ]
+  expect in_dollars(lines) == [
+    "Revenue rose $13: $46 → $59. We gained $13 from products sold only in the comparison period.",
+    "",
+    "Base period: Jan 1, 2025",
+    "Comparison period: Jan 2, 2025",
+    "All regions · All channels · All categories",
+    "",
+    "Price: $0",
+    "Channel: $0",
+    "Volume: $0",
+    "Mix: $0",
+    "Added: +$13, led by Rwanda Huye (+$13)",
+    "Dropped: $0",
+  ]
+}
+
+test "a step that's moved to or from $0, so that they add up, is spoken of as it's shown" {
+  // Price is $0.55 and Added $0.60, which make $1.
+  lowered = in_dollars([sold(0, :chai, 1, 6_00), sold(1, :chai, 1, 6_55), sold(1, :moka, 1, 60)])
+  expect lowered[0]
+    == "Revenue rose $1: $6 → $7. We gained $1 from products sold only in the comparison period."
+  expect lowered[6] == "Price: $0"
+
+  // So do $0.45 and $0.40.
+  raised = in_dollars([sold(0, :chai, 1, 6_00), sold(1, :chai, 1, 6_45), sold(1, :moka, 1, 40)])
+  expect raised[0] == "Revenue rose $1: $6 → $7. We gained $1 from higher prices."
+  expect raised[6] == "Price: +$1"
 }
 
 test "a whole spreadsheet is as it was worked out by hand" {
@@ -102,7 +143,7 @@ test "whatever is taken away names just the choices that it was filtered by" (
   question = Question { ..two_days, filter }
   bridge = bridge_of(order_lines, question)
   found: List<Text> = [
-    summary(book, question, bridge).lines()[4],
+    summary(book, question, bridge, :cents).lines()[4],
     rows_of(spreadsheet(book, question, bridge))[2][0],
   ]
   for scope in found {
@@ -199,7 +240,7 @@ test "the flag on periods that overlap goes with whatever is taken away" {
   question = Question { ..west, comparison: west.base }
   bridge = bridge_of(order_lines, question)
   flag = "The periods share 1 day. Orders in that time count in both."
-  expect summary(book, question, bridge).lines()[5] == flag
+  expect summary(book, question, bridge, :cents).lines()[5] == flag
   expect rows_of(spreadsheet(book, question, bridge))[3][0] == flag
 }
 
@@ -227,7 +268,7 @@ test "each step is led by the three products that pushed it hardest, or as many 
   }
 
   bridge = bridge_of(lines, two_days)
-  written = summary(book_of(lines), two_days, bridge)
+  written = summary(book_of(lines), two_days, bridge, :cents)
   for step in causes {
     line = written.lines().last_where(it => it.starts_with(step.label)) else panic("it's missing")
     pushes =
@@ -254,7 +295,7 @@ test "whatever is taken away from a file gives its name, its number of lines and
   hers = intake.open("shop.csv", helpers.shop.replace("Hose", "=1+1"))
   question = pairs.opening(hers.timeline)
   bridge = Bridge(hers, question)
-  said = summary(hers, question, bridge)
+  said = summary(hers, question, bridge, :cents)
   expect said.lines()[2] == "shop.csv · 7 order lines"
   expect said.lines()[8] == `Price: −$3.00, led by Saw, 20" (−$8.00)`
   rows = rows_of(spreadsheet(hers, question, bridge)).map(it => it.join("|"))

@@ -10,7 +10,7 @@ pub view Result() {
   <section class="panel result" aria-label="Result">
     <p class="scope">{segments.scope(dashboard.filter, dashboard.book.catalog)}</p>
     <header>
-      <h2 aria-live="polite">{verdict.headline(dashboard.answer)}</h2>
+      <h2 aria-live="polite">{verdict.headline(dashboard.answer, :cents)}</h2>
       if verdict.percent_change(dashboard.answer) is some(percent) {
         <span class="percent {direction(dashboard.answer.change())}">{percent}</span>
       }
@@ -19,7 +19,7 @@ pub view Result() {
       if not dashboard.damaged_parts.is_empty() { <DamagedLink/> }
       for caution in verdict.cautions(dashboard.question) { <Flag caution={caution}/> }
     </div>
-    <p class="reasons">{verdict.reasons(dashboard.answer)}</p>
+    <p class="reasons">{verdict.reasons(dashboard.answer, :cents)}</p>
     if verdict.has_orders(dashboard.answer) { <Waterfall/> }
   </section>
 }

@@ -1,7 +1,8 @@
 // The answer in words, and what a reader should be warned of.
 import ./bridge { Bridge }
-import ./figures { money }
+import ./figures { money, rounded_money }
 import ./orders { Cents, Question }
+import ./rounding { Rounded, Rounding }
 import ./steps { Step, causes, nearest }
 
 pub type Caution = unequal_lengths | overlap
@@ -39,10 +40,12 @@ pub fn has_orders(bridge: Bridge) -> Bool {
   bridge.total.sales.base.units > 0 or bridge.total.sales.comparison.units > 0
 }
 
-pub fn headline(bridge: Bridge) -> Text {
+pub fn headline(bridge: Bridge, rounding: Rounding) -> Text {
   if not has_orders(bridge) { return "No orders in either period" }
   if bridge.change() == 0 { return "Revenue didn't change" }
-  "Revenue {if bridge.change() < 0 { "fell" } else { "rose" }} {money(bridge.change().abs())}"
+  change = Rounded(bridge, rounding).change()
+  if change == 0 { return "Revenue changed by less than $1" }
+  "Revenue {if change < 0 { "fell" } else { "rose" }} {rounded_money(change.abs(), rounding)}"
 }
 
 // There's no percentage of nothing.
@@ -52,21 +55,23 @@ pub fn percent_change(bridge: Bridge) -> Text? {
 }
 
 // Names the causes, largest first, beginning with those that pushed the way that revenue went.
-pub fn reasons(bridge: Bridge) -> Text {
+pub fn reasons(bridge: Bridge, rounding: Rounding) -> Text {
   if not has_orders(bridge) { return "Try longer periods, or fewer filters." }
   signs = if bridge.change() > 0 { [1, -1] } else { [-1, 1] }
-  signs.filter_map(sign => sentence(bridge, sign)).join(" ")
+  signs.filter_map(sign => sentence(bridge, rounding, sign)).join(" ")
 }
 
-fn sentence(bridge: Bridge, sign: Int) -> Text? {
+fn sentence(bridge: Bridge, rounding: Rounding, sign: Int) -> Text? {
+  shown = Rounded(bridge, rounding)
   found = causes
-    .filter(step => bridge.amount(step).sign() == sign)
-    .sorted_by(step => -bridge.amount(step).abs())
+    .filter(step => shown.amount(step).sign() == sign)
+    .sorted_by(step => (-shown.amount(step).abs(), -bridge.amount(step).abs()))
   if found.is_empty() { return none }
 
   (opening, link) = if sign < 0 { ("We lost", "to") } else { ("We gained", "from") }
-  parts =
-    found.map(step => "{money(bridge.amount(step).abs())} {link} {cause_name(step, sign > 0)}")
+  parts = found.map(
+    step => "{rounded_money(shown.amount(step).abs(), rounding)} {link} {cause_name(step, sign > 0)}"
+  )
   "{opening} {listed(parts)}."
 }
 

@@ -1,0 +1,147 @@
+// The result's figures as they're shown: to the cent, or in whole dollars that still add up.
+import ./bridge { Bridge }
+import ./orders { Cents }
+import ./steps { Step }
+
+const dollar = 100
+
+pub type Rounding = cents | dollars
+
+// Rounds an amount that stands by itself. A half goes away from zero.
+pub fn Rounding.nearest(self, amount: Cents) -> Cents {
+  claim if self == :cents { result == amount } else { is_nearest_dollar(result, amount) }
+
+  if self == :cents { amount } else { dollar * nearest_dollars(amount) }
+}
+
+fn nearest_dollars(amount: Cents) -> Int {
+  if amount < 0 { -((dollar / 2 - amount) / dollar) } else { (dollar / 2 + amount) / dollar }
+}
+
+spec fn is_nearest_dollar(shown: Int, exact: Int) -> Bool {
+  gap = (shown - exact).abs()
+  shown % 100 == 0 and (gap < 50 or (gap == 50 and shown.abs() > exact.abs()))
+}
+
+// The headline, the sentences, the chart and the summary all take their figures from this.
+pub type Rounded { amounts: List<Cents> }
+  claim @amounts.size == Step.all.size
+
+pub fn Rounded.new(bridge: Bridge, rounding: Rounding) -> Rounded {
+  spec nearest_change = rounding.nearest(bridge.change())
+
+  // The six steps add up to the change, which is the difference between the totals.
+  claim result.amount(:price)
+      + result.amount(:channel)
+      + result.amount(:volume)
+      + result.amount(:mix)
+      + result.amount(:added)
+      + result.amount(:dropped)
+    == result.change()
+  claim result.change() == nearest_change
+
+  // Nothing is a dollar or more out, so a gain never reads as a loss, nor nothing as something.
+  claim every step: Step { (result.amount(step) - bridge.amount(step)).abs() < 100 }
+  claim every step: Step {
+    result.amount(step) == 0 or result.amount(step).sign() == bridge.amount(step).sign()
+  }
+
+  claim every step: Step {
+    if rounding == :cents {
+      result.amount(step) == bridge.amount(step)
+    } else {
+      result.amount(step) % 100 == 0
+    }
+  }
+
+  // The steps are all at their nearest dollars if those add up, and so are the totals.
+  claim if rounding.nearest(bridge.amount(:price))
+        + rounding.nearest(bridge.amount(:channel))
+        + rounding.nearest(bridge.amount(:volume))
+        + rounding.nearest(bridge.amount(:mix))
+        + rounding.nearest(bridge.amount(:added))
+        + rounding.nearest(bridge.amount(:dropped))
+      == nearest_change {
+    every step: Step {
+      step.is_total or result.amount(step) == rounding.nearest(bridge.amount(step))
+    }
+  }
+
+  claim if rounding.nearest(bridge.amount(:comparison)) - rounding.nearest(bridge.amount(:base))
+      == nearest_change {
+    every step: Step {
+      not step.is_total or result.amount(step) == rounding.nearest(bridge.amount(step))
+    }
+  }
+
+  if rounding == :cents {
+    return Rounded { amounts: Step.all.map(it => bridge.amount(it)) }
+  }
+
+  // Both lists add up to the change.
+  exact_totals = [bridge.amount(:comparison), -bridge.amount(:base)]
+  exact_causes = steps.causes.map(it => bridge.amount(it))
+  prove exact_causes.sum() == bridge.change() == exact_totals.sum()
+  (totals, causes) = (dollars_that_add_up(exact_totals), dollars_that_add_up(exact_causes))
+  prove totals.sum() == totals[0] + totals[1]
+  prove causes.sum() == causes[0] + causes[1] + causes[2] + causes[3] + causes[4] + causes[5]
+  Rounded { amounts: ([-totals[1]] + causes + [totals[0]]).map(it => dollar * it) }
+}
+
+pub fn Rounded.amount(self, step: Step) -> Cents { @amounts[Int(step)] }
+
+pub fn Rounded.change(self) -> Cents { @amount(:comparison) - @amount(:base) }
+
+// Gives a number of dollars for each amount: its nearest. While those miss their sum's, the one
+// that was rounded furthest the wrong way goes to the dollar on its other side.
+fn dollars_that_add_up(exact: [Cents]) -> List<Int> {
+  spec nearest = exact.map(nearest_dollars)
+  claim result.size == exact.size and result.sum() == nearest_dollars(exact.sum())
+  claim every at in 0..exact.size { (100 * result[at] - exact[at]).abs() < 100 }
+  claim if nearest.sum() == result.sum() { result == nearest }
+
+  total = nearest_dollars(exact.sum())
+  var shown = exact.map(nearest_dollars)
+  while shown.sum() != total {
+    invariant shown.size == exact.size
+    invariant every at in 0..exact.size { (100 * shown[at] - exact[at]).abs() < 100 }
+    invariant nearest.sum() != total or shown == nearest
+
+    is_short = shown.sum() < total
+    furthest = furthest_out(shown, exact, is_short)
+    proof some_is_out(shown, exact)
+    shown[furthest] += if is_short { 1 } else { -1 }
+  }
+
+  shown
+}
+
+// Finds the first of the amounts that are shown furthest below what they are, or else above.
+fn furthest_out(shown: [Int], exact: [Cents], is_below: Bool) -> Size {
+  require shown.size == exact.size > 0
+
+  var furthest = 0
+  for at in 1..exact.size {
+    invariant 0 <= furthest < at
+    invariant every other in 0..at {
+      (gap, widest) = (exact[other] - 100 * shown[other], exact[furthest] - 100 * shown[furthest])
+      if is_below { gap <= widest } else { gap >= widest }
+    }
+
+    (gap, widest) = (exact[at] - dollar * shown[at], exact[furthest] - dollar * shown[furthest])
+    if (if is_below { gap > widest } else { gap < widest }) { furthest = at }
+  }
+
+  furthest
+}
+
+// If the dollars' sum is out, so is one of them, in the same direction.
+proof fn some_is_out(shown: [Int], exact: [Cents]) {
+  require shown.size == exact.size
+  claim 100 * shown.sum() >= exact.sum() or any at in 0..exact.size { 100 * shown[at] < exact[at] }
+  claim 100 * shown.sum() <= exact.sum() or any at in 0..exact.size { 100 * shown[at] > exact[at] }
+
+  if exact.size > 0 {
+    some_is_out(shown[..shown.size - 1], exact[..exact.size - 1])
+  }
+}
