@@ -4,6 +4,7 @@ import unicode
 import ./kestrel
 import ./orders { Book, Filter, Question }
 import ./periods { Period, date_of }
+import ./rounding { Rounding }
 import ./segments { Dimension, Segment, is_chosen, toggled }
 import ./steps { Step }
 import ./verdict { listed }
@@ -14,15 +15,16 @@ pub table Part | label: Str {
   comparison   | "comparison period"
   only         | "filter"
   step         | "step"
+  rounding     | "rounding"
 }
 
-pub fn of(book: Book, question: Question, step: Step) -> Href {
+pub fn of(book: Book, question: Question, step: Step, rounding: Rounding) -> Href {
   (base, comparison) = (period_text(question.base), period_text(question.comparison))
   only = filter_text(question.filter, book)
   if book.file is some(file) {
-    "?file={file}&base={base}&comparison={comparison}&only={only}&step={step.name}"
+    "?file={file}&base={base}&comparison={comparison}&only={only}&rounding={rounding.name}&step={step.name}"
   } else {
-    "?base={base}&comparison={comparison}&only={only}&step={step.name}"
+    "?base={base}&comparison={comparison}&only={only}&rounding={rounding.name}&step={step.name}"
   }
 }
 
@@ -98,6 +100,7 @@ pub fn Part.is_damaged(self, text: Str, book: Book) -> Bool {
     :base | :comparison => read_period(text, book.timeline) is none
     :only => named_in(text, book).size < keys_in(text, book).size
     :step => Step.from_name(text) is none
+    :rounding => Rounding.from_name(text) is none
   }
 }
 

@@ -45,6 +45,7 @@ test "the address shows someone else the same page" with test_tabs {
   tab.press_in("Comparison period", "left")
   click_segment(tab, "Tea")
   tab.click(css(".step.dropped"))
+  if each(false, true) { tab.click("Whole dollars") }
   other = open_tab(tab.address(), browser: "colleague")
   expect other.is_visible("Products dropped") and other.screen() == tab.screen()
 }
@@ -76,7 +77,7 @@ const damaged_link =
 // The parts of the link that the notice beside the result names.
 fn named_parts(tab: BrowserTab) -> List<Text> {
   notices = tab.texts(css(".result .damaged-link"))
-  parts: List<Text> = ["base period", "comparison period", "filter", "step"]
+  parts: List<Text> = ["base period", "comparison period", "filter", "step", "rounding"]
   named = parts.filter(part => notices.any(it => it.contains(part)))
   expect notices.size == min(named.size, 1)
   expect notices.all(it => it.starts_with("Part of this link couldn't be read"))
@@ -98,6 +99,7 @@ table Piece  | called: Str         | sound: [Str; 3]                            
   comparison | "comparison period" | ["comparison=2026-03-01_2026-03-01", "comparison", "compare=1"] | ["2026-03-01_2026-03-3", "2026-12-01_2027-01-01", "_", "2026-03-01_2026-03-31."]
   only       | "filter"            | ["only=tea_west_west", "only=", "utm_source=mail"] | ["mars", "west_groc", "West", "west_"]
   step       | "step"              | ["step=price", "step=", "steps=2"]                 | ["luck", "pric", "price.", "%20"]
+  rounding   | "rounding"          | ["rounding=dollars", "rounding=", "round=1"]       | ["nonsense", "dollar", "Dollars", "dollars."]
 }
 
 test "whichever parts of a link are damaged, and however, just those are named" with test_tabs {
@@ -106,8 +108,8 @@ test "whichever parts of a link are damaged, and however, just those are named" 
   expect named_parts(tab).is_empty()
 
   // Each bit says whether a part is damaged, and each part goes through its forms in turn.
-  var turns = [0; 4]
-  for bits in 0..16 {
+  var turns = [0; 5]
+  for bits in 0..32 {
     var parameters = List<Text>(), expected = List<Text>()
     for at, piece in Piece.all {
       if (bits >> at) & 1 == 0 {
@@ -124,18 +126,20 @@ test "whichever parts of a link are damaged, and however, just those are named" 
   }
 }
 
-test "the notice goes at a change of period, filter or step, and not before" with test_tabs {
+test "the notice goes at a change of period, filter, step or rounding, and not before"
+    with test_tabs {
   set_time_limit(120s)
   tab = open_tab(damaged_link)
   tab.click(css(".step.mix"))
   brush_over(tab, "Base period", "2025-11-10", "2025-11-12")
   tab.click("Weeks")
   expect named_parts(tab) == ["base period", "filter"]
-  match each(Part.base, :comparison, :only, :step) {
+  match each(Part.base, :comparison, :only, :step, :rounding) {
     :base => tab.press_in("Base period", "left")
     :comparison => brush_over(tab, "Comparison period", "2026-06-10", "2026-08-10")
     :only => tab.click("All channels")
     :step => tab.click(css(".step.price"))
+    :rounding => tab.click("Whole dollars")
   }
 
   expect named_parts(tab).is_empty()

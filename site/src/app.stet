@@ -55,7 +55,8 @@ view Masthead() {
 action copy_summary() {
   skip if running
 
-  if await Clipboard.write(report.summary(dashboard.book, dashboard.question, dashboard.answer, :cents)) {
+  summary = report.summary(dashboard.book, dashboard.question, dashboard.answer, dashboard.rounding)
+  if await Clipboard.write(summary) {
     toasts.show("The summary is copied.", kind: :success)
   } else {
     toasts.show("This browser wouldn't copy the summary.", kind: :error)

@@ -6,6 +6,7 @@ import ./brush { Drag }
 import ./orders { Filter, Question, Side }
 import ./pairs
 import ./periods { Period }
+import ./rounding { Rounding }
 import ./source
 import ./steps { Step }
 
@@ -27,8 +28,9 @@ live settled = Question {
 }
 
 pub live step = Step.from_name(router.query("step") else "") else :mix
+pub live rounding = Rounding.from_name(router.query("rounding") else "") else :cents
 
-// A change of period, filter or step writes the whole address anew, which leaves none.
+// A change of period, filter, step or rounding writes the whole address anew, which leaves none.
 pub live damaged_parts =
   address.Part.all.filter(it => it.is_damaged(router.query(it.name) else "", @book))
 
@@ -44,7 +46,7 @@ pub live answer = Bridge(@book, @question)
 
 pub fn ask(next: Question) {
   @brushing = none
-  if next != @settled { router.step(address.of(@book, next, @step)) }
+  if next != @settled { router.step(address.of(@book, next, @step, @rounding)) }
 }
 
 pub fn set_period(side: Side, period: Period) { ask(@settled.with_period(side, period)) }
@@ -54,8 +56,10 @@ pub fn set_filter(chosen: Filter) { ask(Question { ..@settled, filter: chosen })
 pub fn open_step(chosen: Step) {
   // A click that changes nothing mustn't take away the notice of a damaged link.
   if chosen == @step and not @damaged_parts.is_empty() { return }
-  router.replace(address.of(@book, @settled, chosen))
+  router.replace(address.of(@book, @settled, chosen, @rounding))
 }
+
+pub fn set_rounding(chosen: Rounding) { router.replace(address.of(@book, @settled, @step, chosen)) }
 
 pub fn start_drag(side: Side, pointer: Int, drag: Drag) {
   @brushing = Brushing { side, pointer, drag, period: drag.period }

@@ -1,5 +1,6 @@
 import icons { Icon }
 import widgets/dialog
+import ./dashboard
 
 pub view Method() {
   var is_open = false
@@ -37,6 +38,11 @@ pub view Method() {
       <p>
         "The six add up to the change in revenue, to the cent. Each filter has its own products and average prices, so the regions' steps needn't add up to the company's, though their changes do."
       </p>
+      if dashboard.rounding == :dollars {
+        <p>
+          "In whole dollars they still add up. Where the nearest dollars wouldn't, a step or a total is rounded the other way, so it's less than a dollar from its amount in cents."
+        </p>
+      }
       <button class="primary" on.click={@is_open = false}>"Close"</button>
     </dialog.Dialog>
   }

@@ -1,5 +1,10 @@
 .result { gap: 0; }
 .scope { color: var(--primary-text); font-size: 0.75rem; font-weight: 700; overflow-wrap: anywhere; }
+
+/* The switch is above the headline, so that it stays put when that changes length. */
+.settings { display: flex; align-items: start; justify-content: space-between; gap: 0.75rem; }
+.rounding { flex: none; gap: 0.375rem; margin-block: -0.5rem; padding-block: 0.5rem; font-size: 0.75rem; white-space: nowrap; }
+
 header { display: flex; flex-wrap: wrap; align-items: center; gap: 0.25rem 0.75rem; }
 h2 { font-size: clamp(1.375rem, 2.4vw, 2rem); font-variant-numeric: lining-nums; }
 .percent { padding: 0.1rem 0.6rem; border-radius: 1rem; background: color-mix(in srgb, var(--tone) 10%, transparent); color: var(--tone); font-weight: 700; }
@@ -9,5 +14,5 @@ h2 { font-size: clamp(1.375rem, 2.4vw, 2rem); font-variant-numeric: lining-nums;
 .cautions p { flex: 1 1 14rem; }
 
 @media screen {
-  .scope { flex: none; max-height: 3.5lh; overflow-y: auto; }
+  .scope { max-height: 3.5lh; overflow-y: auto; }
 }

@@ -8,9 +8,12 @@ import ./waterfall_view { Waterfall }
 
 pub view Result() {
   <section class="panel result" aria-label="Result">
-    <p class="scope">{segments.scope(dashboard.filter, dashboard.book.catalog)}</p>
+    <div class="settings">
+      <p class="scope">{segments.scope(dashboard.filter, dashboard.book.catalog)}</p>
+      <RoundingSwitch/>
+    </div>
     <header>
-      <h2 aria-live="polite">{verdict.headline(dashboard.answer, :cents)}</h2>
+      <h2 aria-live="polite">{verdict.headline(dashboard.answer, dashboard.rounding)}</h2>
       if verdict.percent_change(dashboard.answer) is some(percent) {
         <span class="percent {direction(dashboard.answer.change())}">{percent}</span>
       }
@@ -19,9 +22,21 @@ pub view Result() {
       if not dashboard.damaged_parts.is_empty() { <DamagedLink/> }
       for caution in verdict.cautions(dashboard.question) { <Flag caution={caution}/> }
     </div>
-    <p class="reasons">{verdict.reasons(dashboard.answer, :cents)}</p>
+    <p class="reasons">{verdict.reasons(dashboard.answer, dashboard.rounding)}</p>
     if verdict.has_orders(dashboard.answer) { <Waterfall/> }
   </section>
+}
+
+view RoundingSwitch() {
+  <label class="rounding">
+    <input
+      type="checkbox"
+      role="switch"
+      checked={dashboard.rounding == :dollars}
+      on.change={dashboard.set_rounding(if checked { :dollars } else { :cents })}
+    />
+    "Whole dollars"
+  </label>
 }
 
 view DamagedLink() {

@@ -134,4 +134,8 @@ test "a file at every limit on size opens, and its steps add up as a period is d
   amounts = shown_amounts(tab).map(it => helpers.cents(it))
   expect amounts[..7].sum() == amounts[7]
   expect tab.texts(css(".ranking footer")) == ["2,000 products in all {shown_amounts(tab)[2]}"]
+  tab.click("Whole dollars")
+  dollars = shown_amounts(tab).map(it => helpers.cents(it))
+  expect dollars[..7].sum() == dollars[7]
+  for at, amount in amounts { expect (100 * dollars[at] - amount).abs() < 100 }
 }

@@ -1,5 +1,8 @@
 import ./dashboard
-import ./figures { direction, money, short_money, signed_money }
+import ./figures { direction, money, rounded_money, short_money, signed_rounded_money }
+import ./orders { Cents }
+import ./rounding { Rounded }
+import ./steps { causes }
 import ./waterfall { Axis, Bar }
 
 // These many characters fit in one amount on a phone, and in all of them side by side, where a
@@ -12,7 +15,10 @@ const longest_in_all = 88
 pub view Waterfall() {
   live bars = waterfall.bars(dashboard.answer)
   live axis = waterfall.axis_for(@bars)
-  live explained = @bars.filter(it => not it.step.is_total).sum(it => it.amount())
+  live shown = Rounded(dashboard.answer, dashboard.rounding)
+  live explained = causes.sum(it => @shown.amount(it))
+
+  // These go by cents, so that whole dollars don't turn the chart over.
   live lengths = @bars.map(it => max(8, money(it.amount().abs()).size))
   live are_long = @lengths.any(it => it > longest_amount) or @lengths.sum() > longest_in_all
 
@@ -25,17 +31,20 @@ pub view Waterfall() {
           </div>
         }
       </div>
-      for bar in @bars { <StepButton bar={bar} axis={@axis}/> }
+      for bar in @bars {
+        <StepButton bar={bar} axis={@axis} shown={@shown.amount(bar.step)}/>
+      }
     </div>
     <figcaption>
-      <b>"The six steps add up to {signed_money(@explained)}."</b>
+      <b>"The six steps add up to {signed_rounded_money(@explained, dashboard.rounding)}."</b>
       " Click one to rank its products."
       if @axis.is_cut() { " The axis starts at {short_money(@axis.low)}." }
     </figcaption>
   </figure>
 }
 
-view StepButton(bar: Bar, axis: Axis) {
+// The bar is drawn to the cent, and `shown` is the amount that's written on it.
+view StepButton(bar: Bar, axis: Axis, shown: Cents) {
   live start = axis.position(min(bar.from, bar.to))
   live end = axis.position(max(bar.from, bar.to))
 
@@ -51,10 +60,14 @@ view StepButton(bar: Bar, axis: Axis) {
     <span class="track">
       if bar.step.is_total {
         <span class="bar" class.cut={axis.is_cut()}></span>
-        <span class="amount">{money(bar.amount())}</span>
+        <span class="amount" class.flat={dashboard.rounding == :dollars and shown == 0}>
+          {rounded_money(shown, dashboard.rounding)}
+        </span>
       } else {
-        <span class="bar {direction(bar.amount())}"></span>
-        <span class="amount {direction(bar.amount())}">{signed_money(bar.amount())}</span>
+        <span class="bar {direction(shown)}"></span>
+        <span class="amount {direction(shown)}">
+          {signed_rounded_money(shown, dashboard.rounding)}
+        </span>
       }
     </span>
   </button>

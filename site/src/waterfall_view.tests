@@ -153,7 +153,7 @@ fn percent_in(style: Str, property: Str) -> Text {
 
 test "a laptop's opening screen has all eight bars in view, with their names and amounts" {
   set_time_limit(120s)
-  tab = open_tab("/")
+  tab = open_tab(each("/", "/?rounding=dollars"))
   for (width, height) in [(1280, 720), (1265, 720), (1366, 768), (1280, 801), (1440, 900)] {
     tab.resize(width, height)
     wait(1s)
