@@ -1,6 +1,7 @@
 import browser
 import icons { Icon }
 import site
+import viewport
 import widgets/toasts
 import ./dashboard
 import ./method { Method }
@@ -15,13 +16,21 @@ import ./timeline { Timeline }
 // The built page works in any folder of a site.
 const config = site.Config { base: "./" }
 
+// In a narrower window than this, the three lists don't fit side by side.
+const phone_width = 704
+
 view Page() {
+  live is_phone = viewport.width < phone_width
+
   <main on.keydown.escape={dashboard.cancel_drag()}>
     <Masthead/>
     if source.book is not none {
       <Timeline/>
-      <Filters/>
+      // The lists move in the markup, and not by a style, so that Tab goes in the order that's
+      // shown.
+      if not @is_phone { <Filters/> }
       <Result/>
+      if @is_phone { <Filters/> }
       <Ranking/>
     } else if source.named_file is some(file) {
       <MissingFile file={file}/>

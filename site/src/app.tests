@@ -85,6 +85,33 @@ test "on a phone, every list's names and amounts show without sideways scrolling
   }
 }
 
+test "on a phone the result and its switch come before the lists, and on a tablet after them" {
+  set_time_limit(120s)
+  tab = open_tab(each("/", "/?rounding=dollars"))
+  for (width, panels) in [
+    (390, ["timeline", "result", "filters", "ranking"]),
+    (768, ["timeline", "filters", "result", "ranking"]),
+    (320, ["timeline", "result", "filters", "ranking"]),
+  ] {
+    tab.resize(width, 844)
+    wait(1s)
+    boxes = panels.map(it => tab.bounding_box(css(".panel.{it}")))
+    for at in 1..boxes.size { expect boxes[at - 1].y + boxes[at - 1].height <= boxes[at].y }
+    expect not tab.overflows_horizontally(css("html"))
+    expect_within(tab, ".result", ".scope, .rounding, h2")
+  }
+
+  tab.resize(390, 844)
+  wait(1s)
+  for box in tab.bounding_boxes(css(".result :is(.rounding, h2)")) {
+    expect 0.0 < box.y < box.y + box.height < 844.0
+  }
+
+  tab.focus(css(".step.comparison"))
+  tab.press("tab")
+  expect tab.is_focused(css(".segment", showing: "Northeast"))
+}
+
 test "long names, full lists, sixty months and huge amounts don't break the layout" {
   set_time_limit(120s)
   long = "W".repeat(120)
