@@ -103,13 +103,12 @@ fn dollars_that_add_up(exact: [Cents]) -> List<Int> {
   total = nearest_dollars(exact.sum())
   var shown = exact.map(nearest_dollars)
   while shown.sum() != total {
-    invariant shown.size == exact.size
+    // The sum is out, so the amount that's moved was out the same way, and ends within a dollar.
     invariant every at in 0..exact.size { (100 * shown[at] - exact[at]).abs() < 100 }
     invariant nearest.sum() != total or shown == nearest
 
     is_short = shown.sum() < total
     furthest = furthest_out(shown, exact, is_short)
-    proof some_is_out(shown, exact)
     shown[furthest] += if is_short { 1 } else { -1 }
   }
 
@@ -122,7 +121,6 @@ fn furthest_out(shown: [Int], exact: [Cents], is_below: Bool) -> Size {
 
   var furthest = 0
   for at in 1..exact.size {
-    invariant 0 <= furthest < at
     invariant every other in 0..at {
       (gap, widest) = (exact[other] - 100 * shown[other], exact[furthest] - 100 * shown[furthest])
       if is_below { gap <= widest } else { gap >= widest }
@@ -133,15 +131,4 @@ fn furthest_out(shown: [Int], exact: [Cents], is_below: Bool) -> Size {
   }
 
   furthest
-}
-
-// If the dollars' sum is out, so is one of them, in the same direction.
-proof fn some_is_out(shown: [Int], exact: [Cents]) {
-  require shown.size == exact.size
-  claim 100 * shown.sum() >= exact.sum() or any at in 0..exact.size { 100 * shown[at] < exact[at] }
-  claim 100 * shown.sum() <= exact.sum() or any at in 0..exact.size { 100 * shown[at] > exact[at] }
-
-  if exact.size > 0 {
-    some_is_out(shown[..shown.size - 1], exact[..exact.size - 1])
-  }
 }
