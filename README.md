@@ -19,7 +19,7 @@ It's written in Stet, whose pages are experimental. It has been tried only in Ch
 3. **Click a step of the waterfall** to rank its products. Those that pushed in the step's direction come first.
 4. **Take the answer away** as a summary or a CSV file, or send the address, which holds the periods, filters, step and rounding. The summary names up to three products that pushed each step's way. Back undoes a change of period or filter.
 
-On a phone, where the three lists don't fit side by side, the result comes above them, and the ranking below.
+On a phone, or in any window under 704 pixels wide, the result comes above the three lists, and the ranking below them.
 
 A damaged link falls back to the opening period or step, to cents, and to the filter's names that it knows. A notice beside the result then names each part that couldn't be read: base period, comparison period, filter, step or rounding. A part that's missing or empty isn't damaged, nor is an extra one. A filter with a stray underscore, such as `only=west_`, is, since a name may have been cut off. The notice goes at the next change of period, filter, step or rounding, and stays out of the summary and the CSV.
 
@@ -32,6 +32,7 @@ In the sample, try West and Grocery, and then look at the timeline and its flags
 The switch beside the result, which is off at first, takes the cents off the headline, the sentences, the chart's amounts, the sum beneath the chart, and the summary with its leading products. Each goes to the nearest dollar, with halves away from zero, so −$12.50 reads −$13.
 
 - **The figures still add up.** The change is always at its nearest dollar. If the six steps then miss it, as few as it takes go to the dollar on their other side, those closest to a half first, and the leftmost on a tie. If the two totals don't differ by the change, one of them goes likewise, the comparison on a tie. No amount is ever a dollar or more from what it is in cents.
+- With the switch on, Method says that a figure may be rounded the other way.
 - A leading product is always at its nearest dollar, so it can be a dollar from a step that's all its own.
 - An amount that shows as $0 has no sign or color, and a step's bar is then gray. The sentences leave such a step out. The summary names no products for it, nor any product that shows as $0.
 - A change that shows as $0, but isn't zero, reads "Revenue changed by less than $1".
@@ -110,6 +111,12 @@ Of the split that the page shows (`bridge.stet`):
 - A product gains from Price only if its price rose in some channel, and loses only if it fell in one. It has no Channel effect if each channel kept its share of the product's units.
 - A gain or a loss is put down to a product's units or its share only if that moved in the way that would cause it.
 
+Of the totals, steps and change as they're rounded for showing (`rounding.stet`):
+
+- In cents they're the split's own. In whole dollars each is less than a dollar from that, and never has the other sign.
+- Either way, the six steps add up to the change, which is the difference between the two totals.
+- In whole dollars the change is at its nearest dollar, with halves away from zero. So are all the steps if their nearest dollars add up to it, and both totals if theirs differ by it. Which figures move otherwise is only tested.
+
 Of a file:
 
 - If a file opens, each row that was read from it is one order line, with the same day, units and revenue. So each period's revenue is that of the rows in it (`intake.stet`). Reading the rows from the text is only tested.
@@ -137,12 +144,13 @@ The claims go by `ledger.stet` and `formulas.stet`, which say again which lines 
 - The words for each cause in both directions, and that the cautions are shown beside the result.
 - That a product's Price or Channel amount can be worked out from the evidence beside it.
 - The summary and the CSV. Both are compared whole with a case worked by hand, and with the screen under a filter. The summary's leaders are tested on drawn orders too.
+- That whole dollars move as few figures as they can, and those closest to a half. That the headline, the sentences, the chart and the summary write the rounded figures, and agree under each of the sample's names. So is what's left out at $0, and what the switch leaves alone.
 - Where the bars are drawn. They're measured upright and on their side, on axes that are cut, start at zero or go below it. Of the lines between them, only the level given to the style sheet is read back.
-- That the opening screen at 1280×720 has all eight bars in view with their names and amounts, and that the chart's labels don't collide, from a phone to a desktop. Long names, full lists and amounts in the trillions are measured too.
+- That the opening screen at 1280×720 has all eight bars in view with their names and amounts, that a phone has the result above the lists, and that the chart's labels don't collide, from a phone to a desktop. Long names, full lists and amounts in the trillions are measured too.
 - The timeline's smoothing and outline, the keys, the address and the notice of a damaged link. So is the rest of a drag: which part is grabbed, turning pixels into days, and which week or month it snaps to.
 - That the made-up orders don't overflow, in the longest and shortest periods, and that files with extreme amounts or damaged text cause no panic.
 
-**Checked at run time,** wherever the compiler can't tell: that a period runs forward, and that a line is within the timeline, has at least one unit and no negative revenue, and is in its product's category.
+**Checked at run time,** wherever the compiler can't tell: that a period runs forward, and that a line is within the timeline, has at least one unit and no negative revenue, and is in its product's category. So is that an amount has no cents left when it's written in whole dollars.
 
 **Checked by the compiler:** no code uses Stet's ports for HTTP requests or for the browser's storage (`package.stet`).
 
