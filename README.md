@@ -100,40 +100,41 @@ The first four steps cover only the products that sold in both periods under the
 
 ## Its rules
 
-**Proved,** for any order lines of up to 2,000 products, and any periods and filter. The proofs don't rule out a panic, which is what a sum that overflows causes.
+**Proved,** for any order lines of up to 2,000 products, and any periods and filter. The proofs cover the figures that are worked out, and how the page writes and draws them is only tested. They don't rule out that the page stops with an error, as it would if a sum overflowed.
 
 Of the split that the page shows (`bridge.stet`):
 
 - The six steps add up to the change in the order lines' revenue, to the cent, and each step is the sum of its products' amounts.
 - Each product has the units and revenue of its own lines, in all and in each channel. A line counts if its day is in the period, ends included, and it matches a choice in every list that has any.
 - A product sold in only one period has no price, channel, volume or mix effect, and all its revenue is added or dropped. One sold in both is neither added nor dropped.
-- A product sold in both follows the formulas above, each to less than a cent. The average price and the shares are those of just such products. The whole volume step is less than a cent off too.
+- For a product sold in both, each amount is less than a cent from its formula above, and so is the whole Volume step. The average price and the shares count only the products that sold in both.
 - A product gains from Price only if its price rose in some channel, and loses only if it fell in one. It has no Channel effect if each channel kept its share of the product's units.
-- A gain or a loss is put down to a product's units or its share only if that moved in the way that would cause it.
+- A product gains from Volume only if it sold more units, and loses only if it sold fewer.
+- A product gains from Mix only if it's dearer than average and won share, or cheaper and lost share. A loss needs the reverse.
 
 Of the totals, steps and change as they're rounded for showing (`rounding.stet`):
 
 - In cents they're the split's own. In whole dollars each is less than a dollar from that, and never has the other sign.
 - Either way, the six steps add up to the change, which is the difference between the two totals.
-- In whole dollars the change is at its nearest dollar, with halves away from zero. So are all the steps if their nearest dollars add up to it, and both totals if theirs differ by it. Which figures move otherwise is only tested.
+- In whole dollars the change is at its nearest dollar, with halves away from zero. So are the six steps, if they then add up to the change, and the two totals, if they then differ by it. Where they don't, which ones are rounded the other way is only tested.
 
 Of a file:
 
-- If a file opens, each row that was read from it is one order line, with the same day, units and revenue. So each period's revenue is that of the rows in it (`intake.stet`). Reading the rows from the text is only tested.
-- The orders that are picked for an address carry the file's name that's in it, and are the sample's only if it names none. There are none just when that file isn't the open one (`address.stet`).
+- If a file opens, each row that was read from it is one order line, with the same day, units and revenue. So with no filter, each period's revenue is that of the rows in it (`intake.stet`). Reading the rows from the text is only tested, and so is giving each line its product, region, channel and category.
+- An address that names no file gets the sample's orders. One that names a file gets the open file's orders if it has that name, and otherwise gets none (`address.stet`). Only the name is compared, so a link can't tell two files of the same name apart.
 - The opening periods lie within the timeline, and the comparison ends on its last day (`pairs.stet`).
 
 Of the rest:
 
-- The change beside a filter's name is the one that the waterfall gets with that name as its list's only choice, whatever the other lists hold. The changes of several chosen names add up to the waterfall's (`segments.stet`).
+- The change beside a region, channel or category is the one that the waterfall shows, in cents, if you choose just that name in its list and leave the other lists as they are. The changes of several chosen names add up to the waterfall's (`segments.stet`).
 - The cautions are raised exactly when the lengths differ, and when the periods share a day (`verdict.stet`).
-- A step's ranking has each product with a part in it just once, at its own amount. It's in order, with ties in the order of the list of products, and adds up to the step (`ranking.stet`).
-- In cents, each bar is as long as its amount, each step starts where the bar before it ends, and the last ends level with the comparison. Every bar ends within the axis (`waterfall.stet`).
+- A step's ranking lists each product whose amount isn't zero, once and at that amount. It's in order, and adds up to the step in cents (`ranking.stet`). Equal amounts keep the products' own order, but rounding can leave two products with the same sales a cent apart.
+- Each bar spans its amount to the cent, even with whole dollars on. Each step starts where the bar before it ends, and the last ends level with the comparison. Every bar ends within the axis (`waterfall.stet`). The axis often starts above zero, and the two totals are then drawn cut short, so their lengths aren't in proportion.
 - Each day's revenue on the timeline, before it's smoothed, is that of its lines under the filter (`trend.stet`).
-- A base that's made as long as the comparison is placed as above. If it ended before the comparison it still does, unless there are too few days before it (`periods.stet`).
-- A period that's dragged or moved stays within the timeline. When it's stretched, the other edge stays put. The one that's held never goes against the pointer or twice as far, and by days it goes just as far, until it meets the other edge or the end of the timeline (`brush.stet`).
+- "Make the base 31 days" makes the two lengths equal, and places the base as described above. If the base ended before the comparison it still does, unless there are too few days before it (`periods.stet`).
+- A period that's dragged or moved stays within the timeline. When you drag one edge, the other stays put. Snapping to days, the edge follows the pointer exactly, until it meets the other edge or the end of the timeline. Snapping to weeks or months, it never goes against the pointer, or twice as far (`brush.stet`).
 
-The claims go by `ledger.stet` and `formulas.stet`, which say again which lines count and what the formulas are. Those call none of the code's functions, and have to stay that way. They take each line's product, region, channel and category as given.
+The claims compare the code with `ledger.stet` and `formulas.stet`, which say separately which lines count and what the formulas are. Those two call none of the code's functions, and have to stay that way.
 
 **Only tested:**
 
@@ -147,12 +148,12 @@ The claims go by `ledger.stet` and `formulas.stet`, which say again which lines 
 - That whole dollars move as few figures as they can, and those closest to a half. That the headline, the sentences, the chart and the summary write the rounded figures, and agree under each of the sample's names. So is what's left out at $0, and what the switch leaves alone.
 - Where the bars are drawn. They're measured upright and on their side, on axes that are cut, start at zero or go below it. Of the lines between them, only the level given to the style sheet is read back.
 - That the opening screen at 1280×720 has all eight bars in view with their names and amounts, that a phone has the result above the lists, and that the chart's labels don't collide, from a phone to a desktop. Long names, full lists and amounts in the trillions are measured too.
-- The timeline's smoothing and outline, the keys, the address and the notice of a damaged link. So is the rest of a drag: which part is grabbed, turning pixels into days, and which week or month it snaps to.
+- The timeline's smoothing and outline, the keys, the address and the notice of a damaged link. So is the rest of a drag: which part is grabbed, turning pixels into days, which week or month it snaps to, and how far a whole period moves.
 - That the made-up orders don't overflow, in the longest and shortest periods, and that files with extreme amounts or damaged text cause no panic.
 
 **Checked at run time,** wherever the compiler can't tell: that a period runs forward, and that a line is within the timeline, has at least one unit and no negative revenue, and is in its product's category. So is that an amount has no cents left when it's written in whole dollars.
 
-**Checked by the compiler:** no code uses Stet's ports for HTTP requests or for the browser's storage (`package.stet`).
+**Checked by the compiler:** no code uses Stet's ports for HTTP requests or for the browser's storage (`package.stet`). That doesn't cover the address. It holds the file's name, the periods and the names in the filter, so the browser's history keeps those, and the page's host sees them on a reload.
 
 ## The code
 
