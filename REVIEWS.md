@@ -26,3 +26,53 @@ Each of these follows README.md or isn't ruled out by it, but could mislead a ma
 6. **A name that's spelled another way changes the cause.** Tea that goes from $10 in the channel "Web" to $12 in "Website" gains "from a shift toward dearer channels", and nothing from Price. "Green Tea" with two spaces or a no-break space is another product, so it's dropped and added. So is a Turkish name in capitals, such as IŞIK for Işık.
 7. **Volume can blame a product for more than it ever earned.** The owner has accepted this, but the summary gives no hint of why. Beside $1,000 of Tea in 100 units each day, stickers that fall from $10 in 10 units to $1 in 1 give "Volume: −$82.64, led by Sticker (−$82.64)".
 8. **With many products, the evidence for Mix says little.** Among 2,000, the first in the ranking can read "Share 0.0% → 0.0%" beside −$1,314.08.
+
+## 2027-01-08, a second review, at 77fc9da
+
+**Three bugs were found.** None of them changes an amount. Two are in how the page is drawn, and one is in what's said of a refused file.
+
+### What was tried
+
+All of it was on the built page, in Chromium 156, and in places that the review above doesn't name.
+
+- Printing to PDF on Letter and A4, dark mode, emulated high contrast, the keyboard alone, and three other time zones and locales.
+- A ranking of up to 600 products at widths from 390 to 1,920: scrolled to its end, sorted by each column, filtered while scrolled, and printed. No row was missing.
+- Dates that are impossible, half erased or abandoned, 400 quick presses of an arrow key, and a swipe down the page that starts on a lane.
+- A second file, "Use the sample" or Back while a file is being read. Also going offline, plain HTTP, leaving the page and coming back, and opening the page's own downloads.
+- Some 30 files with the marks of real exports, such as a totals row, accounting formats and notes of several lines. 200,000 rows that each have a stray quote were refused within 2 s.
+- Wide files of 200,000 lines. One with 79 columns (139 MB) opened in 24 s, and one with 254 (450 MB) in 65 s. A million lines (311 MB) took 35 s to refuse.
+
+### Bugs, worst first
+
+SPEC.md and README.md don't mention printing or high contrast. The first two count as bugs because no owner would want what the page does there.
+
+1. **In print, the ranking covers the waterfall.**
+   - Input: open the sample, and print it or save it as a PDF, on upright Letter paper with the default margins.
+   - Right: the whole chart with its steps' names, as on the screen. It's the answer that she takes to the meeting.
+   - Seen: page 1 is blank where the chart belongs. On page 2, its top half is drawn over the ranking's heading, and the table hides the rest. All eight names, the Comparison bar and the sum beneath are lost. Base, Mix, Added and Dropped are cut off at one line, so their lengths are wrong too. It's the same with backgrounds on. On A4 the opening screen is fine, but one with a caution isn't: `?base=2025-01-01_2025-01-31&comparison=2026-02-01_2026-02-28` loses four of its eight amounts as well.
+2. **In high contrast, every filter looks ticked, and seven of the eight bars vanish.**
+   - Input: turn on forced colors, as Windows' contrast themes do, open the sample and click West. This was seen with Chromium's emulation of `forced-colors: active`, both light and dark.
+   - Right: only West is ticked, its name can be read, and the chart has eight bars, as in the usual colors.
+   - Seen: every region, channel and category has a tick, though the figures are for West alone. West's own name in the list is white on near white, or black on near black. Only the chosen step has a bar.
+3. **A stray quote in a row with a line break throws off the bad rows' count and numbers.**
+   - Input:
+
+     ```
+     date,product,units,revenue,note
+     2026-05-01,Nail 3",1,5,"Call first
+     Back door"
+     2026-05-02,Tea,10,100,
+     2026-05-02,Mug,x,12,
+     ```
+
+   - Right: two bad rows, 2 and 4, since README.md gives each "its spreadsheet row number". With `Nail` for `Nail 3"`, the page itself calls Mug's row 4.
+   - Seen: "It has 3 bad rows", with "Row 3: a cell has a stray quote" and "Row 5: units “x” isn't a number". Row 3 is Tea's, which is sound, and there's no row 5. The file is rightly refused.
+
+### For the owner to decide
+
+These follow README.md, but could mislead a manager. A file's columns are `date,product,units,revenue` unless others are given.
+
+1. **A shift between regions is blamed on prices.** Add the column `region`, and give `2026-05-01,Tea,10,100,South`, `2026-05-01,Tea,10,200,West`, `2026-05-02,Tea,15,150,South` and `2026-05-02,Tea,5,100,West`. No price changed, and neither region alone has a Price step, but together they read "We lost $50.00 to lower prices". Channels have a step for this. Should regions, or should Method warn of it?
+2. **Flat monthly figures can open as a fall, with no caution.** Give `2026-01-01,Tea,10,100`, and the same on the first of each month through May. The halves are Jan 1 – Mar 1 and Mar 3 – May 1, which have 60 days each, but three months' rows against two. The page says "Revenue fell $100.00", and blames fewer units. Should it notice a file that has one date a month?
+3. **An unquoted thousands comma can turn $1,200 into $1.** Add the column `note`, and give `2026-05-01,Tea,10,900` and `2026-05-02,Tea,10,1,200.00`. The page says "We lost $899.00 to lower prices", where revenue rose $300. It takes rows that leave off their empty last cell, so refusing short rows, as the first case of the review above asks, would catch this file too.
+4. **The ranking stays scrolled when the filter changes.** At 1280×720, scroll the sample's Mix ranking to its end, and click West. The new ranking shows from its 15th product, and most of those in view are gains, beside a step of −$7,078.67. Should it go back to its top, as it does for another step?
