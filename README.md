@@ -8,10 +8,6 @@ It's written in Stet, whose pages are experimental. It has been tried only in Ch
     stet test           # runs the tests
     stet prove          # proves the claims
 
-## A question for the owner
-
-**Should whole dollars still add up?** Each at its nearest dollar, they often don't. On the opening screen the steps would come to −$29,946, under "Revenue fell $29,945". SPEC.md says that they add up under every filter, so the page keeps that rule, and where it must it shows a figure at the dollar on its other side. There, Mix (−$28,737.52) reads −$28,737, and Comparison ($456,011.28) reads $456,012. "Whole dollars", below, has the rule.
-
 ## Using it
 
 1. **Brush a period on each lane** of the timeline. Drag its middle to move it, or an edge to stretch it. An edge snaps to the nearest boundary, or back to where it began. Escape cancels a drag, and the arrow keys move a period. Click its dates to type them, or pick a ready-made pair under Compare.
