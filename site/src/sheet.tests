@@ -76,6 +76,12 @@ test "each kind of fault has its own words, and a row can have several" {
     == "Row 3: price “100000.01” is over the limit of $100,000 a unit."
 }
 
+test "an unquoted thousands comma doesn't pass among rows that leave off their last cell" {
+  text = "date,product,units,revenue,note\n2026-05-01,Tea,10,900\n2026-05-02,Tea,10,1,200.00"
+  expect refusal_of(text)
+    == ["It has 1 bad row.", "Row 2: too few cells (4, where the first row has 5)."]
+}
+
 test "rows are numbered as in a spreadsheet, past blank lines, stray quotes and breaks in cells" {
   text = "{header}\n1/2/2026,\"Tea\n\nbags\",1,1\n1/2/2026,5\" pot,1,1\n\n1/2/2026,,1,1\n1/2/2026,6\" pot,1,1"
   expect refusal_of(text.replace("\n", each("\n", "\r\n")))[1..] == [

@@ -121,3 +121,20 @@ test "the sample can be downloaded, even from a file's page, and opens with the 
     expect (helpers.cents(amount) - helpers.cents(amounts[at])).abs() <= 1
   }
 }
+
+const cut_off = "date,product,units,revenue,region,channel,category\n"
+  + "2026-05-01,Tea,10,100,West,Web,Drinks\n2026-05-02,Tea,10,10"
+
+test "an export that's cut off in its last row is refused, but one with blank cells opens" {
+  tab = open_tab("/")
+  before = (shown_result(tab), shown_amounts(tab))
+  open_file(tab, "a.csv", cut_off)
+  expect tab.texts(css(".refusal p")) == [
+    "a.csv wasn't opened. It has 1 bad row.",
+    "Row 3: too few cells (4, where the first row has 7).",
+  ]
+  expect (shown_result(tab), shown_amounts(tab)) == before
+  open_file(tab, "a.csv", cut_off + "0,,,\n\n,,\n")
+  expect shown_result(tab) == ["a.csv · 2 order lines", "Revenue didn't change"]
+  expect tab.texts(css(".regions .segment .name")) == ["(none)", "West"]
+}
