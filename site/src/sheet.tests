@@ -82,6 +82,42 @@ test "an unquoted thousands comma doesn't pass among rows that leave off their l
     == ["It has 1 bad row.", "Row 2: too few cells (4, where the first row has 5)."]
 }
 
+type Width = Int where 1 <= it <= 9
+
+test "the bad rows are just those that aren't empty, and aren't as long as the first" (
+  drawn: List<(Width, Bool)>,
+) {
+  names = ["date", "product", "units", "revenue", "region", "note", "", "channel"]
+  (columns, sound) = (each(4..=8), ["1/2/2026", "Tea", "1", "2", "West", "", "", "Web", ""])
+  var text = names[..columns].join(",") + "\n", bad = List<Text>()
+  for at, (width, is_empty) in drawn {
+    row = if is_empty { ",".repeat(width - 1) } else { sound[..width].join(",") }
+    text.add("{row}\n")
+    if is_empty or width == columns { continue }
+    amount = if width < columns { "few" } else { "many" }
+    bad.push("Row {at + 2}: too {amount} cells ({width}, where the first row has {columns}).")
+  }
+
+  expect_bad_rows(text, bad)
+}
+
+fn expect_bad_rows(text: Str, bad: [Text]) {
+  said = refusal_of(text)
+  expect said.is_empty() == bad.is_empty()
+  if bad.is_empty() { return }
+  expect said[0].starts_with("It has {bad.size.with_noun("bad row")}.")
+  expect said[1..] == bad[..min(bad.size, 10)]
+}
+
+test "wherever a file is cut off before a row's last cell, it's refused or its rows are intact" {
+  text = shop.lines().map(it => "{it},").join("\n")
+  whole = rows_in(text)
+  for size in 0..=text.size {
+    kept = rows_in(text.first_bytes(size)) catch _ { continue }
+    expect kept == whole[..kept.size]
+  }
+}
+
 test "rows are numbered as in a spreadsheet, past blank lines, stray quotes and breaks in cells" {
   text = "{header}\n1/2/2026,\"Tea\n\nbags\",1,1\n1/2/2026,5\" pot,1,1\n\n1/2/2026,,1,1\n1/2/2026,6\" pot,1,1"
   expect refusal_of(text.replace("\n", each("\n", "\r\n")))[1..] == [
