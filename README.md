@@ -54,7 +54,9 @@ The switch beside the result, which is off at first, takes the cents off the hea
 - A product has one category throughout: that of its latest-dated row, the last of them on a tie.
 - **The limits** are 200,000 order lines, 2,000 products, 60 names in a list, 60 calendar months, $100,000 a unit, and 100 million units and $10 billion in all. There must be two different dates.
 
-Any other file is refused whole, and the page's answer stays as it was. The page names the missing or repeated column, or the limit. It counts the bad rows, and shows the first ten, each with its spreadsheet row number and what's wrong where. A row with more cells than the first is bad.
+Any other file is refused whole, and the page's answer stays as it was. The page names the missing or repeated column, or the limit. It counts the bad rows, and shows the first ten, each with its spreadsheet row number and what's wrong where. A row with more or fewer cells than the first is bad, unless it's empty, and the page gives both counts.
+
+So a file that's cut off partway through a row is usually refused. But **a cut in a row's last cell, or between rows, can't be noticed.**
 
 **With a file open,** the top of the page, the summary and the CSV give its name and number of order lines. The timeline runs from its first date to its last, with no flags. A month or week that's cut off by either end is just shorter.
 
@@ -134,7 +136,7 @@ The claims compare the code with `ledger.stet` and `formulas.stet`, which say se
 
 **Only tested:**
 
-- Which files open and which are refused, and what's said of them: the format, each limit at its edge, and the rows' numbers. So are merging and sorting the names, and finding each product's category.
+- Which files open and which are refused, and what's said of them: the format, each limit at its edge, rows of any length, a cut at any byte before a row's last cell, and the rows' numbers. So are merging and sorting the names, and finding each product's category.
 - Which dates open and are offered, and that the page draws just the orders that were picked for its address, through reloads, Back and Forward.
 - That the whole price, channel and mix steps are each less than a cent from their exact amounts, on drawn orders. Channel can be a full cent off if the running total is at half a cent both before and after it.
 - That the page asks about the periods and filter that were chosen, and shows each amount under the right name, with the right sign and color.

@@ -28,7 +28,7 @@ test "the owner's file has its own name, dates and lists" {
 test "a product's category is that of its latest row, the last on a tie, and no other is listed" {
   rows = [
     "1/1/2026,A,1,1,TEA", "1/3/2026,A,1,1,Tied", "1/3/2026,a,1,1,tea", "1/2/2026,A,1,1,Earlier",
-    "1/1/2026,B,1,1,Old", "1/2/2026,B,1,1",
+    "1/1/2026,B,1,1,Old", "1/2/2026,B,1,1,",
   ]
   book = open("a.csv", header + rows.join("\n"))
   expect categories_in(book) == ["A: TEA", "B: (none)"]
@@ -36,7 +36,9 @@ test "a product's category is that of its latest row, the last on a tie, and no 
 }
 
 test "ties in a ranking go alphabetically, in a gain and in a loss" {
-  rows = ["1/1/2026,Z,1,1", "1/1/2026,y,1,1", "1/2/2026,C,1,1", "1/2/2026,a,1,1", "1/2/2026,B,1,1"]
+  rows = [
+    "1/1/2026,Z,1,1,", "1/1/2026,y,1,1,", "1/2/2026,C,1,1,", "1/2/2026,a,1,1,", "1/2/2026,B,1,1,",
+  ]
   book = open("a.csv", header + rows.join("\n"))
   bridge = Bridge(book, Question {
     base: during("2026-01-01", "2026-01-01"),
@@ -49,15 +51,15 @@ test "ties in a ranking go alphabetically, in a gain and in a loss" {
 
 test "there must be two different dates" {
   expect open("a.csv", header) fails :no_lines
-  expect open("a.csv", "{header}1/2/2026,A,1,1\n2026-01-02,B,1,1") fails :one_date
+  expect open("a.csv", "{header}1/2/2026,A,1,1,\n2026-01-02,B,1,1,") fails :one_date
 }
 
 test "a file opens at the limits on units, revenue and months, and is refused just past each" {
-  start = "{header}1/31/2021,A,1,100000\n"
+  start = "{header}1/31/2021,A,1,100000,\n"
   for (limit, last_row, one_more) in [
-    (Limit.units, "2/1/2021,A,99999999,0.01", "2/1/2021,A,1,0"),
-    (Limit.revenue, "2/1/2021,A,99999,100000", "2/1/2021,A,1,0.01"),
-    (Limit.months, "12/31/2025,A,1,1", "1/1/2026,A,1,1"),
+    (Limit.units, "2/1/2021,A,99999999,0.01,", "2/1/2021,A,1,0,"),
+    (Limit.revenue, "2/1/2021,A,99999,100000,", "2/1/2021,A,1,0.01,"),
+    (Limit.months, "12/31/2025,A,1,1,", "1/1/2026,A,1,1,"),
   ] {
     expect open("a.csv", start + last_row).lines.size == 2
     expect open("a.csv", "{start}{last_row}\n{one_more}") fails Refusal.over(limit)
@@ -65,7 +67,7 @@ test "a file opens at the limits on units, revenue and months, and is refused ju
 }
 
 test "rows whose revenue would overflow a sum are refused" {
-  rows = "1/1/2026,A,100000000,100000\n1/2/2026,A,100000000,100000\n".repeat(5000)
+  rows = "1/1/2026,A,100000000,100000,\n1/2/2026,A,100000000,100000,\n".repeat(5000)
   expect open("a.csv", header + rows) fails :over(:units)
 }
 

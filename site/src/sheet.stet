@@ -117,10 +117,10 @@ fn Columns.new(first_row: [Text]) -> Columns {
   Columns { count: names.size, places: Column.all.map(it => names.find(it.name)), money }
 }
 
-// A cell is blank if there's no such column, or if the row ends before it.
+// A cell is blank if there's no such column.
 fn Columns.cell(self, row: [Text], column: Column) -> Str {
   place = @places[Int(column)] else return ""
-  if place < row.size { unicode.trim(row[place]) } else { "" }
+  unicode.trim(row[place])
 }
 
 fn Columns.name(self, row: [Text], column: Column) -> Text {
@@ -130,8 +130,10 @@ fn Columns.name(self, row: [Text], column: Column) -> Text {
 
 // Gives none for a bad row, and adds all that's wrong with it to `faults`.
 fn Columns.read_row(self, row: [Text], edit faults: List<Text>) -> Row? {
-  if row.size > @count {
-    faults.push("too many cells ({row.size}, where the first row has {@count})")
+  // A row of another length was cut off or split, so even its sound cells can't be trusted.
+  if row.size != @count {
+    amount = if row.size < @count { "few" } else { "many" }
+    faults.push("too {amount} cells ({row.size}, where the first row has {@count})")
     return none
   }
 

@@ -36,10 +36,10 @@ test "a price is for one unit, and is ignored beside revenue" {
   expect rows_in("price,units,product,date,Revenue,price\nfree,1000.00,Tea,5/5/2026,2500,-1") == tea
 }
 
-test "other columns, empty rows and spaces are ignored, and a short row's last cells are blank" {
+test "other columns, empty rows and spaces are ignored, and a blank name is (none)" {
   text = each("", "\u{feff}", "\n,,\n")
     + "\"Date\" , product,units,revenue,note,note,,,region\n"
-    + " ,\t,,,,,,,,,,,,\n 1/2/2026\u{a0}, \" Tea, green \" , 1 , $2 \n"
+    + " ,\t,,,,,,,,,,,,\n 1/2/2026\u{a0}, \" Tea, green \" , 1 , $2 ,,,,, \n"
   expect rows_in(text) == ["2026-01-02|(none)|(none)|(none)|Tea, green|1|200"]
 }
 
@@ -55,7 +55,8 @@ test "each bad row is given with its number, and what's wrong where" {
 
 test "each kind of fault has its own words, and a row can have several" {
   for (row, faults) in [
-    (",Tea", "date is blank; units is blank; revenue is blank"),
+    (",Tea,,", "date is blank; units is blank; revenue is blank"),
+    (",Tea", "too few cells (2, where the first row has 4)"),
     (
       "1/2/2026,Tea,0,1.005",
       "units “0” is less than 1; revenue “1.005” has more than two decimals",
