@@ -18,7 +18,7 @@ pub live timeline = @book.timeline
 
 var brushing: Brushing? = none
 
-live opening = pairs.opening(@timeline)
+live opening = pairs.opening(@book)
 
 live settled = Question {
   base: address.read_period(router.query("base") else "", @timeline) else @opening.base,

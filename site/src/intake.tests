@@ -126,7 +126,7 @@ test "any file that opens can be split, drawn and reported, however extreme its 
     text.add(row)
   }
 
-  question = pairs.opening(book.timeline)
+  question = pairs.opening(book)
   bridge = Bridge(book, question)
   expect causes.sum(it => bridge.amount(it)) == bridge.change()
   expect waterfall.axis_for(waterfall.bars(bridge)).ticks().size is 1..=8

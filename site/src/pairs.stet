@@ -31,11 +31,12 @@ pub fn offered(book: Book) -> List<Pair> {
   }
 }
 
-pub fn opening(timeline: Period) -> Question {
-  require timeline.first < timeline.last
-  claim timeline.covers(result.base) and timeline.covers(result.comparison)
-  claim result.comparison.last == timeline.last
+pub fn opening(book: Book) -> Question {
+  require book.timeline.first < book.timeline.last
+  claim book.timeline.covers(result.base) and book.timeline.covers(result.comparison)
+  claim result.comparison.last == book.timeline.last
 
+  timeline = book.timeline
   if Span.quarter.against_a_year_earlier(timeline) is some(pair) {
     return Question { base: pair.base, comparison: pair.comparison }
   }

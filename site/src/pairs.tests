@@ -1,9 +1,15 @@
+import time { Date }
+import ./bridge { Bridge }
 import ./helpers { book_of }
+import ./intake
 
 expect Preset.all.all(preset => preset.base.days() == preset.comparison.days())
 
+// With no order lines, only the timeline has a say.
+fn opening_on(timeline: Period) -> Question { opening(Book { ..book_of([]), timeline }) }
+
 fn opening_for(first: Str, last: Str) -> Text {
-  question = opening(during(first, last))
+  question = opening_on(during(first, last))
   "{question.base.label()} | {question.comparison.label()}"
 }
 
@@ -25,8 +31,60 @@ test "where that doesn't fit, even by a day, the halves open, without an odd mid
 
 test "the opening periods never overlap" (timeline: Period) {
   if timeline.days() > 1 {
-    expect opening(timeline).base.last < opening(timeline).comparison.first
+    expect opening_on(timeline).base.last < opening_on(timeline).comparison.first
   }
+}
+
+type Month = Int where 0 <= it < 18
+type DayOfMonth = Int where 1 <= it <= 31
+
+// Counts months from January 2024, and stops at the end of a short one.
+fn date_in(month: Month, day: DayOfMonth) -> Date {
+  first = Date.of(2024 + month / 12, month % 12 + 1, 1) else panic("each month has a first")
+  min(first.plus_days(day - 1) else panic("it's in range"), first.year_month().last_day())
+}
+
+fn file_of(dates: [Date]) -> Book {
+  rows = dates.map(it => "{it},Tea,10,100\n")
+  intake.open("a.csv", "date,product,units,revenue\n{rows.join("")}")
+}
+
+test "flat monthly figures that are halved never open as a change, whatever their dates" (
+  months: Map<Month, DayOfMonth>,
+) {
+  if months.size < 2 { return }
+  book = file_of(months.map((month, day) => date_in(month, day)))
+  if Span.quarter.against_a_year_earlier(book.timeline) is not none { return }
+  bridge = Bridge(book, opening(book))
+  expect bridge.change() == 0 and bridge.amount(:base) > 0
+}
+
+test "the dates are halved just where they're monthly, and the timeline's halves would be uneven" (
+  months: Map<Month, DayOfMonth>,
+  repeats: List<u8>,
+  stray: (Month, DayOfMonth)?,
+) {
+  if months.size < 2 { return }
+  var dates = months.map((month, day) => date_in(month, day))
+  if stray is some((month, day)) and not dates.has(date_in(month, day)) {
+    dates.push(date_in(month, day))
+  }
+
+  book = file_of(dates + repeats.map(it => dates[it % dates.size]))
+  (usual, days) = (opening_on(book.timeline), dates.map(it => it.day_number()).sorted())
+  is_halved = Span.quarter.against_a_year_earlier(book.timeline) is none
+  is_monthly =
+    dates.all(date => dates.count(it => (it.year, it.month) == (date.year, date.month)) == 1)
+  is_uneven = days.count(it => usual.base.has(it)) != days.count(it => usual.comparison.has(it))
+  if not (is_halved and is_monthly and is_uneven) {
+    expect opening(book) == usual
+    return
+  }
+
+  (early, late) = (days[..days.size / 2], days[(days.size + 1) / 2..])
+  Question { base, comparison, .. } = opening(book)
+  expect early.first() == base.first and early.last() == base.last
+  expect late.first() == comparison.first and late.last() == comparison.last
 }
 
 test "a file is offered one, three and twelve months, each only where it fits" {

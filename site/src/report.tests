@@ -293,7 +293,7 @@ test "a seasonal product isn't said to be added or dropped, on the page or in th
 
 test "whatever is taken away from a file gives its name, its number of lines and its own names" {
   hers = intake.open("shop.csv", helpers.shop.replace("Hose", "=1+1"))
-  question = pairs.opening(hers.timeline)
+  question = pairs.opening(hers)
   bridge = Bridge(hers, question)
   said = summary(hers, question, bridge, :cents)
   expect said.lines()[2] == "shop.csv · 7 order lines"
