@@ -62,6 +62,10 @@ So a file that's cut off partway through a row is usually refused. But **a cut i
 
 The comparison opens as the last three calendar months, up to the last date. The base is the same dates a year earlier, with February 28 for the 29th. If that doesn't fit, they're the timeline's two halves, with any odd middle day in neither. Compare offers one, three and twelve months against a year earlier, each only where it fits.
 
+**Monthly figures** are those where no calendar month has two different dates. If such a file would open on the timeline's halves, and they hold different numbers of its dates, the dates are halved instead of the days, with any odd middle date in neither half. Each period then runs from its half's first date to its last.
+
+The cautions still count days, which is a limit for monthly figures. Two months' rows against two can be flagged as 32 days against 31, with a revenue per day that means little. Periods that you choose can hold three months' rows against two with no caution, and "Make the base 31 days" can take a month's rows in or out.
+
 **The address** names the file, and carries any name in a filter. If that file isn't open, as after a reload, the page shows no figures and asks for it. Opening a file of that name answers the address's question, with the damaged-link notice for parts that no longer fit. Any other file starts afresh, in cents. An address that names no file shows the sample, so Back and Forward move between the two.
 
 The owner has accepted these choices:
@@ -137,7 +141,7 @@ The claims compare the code with `ledger.stet` and `formulas.stet`, which say se
 **Only tested:**
 
 - Which files open and which are refused, and what's said of them: the format, each limit at its edge, rows of any length, a cut at any byte before a row's last cell, and the rows' numbers. So are merging and sorting the names, and finding each product's category.
-- Which dates open and are offered, and that the page draws just the orders that were picked for its address, through reloads, Back and Forward.
+- Which dates open and are offered, and that flat monthly figures that are halved open with no change. Also that the page draws just the orders that were picked for its address, through reloads, Back and Forward.
 - That the whole price, channel and mix steps are each less than a cent from their exact amounts, on drawn orders. Channel can be a full cent off if the running total is at half a cent both before and after it.
 - That the page asks about the periods and filter that were chosen, and shows each amount under the right name, with the right sign and color.
 - The words for each cause in both directions, and that the cautions are shown beside the result.

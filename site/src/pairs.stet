@@ -1,6 +1,6 @@
 // The pairs of periods that the page opens on, and that it offers under Compare.
 import ./orders { Book, Question }
-import ./periods { Period, date_of, during, month_of }
+import ./periods { Day, Period, date_of, during, month_of }
 
 pub data Pair { key label: Text, base: Period, comparison: Period }
 
@@ -43,10 +43,31 @@ pub fn opening(book: Book) -> Question {
 
   // An odd middle day is in neither half.
   half = timeline.days() / 2
-  Question {
-    base: Period { ..timeline, last: timeline.first + half - 1 },
-    comparison: Period { ..timeline, first: timeline.last - half + 1 },
+  base = Period { ..timeline, last: timeline.first + half - 1 }
+  comparison = Period { ..timeline, first: timeline.last - half + 1 }
+
+  dates = monthly_dates(book) else return Question { base, comparison }
+  if dates.count(it => base.has(it)) == dates.count(it => comparison.has(it)) {
+    return Question { base, comparison }
   }
+
+  // One half would have more months' figures than the other, so the dates are halved instead.
+  Question {
+    base: Period { ..timeline, last: dates[dates.size / 2 - 1] },
+    comparison: Period { ..timeline, first: dates[dates.size - dates.size / 2] },
+  }
+}
+
+// Gives the orders' dates in order, or none if a calendar month has two different ones.
+fn monthly_dates(book: Book) -> List<Day>? {
+  var dates = List<Day>()
+  for line in book.lines {
+    if dates.has(line.day) { continue }
+    if dates.any(it => month_of(it) == month_of(line.day)) { return none }
+    dates.push(line.day)
+  }
+
+  dates.sorted()
 }
 
 // Compares the last calendar months, up to the last date, with the same dates a year earlier, where
