@@ -128,6 +128,23 @@ test "rows are numbered as in a spreadsheet, past blank lines, stray quotes and 
   ]
 }
 
+test "a row with a stray quote is one bad row, even if one of its cells has a line break" {
+  (product, is_note_first) = (each(`Nail 3"`, `"Nail" 3`, "Nail"), each(false, true))
+  rows = [
+    ("date,product,units,revenue", "note"),
+    ("2026-05-01,{product},1,5", "\"Call first\nBack door\""),
+    ("2026-05-02,Tea,10,100", ""),
+    ("2026-05-02,Mug,x,12", ""),
+  ].map(((cells, note)) => if is_note_first { "{note},{cells}" } else { "{cells},{note}" })
+  mug = "Row 4: units “x” isn't a number."
+  expect refusal_of(rows.join("\n"))
+    == if product == "Nail" {
+      ["It has 1 bad row.", mug]
+    } else {
+      ["It has 2 bad rows.", "Row 2: a cell has a stray quote.", mug]
+    }
+}
+
 test "all the bad rows are counted, and the first ten are shown" {
   said = refusal_of(header + "1/2/2026,,1,1\n".repeat(1200))
   expect said[0] == "It has 1,200 bad rows. These are the first 10."
