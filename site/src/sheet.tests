@@ -145,6 +145,70 @@ test "a row with a stray quote is one bad row, even if one of its cells has a li
     }
 }
 
+// Each is one cell to a spreadsheet, though some have a line that would pass for a row.
+table Note      | is_stray: Bool | text: Str {
+  blank         | false          | ""
+  quoted        | false          | `"Saw, 20"""`
+  two_lines     | false          | "\"Call first\nBack door\""
+  padded        | false          | " \"Call \"\"Al\"\",\n\nfirst\" "
+  ends_in_break | false          | "\"Call first\n\""
+  like_a_row    | false          | "\"\n,1/2/2026,Tea,x,1,\n,\""
+  inches        | true           | `Nail 3"`
+  both_sides    | true           | `3" x 4"`
+  text_after    | true           | `"Nail" 3`
+  late          | true           | "\"Call first\nBack door\" please"
+  padded_late   | true           | " \"Call\nfirst\" \"Al\""
+  undoubled     | true           | "\"Call first\n\"Back door\" please\""
+}
+
+type Drawn = empty | order(before: Note, has_units: Bool, after: Note)
+
+test "each bad row is counted once under its own number, whatever quotes and breaks it has" (
+  drawn: List<Drawn>,
+) {
+  var text = "note,date,product,units,revenue,note\n", bad = List<Text>()
+  for at, row in drawn {
+    if row is :order(before, has_units, after) {
+      text.add("{before.text},1/2/2026,Tea,{if has_units { "1" } else { "" }},1,{after.text}")
+      if before.is_stray or after.is_stray {
+        bad.push("Row {at + 2}: a cell has a stray quote.")
+      } else if not has_units {
+        bad.push("Row {at + 2}: units is blank.")
+      }
+    }
+
+    text.add("\n")
+  }
+
+  expect_bad_rows(text.replace("\n", each("\n", "\r\n", "\r")), bad)
+}
+
+test "a quote that's never closed costs only its own row, even if later rows have quotes" {
+  (unclosed, stray) = ("a cell's quote is never closed", "a cell has a stray quote")
+  rows = "{header}1/2/2026,\"Saw,1,1\n1/2/2026,,1,1\n1/2/2026,Tea,1,1\n,Mug,1,1"
+  (blank, last) = ("Row 3: product is blank.", "Row 5: date is blank.")
+  expect_bad_rows(rows, ["Row 2: {unclosed}.", blank, last])
+  for quoted in [`"Tea, green"`, `"""Best"" tea"`, "\"Tea\nbags\""] {
+    expect_bad_rows(rows.replace("Tea", quoted), ["Row 2: {stray}.", blank, last])
+  }
+
+  expect_bad_rows(rows.replace("Tea", `"Tea`), [
+    "Row 2: {stray}.",
+    blank,
+    "Row 4: {unclosed}.",
+    last,
+  ])
+}
+
+test "nor does other damage in a row with a line break make it count twice" {
+  (row, fault) = each(
+    ("1/2/2026,\"Saw\nblade\",1,\"1", "a cell's quote is never closed"),
+    ("1/2/2026,\"Saw\nblade\" 3,1,\"1", "a cell has a stray quote"),
+    ("1/2/2026,Saw\r3,1,\"1\n\"", "a cell has a line break, but isn't in quotes"),
+  )
+  expect_bad_rows("{header}{row}\n,Mug,1,1", ["Row 2: {fault}.", "Row 3: date is blank."])
+}
+
 test "all the bad rows are counted, and the first ten are shown" {
   said = refusal_of(header + "1/2/2026,,1,1\n".repeat(1200))
   expect said[0] == "It has 1,200 bad rows. These are the first 10."
