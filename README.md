@@ -58,6 +58,8 @@ Any other file is refused whole, and the page's answer stays as it was. The page
 
 So a file that's cut off partway through a row is usually refused. But **a cut in a row's last cell, or between rows, can't be noticed.**
 
+A row with a stray quote is one bad row, even if one of its quoted cells spans several lines. A quote that's never closed ends its row with its own line, and the lines after it are read as rows. The quote that opens a later row's cell isn't taken to close it, if it's right after its comma, has text after it, and its line has no stray quote. Any other quote closes it, as in a spreadsheet.
+
 **With a file open,** the top of the page, the summary and the CSV give its name and number of order lines. The timeline runs from its first date to its last, with no flags. A month or week that's cut off by either end is just shorter.
 
 The comparison opens as the last three calendar months, up to the last date. The base is the same dates a year earlier, with February 28 for the 29th. If that doesn't fit, they're the timeline's two halves, with any odd middle day in neither. Compare offers one, three and twelve months against a year earlier, each only where it fits.
@@ -140,7 +142,7 @@ The claims compare the code with `ledger.stet` and `formulas.stet`, which say se
 
 **Only tested:**
 
-- Which files open and which are refused, and what's said of them: the format, each limit at its edge, rows of any length, a cut at any byte before a row's last cell, and the rows' numbers. So are merging and sorting the names, and finding each product's category.
+- Which files open and which are refused, and what's said of them: the format, each limit at its edge, rows of any length, a cut at any byte before a row's last cell, and the bad rows' count and numbers, among drawn quotes and line breaks. So are merging and sorting the names, and finding each product's category.
 - Which dates open and are offered, and that flat monthly figures that are halved open with no change. Also that the page draws just the orders that were picked for its address, through reloads, Back and Forward.
 - That the whole price, channel and mix steps are each less than a cent from their exact amounts, on drawn orders. Channel can be a full cent off if the running total is at half a cent both before and after it.
 - That the page asks about the periods and filter that were chosen, and shows each amount under the right name, with the right sign and color.
@@ -159,7 +161,7 @@ The claims compare the code with `ledger.stet` and `formulas.stet`, which say se
 
 ## The code
 
-It's all in `site/src`. The files named above, with `orders` and `steps`, have the rules, and no vars or views. Their longer lemmas are in `site/src/proofs`. `cells`, `sheet`, `names` and `refusal` help `intake` to read a file. `kestrel`, `story` and `sample` make up the sample, `source` and `dashboard` have the state, and `app` puts the views together.
+It's all in `site/src`. The files named above, with `orders` and `steps`, have the rules, and no vars or views. Their longer lemmas are in `site/src/proofs`. `row_reader`, `cells`, `sheet`, `names` and `refusal` help `intake` to read a file. `kestrel`, `story` and `sample` make up the sample, `source` and `dashboard` have the state, and `app` puts the views together.
 
 The page uses Stet's look, icons, data table, menus, popovers, dialog, toasts and file button. It leaves these parts:
 

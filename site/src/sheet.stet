@@ -5,6 +5,7 @@ import ./cells { NumberFault }
 import ./orders { Paid, Units }
 import ./periods { Day }
 import ./refusal { BadRow, Limit, Refusal }
+import ./row_reader { RowReader }
 
 const bad_rows_shown = 10
 const longest_quote = 30
@@ -24,28 +25,11 @@ pub fn read_rows(text: Str) -> List<Row> fails Refusal {
   // This drops the spaces around a quoted cell, and mends an old Mac's line endings.
   strict = csv.repair(text, ',', csv.Leniency { trim_around_quotes: true })
 
-  // A stray quote then costs just its own row, and no row is too long.
-  var reader = csv.line_reader(',')
-  (reader.reread_after_error, reader.max_row_bytes) = (true, strict.size + 1)
-
-  var sheet = Sheet {}, rest = strict.bytes
-  loop {
-    found = if reader.reread_next() is some(again) {
-      again
-    } else if not rest.is_empty() {
-      line = rest[..(rest.find('\n') else rest.size - 1) + 1]
-      rest = rest[line.size..]
-      reader.add_line(line)
-    } else if reader.is_mid_row() {
-      reader.end()
-    } else {
-      break
-    }
-
-    number = reader.line - sheet.breaks_in_cells
+  var reader = RowReader(strict), sheet = Sheet {}
+  while reader.next() is some(found) {
     match found {
-      :row => sheet.add(number, reader.row)
-      :invalid(kind) => sheet.add_bad(BadRow { number, faults: [damage(kind)] })
+      :row => sheet.add(reader.number, reader.cells())
+      :invalid(kind) => sheet.add_bad(BadRow { number: reader.number, faults: [damage(kind)] })
       :need_input => {}
     }
 
@@ -64,17 +48,15 @@ table damage(kind: csv.ErrorKind) -> Str {
   else            => "a cell has a stray quote"
 }
 
-// What has been read so far. A line break in a cell doesn't begin a spreadsheet's next row.
+// What has been read so far.
 type Sheet {
   columns: Columns? = none,
   rows: List<Row> = [],
   bad_count: Int = 0,
   first_bad: List<BadRow> = [],
-  breaks_in_cells: Int = 0,
 }
 
 fn Sheet.add(edit self, number: Int, row: [Text]) {
-  @breaks_in_cells += row.sum(cell => cell.bytes.count(it => it == '\n'))
   if row.all(it => unicode.trim(it).is_empty()) { return }
   columns = @columns else {
     @columns = Columns(row)
