@@ -81,3 +81,29 @@ with chromium.open_tab() as tab:
     tab.visit("?base=2025-01-01_2025-01-31&comparison=2026-02-01_2026-02-28")
     for paper in ["upright A4", "sideways Letter"]:
         check(tab, paper, False, ["Revenue fell $9,771.26", "31 days against 28"])
+
+    # The window's shape mustn't matter, nor the kind of axis, the cautions or a notice.
+    for address, width in [
+        ("", 1280),
+        ("?only=west&step=price&rounding=dollars", 390),
+        ("?base=2025-01-01_2025-01-31&comparison=2026-02-01_2026-02-28", 1024),
+        ("?base=2025-03-01_2025-03-07&comparison=2025-01-01_2025-12-31&step=damaged", 1920),
+    ]:
+        tab.visit(address, width)
+        ranked = tab.each(".product", "it.firstChild.textContent") + tab.texts(".product small, .ranking .amount")
+        for paper in PAPERS:
+            for backgrounds in [False, True]:
+                check(tab, paper, backgrounds, ranked)
+
+    # Longer and longer lists push the chart past every part of a sheet. With long amounts it's on
+    # its side, and the last ranking has more rows than the screen draws at once.
+    for regions in range(4, 61, 7):
+        units, products = (10**7 if regions % 2 else 10), (200 if regions == 60 else regions)
+        rows = [f"2026-01-01,Mug {at}.,{at + 1},5,Region {at % regions}" for at in range(products)]
+        rows += [f"2026-01-01,Tea,{units},90,Region 0", f"2026-01-02,Tea,{units * 2},70,Region 0"]
+        tab.visit("")
+        tab.open_file("\n".join(["date,product,units,price,region", *rows]))
+        tab.run("document.querySelector('.step.dropped').click()")
+        tab.wait_for(".ranking .product", "Mug")
+        for paper in PAPERS:
+            check(tab, paper, regions % 3 == 0, [f"Mug {at}." for at in range(products)])
