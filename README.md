@@ -6,6 +6,7 @@ It's written in Stet, whose pages are experimental. It has been tried only in Ch
 
     stet run --watch    # serves the page
     stet test           # runs the tests
+    stet test --scripts # also tries the built page in Chromium, which needs Python 3
     stet prove          # proves the claims
 
 ## Using it
@@ -20,6 +21,8 @@ On a phone, or in any window under 704 pixels wide, the result comes above the t
 A damaged link falls back to the opening period or step, to cents, and to the filter's names that it knows. A notice beside the result then names each part that couldn't be read: base period, comparison period, filter, step or rounding. A part that's missing or empty isn't damaged, nor is an extra one. A filter with a stray underscore, such as `only=west_`, is, since a name may have been cut off. The notice goes at the next change of period, filter, step or rounding, and stays out of the summary and the CSV.
 
 Moving by months takes a period that isn't whole months along by its month's length, so January 31 goes to March 3. A drag moves a month whenever the pointer crosses into another, however short the move.
+
+In print, on Letter or A4 and either way up, the chart is whole on one sheet. The headline and the cautions stay with it if they fit, which can leave the foot of the sheet before blank. The periods, the lists and every ranked product print too.
 
 In the sample, try West and Grocery, and then look at the timeline and its flags.
 
@@ -152,6 +155,7 @@ The claims compare the code with `ledger.stet` and `formulas.stet`, which say se
 - That whole dollars move as few figures as they can, and those closest to a half. That the headline, the sentences, the chart and the summary write the rounded figures, and agree under each of the sample's names. So is what's left out at $0, and what the switch leaves alone.
 - Where the bars are drawn. They're measured upright and on their side, on axes that are cut, start at zero or go below it. Of the lines between them, only the level given to the style sheet is read back.
 - That the opening screen at 1280×720 has all eight bars in view with their names and amounts, that a phone has the result above the lists, and that the chart's labels don't collide, from a phone to a desktop. Long names, full lists and amounts in the trillions are measured too.
+- That the chart prints whole, to scale and clear of all else, and that the rest prints too. `test/printout.py` reads this back from Chromium's PDFs.
 - The timeline's smoothing and outline, the keys, the address and the notice of a damaged link. So is the rest of a drag: which part is grabbed, turning pixels into days, which week or month it snaps to, and how far a whole period moves.
 - That the made-up orders don't overflow, in the longest and shortest periods, and that files with extreme amounts or damaged text cause no panic.
 

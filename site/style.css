@@ -48,6 +48,12 @@ main {
   background: var(--card);
 }
 
+/* A grid or a flex box that's split between sheets can lay one part over the next. */
+@media print {
+  main, .panel { display: block; }
+  .panel { margin-top: 0.75rem; }
+}
+
 @media screen and (62rem <= width < 78rem) {
   main { grid-template-columns: minmax(0, 1fr) 22.5rem; }
   .filters { grid-column: 1 / -1; }

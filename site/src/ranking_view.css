@@ -8,6 +8,7 @@ hgroup p { margin-top: 0.25rem; color: var(--muted-foreground); font-size: 0.812
 .products :global(th) { padding-inline: 0.5rem; }
 .products :global(td:nth-child(2)) { padding-right: 0; }
 .products :global(:is(tr, th, td)) { background: var(--card); }
+.products :global(tr) { break-inside: avoid; }
 .product { line-height: 1.3; overflow-wrap: anywhere; }
 .product small { display: block; color: var(--muted-foreground); font-size: 0.75rem; }
 .product button { display: block; font-size: 0.75rem; }

@@ -1,4 +1,5 @@
-.result { gap: 0; }
+/* On paper, the headline and the cautions stay with the chart, if they fit on one sheet. */
+.result { gap: 0; break-inside: avoid; }
 .scope { color: var(--primary-text); font-size: 0.75rem; font-weight: 700; overflow-wrap: anywhere; }
 
 /* The switch is above the headline, so that it stays put when that changes length. */

@@ -1,4 +1,4 @@
-.waterfall { container-type: inline-size; display: flex; flex: 1; flex-direction: column; gap: 0.5rem; margin: 0; }
+.waterfall { container-type: inline-size; display: flex; flex: 1; flex-direction: column; gap: 0.5rem; margin: 0; break-inside: avoid; print-color-adjust: exact; }
 figcaption { color: var(--muted-foreground); font-size: 0.75rem; }
 
 .plot { position: relative; display: grid; flex: 1; }
@@ -10,7 +10,7 @@ figcaption { color: var(--muted-foreground); font-size: 0.75rem; }
 
 .track { position: relative; flex: 1; }
 .bar, .amount, .track::after { position: absolute; }
-.bar { border-radius: 3px; background: var(--tone); print-color-adjust: exact; }
+.bar { border-radius: 3px; background: var(--tone); }
 .amount { color: var(--tone); font-variant-numeric: tabular-nums; font-weight: 700; white-space: nowrap; }
 
 /* A line leads from the end of each bar to the next bar. */
@@ -38,6 +38,11 @@ figcaption { color: var(--muted-foreground); font-size: 0.75rem; }
   /* The filters beside the chart may run below the fold, but it gets only what the text above leaves. */
   @media screen and (width >= 78rem) {
     .plot { min-height: 15rem; max-height: calc(100dvh - 30rem); }
+  }
+
+  /* This leaves it room on the first sheet of upright Letter paper. */
+  @media print {
+    .plot { min-height: 14rem; }
   }
 }
 
