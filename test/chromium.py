@@ -68,6 +68,14 @@ class Tab:
         self.call("Page.navigate", url=f"{self.origin}/{address}")
         self.wait_for(".step")
 
+    def click(self, selector):
+        """Clicks with the mouse, which then stays over the element."""
+        self.each(selector, "it.scrollIntoView({ block: 'nearest' })")
+        [box] = self.each(selector, "it.getBoundingClientRect().toJSON()")
+        x, y = box["x"] + box["width"] / 2, box["y"] + box["height"] / 2
+        for kind in ["mouseMoved", "mousePressed", "mouseReleased"]:
+            self.call("Input.dispatchMouseEvent", type=kind, x=x, y=y, button="left", clickCount=1)
+
     def open_file(self, text):
         path = pathlib.Path(self.folder, "a.csv")
         path.write_text(text, encoding="utf-8")

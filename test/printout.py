@@ -103,7 +103,7 @@ with chromium.open_tab() as tab:
         rows += [f"2026-01-01,Tea,{units},90,Region 0", f"2026-01-02,Tea,{units * 2},70,Region 0"]
         tab.visit("")
         tab.open_file("\n".join(["date,product,units,price,region", *rows]))
-        tab.run("document.querySelector('.step.dropped').click()")
+        tab.click(".step.dropped")
         tab.wait_for(".ranking .product", "Mug")
         for paper in PAPERS:
             check(tab, paper, regions % 3 == 0, [f"Mug {at}." for at in range(products)])

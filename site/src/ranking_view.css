@@ -1,5 +1,5 @@
 .ranking { gap: 0; padding: 0.875rem 0.375rem 0; }
-hgroup { padding: 0 0.625rem 0.25rem; }
+hgroup { padding: 0 0.625rem 0.25rem; break-inside: avoid; break-after: avoid; }
 h2 { font-size: 1.1875rem; }
 hgroup p { margin-top: 0.25rem; color: var(--muted-foreground); font-size: 0.8125rem; }
 

@@ -20,7 +20,7 @@ p { padding-inline: 0.5rem; color: var(--muted-foreground); font-size: 0.75rem; 
 
 .box { position: absolute; left: 0.5rem; display: grid; place-content: center; width: 0.875rem; height: 0.875rem; border: 1px solid var(--input); border-radius: 0.2rem; color: transparent; }
 .box :global(svg) { width: 0.75rem; height: 0.75rem; stroke-width: 3; }
-[aria-pressed="true"] .box { border-color: var(--primary); background: var(--primary); color: var(--primary-foreground); }
+[aria-pressed="true"] .box { border-color: var(--primary); background: var(--primary); color: var(--primary-foreground); print-color-adjust: exact; }
 
 @media (pointer: coarse) {
   .segment { padding-block: 0.55rem; }
