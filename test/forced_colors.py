@@ -18,8 +18,8 @@ KEEP_PICTURE = """(async (name, png) => {
   };
 })"""
 
-# The window is tall enough for the whole page.
-HEIGHT = 2400
+# Even on a phone, this is tall enough to reach the top of the ranking.
+HEIGHT = 2000
 
 
 def keep_picture(tab, name):
@@ -41,24 +41,44 @@ def share_seen(tab, selector):
     return share_changed(tab, selector)
 
 
-def unreadable(tab, selector):
+def unreadable(tab):
+    """Gives each piece of text that's in view, and doesn't contrast by 4.5 to 1 with what's around it."""
     keep_picture(tab, "before")
-    contrasts = tab.each(selector, """(range => {
-      range.selectNodeContents(it);
-      return Math.max(...before(range)) / Math.min(...before(range));
-    })(new Range())""")
-    assert contrasts
-    return [text for text, contrast in zip(tab.texts(selector), contrasts) if contrast < 4.5]
+    return tab.run("""[...document.querySelectorAll('main *')]
+      .filter(it => it.checkVisibility() && !it.closest('.sr-only'))
+      .flatMap(it => [...it.childNodes].filter(node => node instanceof Text && /\\w/.test(node.data)))
+      .filter(node => {
+        const range = new Range();
+        range.selectNode(node);
+        const { x, y, width, height } = range.getBoundingClientRect();
+        if (document.elementFromPoint(x + width / 2, y + height / 2) != node.parentElement) return false;
+        const pixels = before(range);
+        return Math.max(...pixels) / Math.min(...pixels) < 4.5;
+      })
+      .map(node => node.data)""")
 
 
 def check(tab, chosen_names):
+    faults = []
     ticks = share_seen(tab, ".segment .box svg")
     ticked = [name for name, share in zip(tab.texts(".segment .name"), ticks) if share > 0]
-    assert ticked == chosen_names, f"{ticked} are ticked"
-    lost = unreadable(tab, ":is(.segment, .step) :is(.name, .amount)")
-    assert not lost, f"{lost} can't be read"
+    if ticked != chosen_names:
+        faults.append(f"{ticked} are ticked")
+    if lost := unreadable(tab):
+        faults.append(f"{lost} can't be read")
+
+    # A thin bar may lie along a line of the chart's.
     bars = share_seen(tab, ".step .bar")
-    assert len(bars) == 8 and min(bars) > 0.4, f"of each bar, {bars} shows"
+    if len(bars) != 8 or min(bars) <= 0.4:
+        faults.append(f"{sum(it > 0.4 for it in bars)} of the chart's bars show")
+
+    meters = ":is(.filters, .ranking tr:first-child) .meter span"
+    for width, share in zip(tab.each(meters, "it.offsetWidth"), share_seen(tab, meters)):
+        if width > 4 and share < 0.4:
+            faults.append("a bar in a list or the ranking doesn't show")
+            break
+
+    assert not faults, f"{tab.run('location.search')}: {'; '.join(faults)}"
 
 
 def check_choosing(tab, step):
@@ -86,3 +106,19 @@ with chromium.open_tab() as tab:
         assert tab.texts(".step:is(.base, .comparison) .amount") == ["$161,808.87", "$122,315.97"]
         assert tab.texts(".step[aria-pressed=true] .name") == ["Mix"]
         check_choosing(tab, "price")
+
+        # The chart is upright and then on its side, on an axis that's cut and one that goes below zero.
+        for width in [1280, 390]:
+            tab.visit("?base=2026-03-01_2026-03-07&comparison=2025-01-01_2025-12-31&step=dropped", width, HEIGHT)
+            check(tab, [])
+            tab.visit("?only=south_west_grocery_tea&rounding=dollars", width, HEIGHT)
+            check(tab, ["South", "West", "Grocery", "Tea"])
+            for step in ["base", "added"]:
+                check_choosing(tab, step)
+                check(tab, ["South", "West", "Grocery", "Tea"])
+
+        # With long amounts, each bar is below its name.
+        tab.visit("", height=HEIGHT)
+        tab.open_file("date,product,units,price\n2026-01-01,A,1,100000\n2026-01-02,A,99999999,0.01")
+        check_choosing(tab, "volume")
+        check(tab, [])
