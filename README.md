@@ -24,6 +24,8 @@ Moving by months takes a period that isn't whole months along by its month's len
 
 In print, on Letter or A4 and either way up, the chart is whole on one sheet. The headline and the cautions stay with it if they fit, which can leave the foot of the sheet before blank. The periods, the lists and every ranked product print too.
 
+In high contrast (forced colors), only the chosen names are ticked, and the chosen step is framed and has its name highlighted. The bars take the theme's color for text, so a gain is told from a loss by its sign.
+
 In the sample, try West and Grocery, and then look at the timeline and its flags.
 
 ## Whole dollars
@@ -156,6 +158,7 @@ The claims compare the code with `ledger.stet` and `formulas.stet`, which say se
 - Where the bars are drawn. They're measured upright and on their side, on axes that are cut, start at zero or go below it. Of the lines between them, only the level given to the style sheet is read back.
 - That the opening screen at 1280×720 has all eight bars in view with their names and amounts, that a phone has the result above the lists, and that the chart's labels don't collide, from a phone to a desktop. Long names, full lists and amounts in the trillions are measured too.
 - That the chart prints whole, to scale and clear of all else, and that the rest prints too. `test/printout.py` reads this back from Chromium's PDFs.
+- That in light and dark forced colors the text can be read, the bars show, and just the chosen names and step are marked. `test/forced_colors.py` reads the pixels of Chromium's emulation, and Windows itself hasn't been tried.
 - The timeline's smoothing and outline, the keys, the address and the notice of a damaged link. So is the rest of a drag: which part is grabbed, turning pixels into days, which week or month it snaps to, and how far a whole period moves.
 - That the made-up orders don't overflow, in the longest and shortest periods, and that files with extreme amounts or damaged text cause no panic.
 

@@ -18,9 +18,16 @@ p { padding-inline: 0.5rem; color: var(--muted-foreground); font-size: 0.75rem; 
 .narrowed .segment[aria-pressed="false"] { --tone: var(--muted-foreground); color: var(--tone); }
 .narrowed .segment[aria-pressed="false"] :global(.meter) { opacity: 0.45; }
 
-.box { position: absolute; left: 0.5rem; display: grid; place-content: center; width: 0.875rem; height: 0.875rem; border: 1px solid var(--input); border-radius: 0.2rem; color: transparent; }
+.box { position: absolute; left: 0.5rem; display: grid; place-content: center; width: 0.875rem; height: 0.875rem; border: 1px solid var(--input); border-radius: 0.2rem; }
 .box :global(svg) { width: 0.75rem; height: 0.75rem; stroke-width: 3; }
+[aria-pressed="false"] .box :global(svg) { visibility: hidden; }
 [aria-pressed="true"] .box { border-color: var(--primary); background: var(--primary); color: var(--primary-foreground); print-color-adjust: exact; }
+
+/* The look would write a chosen name in the color for a highlight, which it doesn't have here. */
+@media (forced-colors: active) {
+  .segment[aria-pressed="true"] { forced-color-adjust: auto; border-color: Highlight; color: ButtonText; }
+  [aria-pressed="true"] .box { forced-color-adjust: none; border-color: Highlight; background: Highlight; color: HighlightText; }
+}
 
 @media (pointer: coarse) {
   .segment { padding-block: 0.55rem; }

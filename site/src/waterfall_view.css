@@ -62,3 +62,12 @@ figcaption { color: var(--muted-foreground); font-size: 0.75rem; }
 .long-amounts :is(.name, .amount) { line-height: 1.25rem; }
 .long-amounts .amount { right: 0; bottom: 100%; }
 .long-amounts .track::after { display: none; }
+
+/* Forced colors take away any background that isn't one of their own. A solid line could pass for a minus. */
+@media (forced-colors: active) {
+  .tick { border-top-style: dotted; }
+  .bar { forced-color-adjust: none; background: ButtonText; }
+  .step[aria-pressed="true"] { --input: CanvasText; forced-color-adjust: none; border-color: Highlight; background: none; box-shadow: inset 0 0 0 2px Highlight; }
+  .step[aria-pressed="true"] .name { background: Highlight; color: HighlightText; text-align: center; }
+  .step[aria-pressed="true"] .amount { color: CanvasText; }
+}
