@@ -63,7 +63,7 @@ Any other file is refused whole, and the page's answer stays as it was. The page
 
 So a file that's cut off partway through a row is usually refused. But **a cut in a row's last cell, or between rows, can't be noticed.**
 
-A row with a stray quote is one bad row, even if one of its quoted cells spans several lines. A quote that's never closed ends its row with its own line, and the lines after it are read as rows. The quote that opens a later row's cell isn't taken to close it, if it's right after its comma, has text after it, and its line has no stray quote. Any other quote closes it, as in a spreadsheet.
+A row with a stray quote is one bad row, even if one of its quoted cells spans several lines. A quote that's never closed ends its row with its own line, even if later rows have quoted cells, and the lines after it are read as rows. But a later stray quote, or one after a space, is taken to close it, as in a spreadsheet, and the lines between are then one row.
 
 **With a file open,** the top of the page, the summary and the CSV give its name and number of order lines. The timeline runs from its first date to its last, with no flags. A month or week that's cut off by either end is just shorter.
 
@@ -71,7 +71,7 @@ The comparison opens as the last three calendar months, up to the last date. The
 
 **Monthly figures** are those where no calendar month has two different dates. If such a file would open on the timeline's halves, and they hold different numbers of its dates, the dates are halved instead of the days, with any odd middle date in neither half. Each period then runs from its half's first date to its last.
 
-The cautions still count days, which is a limit for monthly figures. Two months' rows against two can be flagged as 32 days against 31, with a revenue per day that means little. Periods that you choose can hold three months' rows against two with no caution, and "Make the base 31 days" can take a month's rows in or out.
+The cautions still count days, which is a limit for monthly figures. Two months' rows against two can be flagged as 32 days against 31, with a revenue per day that means little. Periods that you choose can hold three months' rows against two with no caution, and "Make the base 31 days" can take a month's rows in or out. Month ends that stop at February 28 are set against a year earlier without its February 29, and so without that month's rows.
 
 **The address** names the file, and carries any name in a filter. If that file isn't open, as after a reload, the page shows no figures and asks for it. Opening a file of that name answers the address's question, with the damaged-link notice for parts that no longer fit. Any other file starts afresh, in cents. An address that names no file shows the sample, so Back and Forward move between the two.
 
