@@ -23,7 +23,10 @@ pub fn RowReader.next(edit self) -> csv.LineResult? {
   }
 
   // The line reader may have stopped short of a damaged row's end, or run past it.
-  if found is :invalid(_) { (@lines, size) = (reader_for(@rest), damaged_row_size(@rest)) }
+  if found is :invalid(_) {
+    (@lines, size) = (reader_for(@rest), damaged_row_size(@rest))
+  }
+
   @rest = @rest[size..]
   @number += 1
   found
