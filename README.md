@@ -2,7 +2,7 @@
 
 Revenue fell, and you have to say why. This page splits the difference between two periods into price, channel, volume, product mix, and products added or dropped. It explains a CSV file of your own, or a sample: two years of made-up order lines from Kestrel, a coffee roaster, with real causes planted in them. It runs in the browser, with no server.
 
-It's written in Stet, whose pages are experimental. It has been tried only in Chromium.
+It's written in Stet, whose pages are experimental.
 
     stet run --watch    # serves the page
     stet test           # runs the tests
@@ -34,7 +34,7 @@ The switch beside the result, which is off at first, takes the cents off the hea
 
 - **The figures still add up.** The change is always at its nearest dollar. If the six steps then miss it, as few as it takes go to the dollar on their other side, those closest to a half first, and the leftmost on a tie. If the two totals don't differ by the change, one of them goes likewise, the comparison on a tie. No amount is ever a dollar or more from what it is in cents.
 - With the switch on, Method says that a figure may be rounded the other way.
-- A leading product is always at its nearest dollar, so it can be a dollar from a step that's all its own.
+- A leading product is always at its nearest dollar.
 - An amount that shows as $0 has no sign or color, and a step's bar is then gray. The sentences leave such a step out. The summary names no products for it, nor any product that shows as $0.
 - A change that shows as $0, but isn't zero, reads "Revenue changed by less than $1".
 - The percentage, the cautions, the bars' lengths, the axis and where it's said to start, the three lists, the ranking and the CSV stay as they are. So does whether the chart stands upright.
@@ -57,11 +57,9 @@ The switch beside the result, which is off at first, takes the cents off the hea
 - **Returns are refused,** since they have negative units or money.
 - Names that differ only in capitals are one, spelled as first met. Lists, and ties in a ranking, go alphabetically.
 - A product has one category throughout: that of its latest-dated row, the last of them on a tie.
-- **The limits** are 200,000 order lines, 2,000 products, 60 names in a list, 60 calendar months, $100,000 a unit, and 100 million units and $10 billion in all. There must be two different dates.
+- There must be two different dates, and the file must keep within the sizes under [Limits](#limits).
 
 Any other file is refused whole, and the page's answer stays as it was. The page names the missing or repeated column, or the limit. It counts the bad rows, and shows the first ten, each with its spreadsheet row number and what's wrong where. A row with more or fewer cells than the first is bad, unless it's empty, and the page gives both counts.
-
-So a file that's cut off partway through a row is usually refused. But **a cut in a row's last cell, or between rows, can't be noticed.**
 
 A row with a stray quote is one bad row, even if one of its quoted cells spans several lines. A quote that's never closed ends its row with its own line, even if later rows have quoted cells, and the lines after it are read as rows. But a later stray quote, or one after a space, is taken to close it, as in a spreadsheet, and the lines between are then one row.
 
@@ -71,13 +69,10 @@ The comparison opens as the last three calendar months, up to the last date. The
 
 **Monthly figures** are those where no calendar month has two different dates. If such a file would open on the timeline's halves, and they hold different numbers of its dates, the dates are halved instead of the days, with any odd middle date in neither half. Each period then runs from its half's first date to its last.
 
-The cautions still count days, which is a limit for monthly figures. Two months' rows against two can be flagged as 32 days against 31, with a revenue per day that means little. Periods that you choose can hold three months' rows against two with no caution, and "Make the base 31 days" can take a month's rows in or out. Month ends that stop at February 28 are set against a year earlier without its February 29, and so without that month's rows.
-
 **The address** names the file, and carries any name in a filter. If that file isn't open, as after a reload, the page shows no figures and asks for it. Opening a file of that name answers the address's question, with the damaged-link notice for parts that no longer fit. Any other file starts afresh, in cents. An address that names no file shows the sample, so Back and Forward move between the two.
 
 The owner has accepted these choices:
 
-- Only the latest file is kept, so going Back to an earlier one asks for it again.
 - Alphabetical order passes over accents and goes by a number's value, so "Store 9" comes before "Store 10". The sample keeps its own order.
 - Units may be written `3.00`, and money `$ 5` or `.50`. A comma out of place (`12,50`), a two-digit year, a time of day or a stray quote makes a row bad.
 - Only a column that's used counts as repeated. A category that no product ends up in isn't listed, and doesn't count toward the limit.
@@ -99,13 +94,41 @@ The first four steps cover only the products that sold in both periods under the
 | Dropped | minus its revenue, if it sold only in the base period |
 
 - A price is revenue ÷ units, so a discount moves it. Where a channel didn't sell the product in the base period, its new price there stands in for its old one.
-- Volume is at the average price, so a cheap product can be blamed for more than it ever earned, and mix gives some back.
 - Added and Dropped go by product alone, and don't mean launched and withdrawn. They include a seasonal product, or a slow one in a short period. So the sentences say "products sold only in the comparison period" and "products sold only in the base period".
-- Mix goes by share, so products that all grow alike have none. The cost is that one product's effects needn't add up to its own change. Those of all the products do.
+- Mix goes by share, so products that all grow alike have none.
 - Amounts are whole cents. It's the waterfall's running total that is rounded, so a product's amount may go up or down to a cent. One that's exactly zero stays zero.
 - Beside a product's Price are its old price, new price and new units in each channel where the price moved. Beside its Channel are each channel's share, new units and old price, and the product's old average. Those prices have four decimals unless they're whole cents, so they give the amount to a hundredth of a cent a unit.
 - Unequal periods are flagged, and never rescaled. Periods may overlap, which is flagged too, and a shared day counts in both.
 - "Make the base 31 days" keeps the base's first day, or else stops at the end of the timeline. But a base that ended before the comparison, and would grow into it, ends on the day before the comparison begins, if that fits in the timeline.
+
+## Limits
+
+A file can have at most 200,000 order lines, 2,000 products, 60 names in a list, 60 calendar months, $100,000 a unit, and 100 million units and $10 billion in all.
+
+Some files aren't read as they were meant.
+
+- A file that's cut off partway through a row is usually refused, but a cut in a row's last cell, or between rows, can't be noticed.
+- Two stray quotes can make one cell of the rows between them, and the file then opens without those rows.
+- With old Mac line endings, an unclosed quote takes in the rows after it, and the file is still refused.
+- Dates with the day first are read with the month first, if no day is over 12.
+- A name that's spelled another way, even by a space inside it, is another name.
+
+Some answers can mislead.
+
+- A shift between regions with different prices reads as Price.
+- Volume is at the average price, so a cheap product can be blamed for more than it ever earned, and Mix gives some back.
+- One product's effects needn't add up to its own change, though those of all the products do.
+- Among very many products, Mix's shares can read 0.0%.
+- In whole dollars, a period's total can differ by a dollar, depending on what it's compared with. A leading product can also be a dollar from a step that's all its own.
+- The cautions count days, even for monthly figures. Two months' rows against two can be flagged as 32 days against 31, with a revenue per day that means little. Periods that you choose can hold three months' rows against two with no caution, and "Make the base 31 days" can take a month's rows in or out.
+- A base that stops at February 28 doesn't run on to the 29th. So month ends that stop at February 28, 2025 are set against a year earlier without that February's rows, and with no caution.
+
+The page has these limits too.
+
+- Only the latest file is kept, so going Back to an earlier one asks for it again.
+- A link knows a file only by its name, and can't tell two of the same name apart.
+- The address holds the file's name, the periods and the names in the filter. So the browser's history keeps those, and the page's host sees them on a reload.
+- The page has been tried only in Chromium.
 
 ## Its rules
 
@@ -130,7 +153,7 @@ Of the totals, steps and change as they're rounded for showing (`rounding.stet`)
 Of a file:
 
 - If a file opens, each row that was read from it is one order line, with the same day, units and revenue. So with no filter, each period's revenue is that of the rows in it (`intake.stet`). Reading the rows from the text is only tested, and so is giving each line its product, region, channel and category.
-- An address that names no file gets the sample's orders. One that names a file gets the open file's orders if it has that name, and otherwise gets none (`address.stet`). Only the name is compared, so a link can't tell two files of the same name apart.
+- An address that names no file gets the sample's orders. One that names a file gets the open file's orders if it has that name, and otherwise gets none (`address.stet`).
 - The opening periods lie within the timeline, and the comparison ends on its last day (`pairs.stet`).
 
 Of the rest:
@@ -164,7 +187,7 @@ The claims compare the code with `ledger.stet` and `formulas.stet`, which say se
 
 **Checked at run time,** wherever the compiler can't tell: that a period runs forward, and that a line is within the timeline, has at least one unit and no negative revenue, and is in its product's category. So is that an amount has no cents left when it's written in whole dollars.
 
-**Checked by the compiler:** no code uses Stet's ports for HTTP requests or for the browser's storage (`package.stet`). That doesn't cover the address. It holds the file's name, the periods and the names in the filter, so the browser's history keeps those, and the page's host sees them on a reload.
+**Checked by the compiler:** no code uses Stet's ports for HTTP requests or for the browser's storage (`package.stet`). That doesn't cover the address.
 
 ## The code
 
