@@ -39,6 +39,37 @@ test "each of a file's names reads back as itself alone, whatever is in it" (ext
   }
 }
 
+// Links that were already sent have these forms.
+test "the sample's address and a file's are written just so, and read back" with test_tabs {
+  set_time_limit(120s)
+  tab = open_tab(
+    "/?base=2025-01-01_2025-01-31&comparison=2026-01-01_2026-01-31&only=northeast_south_midwest_west"
+      + "_online_shops_grocery_wholesale_origins_blends_tea_cold_gear&rounding=cents&step=mix"
+  )
+  sent = tab.address()
+  expect tab.count(css(".segment[aria-pressed=true]")) == 13
+  tab.click(css(".step.price"))
+  expect tab.address() == sent.replace("mix", "price")
+  helpers.open_file(tab, "my shop.csv", helpers.shop)
+  for name in ["North_West & Isles", "Store"] { click_segment(tab, name) }
+  expect tab.address()
+    == "/?file=my%20shop.csv&base=2023-01-01_2023-03-10&comparison=2024-01-01_2024-03-10"
+      + "&only=regions.North~1West%20%26%20Isles_channels.Store&rounding=cents&step=mix"
+}
+
+test "each of the sample's names has its own word in a link" {
+  book = book_of([])
+  words = [
+    ("northeast", "Northeast"), ("south", "South"), ("midwest", "Midwest"), ("west", "West"),
+    ("online", "Online"), ("shops", "Own shops"), ("grocery", "Grocery"),
+    ("wholesale", "Wholesale"), ("origins", "Single origins"), ("blends", "Blends"), ("tea", "Tea"),
+    ("cold", "Cold brew"), ("gear", "Brewing gear"),
+  ]
+  for (word, label) in words {
+    expect named_in(word, book).map(it => it.label(book.catalog)) == [label]
+  }
+}
+
 test "the address shows someone else the same page" with test_tabs {
   set_time_limit(120s)
   tab = open_tab("/")

@@ -97,6 +97,11 @@ pub fn cents(shown: Str) -> Int {
   digits.to_int() else panic("{shown} isn't an amount")
 }
 
+// A small file, with no line break after its last row.
+pub fn file_of<Row: Shown>(rows: [Row], columns: Str = "date,product,units,revenue") -> Text {
+  "{columns}\n{rows.map(it => "{it}").join("\n")}"
+}
+
 // The owner's example of a file.
 pub const shop = [
   "Order,Date,Region,Channel,Category,Product,Units,Revenue",

@@ -1,11 +1,33 @@
 import test_tabs { css, open_tab }
 import ./helpers {
-  bad_shop, brush_over, choose_file, click_segment, open_file, shop, shown_amounts, shown_dates,
-  shown_result, tab_with,
+  bad_shop, brush_over, choose_file, click_segment, file_of, open_file, shop, shown_amounts,
+  shown_dates, shown_result, tab_with,
 }
 import ./periods
 
 with test_tabs
+
+test "the example in README.md gives the answer that's shown there" {
+  rows = [
+    "2026-05-01,Web,Tea,10,100", "2026-05-01,Shop,Tea,10,60", "2026-05-01,Web,Mug,5,90",
+    "2026-05-01,Web,Spoon,3,9", "2026-05-02,Web,Tea,5,55", "2026-05-02,Shop,Tea,13,78",
+    "2026-05-02,Web,Mug,2,36", "2026-05-02,Web,Pot,1,25",
+  ]
+  tab = tab_with("sales.csv", file_of(rows, columns: "date,channel,product,units,revenue"))
+  expect shown_dates(tab) == ["May 1, 2026", "May 2, 2026"] and tab.count(css(".caution")) == 0
+  expect tab.texts(css(".result header > *")) == ["Revenue fell $65.00", "−25.1%"]
+  expect tab.texts(css(".step")) == [
+    "Base $259.00", "Price +$5.00", "Channel −$16.00", "Volume −$50.00", "Mix −$20.00",
+    "Added +$25.00", "Dropped −$9.00", "Comparison $194.00",
+  ]
+  expect tab.is_visible("Products behind the mix step")
+  expect tab.texts(css(".ranking td :is(.product, .amount)")) == [
+    "Mug Share 20.0% → 10.0%, at $18.00",
+    "−$16.00",
+    "Tea Share 80.0% → 90.0%, at $8.00",
+    "−$4.00",
+  ]
+}
 
 test "the owner's file opens afresh, on its own periods and names" {
   set_time_limit(120s)
