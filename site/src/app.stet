@@ -64,7 +64,7 @@ view Masthead() {
 action copy_summary() {
   skip if running
 
-  summary = report.summary(dashboard.book, dashboard.question, dashboard.answer, dashboard.rounding)
+  summary = report.summary(dashboard.book, dashboard.question, dashboard.answer, dashboard.shown)
   if await Clipboard.write(summary) {
     toasts.show("The summary is copied.", kind: :success)
   } else {

@@ -6,7 +6,7 @@ import ./brush { Drag }
 import ./orders { Filter, Question, Side }
 import ./pairs
 import ./periods { Period }
-import ./rounding { Rounding }
+import ./rounding { Rounded, Rounding }
 import ./source
 import ./steps { Step }
 
@@ -43,6 +43,7 @@ pub live question = if @brushing is some(it) and it.drag.timeline == @timeline {
 
 pub live filter = @settled.filter
 pub live answer = Bridge(@book, @question)
+pub live shown = Rounded(@answer, @rounding)
 
 pub fn ask(next: Question) {
   @brushing = none

@@ -1,7 +1,6 @@
 // Writes amounts for people. They're all worked out in whole numbers, so no cent is lost to a
 // float.
 import ./orders { Cents }
-import ./rounding { Rounding }
 import ./steps { nearest }
 
 fn sign(amount: Int) -> Str {
@@ -16,20 +15,14 @@ pub fn money(cents: Cents) -> Text {
 
 pub fn signed_money(cents: Cents) -> Text { "{sign(cents)}{money(cents.abs())}" }
 
-// Writes an amount that has been rounded already.
-pub fn rounded_money(shown: Cents, rounding: Rounding) -> Text {
-  require rounding == :cents or shown % 100 == 0
+// Writes an amount that has been rounded to whole dollars already.
+pub fn dollars(cents: Cents) -> Text {
+  require cents % 100 == 0
 
-  if rounding == :cents {
-    money(shown)
-  } else {
-    "{minus(shown)}${(shown.abs() / 100).with_commas()}"
-  }
+  "{minus(cents)}${(cents.abs() / 100).with_commas()}"
 }
 
-pub fn signed_rounded_money(shown: Cents, rounding: Rounding) -> Text {
-  "{sign(shown)}{rounded_money(shown.abs(), rounding)}"
-}
+pub fn signed_dollars(cents: Cents) -> Text { "{sign(cents)}{dollars(cents.abs())}" }
 
 // A price that isn't whole cents gets two more digits, since it's multiplied by thousands of units.
 pub fn unit_price(revenue: Cents, units: Int) -> Text {

@@ -1,13 +1,7 @@
 expect [0, 5, -5, 123456789].map(money) == ["$0.00", "$0.05", "−$0.05", "$1,234,567.89"]
 expect [0, 100, -199].map(signed_money) == ["$0.00", "+$1.00", "−$1.99"]
-
-expect [0, -13_00, 1_234_567_00].map(it => rounded_money(it, :dollars))
-  == ["$0", "−$13", "$1,234,567"]
-
-expect [0, -13_00, 1_00].map(it => signed_rounded_money(it, :dollars)) == ["$0", "−$13", "+$1"]
-
-expect [0, -12_50, 1_00].map(it => signed_rounded_money(it, :cents))
-  == ["$0.00", "−$12.50", "+$1.00"]
+expect [0, -13_00, 1_234_567_00].map(it => dollars(it)) == ["$0", "−$13", "$1,234,567"]
+expect [0, -13_00, 1_00].map(it => signed_dollars(it)) == ["$0", "−$13", "+$1"]
 
 expect [0, 50, 200_00, -2_500_00].map(short_money) == ["$0", "$0.50", "$200", "−$2.5k"]
 expect [2_000_000_00, 1_050_000_00, 1_005_000_00].map(short_money) == ["$2M", "$1.05M", "$1005k"]

@@ -6,6 +6,7 @@ import ./bridge { Bridge }
 import ./kestrel { Category, Channel, Product, Region }
 import ./orders { Book, Filter, OrderLine, Paid, Question, Units }
 import ./periods { Day, Period, during, on }
+import ./rounding { Rounded, Rounding }
 import ./sample
 import ./story { two_years }
 
@@ -49,6 +50,11 @@ pub fn book_of(lines: [OrderLine]) -> Book {
 
 pub fn bridge_of(lines: [OrderLine], question: Question) -> Bridge {
   Bridge(book_of(lines), question)
+}
+
+// The figures that are shown for these lines, from day 0 to day 1.
+pub fn shown_for(lines: [OrderLine], rounding: Rounding) -> Rounded {
+  Rounded(bridge_of(lines, two_days), rounding)
 }
 
 pub fn filter_of(

@@ -5,7 +5,7 @@ import ./pairs
 import ./periods { date_of, during }
 import ./ranking
 import ./report
-import ./rounding { Rounding }
+import ./rounding { Rounded, Rounding }
 import ./steps { causes }
 import ./waterfall
 
@@ -130,6 +130,9 @@ test "any file that opens can be split, drawn and reported, however extreme its 
   bridge = Bridge(book, question)
   expect causes.sum(it => bridge.amount(it)) == bridge.change()
   expect waterfall.axis_for(waterfall.bars(bridge)).ticks().size is 1..=8
-  expect Rounding.all.all(it => report.summary(book, question, bridge, it).contains(book.title()))
+  for rounding in Rounding.all {
+    expect report.summary(book, question, bridge, Rounded(bridge, rounding)).contains(book.title())
+  }
+
   expect report.spreadsheet(book, question, bridge).contains(book.title())
 }

@@ -2,11 +2,10 @@
 // cautions as the page.
 import csv
 import ./bridge { Bridge }
-import ./figures { rounded_money, signed_rounded_money }
 import ./orders { Book, Question, Side }
 import ./periods
 import ./ranking { Entry, rank }
-import ./rounding { Rounded, Rounding }
+import ./rounding { Rounded }
 import ./segments
 import ./steps { Step, causes }
 import ./verdict
@@ -29,31 +28,25 @@ fn context(book: Book, question: Question, bridge: Bridge) -> List<Text> {
   lines
 }
 
-pub fn summary(book: Book, question: Question, bridge: Bridge, rounding: Rounding) -> Text {
-  shown = Rounded(bridge, rounding)
-  before = rounded_money(shown.amount(:base), rounding)
-  after = rounded_money(shown.amount(:comparison), rounding)
+pub fn summary(book: Book, question: Question, bridge: Bridge, shown: Rounded) -> Text {
+  (before, after) = (shown.figure(:base), shown.figure(:comparison))
   paragraphs = [
-    "{verdict.headline(bridge, rounding)}: {before} → {after}. {verdict.reasons(bridge, rounding)}",
+    "{verdict.headline(shown)}: {before} → {after}. {verdict.reasons(shown)}",
     context(book, question, bridge).join("\n"),
-    causes.map(step => step_line(book, bridge, rounding, step)).join("\n"),
+    causes.map(step => step_line(book, bridge, shown, step)).join("\n"),
   ]
 
   paragraphs.join("\n\n")
 }
 
-fn step_line(book: Book, bridge: Bridge, rounding: Rounding, step: Step) -> Text {
-  shown = Rounded(bridge, rounding).amount(step)
-
+fn step_line(book: Book, bridge: Bridge, shown: Rounded, step: Step) -> Text {
   // The ranking also has the products that pushed against the step, and those didn't lead it.
   var leaders = rank(bridge, step)
-    .map(it => Entry { ..it, amount: rounding.nearest(it.amount) })
-    .filter(it => it.amount != 0 and it.amount.sign() == shown.sign())
-    .map(
-      it => "{book.catalog.products[it.product].name} ({signed_rounded_money(it.amount, rounding)})"
-    )
+    .map(it => Entry { ..it, amount: shown.rounding.nearest(it.amount) })
+    .filter(it => it.amount != 0 and it.amount.sign() == shown.amount(step).sign())
+    .map(it => "{book.catalog.products[it.product].name} ({shown.signed_money(it.amount)})")
   leaders.truncate(products_named)
-  total = "{step.label}: {signed_rounded_money(shown, rounding)}"
+  total = "{step.label}: {shown.figure(step)}"
   if leaders.is_empty() { total } else { "{total}, led by {leaders.join(", ")}" }
 }
 

@@ -6,6 +6,7 @@ import ./helpers {
 import ./intake
 import ./orders { OrderLine }
 import ./pairs
+import ./rounding { Rounding }
 
 // The West's four continuing products go from 50 units, at an average of $15, to 100.
 const order_lines = [
@@ -25,12 +26,17 @@ const order_lines = [
 const book = book_of(order_lines)
 const west = Question { ..two_days, filter: filter_of(regions: [:west]) }
 
+fn summary_of(sales: Book, question: Question, rounding: Rounding) -> List<Text> {
+  bridge = Bridge(sales, question)
+  summary(sales, question, bridge, Rounded(bridge, rounding)).lines().map(it => "{it}")
+}
+
 fn rows_of(sheet: Str) -> List<List<Text>> {
   csv.rows(sheet, ',') catch e { panic("the sheet can't be read: {e}") }
 }
 
 test "a whole summary is as it was worked out by hand" {
-  expect summary(book, west, bridge_of(order_lines, west), :cents).lines() == [
+  expect summary_of(book, west, :cents) == [
     "Revenue rose $1,044.15: $830.00 → $1,874.15. We gained $750.00 from more units, $280.00 from "
       + "a shift toward dearer products, $75.15 from products sold only in the comparison period "
       + "and $19.00 from higher prices. We lost $80.00 to products sold only in the base period.",
@@ -49,9 +55,7 @@ test "a whole summary is as it was worked out by hand" {
   ]
 }
 
-fn in_dollars(lines: [OrderLine]) -> List<Text> {
-  summary(book_of(lines), two_days, bridge_of(lines, two_days), :dollars).lines().map(it => "{it}")
-}
+fn in_dollars(lines: [OrderLine]) -> List<Text> { summary_of(book_of(lines), two_days, :dollars) }
 
 test "in whole dollars, the summary names no product that shows as $0, nor any for a step that does" {
   // Price is $5.00 + $0.40 − $5.20, and Added is $12.50 + $0.49.
@@ -143,7 +147,7 @@ test "whatever is taken away names just the choices that it was filtered by" (
   question = Question { ..two_days, filter }
   bridge = bridge_of(order_lines, question)
   found: List<Text> = [
-    summary(book, question, bridge, :cents).lines()[4],
+    summary_of(book, question, :cents)[4],
     rows_of(spreadsheet(book, question, bridge))[2][0],
   ]
   for scope in found {
@@ -240,7 +244,7 @@ test "the flag on periods that overlap goes with whatever is taken away" {
   question = Question { ..west, comparison: west.base }
   bridge = bridge_of(order_lines, question)
   flag = "The periods share 1 day. Orders in that time count in both."
-  expect summary(book, question, bridge, :cents).lines()[5] == flag
+  expect summary_of(book, question, :cents)[5] == flag
   expect rows_of(spreadsheet(book, question, bridge))[3][0] == flag
 }
 
@@ -268,9 +272,9 @@ test "each step is led by the three products that pushed it hardest, or as many 
   }
 
   bridge = bridge_of(lines, two_days)
-  written = summary(book_of(lines), two_days, bridge, :cents)
+  written = summary_of(book_of(lines), two_days, :cents)
   for step in causes {
-    line = written.lines().last_where(it => it.starts_with(step.label)) else panic("it's missing")
+    line = written.last_where(it => it.starts_with(step.label)) else panic("it's missing")
     pushes =
       Map.of(Product.all, it => (it, bridge.of(Int(it)).amount(step) * bridge.amount(step).sign()))
     named = Product.all.filter(it => line.contains(it.label))
@@ -295,9 +299,9 @@ test "whatever is taken away from a file gives its name, its number of lines and
   hers = intake.open("shop.csv", helpers.shop.replace("Hose", "=1+1"))
   question = pairs.opening(hers)
   bridge = Bridge(hers, question)
-  said = summary(hers, question, bridge, :cents)
-  expect said.lines()[2] == "shop.csv · 7 order lines"
-  expect said.lines()[8] == `Price: −$3.00, led by Saw, 20" (−$8.00)`
+  said = summary_of(hers, question, :cents)
+  expect said[2] == "shop.csv · 7 order lines"
+  expect said[8] == `Price: −$3.00, led by Saw, 20" (−$8.00)`
   rows = rows_of(spreadsheet(hers, question, bridge)).map(it => it.join("|"))
   expect rows[0] == "shop.csv · 7 order lines||||"
   expect rows.has(`Price|Saw, 20"|Garden|-8.00|Store $30.00 → $29.00 on 8 units`)

@@ -13,7 +13,7 @@ pub view Result() {
       <RoundingSwitch/>
     </div>
     <header>
-      <h2 aria-live="polite">{verdict.headline(dashboard.answer, dashboard.rounding)}</h2>
+      <h2 aria-live="polite">{verdict.headline(dashboard.shown)}</h2>
       if verdict.percent_change(dashboard.answer) is some(percent) {
         <span class="percent {direction(dashboard.answer.change())}">{percent}</span>
       }
@@ -22,8 +22,8 @@ pub view Result() {
       if not dashboard.damaged_parts.is_empty() { <DamagedLink/> }
       for caution in verdict.cautions(dashboard.question) { <Flag caution={caution}/> }
     </div>
-    <p class="reasons">{verdict.reasons(dashboard.answer, dashboard.rounding)}</p>
-    if verdict.has_orders(dashboard.answer) { <Waterfall/> }
+    <p class="reasons">{verdict.reasons(dashboard.shown)}</p>
+    if verdict.has_orders(dashboard.shown) { <Waterfall/> }
   </section>
 }
 

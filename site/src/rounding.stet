@@ -1,7 +1,8 @@
 // The result's figures as they're shown: to the cent, or in whole dollars that still add up.
 import ./bridge { Bridge }
+import ./figures
 import ./orders { Cents }
-import ./steps { Step }
+import ./steps { Effects, Step }
 
 const dollar = 100
 
@@ -23,12 +24,18 @@ spec fn is_nearest_dollar(shown: Int, exact: Int) -> Bool {
   shown % 100 == 0 and (gap < 50 or (gap == 50 and shown.abs() > exact.abs()))
 }
 
-// The headline, the sentences, the chart and the summary all take their figures from this.
-pub type Rounded { amounts: List<Cents> }
+// The headline, the sentences, the chart and the summary all take their figures from one of these,
+// and have it write them. `exact` has the same figures before they were rounded.
+pub type Rounded {
+  pub readonly rounding: Rounding,
+  pub readonly exact: Effects,
+  amounts: List<Cents>,
+}
   claim @amounts.size == Step.all.size
 
 pub fn Rounded.new(bridge: Bridge, rounding: Rounding) -> Rounded {
   spec nearest_change = rounding.nearest(bridge.change())
+  claim result.rounding == rounding and result.exact == bridge.total
 
   // The six steps add up to the change, which is the difference between the totals.
   claim result.amount(:price)
@@ -75,7 +82,7 @@ pub fn Rounded.new(bridge: Bridge, rounding: Rounding) -> Rounded {
   }
 
   if rounding == :cents {
-    return Rounded { amounts: Step.all.map(it => bridge.amount(it)) }
+    return Rounded { rounding, exact: bridge.total, amounts: Step.all.map(it => bridge.amount(it)) }
   }
 
   // Both lists add up to the change.
@@ -85,12 +92,27 @@ pub fn Rounded.new(bridge: Bridge, rounding: Rounding) -> Rounded {
   (totals, causes) = (dollars_that_add_up(exact_totals), dollars_that_add_up(exact_causes))
   prove totals.sum() == totals[0] + totals[1]
   prove causes.sum() == causes[0] + causes[1] + causes[2] + causes[3] + causes[4] + causes[5]
-  Rounded { amounts: ([-totals[1]] + causes + [totals[0]]).map(it => dollar * it) }
+  amounts = ([-totals[1]] + causes + [totals[0]]).map(it => dollar * it)
+  Rounded { rounding, exact: bridge.total, amounts }
 }
 
 pub fn Rounded.amount(self, step: Step) -> Cents { @amounts[Int(step)] }
 
 pub fn Rounded.change(self) -> Cents { @amount(:comparison) - @amount(:base) }
+
+// These two write an amount that has been rounded already.
+pub fn Rounded.money(self, amount: Cents) -> Text {
+  if @rounding == :cents { figures.money(amount) } else { figures.dollars(amount) }
+}
+
+pub fn Rounded.signed_money(self, amount: Cents) -> Text {
+  if @rounding == :cents { figures.signed_money(amount) } else { figures.signed_dollars(amount) }
+}
+
+// Writes a step's amount. A cause has a sign, and a total doesn't.
+pub fn Rounded.figure(self, step: Step) -> Text {
+  if step.is_total { @money(@amount(step)) } else { @signed_money(@amount(step)) }
+}
 
 // Gives a number of dollars for each amount: its nearest. While those miss their sum's, the one
 // that was rounded furthest the wrong way goes to the dollar on its other side.

@@ -1,4 +1,4 @@
-import ./helpers { bridge_of, sold, two_days }
+import ./helpers { shown_for, sold }
 import ./orders { OrderLine }
 
 expect [0, 49, 50, 12_49, 12_50, -49, -50, -12_49, -12_50].map(it => Rounding.dollars.nearest(it))
@@ -48,7 +48,7 @@ test "no other way of adding up moves fewer amounts, or comes closer" (
 }
 
 fn in_dollars(lines: [OrderLine]) -> List<Cents> {
-  shown = Rounded(bridge_of(lines, two_days), :dollars)
+  shown = shown_for(lines, :dollars)
   Step.all.map(it => shown.amount(it))
 }
 
@@ -65,4 +65,14 @@ test "with no product in both periods, Dropped shows the base and Added the comp
 ) {
   shown = in_dollars([sold(0, :chai, 5, before), sold(1, :house, 5, after)])
   expect shown[1..7] == [0, 0, 0, 0, shown[7], -shown[0]]
+}
+
+test "amounts are written as they were rounded, and only a cause has a sign" {
+  lines = [sold(0, :chai, 1, 12_50), sold(1, :house, 1, 1_00)]
+  written = Rounding.all.map(rounding => {
+    shown = shown_for(lines, rounding)
+    [Step.base, :price, :added, :dropped].map(it => shown.figure(it)).join(" ")
+  })
+
+  expect written == ["$12.50 $0.00 +$1.00 −$12.50", "$13 $0 +$1 −$13"]
 }

@@ -1,8 +1,8 @@
 // The answer in words, and what a reader should be warned of.
 import ./bridge { Bridge }
-import ./figures { money, rounded_money }
+import ./figures { money }
 import ./orders { Cents, Question }
-import ./rounding { Rounded, Rounding }
+import ./rounding { Rounded }
 import ./steps { Step, causes, nearest }
 
 pub type Caution = unequal_lengths | overlap
@@ -36,16 +36,16 @@ pub fn Caution.detail(self, question: Question, bridge: Bridge) -> Text {
   "Length alone moves volume. Per day, revenue went from {money(before)} to {money(after)}."
 }
 
-pub fn has_orders(bridge: Bridge) -> Bool {
-  bridge.total.sales.base.units > 0 or bridge.total.sales.comparison.units > 0
+pub fn has_orders(shown: Rounded) -> Bool {
+  shown.exact.sales.base.units > 0 or shown.exact.sales.comparison.units > 0
 }
 
-pub fn headline(bridge: Bridge, rounding: Rounding) -> Text {
-  if not has_orders(bridge) { return "No orders in either period" }
-  if bridge.change() == 0 { return "Revenue didn't change" }
-  change = Rounded(bridge, rounding).change()
+pub fn headline(shown: Rounded) -> Text {
+  if not has_orders(shown) { return "No orders in either period" }
+  if shown.exact.sales.change() == 0 { return "Revenue didn't change" }
+  change = shown.change()
   if change == 0 { return "Revenue changed by less than $1" }
-  "Revenue {if change < 0 { "fell" } else { "rose" }} {rounded_money(change.abs(), rounding)}"
+  "Revenue {if change < 0 { "fell" } else { "rose" }} {shown.money(change.abs())}"
 }
 
 // There's no percentage of nothing.
@@ -55,23 +55,21 @@ pub fn percent_change(bridge: Bridge) -> Text? {
 }
 
 // Names the causes, largest first, beginning with those that pushed the way that revenue went.
-pub fn reasons(bridge: Bridge, rounding: Rounding) -> Text {
-  if not has_orders(bridge) { return "Try longer periods, or fewer filters." }
-  signs = if bridge.change() > 0 { [1, -1] } else { [-1, 1] }
-  signs.filter_map(sign => sentence(bridge, rounding, sign)).join(" ")
+pub fn reasons(shown: Rounded) -> Text {
+  if not has_orders(shown) { return "Try longer periods, or fewer filters." }
+  signs = if shown.exact.sales.change() > 0 { [1, -1] } else { [-1, 1] }
+  signs.filter_map(sign => sentence(shown, sign)).join(" ")
 }
 
-fn sentence(bridge: Bridge, rounding: Rounding, sign: Int) -> Text? {
-  shown = Rounded(bridge, rounding)
+fn sentence(shown: Rounded, sign: Int) -> Text? {
   found = causes
     .filter(step => shown.amount(step).sign() == sign)
-    .sorted_by(step => (-shown.amount(step).abs(), -bridge.amount(step).abs()))
+    .sorted_by(step => (-shown.amount(step).abs(), -shown.exact.amount(step).abs()))
   if found.is_empty() { return none }
 
   (opening, link) = if sign < 0 { ("We lost", "to") } else { ("We gained", "from") }
-  parts = found.map(
-    step => "{rounded_money(shown.amount(step).abs(), rounding)} {link} {cause_name(step, sign > 0)}"
-  )
+  parts =
+    found.map(step => "{shown.money(shown.amount(step).abs())} {link} {cause_name(step, sign > 0)}")
   "{opening} {listed(parts)}."
 }
 

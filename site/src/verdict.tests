@@ -1,7 +1,8 @@
-import ./helpers { bridge_of, between, sold, two_days }
+import ./helpers { bridge_of, between, shown_for, sold, two_days }
 import ./orders { OrderLine }
+import ./rounding { Rounding }
 
-fn reasons_for(lines: [OrderLine]) -> Text { reasons(bridge_of(lines, two_days), :cents) }
+fn reasons_for(lines: [OrderLine]) -> Text { reasons(shown_for(lines, :cents)) }
 
 test "each cause is called what happened, whichever way it went" {
   before: List<OrderLine> = [sold(0, :kenya, 5, 300), sold(0, :house, 5, 100)]
@@ -41,29 +42,27 @@ test "the cautions give each period's own length and daily revenue, and the days
 
 test "a rise names its gains first" {
   bridge = bridge_of([sold(0, :house, 10, 100), sold(1, :house, 20, 90)], two_days)
-  expect headline(bridge, :cents) == "Revenue rose $8.00" and percent_change(bridge) == "+80.0%"
-  expect reasons(bridge, :cents)
-    == "We gained $10.00 from more units. We lost $2.00 to lower prices."
+  shown = Rounded(bridge, :cents)
+  expect headline(shown) == "Revenue rose $8.00" and percent_change(bridge) == "+80.0%"
+  expect reasons(shown) == "We gained $10.00 from more units. We lost $2.00 to lower prices."
 }
 
 test "causes that cancel out are still named" {
-  bridge = bridge_of([sold(0, :house, 1, 100), sold(1, :chai, 1, 100)], two_days)
-  expect headline(bridge, :cents) == "Revenue didn't change"
-  expect reasons(bridge, :cents)
+  shown = shown_for([sold(0, :house, 1, 100), sold(1, :chai, 1, 100)], :cents)
+  expect headline(shown) == "Revenue didn't change"
+  expect reasons(shown)
     == "We lost $1.00 to products sold only in the base period. "
       + "We gained $1.00 from products sold only in the comparison period."
 }
 
 expect percent_change(bridge_of([sold(1, :chai, 1, 100)], two_days)) is none
 
-expect headline(bridge_of([], two_days), each(Rounding.cents, :dollars))
-  == "No orders in either period"
+expect headline(shown_for([], each(Rounding.cents, :dollars))) == "No orders in either period"
 
 test "in whole dollars, a change of under half a dollar is still said to be a change" {
   said = [0, 1, -49, 49, 50, -50].map(
     change => headline(
-      bridge_of([sold(0, :chai, 1, 10_00), sold(1, :chai, 1, 10_00 + change)], two_days),
-      :dollars,
+      shown_for([sold(0, :chai, 1, 10_00), sold(1, :chai, 1, 10_00 + change)], :dollars)
     )
   )
   less = "Revenue changed by less than $1"
@@ -72,6 +71,6 @@ test "in whole dollars, a change of under half a dollar is still said to be a ch
 
 test "in whole dollars, causes that show alike go by their cents, and one that shows as $0 is left out" {
   lines = [sold(0, :house, 10, 100), sold(1, :house, 12, 98), sold(1, :chai, 1, 2_30)]
-  expect reasons(bridge_of(lines, two_days), :dollars)
+  expect reasons(shown_for(lines, :dollars))
     == "We gained $2 from products sold only in the comparison period and $2 from more units."
 }

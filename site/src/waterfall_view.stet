@@ -1,6 +1,5 @@
 import ./dashboard
-import ./figures { direction, money, rounded_money, short_money, signed_rounded_money }
-import ./orders { Cents }
+import ./figures { direction, money, short_money }
 import ./rounding { Rounded }
 import ./steps { causes }
 import ./waterfall { Axis, Bar }
@@ -15,8 +14,7 @@ const longest_in_all = 88
 pub view Waterfall() {
   live bars = waterfall.bars(dashboard.answer)
   live axis = waterfall.axis_for(@bars)
-  live shown = Rounded(dashboard.answer, dashboard.rounding)
-  live explained = causes.sum(it => @shown.amount(it))
+  live explained = causes.sum(it => dashboard.shown.amount(it))
 
   // These go by cents, so that whole dollars don't turn the chart over.
   live lengths = @bars.map(it => max(8, money(it.amount().abs()).size))
@@ -32,19 +30,20 @@ pub view Waterfall() {
         }
       </div>
       for bar in @bars {
-        <StepButton bar={bar} axis={@axis} shown={@shown.amount(bar.step)}/>
+        <StepButton bar={bar} axis={@axis} shown={dashboard.shown}/>
       }
     </div>
     <figcaption>
-      <b>"The six steps add up to {signed_rounded_money(@explained, dashboard.rounding)}."</b>
+      <b>"The six steps add up to {dashboard.shown.signed_money(@explained)}."</b>
       " Click one to rank its products."
       if @axis.is_cut() { " The axis starts at {short_money(@axis.low)}." }
     </figcaption>
   </figure>
 }
 
-// The bar is drawn to the cent, and `shown` is the amount that's written on it.
-view StepButton(bar: Bar, axis: Axis, shown: Cents) {
+// The bar is drawn to the cent, and `shown` has the amount that's written on it.
+view StepButton(bar: Bar, axis: Axis, shown: Rounded) {
+  live amount = shown.amount(bar.step)
   live start = axis.position(min(bar.from, bar.to))
   live end = axis.position(max(bar.from, bar.to))
 
@@ -60,14 +59,12 @@ view StepButton(bar: Bar, axis: Axis, shown: Cents) {
     <span class="track">
       if bar.step.is_total {
         <span class="bar" class.cut={axis.is_cut()}></span>
-        <span class="amount" class.flat={dashboard.rounding == :dollars and shown == 0}>
-          {rounded_money(shown, dashboard.rounding)}
+        <span class="amount" class.flat={shown.rounding == :dollars and @amount == 0}>
+          {shown.figure(bar.step)}
         </span>
       } else {
-        <span class="bar {direction(shown)}"></span>
-        <span class="amount {direction(shown)}">
-          {signed_rounded_money(shown, dashboard.rounding)}
-        </span>
+        <span class="bar {direction(@amount)}"></span>
+        <span class="amount {direction(@amount)}">{shown.figure(bar.step)}</span>
       }
     </span>
   </button>
