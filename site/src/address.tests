@@ -1,5 +1,6 @@
 import test_tabs { BrowserTab, css, open_tab }
 import ./catalog { Catalog }
+import ./kestrel
 import ./names { Names }
 import ./helpers { book_of, filter_of, brush_over, click_segment, shown_dates }
 
@@ -30,7 +31,7 @@ test "each of a file's names reads back as itself alone, whatever is in it" (ext
     "<{extra}>",
   ]).list
   catalog = Catalog { regions: list, channels: list, categories: list, products: [] }
-  book = Book { ..book_of([]), file: "a.csv", catalog }
+  book = Book { ..book_of([]), origin: :file("a.csv"), catalog }
   for segment in all_segments(book) {
     filter = toggled(Filter {}, segment)
     for text in [filter_text(filter, book), filter_text(filter, book).upper_ascii()] {

@@ -5,6 +5,7 @@ import viewport
 import widgets/toasts
 import ./dashboard
 import ./method { Method }
+import ./origin
 import ./ranking_view { Ranking }
 import ./report
 import ./result_view { Result }
@@ -32,7 +33,7 @@ view Page() {
       <Result/>
       if @is_phone { <Filters/> }
       <Ranking/>
-    } else if source.named_file is some(file) {
+    } else if source.named is :file(file) {
       <MissingFile file={file}/>
     }
     <toasts.ToastList/>
@@ -43,7 +44,7 @@ view Masthead() {
   <header class="masthead">
     <h1>"Why Sales Changed"</h1>
     <p class="source muted">
-      if source.book is some(book) { {book.title()} }
+      if source.book is some(book) { {origin.title(book)} }
     </p>
     <div class="row">
       <FileButtons/>

@@ -82,7 +82,7 @@ pub fn cancel_drag() { @brushing = none }
 
 // A lane that has been taken away never hears that its pointer was let go.
 task drop_drag {
-  restart on source.named_file
+  restart on source.named
 
   cancel_drag()
 }

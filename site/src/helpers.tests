@@ -45,7 +45,7 @@ pub fn sold(
 
 // Lines of a test's own, with the sample's names and timeline.
 pub fn book_of(lines: [OrderLine]) -> Book {
-  Book { file: none, catalog: sample.names, timeline: two_years, lines }
+  Book { origin: :sample, catalog: sample.names, timeline: two_years, lines }
 }
 
 pub fn bridge_of(lines: [OrderLine], question: Question) -> Bridge {

@@ -11,7 +11,10 @@ pub fn open(file: Str, text: Str) -> Book fails Refusal { book_from(file, sheet.
 
 fn book_from(file: Str, rows: [Row]) -> Book fails Refusal {
   // No row is left out or altered, so each period's revenue is that of the rows in it.
-  claim if succeeds { result.file == file and are_lines_of(result.lines, rows) }
+  claim if succeeds {
+    result.origin == :file(file) and are_lines_of(result.lines, rows)
+  }
+
   claim if succeeds {
     every period: Period {
       revenue_in(result.lines, period, Filter {})
@@ -49,7 +52,7 @@ fn book_from(file: Str, rows: [Row]) -> Book fails Refusal {
     revenue: rows[at].revenue,
   })
 
-  Book { file, catalog, timeline, lines }
+  Book { origin: :file(file), catalog, timeline, lines }
 }
 
 spec fn are_lines_of(lines: [OrderLine], rows: [Row]) -> Bool {

@@ -1,6 +1,7 @@
 import ./bridge { Bridge }
 import ./helpers { Elapsed, FullFile, between, day_after, shop }
 import ./orders { Question }
+import ./origin
 import ./pairs
 import ./periods { date_of, during }
 import ./ranking
@@ -17,7 +18,7 @@ fn categories_in(book: Book) -> List<Text> {
 
 test "the owner's file has its own name, dates and lists" {
   book = open("shop.csv", shop)
-  expect book.file == "shop.csv" and book.lines.size == 7
+  expect book.origin == :file("shop.csv") and book.lines.size == 7
   expect book.timeline == during("2023-01-01", "2024-03-10")
   expect book.catalog.regions == ["(none)", "East", "North_West & Isles"]
   expect book.catalog.channels == ["Store", "Web"]
@@ -131,8 +132,9 @@ test "any file that opens can be split, drawn and reported, however extreme its 
   expect causes.sum(it => bridge.amount(it)) == bridge.change()
   expect waterfall.axis_for(waterfall.bars(bridge)).ticks().size is 1..=8
   for rounding in Rounding.all {
-    expect report.summary(book, question, bridge, Rounded(bridge, rounding)).contains(book.title())
+    expect report.summary(book, question, bridge, Rounded(bridge, rounding))
+      .contains(origin.title(book))
   }
 
-  expect report.spreadsheet(book, question, bridge).contains(book.title())
+  expect report.spreadsheet(book, question, bridge).contains(origin.title(book))
 }

@@ -22,6 +22,19 @@ pub table Category | label: Str {
   gear             | "Brewing gear"
 }
 
+// A link calls each of those by its row's name, such as `shops` for "Own shops". So a row can't be
+// renamed without breaking the links that were already sent.
+const link_names = Map.of(
+  Region.all.map(it => (it.label, it.name))
+    + Channel.all.map(it => (it.label, it.name))
+    + Category.all.map(it => (it.label, it.name)),
+  ((label, name)) => ("{label}", "{name}"),
+)
+
+pub fn link_name(label: Str) -> Text {
+  link_names.get(label) else panic("{label} isn't one of the sample's names")
+}
+
 pub table Product | label: Str              | category: Category {
   ethiopia        | "Ethiopia Guji"         | :origins
   kenya           | "Kenya Nyeri"           | :origins

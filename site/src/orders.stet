@@ -18,15 +18,12 @@ pub data OrderLine {
   revenue: Paid,
 }
 
-// All the orders that the page explains at one time. They carry their file's name, and the sample
-// has none.
-pub data Book { file: Text?, catalog: Catalog, timeline: Period, lines: List<OrderLine> }
-  where lines.all(line => timeline.has(line.day) and is_listed(line, catalog))
+// Where orders came from. origin.stet has all that the page does differently for the two.
+pub type Origin = sample | file(name: Text)
 
-pub fn Book.title(self) -> Text {
-  file = @file else return "Kestrel Coffee · {@lines.size.with_commas()} made-up order lines"
-  "{file} · {@lines.size.with_noun("order line")}"
-}
+// All the orders that the page explains at one time.
+pub data Book { origin: Origin, catalog: Catalog, timeline: Period, lines: List<OrderLine> }
+  where lines.all(line => timeline.has(line.day) and is_listed(line, catalog))
 
 // A product has one category throughout.
 fn is_listed(line: OrderLine, catalog: Catalog) -> Bool {

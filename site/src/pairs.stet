@@ -1,20 +1,11 @@
 // The pairs of periods that the page opens on, and that it offers under Compare.
 import ./orders { Book, Question }
-import ./periods { Day, Period, date_of, during, month_of }
+import ./periods { Day, Period, date_of, month_of }
 
 pub data Pair { key label: Text, base: Period, comparison: Period }
 
 pub fn Pair.applied_to(self, question: Question) -> Question {
   Question { ..question, base: @base, comparison: @comparison }
-}
-
-// These are the sample's.
-table Preset      | label: Str                        | base: Period                       | comparison: Period {
-  fourth_quarters | "Q4 2025 to Q4 2026"              | during("2025-10-01", "2025-12-31") | during("2026-10-01", "2026-12-31")
-  last_quarters   | "Q3 2026 to Q4 2026"              | during("2026-07-01", "2026-09-30") | during("2026-10-01", "2026-12-31")
-  years           | "2025 to 2026"                    | during("2025-01-01", "2025-12-31") | during("2026-01-01", "2026-12-31")
-  price_rise      | "Before and after the price rise" | during("2026-01-05", "2026-02-01") | during("2026-02-02", "2026-03-01")
-  black_fridays   | "The two Black Friday weeks"      | during("2025-11-24", "2025-11-30") | during("2026-11-23", "2026-11-29")
 }
 
 table Span | months: Int | label: Str {
@@ -23,12 +14,9 @@ table Span | months: Int | label: Str {
   year     | 12          | "The last twelve months against a year earlier"
 }
 
-pub fn offered(book: Book) -> List<Pair> {
-  if book.file is none {
-    Preset.all.map(it => Pair { label: it.label, base: it.base, comparison: it.comparison })
-  } else {
-    Span.all.filter_map(it => it.against_a_year_earlier(book.timeline))
-  }
+// Gives each of those spans that fits in the timeline.
+pub fn against_a_year_earlier(timeline: Period) -> List<Pair> {
+  Span.all.filter_map(it => it.against_a_year_earlier(timeline))
 }
 
 pub fn opening(book: Book) -> Question {

@@ -2,8 +2,8 @@ import time { Date }
 import ./bridge { Bridge }
 import ./helpers { book_of }
 import ./intake
-
-expect Preset.all.all(preset => preset.base.days() == preset.comparison.days())
+import ./origin
+import ./periods { during }
 
 // With no order lines, only the timeline has a say.
 fn opening_on(timeline: Period) -> Question { opening(Book { ..book_of([]), timeline }) }
@@ -97,7 +97,8 @@ test "a file is offered one, three and twelve months, each only where it fits" {
     ("2023-03-02", 0), ("2023-03-01", 1), ("2023-01-02", 1), ("2023-01-01", 2), ("2022-04-02", 2),
     ("2022-04-01", 3),
   ] {
-    book = Book { ..book_of([]), file: "a.csv", timeline: during(first, "2024-03-10") }
-    expect offered(book).map(it => "{it.base.label()} | {it.comparison.label()}") == all[..count]
+    book = Book { ..book_of([]), origin: :file("a.csv"), timeline: during(first, "2024-03-10") }
+    expect origin.offered_pairs(book).map(it => "{it.base.label()} | {it.comparison.label()}")
+      == all[..count]
   }
 }

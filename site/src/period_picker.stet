@@ -4,11 +4,11 @@ import time { Date }
 import widgets/menus
 import ./dashboard
 import ./orders { Side }
-import ./pairs
+import ./origin
 import ./periods { Period, date_of }
 
 pub view Presets() {
-  live offered = pairs.offered(dashboard.book)
+  live offered = origin.offered_pairs(dashboard.book)
 
   if not @offered.is_empty() {
     <menus.Menu class="small">

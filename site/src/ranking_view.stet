@@ -41,7 +41,7 @@ pub view Ranking() {
       <p>{ranking.meaning(dashboard.answer, dashboard.step)}</p>
     </hgroup>
     // The key puts each file's and step's table back in the order of rank, and at its top.
-    <Products key={(dashboard.book.file, dashboard.step)} step={dashboard.step}/>
+    <Products key={(dashboard.book.origin, dashboard.step)} step={dashboard.step}/>
   </section>
 }
 

@@ -3,6 +3,7 @@
 import csv
 import ./bridge { Bridge }
 import ./orders { Book, Question, Side }
+import ./origin
 import ./periods
 import ./ranking { Entry, rank }
 import ./rounding { Rounded }
@@ -19,7 +20,7 @@ type Dollars = Decimal(2)
 
 fn context(book: Book, question: Question, bridge: Bridge) -> List<Text> {
   var lines = Side.all.map(side => "{side.label} period: {question.period(side).label()}")
-  if book.file is not none { lines.insert(0, book.title()) }
+  if origin.report_title(book) is some(title) { lines.insert(0, title) }
   lines.push(segments.scope(question.filter, book.catalog))
   for caution in verdict.cautions(question) {
     lines.push("{caution.title(question)} {caution.detail(question, bridge)}")

@@ -3,6 +3,8 @@ import random { Rng }
 import ./catalog { Catalog, Listing }
 import ./kestrel { Category, Channel, Product, Region }
 import ./orders { Book, OrderLine, Units }
+import ./pairs { Pair }
+import ./periods { Period, during }
 import ./story { two_years }
 
 const seed = 2025
@@ -15,7 +17,19 @@ pub const names = Catalog {
 }
 
 pub fn book() -> Book {
-  Book { file: none, catalog: names, timeline: two_years, lines: order_lines() }
+  Book { origin: :sample, catalog: names, timeline: two_years, lines: order_lines() }
+}
+
+table Preset      | label: Str                        | base: Period                       | comparison: Period {
+  fourth_quarters | "Q4 2025 to Q4 2026"              | during("2025-10-01", "2025-12-31") | during("2026-10-01", "2026-12-31")
+  last_quarters   | "Q3 2026 to Q4 2026"              | during("2026-07-01", "2026-09-30") | during("2026-10-01", "2026-12-31")
+  years           | "2025 to 2026"                    | during("2025-01-01", "2025-12-31") | during("2026-01-01", "2026-12-31")
+  price_rise      | "Before and after the price rise" | during("2026-01-05", "2026-02-01") | during("2026-02-02", "2026-03-01")
+  black_fridays   | "The two Black Friday weeks"      | during("2025-11-24", "2025-11-30") | during("2026-11-23", "2026-11-29")
+}
+
+pub fn ready_made_pairs() -> List<Pair> {
+  Preset.all.map(it => Pair { label: it.label, base: it.base, comparison: it.comparison })
 }
 
 fn order_lines() -> List<OrderLine> {

@@ -1,12 +1,13 @@
 import ./bridge { Bridge }
 import ./helpers { filter_of }
 import ./orders { Question }
-import ./periods { during }
 
 const last_quarters = Question {
   base: during("2025-10-01", "2025-12-31"),
   comparison: during("2026-10-01", "2026-12-31"),
 }
+
+expect Preset.all.all(preset => preset.base.days() == preset.comparison.days())
 
 test "the orders are the same each time, and every day and product has some" {
   lines = order_lines()

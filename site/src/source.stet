@@ -4,6 +4,7 @@ import worker
 import ./address
 import ./intake
 import ./orders { Book }
+import ./origin
 import ./refusal { Refusal }
 import ./sample
 
@@ -16,12 +17,13 @@ var opened: Book? = none
 // The file that's being read, or that was last refused.
 pub var attempt: Attempt? = none
 
-pub live named_file: Text? = if router.query("file") == "" { none } else { router.query("file") }
+// Whose orders the address is about.
+pub live named = origin.from_link(router.query("file") else "")
 
 pub live made_up = sample.book()
 
 // This is none while the address names a file that isn't open.
-pub live book = address.book_for(@named_file, @made_up, @opened)
+pub live book = address.book_for(@named, @made_up, @opened)
 
 pub action open_file(file: File) {
   restart if running
@@ -36,7 +38,7 @@ pub action open_file(file: File) {
     :refused(refusal) => @attempt = Attempt { file: name, refusal }
     :opened(hers) => {
       (@opened, @attempt) = (hers, none)
-      if @named_file != name { router.step("?file={name}") }
+      if @named != :file(name) { router.step("?file={name}") }
     }
   }
 }
@@ -47,7 +49,7 @@ fn outcome_of(name: Str, text: Text?) -> Outcome {
 
 pub fn use_sample() {
   dismiss()
-  if @named_file is not none { router.step("?") }
+  if @named != :sample { router.step("?") }
 }
 
 pub fn dismiss() {

@@ -14,7 +14,7 @@ pub view FileButtons() {
   >
     <Icon name={icons.folder_open}/>"Open a file"
   </uploads.FileButton>
-  if source.named_file is not none {
+  if source.named != :sample {
     <button class="ghost small" on.click={source.use_sample()}>"Use the sample"</button>
   }
   <button class="ghost small" on.click={download_sample()}>"Download the sample"</button>

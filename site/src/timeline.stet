@@ -5,9 +5,9 @@ import ./brush { Drag, Grip, Snap }
 import ./dashboard
 import ./figures { money }
 import ./orders { Side }
+import ./origin
 import ./period_picker { Dates, Presets }
 import ./periods { Day, date_of }
-import ./story
 import ./trend
 
 // How near a press has to be to an edge to grab it, in pixels.
@@ -20,6 +20,7 @@ const narrow_labels = 9
 var snap = Snap.month
 
 live timeline = dashboard.timeline
+live events = origin.events(dashboard.book)
 live daily_revenue = trend.daily_revenue(dashboard.book, dashboard.filter)
 live curve = trend.smoothed(@daily_revenue)
 
@@ -43,7 +44,7 @@ fn day_under(event: PointerEvent) -> Day { @timeline.nearest_day(day_at(event)) 
 pub view Timeline() {
   <section class="panel timeline" aria-label="Periods">
     <div class="lanes">
-      if dashboard.book.file is none { <Events/> }
+      if not @events.is_empty() { <Events/> }
       for side in Side.all {
         <div class="period {side.name}">
           <h2>
@@ -148,7 +149,7 @@ view Lane(side: Side) {
 // These open on a click and not on hover, so that a finger can read them too.
 view Events() {
   <div class="events">
-    for happening in story.events {
+    for happening in @events {
       <div class="event" style.left="{place_of(happening.day)}%">
         <menus.Popover class="plain" aria-label={happening.title} popup_label={happening.title}>
           view label() {
