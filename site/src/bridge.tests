@@ -1,5 +1,5 @@
 import ./catalog { Catalog }
-import ./helpers { book_of, filter_of, bridge_of, day_after, sold, two_days }
+import ./helpers { EitherDay, ManyUnits, book_of, filter_of, bridge_of, day_after, sold, two_days }
 import ./kestrel { Channel }
 import ./sample
 import ./steps { causes }
@@ -89,8 +89,8 @@ test "the largest effects that a file can have don't overflow" {
 }
 
 test "with 2,000 products that all round the same way, the steps add up to the cent" (
-  units_before: FewUnits,
-  units_after: FewUnits,
+  units_before: ManyUnits,
+  units_after: ManyUnits,
   paid: u16,
 ) {
   products = List.filled(2000, sample.names.products[0])
@@ -105,13 +105,23 @@ test "with 2,000 products that all round the same way, the steps add up to the c
   expect causes.sum(step => bridge.amount(step)) == 0 and bridge.amount(:mix) == 0
 }
 
-type FewUnits = Int where 1 <= it <= 999
-
 // A product has two lines in each period, so that its average prices aren't whole cents.
-data Drawn { before: [(FewUnits, u16); 2], after: [(FewUnits, u16); 2] }
+data Drawn { before: [(ManyUnits, u16); 2], after: [(ManyUnits, u16); 2] }
 
-fn units(lines: [(FewUnits, u16)]) -> F64 { F64(lines.sum(it => it.0)) }
-fn revenue(lines: [(FewUnits, u16)]) -> F64 { F64(lines.sum(it => it.0 * it.1)) }
+// Each is sold as the sample's product in the same place.
+fn lines_of(products: [Drawn]) -> List<OrderLine> {
+  var lines = List<OrderLine>()
+  for at, product in products {
+    for day, sales in [product.before, product.after] {
+      for (count, price) in sales { lines.push(sold(day, kestrel.Product.all[at], count, price)) }
+    }
+  }
+
+  lines
+}
+
+fn units(lines: [(ManyUnits, u16)]) -> F64 { F64(lines.sum(it => it.0)) }
+fn revenue(lines: [(ManyUnits, u16)]) -> F64 { F64(lines.sum(it => it.0 * it.1)) }
 
 fn is_within_a_cent(found: Cents, exact: F64) -> Bool { (F64(found) - exact).abs() < 1.001 }
 
@@ -119,22 +129,14 @@ test "each product's effects are those of the textbook's formulas, apart from ro
   drawn: List<Drawn>,
 ) {
   products = drawn[..min(drawn.size, kestrel.Product.all.size)]
-  var lines = List<OrderLine>(), all_before = 0.0, all_after = 0.0, all_revenue = 0.0
-  for at, product in products {
-    for (count, price) in product.before {
-      lines.push(sold(0, kestrel.Product.all[at], count, price))
-    }
-
-    for (count, price) in product.after {
-      lines.push(sold(1, kestrel.Product.all[at], count, price))
-    }
-
+  var all_before = 0.0, all_after = 0.0, all_revenue = 0.0
+  for product in products {
     all_before += units(product.before)
     all_after += units(product.after)
     all_revenue += revenue(product.before)
   }
 
-  bridge = bridge_of(lines, two_days)
+  bridge = bridge_of(lines_of(products), two_days)
   for at, product in products {
     (before, after) = (units(product.before), units(product.after))
     (old_price, new_price) = (revenue(product.before) / before, revenue(product.after) / after)
@@ -147,37 +149,31 @@ test "each product's effects are those of the textbook's formulas, apart from ro
   }
 }
 
-type TinyUnits = Int where 1 <= it <= 3
+// With up to three units a line, and low prices, exact zeros and halves are common.
+fn Drawn.made_tiny(self) -> Drawn {
+  Drawn { before: [tiny(@before[0]), tiny(@before[1])], after: [tiny(@after[0]), tiny(@after[1])] }
+}
 
-// With few units, exact zeros and halves are common. Each period has two lines, as above.
-data Tiny { before: [(TinyUnits, u8); 2], after: [(TinyUnits, u8); 2] }
+fn tiny(line: (ManyUnits, u16)) -> (ManyUnits, u16) { ((line.0 - 1) % 3 + 1, line.1 % 256) }
 
 test "each whole step is less than a cent from its exact amount, so none is made of rounding" (
-  drawn: List<Tiny>,
+  drawn: List<Drawn>,
 ) {
-  products = drawn[..min(drawn.size, kestrel.Product.all.size)]
+  products = drawn[..min(drawn.size, kestrel.Product.all.size)].map(it => it.made_tiny())
   if products.is_empty() { return }
   all_before = products.sum(it => it.before.sum(line => line.0))
   all_after = products.sum(it => it.after.sum(line => line.0))
 
   // `at_old_prices` is in sixtieths of a cent, which any product's two to six units divide.
-  var lines = List<OrderLine>(), old_revenue = 0, new_revenue = 0, at_old_prices = 0
-  for at, product in products {
-    for (count, price) in product.before {
-      lines.push(sold(0, kestrel.Product.all[at], count, price))
-    }
-
-    for (count, price) in product.after {
-      lines.push(sold(1, kestrel.Product.all[at], count, price))
-    }
-
+  var old_revenue = 0, new_revenue = 0, at_old_prices = 0
+  for product in products {
     earned = product.before.sum(it => it.0 * it.1)
     old_revenue += earned
     new_revenue += product.after.sum(it => it.0 * it.1)
     at_old_prices += 60 * earned * product.after.sum(it => it.0) / product.before.sum(it => it.0)
   }
 
-  (bridge, cent) = (bridge_of(lines, two_days), 60 * all_before)
+  (bridge, cent) = (bridge_of(lines_of(products), two_days), 60 * all_before)
   for (step, exact) in [
     (Step.price, (60 * new_revenue - at_old_prices) * all_before),
     (Step.volume, 60 * old_revenue * (all_after - all_before)),
@@ -189,21 +185,23 @@ test "each whole step is less than a cent from its exact amount, so none is made
 
 test "where each channel keeps its price, no orders give a price effect" (
   prices: [u16; 4],
-  drawn: List<(Bool, Channel, FewUnits)>,
+  drawn: List<(EitherDay, Channel, ManyUnits)>,
 ) {
-  lines = drawn.map(((is_later, channel, count)) => {
-    sold(if is_later { 1 } else { 0 }, :house, count, prices[Int(channel)], channel: channel)
+  lines = drawn.map(((day, channel, count)) => {
+    sold(day, :house, count, prices[Int(channel)], channel: channel)
   })
 
   expect bridge_of(lines, two_days).amount(:price) == 0
 }
 
-test "price and channel are the sums over channels that the owner gave, for products and in all" (
-  drawn: List<(Bool, Bool, Channel, TinyUnits, u8)>,
+type TinyUnits = Int where 1 <= it <= 3
+
+test "price and channel follow their formulas in each channel, for products and in all" (
+  drawn: List<(EitherDay, Bool, Channel, TinyUnits, u8)>,
 ) {
-  lines = drawn.map(((is_later, is_tea, channel, count, price)) => {
+  lines = drawn.map(((day, is_tea, channel, count, price)) => {
     product = if is_tea { kestrel.Product.chai } else { :house }
-    sold(if is_later { 1 } else { 0 }, product, count, price, channel: channel)
+    sold(day, product, count, price, channel: channel)
   })
 
   bridge = bridge_of(lines, two_days)

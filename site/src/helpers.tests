@@ -24,6 +24,12 @@ pub const two_days = Question {
   comparison: during("2025-01-02", "2025-01-02"),
 }
 
+// Day 0 is the base period of `two_days`, and day 1 its comparison.
+pub type EitherDay = Int where 0 <= it <= 1
+
+pub type FewUnits = Int where 1 <= it <= 9
+pub type ManyUnits = Int where 1 <= it <= 999
+
 pub fn sold(
   day: Elapsed,
   product: Product,

@@ -1,24 +1,13 @@
-import ./helpers { bridge_of, cents, sold, two_days }
+import ./helpers { EitherDay, FewUnits, ManyUnits, bridge_of, cents, sold, two_days }
 import ./kestrel { Channel }
 import ./sample
 
-type FewUnits = Int where 1 <= it <= 9
-
 test "every product with a part in a step is ranked once, and can be described" (
-  drawn: List<(Bool, kestrel.Product, FewUnits, u8)>,
+  drawn: List<(EitherDay, kestrel.Product, FewUnits, u8)>,
   step: Step,
 ) {
-  bridge = bridge_of(
-    drawn.map(
-      ((is_later, product, count, price)) => sold(
-        if is_later { 1 } else { 0 },
-        product,
-        count,
-        price,
-      )
-    ),
-    two_days,
-  )
+  lines = drawn.map(((day, product, count, price)) => sold(day, product, count, price))
+  bridge = bridge_of(lines, two_days)
   ranked = rank(bridge, step).map(it => it.product)
   expect ranked.sorted().map(it => kestrel.Product.all[it])
     == kestrel.Product.all.filter(it => bridge.of(Int(it)).amount(step) != 0)
@@ -45,8 +34,6 @@ test "each step's heading names it, and gives its own figures" {
     .starts_with("These sold in the base period but not in the comparison")
 }
 
-type ManyUnits = Int where 1 <= it <= 999
-
 // The prices in a line of evidence, in hundredths of a cent.
 fn prices_in(line: Str) -> List<Int> {
   prices = line.split(' ').list().filter(it => it.starts_with("$"))
@@ -58,10 +45,10 @@ fn units_in(line: Str) -> Int {
 }
 
 test "a reader can work out a product's price or channel amount from its evidence" (
-  drawn: List<(Bool, Channel, ManyUnits, u16)>,
+  drawn: List<(EitherDay, Channel, ManyUnits, u16)>,
 ) {
-  lines = drawn.map(((is_later, channel, count, price)) => {
-    sold(if is_later { 1 } else { 0 }, :house, count, price, channel: channel)
+  lines = drawn.map(((day, channel, count, price)) => {
+    sold(day, :house, count, price, channel: channel)
   })
 
   bridge = bridge_of(lines, two_days)

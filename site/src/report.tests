@@ -1,7 +1,8 @@
 import test_tabs { css, open_tab }
 import ./kestrel { Category, Channel, Product, Region }
 import ./helpers {
-  book_of, filter_of, bridge_of, cents, click_segment, shown_amounts, shown_dates, sold, two_days,
+  FewUnits, book_of, filter_of, bridge_of, cents, click_segment, shown_amounts, shown_dates, sold,
+  two_days,
 }
 import ./intake
 import ./orders { OrderLine }
@@ -255,8 +256,6 @@ test "a product that gained isn't said to lead a loss" with test_tabs {
   // The step's other product, Cold Brew Concentrate, gained $395.97.
   expect (tab.copied() else "").lines()[8] == "Volume: −$177.50, led by Steeping Pouches (−$573.47)"
 }
-
-type FewUnits = Int where 1 <= it <= 9
 
 // A product's units and price in each period, if it sold then.
 data Drawn { before: (FewUnits, u8)?, after: (FewUnits, u8)? }
