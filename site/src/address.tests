@@ -2,7 +2,9 @@ import test_tabs { BrowserTab, css, open_tab }
 import ./catalog { Catalog }
 import ./kestrel
 import ./names { Names }
-import ./helpers { book_of, filter_of, brush_over, click_segment, shown_dates }
+import ./helpers {
+  book_of, filter_of, brush_over, click_segment, copy_summary, download_sheet, shown_dates,
+}
 
 test "periods and filters read back as they were written" (
   period: Period,
@@ -181,12 +183,8 @@ test "the notice stays out of the summary and the spreadsheet" with test_tabs {
   set_time_limit(120s)
   tab = open_tab(damaged_link)
   other = open_tab("/?comparison=2026-03-01_2026-03-31&only=grocery", browser: "colleague")
-  for button in ["Copy summary", "Download CSV"] {
-    tab.click(button)
-    other.click(button)
-  }
-
-  expect tab.copied() is some(copied) and copied == other.copied() and not copied.contains("link")
-  expect tab.downloads()[0].text() == other.downloads()[0].text()
+  copied = copy_summary(tab)
+  expect copied == copy_summary(other) and not copied.any(it => it.contains("link"))
+  expect download_sheet(tab) == download_sheet(other)
   expect named_parts(tab) == ["base period", "filter"]
 }

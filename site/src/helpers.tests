@@ -104,6 +104,20 @@ pub fn shown_amounts(tab: BrowserTab) -> List<Text> { tab.texts(css(".step .amou
 
 pub fn click_segment(tab: BrowserTab, name: Str) { tab.click(css(".segment .name", text: name)) }
 
+// Clicks "Copy summary", and gives the lines that were copied.
+pub fn copy_summary(tab: BrowserTab) -> List<Text> {
+  tab.click("Copy summary")
+  copied = tab.copied() else panic("nothing was copied")
+  copied.lines().map(it => "{it}")
+}
+
+// Clicks "Download CSV", and gives the file's text.
+pub fn download_sheet(tab: BrowserTab) -> Text {
+  earlier = tab.downloads().size
+  tab.click("Download CSV")
+  tab.downloads()[earlier].text()
+}
+
 pub fn cents(shown: Str) -> Int {
   digits = shown.replace("−", "-").replace("$", "").replace(",", "").replace(".", "")
   digits.to_int() else panic("{shown} isn't an amount")

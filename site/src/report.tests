@@ -1,8 +1,8 @@
 import test_tabs { css, open_tab }
 import ./kestrel { Category, Channel, Product, Region }
 import ./helpers {
-  FewUnits, book_of, filter_of, bridge_of, cents, click_segment, shown_amounts, shown_dates, sold,
-  two_days,
+  FewUnits, book_of, filter_of, bridge_of, cents, click_segment, copy_summary, download_sheet,
+  shown_amounts, shown_dates, sold, two_days,
 }
 import ./intake
 import ./orders { OrderLine }
@@ -166,9 +166,7 @@ const unequal = "/?base=2025-04-01_2025-06-30&comparison=2026-05-01_2026-06-30"
 test "the summary that's copied has the result, its periods and the leading products"
     with test_tabs {
   tab = open_tab("/")
-  tab.click("Copy summary")
-  copied = tab.copied() else ""
-  lines = copied.lines()
+  lines = copy_summary(tab)
   expect lines[0].starts_with("Revenue fell $29,945.49: $485,956.77 → $456,011.28. We lost")
   expect lines[2] == "Base period: Oct 1 – Dec 31, 2025"
   expect lines[3] == "Comparison period: Oct 1 – Dec 31, 2026"
@@ -184,10 +182,7 @@ test "the summary that's copied has the result, its periods and the leading prod
 }
 
 test "the spreadsheet's rows add up to the waterfall's steps" with test_tabs {
-  tab = open_tab("/")
-  tab.click("Download CSV")
-  sheet = tab.downloads()[0].text()
-  rows = sheet.lines().map(line => line.replace("\"", "").split(',').list().map(it => "{it}"))
+  rows = rows_of(download_sheet(open_tab("/")))
   totals = Step.all.map(
     step => rows
       .filter(row => row[0] == step.label)
@@ -199,10 +194,9 @@ test "the spreadsheet's rows add up to the waterfall's steps" with test_tabs {
 
 test "the flag on unequal periods goes with whatever is taken away" with test_tabs {
   tab = open_tab(unequal)
-  tab.click("Copy summary")
-  tab.click("Download CSV")
-  expect (tab.copied() else "").contains("Unequal periods: 91 days against 61.")
-  expect tab.downloads()[0].text().contains("Unequal periods: 91 days against 61.")
+  flag = "Unequal periods: 91 days against 61."
+  expect copy_summary(tab).any(it => it.contains(flag))
+  expect download_sheet(tab).contains(flag)
 }
 
 test "after a change of period and filters, the summary says what the screen does" with test_tabs {
@@ -210,9 +204,7 @@ test "after a change of period and filters, the summary says what the screen doe
   tab = open_tab("/")
   tab.press_in("Base period", "left")
   for name in ["West", "South", "Grocery", "Tea"] { click_segment(tab, name) }
-  tab.click("Copy summary")
-  copied = tab.copied() else ""
-  [result, _, base, comparison, scope, caution, ..] = copied.lines() else panic("it's too short")
+  [result, _, base, comparison, scope, caution, ..] = copy_summary(tab) else panic("it's too short")
   (amounts, dates) = (shown_amounts(tab), shown_dates(tab))
   (headline, reasons) = (tab.texts(css(".result h2"))[0], tab.texts(css(".reasons"))[0])
   expect result == "{headline}: {amounts[0]} → {amounts[7]}. {reasons}"
@@ -226,8 +218,7 @@ test "after a change of filters, the spreadsheet has each step's ranking from th
   set_time_limit(120s)
   tab = open_tab("/")
   for name in ["West", "Online", "Grocery", "Single origins"] { click_segment(tab, name) }
-  tab.click("Download CSV")
-  rows = rows_of(tab.downloads()[0].text())
+  rows = rows_of(download_sheet(tab))
   expect rows[2][0] == "West · Online, Grocery · Single origins"
   expect rows[4..].all(row => row[2] == "Single origins")
   for step in Step.all {
@@ -251,10 +242,9 @@ test "the flag on periods that overlap goes with whatever is taken away" {
 
 test "a product that gained isn't said to lead a loss" with test_tabs {
   tab = open_tab("/?only=cold")
-  tab.click("Copy summary")
 
   // The step's other product, Cold Brew Concentrate, gained $395.97.
-  expect (tab.copied() else "").lines()[8] == "Volume: −$177.50, led by Steeping Pouches (−$573.47)"
+  expect copy_summary(tab)[8] == "Volume: −$177.50, led by Steeping Pouches (−$573.47)"
 }
 
 // A product's units and price in each period, if it sold then.
@@ -287,8 +277,7 @@ test "each step is led by the three products that pushed it hardest, or as many 
 test "a seasonal product isn't said to be added or dropped, on the page or in the summary"
     with test_tabs {
   tab = open_tab("/?base=2026-07-01_2026-09-30")
-  tab.click("Copy summary")
-  for said in [tab.texts(css(".reasons"))[0], tab.copied() else ""] {
+  for said in [tab.texts(css(".reasons"))[0], copy_summary(tab)[0]] {
     expect said.contains("$21,390.00 from products sold only in the comparison period")
     expect said.contains("$11,823.30 to products sold only in the base period")
   }

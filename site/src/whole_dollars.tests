@@ -1,6 +1,8 @@
 // The "Whole dollars" switch, as it shows on the page and in what's taken away.
 import test_tabs { BrowserTab, css, open_tab, wait }
-import ./helpers { cents, click_segment, open_file, shop, shown_amounts, tab_with }
+import ./helpers {
+  cents, click_segment, copy_summary, download_sheet, open_file, shop, shown_amounts, tab_with,
+}
 
 with test_tabs
 
@@ -25,19 +27,13 @@ fn file_in_dollars(rows: [Str]) -> BrowserTab {
 
 fn headline(tab: BrowserTab) -> List<Text> { tab.texts(css(".result header > *")) }
 
-fn summary(tab: BrowserTab) -> List<Text> {
-  tab.click("Copy summary")
-  copied = tab.copied() else panic("nothing was copied")
-  copied.lines().map(it => "{it}")
-}
-
 test "the switch rounds the result, and leaves the lists, the ranking and the spreadsheet" {
   set_time_limit(120s)
   tab = open_tab("/")
   click_segment(tab, "Grocery")
   unrounded = css(".filters, .ranking, .percent, .tick")
   before = tab.texts(unrounded)
-  tab.click("Download CSV")
+  sheet = download_sheet(tab)
   expect not tab.is_checked(switch)
   tab.click(switch)
   expect headline(tab) == ["Revenue fell $32,224", "−21.7%"] and shown_amounts(tab) == grocery_chart
@@ -46,13 +42,12 @@ test "the switch rounds the result, and leaves the lists, the ranking and the sp
   expect tab.texts(css(".channels .segment")).has("Grocery −$32,224.06")
   expect tab.texts(css(".ranking .product"))[0].starts_with("Ethiopia Guji")
   expect tab.texts(css(".ranking td .amount"))[0] == "−$1,595.59"
-  tab.click("Download CSV")
-  expect tab.downloads()[0].text() == tab.downloads()[1].text()
+  expect download_sheet(tab) == sheet
 }
 
 test "the summary is in whole dollars too, with its leading products" {
   set_time_limit(120s)
-  lines = summary(grocery_in_dollars())
+  lines = copy_summary(grocery_in_dollars())
   expect lines[0].starts_with(
     "Revenue fell $32,224: $148,829 → $116,605. We lost $29,870 to fewer units, $7,056 to a shift "
       + "toward cheaper products and $6,855 to products sold only in the base period."
@@ -108,7 +103,7 @@ test "a file starts afresh in cents, and keeps whole dollars when it's opened ag
   expect headline(tab)[0] == "Revenue rose $20"
   expect shown_amounts(tab) == ["$298", "−$3", "$0", "−$67", "+$87", "+$51", "−$48", "$318"]
   expect tab.has_text(css(".caution"), "Per day, revenue went from $4.32 to $4.54.")
-  expect summary(tab).has(tab.texts(css(".caution p"))[0])
+  expect copy_summary(tab).has(tab.texts(css(".caution p"))[0])
   click_segment(tab, "Garden")
   expect shown_amounts(tab) == ["$150", "−$8", "$0", "+$90", "$0", "+$51", "$0", "$283"]
   tab.reload()
@@ -120,7 +115,7 @@ test "a step that shows as $0 has no sign, color or sentence, but still ranks it
   tab = file_in_dollars([
     "2026-05-01,Tea,10,100", "2026-05-01,Mug,1,12.50", "2026-05-02,Tea,8,79.80",
   ])
-  lines = summary(tab)
+  lines = copy_summary(tab)
   expect lines[0]
     == "Revenue fell $33: $113 → $80. We lost $20 to fewer units and $13 to products sold only in the base period."
   expect lines.has("Price: $0")
@@ -166,7 +161,7 @@ test "under each filter the figures add up, stay near their cents, and are the s
     written = shown_amounts(tab)
     shown = written.map(it => 100 * cents(it))
     expect shown[..7].sum() == shown[7]
-    (said, lines) = (headline(tab)[0], summary(tab))
+    (said, lines) = (headline(tab)[0], copy_summary(tab))
     expect 100 * cents(said.cut('$').1 else "") == (shown[7] - shown[0]).abs()
     reasons = tab.texts(css(".reasons"))[0]
     expect lines[0] == "{said}: {written[0]} → {written[7]}. {reasons}"
