@@ -8,6 +8,7 @@ import ./orders { Book, Filter, OrderLine, Paid, Question, Units }
 import ./periods { Day, Period, during, on }
 import ./rounding { Rounded, Rounding }
 import ./sample
+import ./steps { Step, causes }
 import ./story { two_years }
 
 // The tests count days from the start of the sample's two years.
@@ -102,6 +103,22 @@ pub fn shown_dates(tab: BrowserTab) -> List<Text> { tab.texts(css(".dates")) }
 
 pub fn shown_amounts(tab: BrowserTab) -> List<Text> { tab.texts(css(".step .amount")) }
 
+// The amounts that are written on the chart, to be read by step.
+pub type Chart { amounts: List<Text> }
+
+pub fn shown_chart(tab: BrowserTab) -> Chart { Chart { amounts: shown_amounts(tab) } }
+
+pub fn Chart.text(self, step: Step) -> Text { @amounts[Int(step)] }
+
+pub fn Chart.totals(self) -> (Text, Text) { (@text(:base), @text(:comparison)) }
+
+// This counts whichever the chart is written in: cents, or whole dollars.
+pub fn Chart.amount(self, step: Step) -> Int { cents(@text(step)) }
+
+pub fn Chart.sum_of_causes(self) -> Int { causes.sum(it => @amount(it)) }
+
+pub fn Chart.change(self) -> Int { @amount(:comparison) - @amount(:base) }
+
 pub fn click_segment(tab: BrowserTab, name: Str) { tab.click(css(".segment .name", text: name)) }
 
 // Clicks "Copy summary", and gives the lines that were copied.
@@ -109,6 +126,12 @@ pub fn copy_summary(tab: BrowserTab) -> List<Text> {
   tab.click("Copy summary")
   copied = tab.copied() else panic("nothing was copied")
   copied.lines().map(it => "{it}")
+}
+
+// A summary ends with a line for each cause, in the chart's order.
+pub fn line_for(step: Step, summary: [Text]) -> Text {
+  place = causes.find(step) else panic("a total has no line of its own")
+  summary[summary.size - causes.size + place]
 }
 
 // Clicks "Download CSV", and gives the file's text.

@@ -1,7 +1,8 @@
 // Answers that could mislead, and that README.md gives as limits. If one changes, so must that.
 import test_tabs { css, open_tab }
 import ./helpers {
-  click_segment, file_of, open_file, shown_amounts, shown_dates, shown_result, tab_with,
+  click_segment, file_of, open_file, shown_amounts, shown_chart, shown_dates, shown_result,
+  tab_with,
 }
 
 with test_tabs
@@ -35,7 +36,7 @@ test "dates with the day first are read with the month first, if no day is over 
   tab = tab_with("a.csv", file_of(rows))
   expect shown_dates(tab) == ["Jan 1 – Jan 6, 2026", "Jan 7 – Jan 12, 2026"]
   expect tab.is_visible("Revenue didn't change")
-  expect tab.texts(css(".step:is(.base, .comparison)")) == ["Base $600.00", "Comparison $600.00"]
+  expect shown_chart(tab).totals() == ("$600.00", "$600.00")
 }
 
 test "a name that's spelled another way, even by a space inside it, is another name" {
@@ -64,7 +65,7 @@ test "a base that stops at February 28 doesn't run on to the 29th" {
   ]
   tab = tab_with("a.csv", file_of(dates.map(it => "{it},Tea,10,100")))
   expect shown_dates(tab) == ["Dec 1, 2023 – Feb 28, 2024", "Dec 1, 2024 – Feb 28, 2025"]
-  expect tab.texts(css(".step:is(.base, .comparison)")) == ["Base $200.00", "Comparison $300.00"]
+  expect shown_chart(tab).totals() == ("$200.00", "$300.00")
   expect tab.count(css(".caution")) == 0
 }
 

@@ -1,5 +1,5 @@
 import test_tabs { BrowserTab, css, open_tab }
-import ./helpers { cents, shown_amounts }
+import ./helpers { cents, shown_chart }
 
 with test_tabs
 
@@ -32,12 +32,13 @@ table leader(step: Step) -> (Str, Int) {
 test "clicking any step ranks its products, which add up to it" {
   set_time_limit(120s)
   tab = open_tab("/")
-  for at, step in Step.all {
+  for step in Step.all {
     tab.click(css(".step.{step.name}"))
     (row, count) = leader(step)
     expect first_row(tab) == row
     expect tab.count(css(".ranking .product")) == count
-    expect tab.texts(css(".ranking footer")) == ["{count} products in all {shown_amounts(tab)[at]}"]
+    expect tab.texts(css(".ranking footer"))
+      == ["{count} products in all {shown_chart(tab).text(step)}"]
     expect tab.texts(css(".step[aria-pressed=true] .name")) == [step.label]
   }
 }

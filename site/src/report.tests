@@ -2,7 +2,7 @@ import test_tabs { css, open_tab }
 import ./kestrel { Category, Channel, Product, Region }
 import ./helpers {
   FewUnits, book_of, filter_of, bridge_of, cents, click_segment, copy_summary, download_sheet,
-  shown_amounts, shown_dates, sold, two_days,
+  line_for, shown_chart, shown_dates, sold, two_days,
 }
 import ./intake
 import ./orders { OrderLine }
@@ -87,12 +87,12 @@ test "a step that's moved to or from $0, so that they add up, is spoken of as it
   lowered = in_dollars([sold(0, :chai, 1, 6_00), sold(1, :chai, 1, 6_55), sold(1, :moka, 1, 60)])
   expect lowered[0]
     == "Revenue rose $1: $6 → $7. We gained $1 from products sold only in the comparison period."
-  expect lowered[6] == "Price: $0"
+  expect line_for(:price, lowered) == "Price: $0"
 
   // So do $0.45 and $0.40.
   raised = in_dollars([sold(0, :chai, 1, 6_00), sold(1, :chai, 1, 6_45), sold(1, :moka, 1, 40)])
   expect raised[0] == "Revenue rose $1: $6 → $7. We gained $1 from higher prices."
-  expect raised[6] == "Price: +$1"
+  expect line_for(:price, raised) == "Price: +$1"
 }
 
 test "a whole spreadsheet is as it was worked out by hand" {
@@ -172,10 +172,10 @@ test "the summary that's copied has the result, its periods and the leading prod
   expect lines[3] == "Comparison period: Oct 1 – Dec 31, 2026"
 
   // Hand Grinder's exact amount is $353.1752, which may be rounded either way.
-  expect lines[7]
+  expect line_for(:channel, lines)
     == "Channel: +$2,986.22, led by House Blend (+$444.38), "
       + "Hand Grinder (+$353.17), Espresso No. 4 (+$349.69)"
-  expect lines[11]
+  expect line_for(:dropped, lines)
     == "Dropped: −$22,313.34, led by Panama Geisha (−$11,835.36), "
       + "Moka Pot (−$6,588.82), Vanilla Rooibos (−$3,889.16)"
   expect tab.is_visible("The summary is copied.")
@@ -205,9 +205,10 @@ test "after a change of period and filters, the summary says what the screen doe
   tab.press_in("Base period", "left")
   for name in ["West", "South", "Grocery", "Tea"] { click_segment(tab, name) }
   [result, _, base, comparison, scope, caution, ..] = copy_summary(tab) else panic("it's too short")
-  (amounts, dates) = (shown_amounts(tab), shown_dates(tab))
+  (before, after) = shown_chart(tab).totals()
+  dates = shown_dates(tab)
   (headline, reasons) = (tab.texts(css(".result h2"))[0], tab.texts(css(".reasons"))[0])
-  expect result == "{headline}: {amounts[0]} → {amounts[7]}. {reasons}"
+  expect result == "{headline}: {before} → {after}. {reasons}"
   expect base == "Base period: {dates[0]}" and comparison == "Comparison period: {dates[1]}"
   expect scope == "South, West · Grocery · Tea"
   expect caution == tab.texts(css(".caution p"))[0]
@@ -244,7 +245,8 @@ test "a product that gained isn't said to lead a loss" with test_tabs {
   tab = open_tab("/?only=cold")
 
   // The step's other product, Cold Brew Concentrate, gained $395.97.
-  expect copy_summary(tab)[8] == "Volume: −$177.50, led by Steeping Pouches (−$573.47)"
+  expect line_for(:volume, copy_summary(tab))
+    == "Volume: −$177.50, led by Steeping Pouches (−$573.47)"
 }
 
 // A product's units and price in each period, if it sold then.
@@ -288,8 +290,12 @@ test "whatever is taken away from a file gives its name, its number of lines and
   question = pairs.opening(hers)
   bridge = Bridge(hers, question)
   said = summary_of(hers, question, :cents)
-  expect said[2] == "shop.csv · 7 order lines"
-  expect said[8] == `Price: −$3.00, led by Saw, 20" (−$8.00)`
+  expect said[2..5] == [
+    "shop.csv · 7 order lines",
+    "Base period: Jan 1 – Mar 10, 2023",
+    "Comparison period: Jan 1 – Mar 10, 2024",
+  ]
+  expect line_for(:price, said) == `Price: −$3.00, led by Saw, 20" (−$8.00)`
   rows = rows_of(spreadsheet(hers, question, bridge)).map(it => it.join("|"))
   expect rows[0] == "shop.csv · 7 order lines||||"
   expect rows.has(`Price|Saw, 20"|Garden|-8.00|Store $30.00 → $29.00 on 8 units`)

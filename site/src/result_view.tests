@@ -1,5 +1,6 @@
 import test_tabs { css, open_tab }
-import ./helpers { shown_dates }
+import ./helpers { shown_chart, shown_dates }
+import ./steps { causes }
 
 with test_tabs
 
@@ -46,7 +47,7 @@ test "periods that overlap are flagged, and a period doesn't differ from itself"
   tab = open_tab("/?base=2026-10-01_2026-12-31")
   expect tab.texts(css(".caution b")) == ["The periods share 92 days."]
   expect tab.is_visible("Revenue didn't change")
-  expect helpers.shown_amounts(tab)[1..7].all(amount => amount == "$0.00")
+  expect causes.all(it => shown_chart(tab).text(it) == "$0.00")
 }
 
 test "with no orders there's advice in place of a chart" {
@@ -74,7 +75,7 @@ test "no shift between products is reported when every product kept its share" {
   tab = open_tab(
     "/?base=2026-08-27_2026-08-27&comparison=2025-04-26_2025-04-26&only=midwest_blends"
   )
-  expect helpers.shown_amounts(tab)[4] == "$0.00"
+  expect shown_chart(tab).text(:mix) == "$0.00"
   expect tab.is_visible("No product adds to this step.")
 }
 
@@ -93,7 +94,7 @@ test "brewing gear, whose only change was a bigger sale, lost to lower prices" {
 
 test "one channel alone has no shift between channels" {
   tab = open_tab("/?only=grocery&step=channel")
-  expect tab.texts(css(".step"))[1..3] == ["Price +$5,298.10", "Channel $0.00"]
+  expect tab.texts(css(".step.price, .step.channel")) == ["Price +$5,298.10", "Channel $0.00"]
   expect tab.is_visible("Products behind the channel step")
   expect tab.is_visible("No product adds to this step.")
 }

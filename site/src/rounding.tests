@@ -63,8 +63,9 @@ test "with no product in both periods, Dropped shows the base and Added the comp
   before: u8,
   after: u8,
 ) {
-  shown = in_dollars([sold(0, :chai, 5, before), sold(1, :house, 5, after)])
-  expect shown[1..7] == [0, 0, 0, 0, shown[7], -shown[0]]
+  shown = shown_for([sold(0, :chai, 5, before), sold(1, :house, 5, after)], :dollars)
+  expect steps.causes.map(it => shown.amount(it))
+    == [0, 0, 0, 0, shown.amount(:comparison), -shown.amount(:base)]
 }
 
 test "amounts are written as they were rounded, and only a cause has a sign" {

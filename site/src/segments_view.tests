@@ -1,5 +1,5 @@
 import test_tabs { css, open_tab }
-import ./helpers { cents, click_segment, shown_amounts }
+import ./helpers { cents, click_segment, shown_amounts, shown_chart }
 
 with test_tabs
 
@@ -23,9 +23,9 @@ test "for each segment, the steps on the screen add up to the change that's besi
   expect changes.size == 13
   for at, name in tab.texts(css(".segment .name")) {
     click_segment(tab, name)
-    amounts = shown_amounts(tab).map(it => cents(it))
-    expect amounts[1..7].sum() == cents(changes[at])
-    expect amounts[7] - amounts[0] == cents(changes[at])
+    chart = shown_chart(tab)
+    expect chart.sum_of_causes() == cents(changes[at])
+    expect chart.change() == cents(changes[at])
     click_segment(tab, name)
   }
 }
@@ -35,7 +35,7 @@ test "with choices in every list, the chosen names' changes add up to the steps 
   tab = open_tab("/?only=west_grocery_blends")
   for name in ["South", "Online", "Tea", "West", "Wholesale", "Blends", "Grocery"] {
     click_segment(tab, name)
-    change = shown_amounts(tab)[1..7].sum(it => cents(it))
+    change = shown_chart(tab).sum_of_causes()
     for list in Dimension.all {
       chosen = tab.texts(css(".{list.name} .segment[aria-pressed=true] .amount"))
       expect chosen.sum(it => cents(it)) == change and change != 0
@@ -49,9 +49,9 @@ test "with choices in the other lists, a click moves the result by the change be
   names = tab.texts(css(".segment .name"))
   for name in ["Midwest", "Own shops", "Cold brew", "Northeast", "Online", "Brewing gear"] {
     promised = cents(tab.texts(css(".segment .amount"))[names.find(name) else panic("it's listed")])
-    before = shown_amounts(tab)[1..7].sum(it => cents(it))
+    before = shown_chart(tab).sum_of_causes()
     click_segment(tab, name)
-    expect shown_amounts(tab)[1..7].sum(it => cents(it)) == before + promised and promised != 0
+    expect shown_chart(tab).sum_of_causes() == before + promised and promised != 0
   }
 }
 

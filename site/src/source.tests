@@ -1,9 +1,10 @@
 import test_tabs { becomes_true, css, open_tab, wait }
 import ./helpers {
-  choose_file, open_file, click_segment, point_at_date, shop, shown_amounts, shown_dates,
+  choose_file, open_file, click_segment, point_at_date, shop, shown_chart, shown_dates,
   shown_result, start_brushing, tab_with, tea,
 }
 import ./periods
+import ./steps { Step }
 
 with test_tabs
 
@@ -24,7 +25,7 @@ test "after a reload the page asks for the file, and then answers the address's 
   expect tab.is_visible("Open shop.csv to see this answer")
   expect ["$", "Kestrel", "Copy summary", "Download CSV"].all(it => not tab.screen().contains(it))
   open_file(tab, "shop.csv", shop)
-  expect (shown_amounts(tab)[0], shown_amounts(tab)[7]) == ("$150.00", "$232.00")
+  expect shown_chart(tab).totals() == ("$150.00", "$232.00")
   expect tab.is_visible("Products behind the price step") and tab.count(css(".damaged-link")) == 0
 
   // The same goes for a new version of the file, whether or not the old one is open.
@@ -131,11 +132,13 @@ test "a file at every limit on size opens, and its steps add up as a period is d
   expect tab.is_visible("Products behind the channel step")
   helpers.brush_over(tab, "Comparison period", "2023-07-10", "2025-12-10", timeline: timeline)
   expect shown_dates(tab) == ["Jan 1, 2021 – Jun 30, 2023", "Jul 1, 2023 – Dec 28, 2025"]
-  amounts = shown_amounts(tab).map(it => helpers.cents(it))
-  expect amounts[..7].sum() == amounts[7]
-  expect tab.texts(css(".ranking footer")) == ["2,000 products in all {shown_amounts(tab)[2]}"]
+  exact = shown_chart(tab)
+  expect exact.sum_of_causes() == exact.change()
+  expect tab.texts(css(".ranking footer")) == ["2,000 products in all {exact.text(:channel)}"]
   tab.click("Whole dollars")
-  dollars = shown_amounts(tab).map(it => helpers.cents(it))
-  expect dollars[..7].sum() == dollars[7]
-  for at, amount in amounts { expect (100 * dollars[at] - amount).abs() < 100 }
+  dollars = shown_chart(tab)
+  expect dollars.sum_of_causes() == dollars.change()
+  for step in Step.all {
+    expect (100 * dollars.amount(step) - exact.amount(step)).abs() < 100
+  }
 }

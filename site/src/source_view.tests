@@ -1,9 +1,10 @@
 import test_tabs { css, open_tab }
 import ./helpers {
   bad_shop, brush_over, choose_file, click_segment, file_of, open_file, shop, shown_amounts,
-  shown_dates, shown_result, tab_with,
+  shown_chart, shown_dates, shown_result, tab_with,
 }
 import ./periods
+import ./steps { Step }
 
 with test_tabs
 
@@ -91,7 +92,8 @@ test "a short file with prices and no lists opens on its halves, and is offered 
 test "the largest effects are shown to the cent, and one more unit is refused" {
   tab = tab_with("a.csv", helpers.extreme)
   expect tab.is_visible("Revenue rose $899,999.99")
-  expect shown_amounts(tab)[1..4] == ["−$9,999,998,900,000.01", "$0.00", "+$9,999,999,800,000.00"]
+  expect [Step.price, :channel, :volume].map(it => shown_chart(tab).text(it))
+    == ["−$9,999,998,900,000.01", "$0.00", "+$9,999,999,800,000.00"]
   open_file(tab, "a.csv", helpers.extreme.replace("99999999", "100000000"))
   expect tab.texts(css(".refusal p"))
     == ["a.csv wasn't opened. It's over the limit of 100 million units in all."]
@@ -168,7 +170,7 @@ test "flat monthly figures open on as many months in each period, and so with no
   tab = tab_with("a.csv", five_months)
   expect shown_dates(tab) == ["Jan 1 – Feb 1, 2026", "Apr 1 – May 1, 2026"]
   expect tab.is_visible("Revenue didn't change")
-  expect (shown_amounts(tab)[0], shown_amounts(tab)[7]) == ("$200.00", "$200.00")
+  expect shown_chart(tab).totals() == ("$200.00", "$200.00")
   expect tab.texts(css(".caution b")) == ["Unequal periods: 32 days against 31."]
 }
 

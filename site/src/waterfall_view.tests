@@ -63,8 +63,8 @@ fn Screen.open(self, width: Int) -> BrowserTab {
 // Each bar's lower and upper end, in dollars from the axis's start, going by the printed amounts.
 fn Screen.bar_ends(self, tab: BrowserTab) -> List<(F64, F64)> {
   dollars = shown_amounts(tab).map(it => F64(cents(it)) / 100.0)
-  List.filled_by(8, at => {
-    from = if at is 0 | 7 { 0.0 } else { dollars[..at].sum() }
+  List.filled_by(Step.all.size, at => {
+    from = if Step.all[at].is_total { 0.0 } else { dollars[..at].sum() }
     to = from + dollars[at]
     (max(min(from, to) - @low, 0.0), max(from, to) - @low)
   })
@@ -104,7 +104,8 @@ test "on a phone, the bars lie on their side and share one scale, on any kind of
 
   // There are no ticks here, so the last bar sets the scale.
   track = tab.bounding_box(css(".step.comparison .track"))
-  scale = (bars[7].x + bars[7].width - track.x) / ends[7].1
+  last = Int(Step.comparison)
+  scale = (bars[last].x + bars[last].width - track.x) / ends[last].1
   expect bars.any(bar => bar.x + bar.width > track.x + 0.9 * track.width)
   for at, (left, right) in ends {
     (name, bar, amount) = (names[at], bars[at], amounts[at])

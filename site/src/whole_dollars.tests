@@ -1,8 +1,10 @@
 // The "Whole dollars" switch, as it shows on the page and in what's taken away.
 import test_tabs { BrowserTab, css, open_tab, wait }
 import ./helpers {
-  cents, click_segment, copy_summary, download_sheet, open_file, shop, shown_amounts, tab_with,
+  cents, click_segment, copy_summary, download_sheet, line_for, open_file, shop, shown_amounts,
+  shown_chart, tab_with,
 }
+import ./steps { Step }
 
 with test_tabs
 
@@ -52,10 +54,10 @@ test "the summary is in whole dollars too, with its leading products" {
     "Revenue fell $32,224: $148,829 → $116,605. We lost $29,870 to fewer units, $7,056 to a shift "
       + "toward cheaper products and $6,855 to products sold only in the base period."
   )
-  expect lines[7..9] == [
-    "Channel: $0",
-    "Volume: −$29,870, led by Ethiopia Guji (−$7,699), Colombia Huila (−$6,435), Kenya Nyeri (−$4,922)",
-  ]
+  expect line_for(:channel, lines) == "Channel: $0"
+  expect line_for(:volume, lines)
+    == "Volume: −$29,870, led by Ethiopia Guji (−$7,699), Colombia Huila (−$6,435), "
+      + "Kenya Nyeri (−$4,922)"
 }
 
 test "the choice lasts through a reload, and a change of step, period or filter" {
@@ -156,20 +158,21 @@ test "under each filter the figures add up, stay near their cents, and are the s
   tab = open_tab("/")
   for name in tab.texts(css(".segment .name")) {
     click_segment(tab, name)
-    exact = shown_amounts(tab).map(it => cents(it))
+    exact = shown_chart(tab)
     tab.click(switch)
-    written = shown_amounts(tab)
-    shown = written.map(it => 100 * cents(it))
-    expect shown[..7].sum() == shown[7]
+    shown = shown_chart(tab)
+    expect shown.sum_of_causes() == shown.change()
     (said, lines) = (headline(tab)[0], copy_summary(tab))
-    expect 100 * cents(said.cut('$').1 else "") == (shown[7] - shown[0]).abs()
+    expect cents(said.cut('$').1 else "") == shown.change().abs()
     reasons = tab.texts(css(".reasons"))[0]
-    expect lines[0] == "{said}: {written[0]} → {written[7]}. {reasons}"
-    for at, step in tab.texts(css(".step .name")) {
-      expect (shown[at] - exact[at]).abs() < 100
-      if at is 0 | 7 { continue }
-      expect lines[5 + at].cut_text(", led").0 == "{step}: {written[at]}"
-      expect shown[at] == 0 or reasons.contains(" ${(shown[at].abs() / 100).with_commas()} ")
+    expect lines[0] == "{said}: {shown.text(:base)} → {shown.text(:comparison)}. {reasons}"
+    expect tab.texts(css(".step .name")) == Step.all.map(it => "{it.label}")
+    for step in Step.all {
+      dollars = shown.amount(step)
+      expect (100 * dollars - exact.amount(step)).abs() < 100
+      if step.is_total { continue }
+      expect line_for(step, lines).cut_text(", led").0 == "{step.label}: {shown.text(step)}"
+      expect dollars == 0 or reasons.contains(" ${dollars.abs().with_commas()} ")
     }
 
     tab.click(switch)
