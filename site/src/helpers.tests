@@ -146,34 +146,47 @@ pub fn cents(shown: Str) -> Int {
   digits.to_int() else panic("{shown} isn't an amount")
 }
 
-// A small file, with no line break after its last row.
+// A small file. It ends with a line break only if its last row is empty.
 pub fn file_of<Row: Shown>(rows: [Row], columns: Str = "date,product,units,revenue") -> Text {
   "{columns}\n{rows.map(it => "{it}").join("\n")}"
 }
 
-// The owner's example of a file.
-pub const shop = [
-  "Order,Date,Region,Channel,Category,Product,Units,Revenue",
-  "1,2023-01-01,East,Web,Tools,Hammer,10,$100.00",
-  `2,2/15/2023,North_West & Isles,Store,Tools,"Saw, 20""",5,150`,
-  "3,2023-03-10,East,Store,Paint,Primer,4,48.00",
-  `4,2023-03-20,East,Web,Tools,Hammer,100,"$1,000.00"`,
-  ",,,,,,,",
-  "5,2024-01-05,east,Web,Tools, hammer ,3,35.00",
-  `6,2024-02-29,North_West & Isles,Store,Garden,"Saw, 20""",8,232`,
-  "7,2024-03-10,,Web,Garden,Hose,2,50.5",
-].join("\n")
+// A hardware shop's export, with the untidy cells that real ones have.
+pub const shop = file_of(
+  [
+    "1,2023-01-01,East,Web,Tools,Hammer,10,$100.00",
+    `2,2/15/2023,North_West & Isles,Store,Tools,"Saw, 20""",5,150`,
+    "3,2023-03-10,East,Store,Paint,Primer,4,48.00",
+    `4,2023-03-20,East,Web,Tools,Hammer,100,"$1,000.00"`,
+    ",,,,,,,",
+    "5,2024-01-05,east,Web,Tools, hammer ,3,35.00",
+    `6,2024-02-29,North_West & Isles,Store,Garden,"Saw, 20""",8,232`,
+    "7,2024-03-10,,Web,Garden,Hose,2,50.5",
+  ],
+  columns: "Order,Date,Region,Channel,Category,Product,Units,Revenue",
+)
 
+// The same, with four of its rows spoiled.
 pub const bad_shop = shop
   .replace("2/15/2023", "15/2/2023")
   .replace(`"$1,000.00"`, "$1,000.00")
   .replace(",3,35", ",-3,35")
   .replace("Hose", "")
 
-pub const tea = "PRICE,units,product,date\n2.50,4,Tea,2026-05-01\n2.50,4,Tea,2026-05-01\n"
-  + "9,1,Tea,2026-05-03\n3,\"1,000\",Tea,2026-05-05\n"
+// Five days of one product, with prices and no lists.
+pub const tea = file_of(
+  [
+    "2.50,4,Tea,2026-05-01", "2.50,4,Tea,2026-05-01", "9,1,Tea,2026-05-03",
+    `3,"1,000",Tea,2026-05-05`, "",
+  ],
+  columns: "PRICE,units,product,date",
+)
 
-pub const extreme = "date,product,units,price\n2026-01-01,A,1,100000\n2026-01-02,A,99999999,0.01"
+// This has the largest effects that the limits allow.
+pub const extreme = file_of(
+  ["2026-01-01,A,1,100000", "2026-01-02,A,99999999,0.01"],
+  columns: "date,product,units,price",
+)
 
 // A file that's at every limit on size, unless it's given other sizes. Its prices are uneven.
 pub data FullFile {

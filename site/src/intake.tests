@@ -1,5 +1,5 @@
 import ./bridge { Bridge }
-import ./helpers { Elapsed, FullFile, between, day_after, shop }
+import ./helpers { EitherDay, Elapsed, FullFile, between, day_after, file_of, shop }
 import ./orders { Question }
 import ./origin
 import ./pairs
@@ -10,13 +10,15 @@ import ./rounding { Rounded, Rounding }
 import ./steps { causes }
 import ./waterfall
 
-const header = "date,product,units,price,category\n"
+fn open_rows(rows: [Str]) -> Book {
+  open("a.csv", file_of(rows, columns: "date,product,units,price,category"))
+}
 
 fn categories_in(book: Book) -> List<Text> {
   book.catalog.products.map(it => "{it.name}: {book.catalog.categories[it.category]}")
 }
 
-test "the owner's file has its own name, dates and lists" {
+test "the shop's file has its own name, dates and lists" {
   book = open("shop.csv", shop)
   expect book.origin == :file("shop.csv") and book.lines.size == 7
   expect book.timeline == during("2023-01-01", "2024-03-10")
@@ -31,7 +33,7 @@ test "a product's category is that of its latest row, the last on a tie, and no 
     "1/1/2026,A,1,1,TEA", "1/3/2026,A,1,1,Tied", "1/3/2026,a,1,1,tea", "1/2/2026,A,1,1,Earlier",
     "1/1/2026,B,1,1,Old", "1/2/2026,B,1,1,",
   ]
-  book = open("a.csv", header + rows.join("\n"))
+  book = open_rows(rows)
   expect categories_in(book) == ["A: TEA", "B: (none)"]
   expect book.catalog.categories == ["(none)", "TEA"]
 }
@@ -40,7 +42,7 @@ test "ties in a ranking go alphabetically, in a gain and in a loss" {
   rows = [
     "1/1/2026,Z,1,1,", "1/1/2026,y,1,1,", "1/2/2026,C,1,1,", "1/2/2026,a,1,1,", "1/2/2026,B,1,1,",
   ]
-  book = open("a.csv", header + rows.join("\n"))
+  book = open_rows(rows)
   bridge = Bridge(book, Question {
     base: during("2026-01-01", "2026-01-01"),
     comparison: during("2026-01-02", "2026-01-02"),
@@ -51,25 +53,25 @@ test "ties in a ranking go alphabetically, in a gain and in a loss" {
 }
 
 test "there must be two different dates" {
-  expect open("a.csv", header) fails :no_lines
-  expect open("a.csv", "{header}1/2/2026,A,1,1,\n2026-01-02,B,1,1,") fails :one_date
+  expect open_rows([]) fails :no_lines
+  expect open_rows(["1/2/2026,A,1,1,", "2026-01-02,B,1,1,"]) fails :one_date
 }
 
 test "a file opens at the limits on units, revenue and months, and is refused just past each" {
-  start = "{header}1/31/2021,A,1,100000,\n"
+  first_row = "1/31/2021,A,1,100000,"
   for (limit, last_row, one_more) in [
     (Limit.units, "2/1/2021,A,99999999,0.01,", "2/1/2021,A,1,0,"),
     (Limit.revenue, "2/1/2021,A,99999,100000,", "2/1/2021,A,1,0.01,"),
     (Limit.months, "12/31/2025,A,1,1,", "1/1/2026,A,1,1,"),
   ] {
-    expect open("a.csv", start + last_row).lines.size == 2
-    expect open("a.csv", "{start}{last_row}\n{one_more}") fails Refusal.over(limit)
+    expect open_rows([first_row, last_row]).lines.size == 2
+    expect open_rows([first_row, last_row, one_more]) fails Refusal.over(limit)
   }
 }
 
 test "rows whose revenue would overflow a sum are refused" {
-  rows = "1/1/2026,A,100000000,100000,\n1/2/2026,A,100000000,100000,\n".repeat(5000)
-  expect open("a.csv", header + rows) fails :over(:units)
+  pair = ["1/1/2026,A,100000000,100000,", "1/2/2026,A,100000000,100000,"]
+  expect open_rows(List.filled_by(10_000, at => pair[at % 2])) fails :over(:units)
 }
 
 test "a file with full lists opens, and one more product, name or month is refused" {
@@ -95,15 +97,16 @@ test "whatever order a file's rows are in, each period's revenue is theirs" (
   ends: [Elapsed; 4],
 ) {
   question = Question { base: between(ends[0], ends[1]), comparison: between(ends[2], ends[3]) }
-  var text = "date,product,units,revenue\n1/1/2025,A,1,0\n12/31/2026,A,1,0\n", before = 0, after = 0
+  var rows: List<Text> = ["1/1/2025,A,1,0", "12/31/2026,A,1,0"]
+  var before = 0, after = 0
   for (elapsed, product, more, cents) in drawn {
     day = day_after(elapsed)
-    text.add("{date_of(day)},{product},{Int(more) + 1},{cents / 100}.{(cents % 100).zero_pad(2)}\n")
+    rows.push("{date_of(day)},{product},{Int(more) + 1},{cents / 100}.{(cents % 100).zero_pad(2)}")
     if question.base.has(day) { before += cents }
     if question.comparison.has(day) { after += cents }
   }
 
-  bridge = Bridge(open("a.csv", text), question)
+  bridge = Bridge(open("a.csv", file_of(rows)), question)
   expect (bridge.amount(:base), bridge.amount(:comparison)) == (before, after)
 }
 
@@ -113,18 +116,18 @@ const extremes = [
 ]
 
 test "any file that opens can be split, drawn and reported, however extreme its amounts" (
-  drawn: List<(Bool, u8, Bool, u8)>,
+  drawn: List<(EitherDay, u8, Bool, u8)>,
 ) {
-  var text = "date,product,channel,units,revenue\n1/1/2026,A,,1,0\n1/2/2026,A,,1,0\n"
-  var book = open("a.csv", text)
-  for (is_later, product, channel, amounts) in drawn {
-    row = "1/{if is_later { 2 } else { 1 }}/2026,{product % 3},{channel},{extremes[amounts % extremes.size]}\n"
-    book = open("a.csv", text + row) catch e {
+  columns = "date,product,channel,units,revenue"
+  var rows: List<Text> = ["1/1/2026,A,,1,0", "1/2/2026,A,,1,0"]
+  var book = open("a.csv", file_of(rows, columns: columns))
+  for (day, product, channel, amounts) in drawn {
+    rows.push("1/{day + 1}/2026,{product % 3},{channel},{extremes[amounts % extremes.size]}")
+    book = open("a.csv", file_of(rows, columns: columns)) catch e {
       expect e is :over(:units | :revenue)
+      _ = rows.pop()
       continue
     }
-
-    text.add(row)
   }
 
   question = pairs.opening(book)

@@ -1,6 +1,6 @@
 import time { Date }
 import ./bridge { Bridge }
-import ./helpers { book_of }
+import ./helpers { book_of, file_of }
 import ./intake
 import ./origin
 import ./periods { during }
@@ -44,16 +44,15 @@ fn date_in(month: Month, day: DayOfMonth) -> Date {
   min(first.plus_days(day - 1) else panic("it's in range"), first.year_month().last_day())
 }
 
-fn file_of(dates: [Date]) -> Book {
-  rows = dates.map(it => "{it},Tea,10,100\n")
-  intake.open("a.csv", "date,product,units,revenue\n{rows.join("")}")
+fn flat_sales_on(dates: [Date]) -> Book {
+  intake.open("a.csv", file_of(dates.map(it => "{it},Tea,10,100")))
 }
 
 test "flat monthly figures that are halved never open as a change, whatever their dates" (
   months: Map<Month, DayOfMonth>,
 ) {
   if months.size < 2 { return }
-  book = file_of(months.map((month, day) => date_in(month, day)))
+  book = flat_sales_on(months.map((month, day) => date_in(month, day)))
   if Span.quarter.against_a_year_earlier(book.timeline) is not none { return }
   bridge = Bridge(book, opening(book))
   expect bridge.change() == 0 and bridge.amount(:base) > 0
@@ -70,7 +69,7 @@ test "the dates are halved just where they're monthly, and the timeline's halves
     dates.push(date_in(month, day))
   }
 
-  book = file_of(dates + repeats.map(it => dates[it % dates.size]))
+  book = flat_sales_on(dates + repeats.map(it => dates[it % dates.size]))
   (usual, days) = (opening_on(book.timeline), dates.map(it => it.day_number()).sorted())
   is_halved = Span.quarter.against_a_year_earlier(book.timeline) is none
   is_monthly =

@@ -1,5 +1,5 @@
 import test_tabs { BrowserTab, css, open_tab }
-import ./helpers { cents, shown_chart }
+import ./helpers { cents, file_of, shown_chart, tab_with }
 
 with test_tabs
 
@@ -88,8 +88,12 @@ test "the products' bars share a scale, with losses left of zero and gains right
 }
 
 test "evidence for many channels is folded away until it's asked for" {
-  rows = List.filled_by(60, at => "1/1/2026,Tea,1,1,Shop {at}\n1/2/2026,Tea,1,2,Shop {at}\n")
-  tab = helpers.tab_with("a.csv", "date,product,units,price,channel\n{rows.join("")}")
+  var rows = List<Text>()
+  for at in 0..60 {
+    rows.extend(["1/1/2026,Tea,1,1,Shop {at}", "1/2/2026,Tea,1,2,Shop {at}"])
+  }
+
+  tab = tab_with("a.csv", file_of(rows, columns: "date,product,units,price,channel"))
   tab.click(css(".step.price"))
   expect tab.count(css(".product small")) == 0
   tab.click("Show its channels")

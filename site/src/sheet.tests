@@ -1,7 +1,5 @@
-import ./helpers { bad_shop, shop }
+import ./helpers { bad_shop, file_of, shop }
 import ./periods { date_of }
-
-const header = "date,product,units,revenue\n"
 
 fn rows_in(text: Str) -> List<Text> {
   read_rows(text).map(it => {
@@ -16,7 +14,7 @@ fn refusal_of(text: Str) -> List<Text> {
   []
 }
 
-test "the owner's file reads alike with any line ending, and with or without a byte order mark" {
+test "the shop's file reads alike with any line ending, and with or without a byte order mark" {
   text =
     each("", "\u{feff}") + (shop + each("", "\n", "\n\n")).replace("\n", each("\n", "\r\n", "\r"))
   expect rows_in(text) == [
@@ -32,14 +30,16 @@ test "the owner's file reads alike with any line ending, and with or without a b
 
 test "a price is for one unit, and is ignored beside revenue" {
   tea: List<Text> = ["2026-05-05|(none)|(none)|(none)|Tea|1000|250000"]
-  expect rows_in("PRICE,units,product,date\n2.50,\"1,000\",Tea,2026-05-05") == tea
-  expect rows_in("price,units,product,date,Revenue,price\nfree,1000.00,Tea,5/5/2026,2500,-1") == tea
+  expect rows_in(file_of([`2.50,"1,000",Tea,2026-05-05`], columns: "PRICE,units,product,date"))
+    == tea
+  both = "price,units,product,date,Revenue,price"
+  expect rows_in(file_of(["free,1000.00,Tea,5/5/2026,2500,-1"], columns: both)) == tea
 }
 
 test "other columns, empty rows and spaces are ignored, and a blank name is (none)" {
+  rows = [" ,\t,,,,,,,,,,,,", " 1/2/2026\u{a0}, \" Tea, green \" , 1 , $2 ,,,,, ", ""]
   text = each("", "\u{feff}", "\n,,\n")
-    + "\"Date\" , product,units,revenue,note,note,,,region\n"
-    + " ,\t,,,,,,,,,,,,\n 1/2/2026\u{a0}, \" Tea, green \" , 1 , $2 ,,,,, \n"
+    + file_of(rows, columns: `"Date" , product,units,revenue,note,note,,,region`)
   expect rows_in(text) == ["2026-01-02|(none)|(none)|(none)|Tea, green|1|200"]
 }
 
@@ -69,17 +69,18 @@ test "each kind of fault has its own words, and a row can have several" {
     (`1/2/2026,Saw 20",1,1`, "a cell has a stray quote"),
     (`1/2/2026,"Saw,1,1`, "a cell's quote is never closed"),
   ] {
-    expect refusal_of("{header}{row}\n1/3/2026,Tea,2,200000")
+    expect refusal_of(file_of([row, "1/3/2026,Tea,2,200000"]))
       == ["It has 1 bad row.", "Row 2: {faults}."]
   }
 
-  expect refusal_of("date,product,units,price\n1/2/2026,Tea,2,100000\n1/2/2026,Tea,2,100000.01")[1]
+  rows = ["1/2/2026,Tea,2,100000", "1/2/2026,Tea,2,100000.01"]
+  expect refusal_of(file_of(rows, columns: "date,product,units,price"))[1]
     == "Row 3: price “100000.01” is over the limit of $100,000 a unit."
 }
 
 test "an unquoted thousands comma doesn't pass among rows that leave off their last cell" {
-  text = "date,product,units,revenue,note\n2026-05-01,Tea,10,900\n2026-05-02,Tea,10,1,200.00"
-  expect refusal_of(text)
+  rows = ["2026-05-01,Tea,10,900", "2026-05-02,Tea,10,1,200.00"]
+  expect refusal_of(file_of(rows, columns: "date,product,units,revenue,note"))
     == ["It has 1 bad row.", "Row 2: too few cells (4, where the first row has 5)."]
 }
 
@@ -90,16 +91,16 @@ test "the bad rows are just those that aren't empty, and aren't as long as the f
 ) {
   names = ["date", "product", "units", "revenue", "region", "note", "", "channel"]
   (columns, sound) = (each(4..=8), ["1/2/2026", "Tea", "1", "2", "West", "", "", "Web", ""])
-  var text = names[..columns].join(",") + "\n", bad = List<Text>()
+  var rows = List<Text>(), bad = List<Text>()
   for at, (width, is_empty) in drawn {
-    row = if is_empty { ",".repeat(width - 1) } else { sound[..width].join(",") }
-    text.add("{row}\n")
+    rows.push(if is_empty { ",".repeat(width - 1) } else { sound[..width].join(",") })
     if is_empty or width == columns { continue }
     amount = if width < columns { "few" } else { "many" }
     bad.push("Row {at + 2}: too {amount} cells ({width}, where the first row has {columns}).")
   }
 
-  expect_bad_rows(text, bad)
+  rows.push("")
+  expect_bad_rows(file_of(rows, columns: names[..columns].join(",")), bad)
 }
 
 fn expect_bad_rows(text: Str, bad: [Text]) {
@@ -120,7 +121,14 @@ test "wherever a file is cut off before a row's last cell, it's refused or its r
 }
 
 test "rows are numbered as in a spreadsheet, past blank lines, stray quotes and breaks in cells" {
-  text = "{header}\n1/2/2026,\"Tea\n\nbags\",1,1\n1/2/2026,5\" pot,1,1\n\n1/2/2026,,1,1\n1/2/2026,6\" pot,1,1"
+  text = file_of([
+    "",
+    "1/2/2026,\"Tea\n\nbags\",1,1",
+    `1/2/2026,5" pot,1,1`,
+    "",
+    "1/2/2026,,1,1",
+    `1/2/2026,6" pot,1,1`,
+  ])
   expect refusal_of(text.replace("\n", each("\n", "\r\n")))[1..] == [
     "Row 4: a cell has a stray quote.",
     "Row 6: product is blank.",
@@ -137,7 +145,7 @@ test "a row with a stray quote is one bad row, even if one of its cells has a li
     ("2026-05-02,Mug,x,12", ""),
   ].map(((cells, note)) => if is_note_first { "{note},{cells}" } else { "{cells},{note}" })
   mug = "Row 4: units “x” isn't a number."
-  expect refusal_of(rows.join("\n"))
+  expect refusal_of(file_of(rows[1..], columns: rows[0]))
     == if product == "Nail" {
       ["It has 1 bad row.", mug]
     } else {
@@ -166,26 +174,29 @@ type Drawn = empty | order(before: Note, has_units: Bool, after: Note)
 test "each bad row is counted once under its own number, whatever quotes and breaks it has" (
   drawn: List<Drawn>,
 ) {
-  var text = "note,date,product,units,revenue,note\n", bad = List<Text>()
+  var rows = List<Text>(), bad = List<Text>()
   for at, row in drawn {
-    if row is :order(before, has_units, after) {
-      text.add("{before.text},1/2/2026,Tea,{if has_units { "1" } else { "" }},1,{after.text}")
-      if before.is_stray or after.is_stray {
-        bad.push("Row {at + 2}: a cell has a stray quote.")
-      } else if not has_units {
-        bad.push("Row {at + 2}: units is blank.")
-      }
+    :order(before, has_units, after) = row else {
+      rows.push("")
+      continue
     }
 
-    text.add("\n")
+    rows.push("{before.text},1/2/2026,Tea,{if has_units { "1" } else { "" }},1,{after.text}")
+    if before.is_stray or after.is_stray {
+      bad.push("Row {at + 2}: a cell has a stray quote.")
+    } else if not has_units {
+      bad.push("Row {at + 2}: units is blank.")
+    }
   }
 
+  rows.push("")
+  text = file_of(rows, columns: "note,date,product,units,revenue,note")
   expect_bad_rows(text.replace("\n", each("\n", "\r\n", "\r")), bad)
 }
 
 test "a quote that's never closed costs only its own row, even if later rows have quotes" {
   (unclosed, stray) = ("a cell's quote is never closed", "a cell has a stray quote")
-  rows = "{header}1/2/2026,\"Saw,1,1\n1/2/2026,,1,1\n1/2/2026,Tea,1,1\n,Mug,1,1"
+  rows = file_of([`1/2/2026,"Saw,1,1`, "1/2/2026,,1,1", "1/2/2026,Tea,1,1", ",Mug,1,1"])
   (blank, last) = ("Row 3: product is blank.", "Row 5: date is blank.")
   expect_bad_rows(rows, ["Row 2: {unclosed}.", blank, last])
   for quoted in [`"Tea, green"`, `"""Best"" tea"`, "\"Tea\nbags\""] {
@@ -206,11 +217,11 @@ test "nor does other damage in a row with a line break make it count twice" {
     ("1/2/2026,\"Saw\nblade\" 3,1,\"1", "a cell has a stray quote"),
     ("1/2/2026,Saw\r3,1,\"1\n\"", "a cell has a line break, but isn't in quotes"),
   )
-  expect_bad_rows("{header}{row}\n,Mug,1,1", ["Row 2: {fault}.", "Row 3: date is blank."])
+  expect_bad_rows(file_of([row, ",Mug,1,1"]), ["Row 2: {fault}.", "Row 3: date is blank."])
 }
 
 test "all the bad rows are counted, and the first ten are shown" {
-  said = refusal_of(header + "1/2/2026,,1,1\n".repeat(1200))
+  said = refusal_of(file_of(List.filled(1200, "1/2/2026,,1,1")))
   expect said[0] == "It has 1,200 bad rows. These are the first 10."
   expect said[1..] == List.filled_by(10, at => "Row {at + 2}: product is blank.")
 }

@@ -30,7 +30,7 @@ test "the example in README.md gives the answer that's shown there" {
   ]
 }
 
-test "the owner's file opens afresh, on its own periods and names" {
+test "the shop's file opens afresh, on its own periods and names" {
   set_time_limit(120s)
   tab = open_tab("/?base=2025-01-01_2025-01-31&only=west&step=added")
   expect tab.count(css(".event")) == 7 and tab.screen().contains("Kestrel")
@@ -146,8 +146,10 @@ test "the sample can be downloaded, even from a file's page, and opens with the 
   }
 }
 
-const cut_off = "date,product,units,revenue,region,channel,category\n"
-  + "2026-05-01,Tea,10,100,West,Web,Drinks\n2026-05-02,Tea,10,10"
+const cut_off = file_of(
+  ["2026-05-01,Tea,10,100,West,Web,Drinks", "2026-05-02,Tea,10,10"],
+  columns: "date,product,units,revenue,region,channel,category",
+)
 
 test "an export that's cut off in its last row is refused, but one with blank cells opens" {
   tab = open_tab("/")
@@ -163,11 +165,10 @@ test "an export that's cut off in its last row is refused, but one with blank ce
   expect tab.texts(css(".regions .segment .name")) == ["(none)", "West"]
 }
 
-const five_months = "date,product,units,revenue\n"
-  + List.filled_by(5, at => "2026-0{at + 1}-01,Tea,10,100\n").join("")
+const five_months = List.filled_by(5, at => "2026-0{at + 1}-01,Tea,10,100")
 
 test "flat monthly figures open on as many months in each period, and so with no change" {
-  tab = tab_with("a.csv", five_months)
+  tab = tab_with("a.csv", file_of(five_months))
   expect shown_dates(tab) == ["Jan 1 – Feb 1, 2026", "Apr 1 – May 1, 2026"]
   expect tab.is_visible("Revenue didn't change")
   expect shown_chart(tab).totals() == ("$200.00", "$200.00")
@@ -175,18 +176,18 @@ test "flat monthly figures open on as many months in each period, and so with no
 }
 
 test "with as many months in each half, or two dates in a month, the timeline's halves open" {
-  expect shown_dates(tab_with("a.csv", five_months + "2026-06-01,Tea,10,100"))
+  expect shown_dates(tab_with("a.csv", file_of(five_months + ["2026-06-01,Tea,10,100"])))
     == ["Jan 1 – Mar 17, 2026", "Mar 18 – Jun 1, 2026"]
-  expect shown_dates(tab_with("a.csv", five_months + "2026-01-02,Tea,10,100"))
+  expect shown_dates(tab_with("a.csv", file_of(five_months + ["2026-01-02,Tea,10,100"])))
     == ["Jan 1 – Mar 1, 2026", "Mar 3 – May 1, 2026"]
 }
 
 test "three month ends open on the first against the last, however many rows each has" {
   rows = [
-    "date,product,units,revenue", "2026-01-31,Tea,10,100", "2026-02-28,Tea,10,100",
+    "2026-01-31,Tea,10,100", "2026-02-28,Tea,10,100",
     "2026-03-31,Tea,10,120", "2026-03-31,Mug,1,5",
   ]
-  tab = tab_with("a.csv", rows.join("\n"))
+  tab = tab_with("a.csv", file_of(rows))
   expect shown_dates(tab) == ["Jan 31, 2026", "Mar 31, 2026"] and tab.count(css(".caution")) == 0
   expect tab.is_visible("Revenue rose $25.00")
   expect shown_amounts(tab)

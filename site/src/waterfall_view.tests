@@ -1,5 +1,5 @@
 import test_tabs { BrowserTab, css, open_tab, wait }
-import ./helpers { cents, shown_amounts }
+import ./helpers { cents, file_of, shown_amounts, tab_with }
 import ./steps { Step }
 
 with test_tabs
@@ -176,26 +176,27 @@ test "no label runs into another or into a bar, on any screen, even with the lon
   )
 }
 
+const with_channels = "date,product,channel,units,price"
+
 test "nor do the labels of a file whose amounts run to millions, billions or trillions" {
   set_time_limit(120s)
   (units, price) = each((10_000, 90), (16_000_000, 4), (99_000_000, 100_000))
   rows = [
-    "date,product,channel,units,price",
     "1/1/2026,A,x,100,{price}", "1/1/2026,A,y,100,0", "1/1/2026,B,y,100,0",
     "1/1/2026,D,y,11000,{price}",
     "1/2/2026,A,x,{units},1", "1/2/2026,B,y,1,0", "1/2/2026,C,y,11000,{price}",
   ]
-  expect_labels_apart(helpers.tab_with("a.csv", rows.join("\n")))
+  expect_labels_apart(tab_with("a.csv", file_of(rows, columns: with_channels)))
 }
 
 test "nor do they with six figures in every bar, which is the most that stays upright" {
   set_time_limit(120s)
   rows = [
-    "date,product,channel,units,price", "1/1/2026,A,x,1000,200", "1/1/2026,A,y,1000,0",
+    "1/1/2026,A,x,1000,200", "1/1/2026,A,y,1000,0",
     "1/1/2026,B,y,2000,0", "1/1/2026,D,y,1000,200", "1/2/2026,A,x,6000,100", "1/2/2026,B,y,1,0",
     "1/2/2026,C,y,1000,200",
   ]
-  tab = helpers.tab_with("a.csv", rows.join("\n"))
+  tab = tab_with("a.csv", file_of(rows, columns: with_channels))
   expect shown_amounts(tab).all(it => cents(it).abs() >= 100_000_00)
   expect tab.count(css(".waterfall.long-amounts")) == 0
   expect_labels_apart(tab)

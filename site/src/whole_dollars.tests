@@ -1,8 +1,8 @@
 // The "Whole dollars" switch, as it shows on the page and in what's taken away.
 import test_tabs { BrowserTab, css, open_tab, wait }
 import ./helpers {
-  cents, click_segment, copy_summary, download_sheet, line_for, open_file, shop, shown_amounts,
-  shown_chart, tab_with,
+  cents, click_segment, copy_summary, download_sheet, file_of, line_for, open_file, shop,
+  shown_amounts, shown_chart, tab_with,
 }
 import ./steps { Step }
 
@@ -22,7 +22,7 @@ fn grocery_in_dollars() -> BrowserTab {
 }
 
 fn file_in_dollars(rows: [Str]) -> BrowserTab {
-  tab = tab_with("a.csv", "date,product,units,revenue\n{rows.join("\n")}")
+  tab = tab_with("a.csv", file_of(rows))
   tab.click(switch)
   tab
 }
@@ -184,7 +184,7 @@ test "the bars and the axis stay as they are, even where cents are all that they
   set_time_limit(120s)
   tab = tab_with(
     "a.csv",
-    each("date,product,units,revenue\n1/1/2026,A,4,10.10\n1/2/2026,A,4,10.40", helpers.extreme),
+    each(file_of(["1/1/2026,A,4,10.10", "1/2/2026,A,4,10.40"]), helpers.extreme),
   )
   before = placing(tab)
   tab.click(switch)
