@@ -6,7 +6,7 @@ import ./periods { Period, date_of }
 import ./rounding { Rounding }
 import ./segments { Dimension, Segment, is_chosen, toggled }
 import ./steps { Step }
-import ./verdict { listed }
+import ./wording { listed }
 
 // Each part's name is that of its parameter in the address.
 pub table Part | label: Str {

@@ -1,6 +1,7 @@
 // The bridge from the base period's revenue to the comparison period's: six causes, each of which
 // is a sum over the products. No cause is a remainder that's there to make the others add up.
 import ./catalog { Product, max_products }
+import ./division { half_up }
 import ./formulas {
   is_channel_blamed_fairly, is_channel_effect, is_mix_blamed_fairly, is_mix_effect,
   is_price_blamed_fairly, is_price_effect, is_volume_blamed_fairly, is_volume_effect,
@@ -251,7 +252,7 @@ spec fn channel_of(products: [ProductSales]) -> Int {
   products.sum(it => if it.all.is_in_both() { steps.channel_formula(it) } else { 0 })
 }
 
-spec fn in_cents(parts: Int) -> Int { steps.rounded(parts, parts_per_cent) }
+spec fn in_cents(parts: Int) -> Int { half_up(parts, parts_per_cent) }
 
 spec fn sum_in_cents(levels: Levels) -> Int {
   in_cents(levels.price) + in_cents(levels.channel) + in_cents(levels.volume) + in_cents(levels.mix)

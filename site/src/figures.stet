@@ -1,7 +1,7 @@
 // Writes amounts for people. They're all worked out in whole numbers, so no cent is lost to a
 // float.
+import ./division { divide_half_up }
 import ./orders { Cents }
-import ./steps { nearest }
 
 fn sign(amount: Int) -> Str {
   if amount < 0 { "−" } else if amount > 0 { "+" } else { "" }
@@ -29,7 +29,7 @@ pub fn unit_price(revenue: Cents, units: Int) -> Text {
   require revenue >= 0 and units > 0
 
   if revenue % units == 0 { return money(revenue / units) }
-  hundredths = nearest(i128(revenue) * 100, units)
+  hundredths = divide_half_up(i128(revenue) * 100, units)
   "{money(hundredths / 100)}{(hundredths % 100).zero_pad(2)}"
 }
 
@@ -59,7 +59,7 @@ pub fn short_money(cents: Cents) -> Text {
 pub fn percent(part: Int, whole: Int) -> Text {
   require whole > 0
 
-  tenths = nearest(i128(part.abs()) * 1000, whole)
+  tenths = divide_half_up(i128(part.abs()) * 1000, whole)
   "{minus(part)}{(tenths / 10).with_commas()}.{tenths % 10}%"
 }
 

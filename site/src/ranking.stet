@@ -1,9 +1,10 @@
 // The products behind a step, and the evidence against each.
 import ./bridge { Bridge }
 import ./catalog { Catalog, Product }
+import ./division { divide_half_up }
 import ./figures { money, percent, unit_price }
 import ./orders { Cents, Sales, Tally }
-import ./steps { Effects, Step, nearest }
+import ./steps { Effects, Step }
 
 pub data Entry { product: Product, amount: Cents }
 
@@ -135,4 +136,4 @@ fn fine_price(tally: Tally) -> Text { unit_price(tally.revenue, tally.units) }
 
 fn units(tally: Tally) -> Text { tally.units.with_noun("unit") }
 
-fn average_price(tally: Tally) -> Text { money(nearest(tally.revenue, tally.units)) }
+fn average_price(tally: Tally) -> Text { money(divide_half_up(tally.revenue, tally.units)) }

@@ -1,6 +1,6 @@
 // The limits on a file, and the reasons why one isn't opened.
 import ./catalog
-import ./verdict
+import ./wording { listed }
 
 // Money is in cents.
 pub table Limit | most: Int            | label: Str {
@@ -33,7 +33,7 @@ pub fn Refusal.reason(self) -> Text {
     :not_text => "It couldn't be read as UTF-8 text. Save it from the spreadsheet as CSV UTF-8."
     :empty => "It's empty."
     :missing_columns(names) =>
-      "Its first row has {verdict.listed(names.map(it => "no {it} column"))}."
+      "Its first row has {listed(names.map(it => "no {it} column"))}."
     :repeated_column(name) => "Its first row has more than one {name} column."
     :bad_rows(count, first) if count > first.size =>
       "It has {count.with_noun("bad row")}. These are the first {first.size}."

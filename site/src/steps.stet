@@ -1,6 +1,7 @@
 // What one product adds to each cause of a change in revenue. The *pool* is the sum of the products
 // that sold in both periods, and it's what volume and mix are measured against.
 import big
+import ./division { divide_half_up, half_up, wide_divide_half_up }
 import ./formulas {
   Fraction, at_old_prices, is_channel_blamed_fairly, is_channel_effect, is_mix_blamed_fairly,
   is_mix_effect, is_price_blamed_fairly, is_price_effect, is_volume_blamed_fairly, is_volume_effect,
@@ -106,9 +107,9 @@ pub fn continuing_effects(
 fn raise(edit level: Parts, amount: Parts) -> Cents {
   claim -parts_per_cent < result * parts_per_cent - amount < parts_per_cent
 
-  before = nearest(level, parts_per_cent)
+  before = divide_half_up(level, parts_per_cent)
   level += amount
-  nearest(level, parts_per_cent) - before
+  divide_half_up(level, parts_per_cent) - before
 }
 
 pub data ByChannel { price: Parts = 0, channel: Parts = 0 }
@@ -146,7 +147,7 @@ fn mix_effect(sales: Sales, pool: Sales) -> Parts {
 
 // What `units / divisor` units come to, at the average price of what was `sold`.
 fn worth(units: i128, sold: Tally, divisor: i128 = 1) -> Parts {
-  wide_nearest(parts_per_cent * units * sold.revenue, sold.units * divisor)
+  wide_divide_half_up(parts_per_cent * units * sold.revenue, sold.units * divisor)
 }
 
 // What the comparison units come to at each channel's base price, or its new one if it had none.
@@ -173,39 +174,16 @@ fn worth_by_channel(channels: [Sales]) -> Parts {
 
   proof rounds_alike(at_old_prices(channels), whole, amount.value(), divisor.value())
 
-  // A half goes up, as in `nearest`.
-  division = amount.mul_int(2 * parts_per_cent).add(divisor).div_rem_floor(divisor.mul_int(2))
+  // A half goes up, as in `divide_half_up`.
+  divided = amount.mul_int(2 * parts_per_cent).add(divisor).div_rem_floor(divisor.mul_int(2))
     else panic("the divisor is positive")
-  parts_per_cent * i128(whole) + (division.quotient.to_i128() else panic("the worth overflows"))
-}
-
-// Divides, and rounds to the nearest whole number. A half goes up.
-pub fn nearest(amount: i128, divisor: i128) -> Int {
-  require divisor > 0
-  claim result == rounded(amount, divisor)
-
-  Int(wide_nearest(amount, divisor))
-}
-
-fn wide_nearest(amount: i128, divisor: i128) -> i128 {
-  require divisor > 0
-  claim result == rounded(amount, divisor)
-
-  (2 * amount + divisor).floor_div(2 * divisor)
+  parts_per_cent * i128(whole) + (divided.quotient.to_i128() else panic("the worth overflows"))
 }
 
 // The rest is for the proofs, which need those again in numbers that can't overflow.
 
-pub spec fn rounded(amount: Int, divisor: Int) -> Int {
-  opaque
-
-  claim if divisor > 0 { -divisor < 2 * (result * divisor - amount) <= divisor }
-
-  if divisor > 0 { (2 * amount + divisor).floor_div(2 * divisor) } else { 0 }
-}
-
 spec fn rounded_parts(cents: Fraction) -> Int {
-  rounded(parts_per_cent * cents.amount, cents.divisor)
+  half_up(parts_per_cent * cents.amount, cents.divisor)
 }
 
 pub spec fn is_by_channel(parts: ByChannel, product: ProductSales) -> Bool {
@@ -223,18 +201,18 @@ pub spec fn price_formula(product: ProductSales) -> Int {
 pub spec fn channel_formula(product: ProductSales) -> Int {
   sales = product.all
   rounded_parts(at_old_prices(product.channels))
-    - rounded(parts_per_cent * sales.comparison.units * sales.base.revenue, sales.base.units)
+    - half_up(parts_per_cent * sales.comparison.units * sales.base.revenue, sales.base.units)
 }
 
 pub spec fn volume_formula(sales: Sales, pool: Sales) -> Int {
   gained = sales.comparison.units - sales.base.units
-  rounded(parts_per_cent * gained * pool.base.revenue, pool.base.units)
+  half_up(parts_per_cent * gained * pool.base.revenue, pool.base.units)
 }
 
 spec fn mix_formula(sales: Sales, pool: Sales) -> Int {
   won = parts_per_cent * scaled_units_won(sales, pool)
-  rounded(won * sales.base.revenue, sales.base.units * pool.base.units)
-    - rounded(won * pool.base.revenue, pool.base.units * pool.base.units)
+  half_up(won * sales.base.revenue, sales.base.units * pool.base.units)
+    - half_up(won * pool.base.revenue, pool.base.units * pool.base.units)
 }
 
 spec fn scaled_units_won(sales: Sales, pool: Sales) -> Int {
@@ -249,7 +227,7 @@ pub spec fn sum_of_levels(levels: Levels) -> Int {
 // the base revenue, grown as the pool's units grew, plus the units that were won from the other
 // products, at the pool's average price.
 spec fn worth_without_mix(sales: Sales, pool: Sales) -> Int {
-  rounded(parts_per_cent * scaled_worth(sales, pool), pool.base.units * pool.base.units)
+  half_up(parts_per_cent * scaled_worth(sales, pool), pool.base.units * pool.base.units)
 }
 
 spec fn scaled_worth(sales: Sales, pool: Sales) -> Int {
@@ -274,6 +252,6 @@ pub proof fn shifts_cancel_out(all: Sales, pool: Sales) {
     exact = parts_per_cent * pool.comparison.units * pool.base.revenue
 
     // The whole pool wins no units, which leaves just its new units at its old average price.
-    prove worth_without_mix(all, pool) == rounded(exact * units, units * units)
+    prove worth_without_mix(all, pool) == half_up(exact * units, units * units)
   }
 }

@@ -1,9 +1,11 @@
 // The answer in words, and what a reader should be warned of.
 import ./bridge { Bridge }
+import ./division { divide_half_up }
 import ./figures { money }
 import ./orders { Cents, Question }
 import ./rounding { Rounded }
-import ./steps { Step, causes, nearest }
+import ./steps { Step, causes }
+import ./wording { listed }
 
 pub type Caution = unequal_lengths | overlap
 
@@ -31,8 +33,8 @@ pub fn Caution.title(self, question: Question) -> Text {
 
 pub fn Caution.detail(self, question: Question, bridge: Bridge) -> Text {
   if self == :overlap { return "Orders in that time count in both." }
-  before = nearest(bridge.amount(:base), question.base.days())
-  after = nearest(bridge.amount(:comparison), question.comparison.days())
+  before = divide_half_up(bridge.amount(:base), question.base.days())
+  after = divide_half_up(bridge.amount(:comparison), question.comparison.days())
   "Length alone moves volume. Per day, revenue went from {money(before)} to {money(after)}."
 }
 
@@ -85,9 +87,4 @@ table cause_name(step: Step, is_gain: Bool) -> Str {
   :added               | _     => "products sold only in the comparison period"
   :dropped             | _     => "products sold only in the base period"
   :base or :comparison | _     => panic("a total isn't a cause")
-}
-
-pub fn listed(parts: [Text]) -> Text {
-  if parts.size <= 1 { return parts.join("") }
-  "{parts[..parts.size - 1].join(", ")} and {parts[parts.size - 1]}"
 }

@@ -102,7 +102,7 @@ proof fn little_is_lost(product: ProductSales, earlier: Sales, later: Sales, poo
 proof fn scaled_error(amount: Int, divisor: Int, factor: Int) {
   require divisor > 0 and factor > 0
   claim -divisor * factor
-    < 2 * (rounded(amount, divisor) * divisor - amount) * factor
+    < 2 * (half_up(amount, divisor) * divisor - amount) * factor
     <= divisor * factor
 }
 
@@ -116,7 +116,7 @@ spec fn is_sum(total: Sales, first: Sales, second: Sales) -> Bool {
 proof fn rounds_alike(exact: Fraction, whole: Int, amount: Int, divisor: Int) {
   require divisor > 0 and exact.divisor > 0
   require (whole * divisor + amount) * exact.divisor == exact.amount * divisor
-  claim rounded_parts(exact) == parts_per_cent * whole + rounded(parts_per_cent * amount, divisor)
+  claim rounded_parts(exact) == parts_per_cent * whole + half_up(parts_per_cent * amount, divisor)
 
   scaled_error(parts_per_cent * exact.amount, exact.divisor, divisor)
 }
