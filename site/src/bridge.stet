@@ -1,5 +1,6 @@
 // The bridge from the base period's revenue to the comparison period's: six causes, each of which
 // is a sum over the products. No cause is a remainder that's there to make the others add up.
+import ./attribution { Levels, parts_per_cent }
 import ./catalog { Product, max_products }
 import ./division { half_up }
 import ./formulas {
@@ -11,7 +12,7 @@ import ./ledger {
   units_of,
 }
 import ./orders { Book, Cents, OrderLine, ProductSales, Question, Sales }
-import ./steps { Effects, Levels, Step, parts_per_cent }
+import ./steps { Effects, Step }
 
 part proofs/bridge
 
@@ -180,9 +181,9 @@ fn split(products: [ProductSales], pool: Sales) -> List<Effects> {
   claim if pool.base.units > 0 { is_volume_effect(sum_of(result, :volume), pool, pool) }
 
   // Each step starts at the level where the one before it will end.
-  parts = products.map(it => steps.by_channel(it))
+  parts = products.map(it => attribution.by_channel(it))
   (price, channel) = (parts.sum(it => it.price), parts.sum(it => it.channel))
-  volume = if pool.base.units > 0 { steps.volume_effect(pool, pool) } else { 0 }
+  volume = if pool.base.units > 0 { attribution.volume_effect(pool, pool) } else { 0 }
   starts = Levels {
     price: 0,
     channel: price,
@@ -200,7 +201,7 @@ fn split(products: [ProductSales], pool: Sales) -> List<Effects> {
     invariant every effects in all { is_split_rightly(effects, pool) }
     invariant levels.price == price_of(products[..at])
     invariant levels.channel == starts.channel + channel_of(products[..at])
-    invariant levels.volume == starts.volume + steps.volume_formula(so_far, pool)
+    invariant levels.volume == starts.volume + attribution.volume_formula(so_far, pool)
     invariant sum_of(all, :volume) == in_cents(levels.volume) - in_cents(starts.volume)
     invariant unexplained(all)
       == so_far.comparison.revenue
@@ -211,7 +212,7 @@ fn split(products: [ProductSales], pool: Sales) -> List<Effects> {
     (sales, channels) = (product.all, product.channels)
     if sales.is_in_both() {
       spec before = unexplained(all) + sum_in_cents(levels)
-      all.push(steps.continuing_effects(product, parts[at], edit so_far, edit levels, pool))
+      all.push(attribution.continuing_effects(product, parts[at], edit so_far, edit levels, pool))
 
       // The product's effects are what it added to the rounded levels.
       prove unexplained(all) + sum_in_cents(levels) == before + sales.change()
@@ -225,14 +226,14 @@ fn split(products: [ProductSales], pool: Sales) -> List<Effects> {
     }
   }
 
-  proof steps.shifts_cancel_out(so_far, pool)
+  proof attribution.shifts_cancel_out(so_far, pool)
   prove levels.price == starts.channel
     and levels.channel == starts.volume
     and levels.volume == starts.mix
   prove in_cents(levels.mix) == so_far.comparison.revenue - so_far.base.revenue
   prove if pool.base.units > 0 { is_volume_effect(sum_of(all, :volume), pool, pool) } by {
     amount = (pool.comparison.units - pool.base.units) * pool.base.revenue
-    steps.stays_near(sum_of(all, :volume), volume, amount, pool.base.units)
+    attribution.stays_near(sum_of(all, :volume), volume, amount, pool.base.units)
   }
 
   all
@@ -245,11 +246,11 @@ spec fn have_sales(all: [Effects], products: [ProductSales]) -> Bool {
 }
 
 spec fn price_of(products: [ProductSales]) -> Int {
-  products.sum(it => if it.all.is_in_both() { steps.price_formula(it) } else { 0 })
+  products.sum(it => if it.all.is_in_both() { attribution.price_formula(it) } else { 0 })
 }
 
 spec fn channel_of(products: [ProductSales]) -> Int {
-  products.sum(it => if it.all.is_in_both() { steps.channel_formula(it) } else { 0 })
+  products.sum(it => if it.all.is_in_both() { attribution.channel_formula(it) } else { 0 })
 }
 
 spec fn in_cents(parts: Int) -> Int { half_up(parts, parts_per_cent) }
@@ -260,8 +261,8 @@ spec fn sum_in_cents(levels: Levels) -> Int {
 
 spec fn parts_lost(so_far: Sales, starts: Levels, levels: Levels, pool: Sales) -> Int {
   parts_per_cent * (so_far.comparison.revenue - so_far.base.revenue)
-    - (steps.sum_of_levels(levels) - steps.sum_of_levels(starts))
-    - steps.passed_on(so_far, pool)
+    - (attribution.sum_of_levels(levels) - attribution.sum_of_levels(starts))
+    - attribution.passed_on(so_far, pool)
 }
 
 spec fn is_split_rightly(effects: Effects, pool: Sales) -> Bool {

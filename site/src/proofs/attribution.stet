@@ -1,4 +1,81 @@
-part of steps
+part of attribution
+
+// The proofs need the code's arithmetic again, in numbers that can't overflow. These must stay apart
+// from the code that's checked against them.
+
+spec fn rounded_parts(cents: Fraction) -> Int {
+  half_up(parts_per_cent * cents.amount, cents.divisor)
+}
+
+pub spec fn is_by_channel(parts: ByChannel, product: ProductSales) -> Bool {
+  if product.all.is_in_both() {
+    parts.price == price_formula(product) and parts.channel == channel_formula(product)
+  } else {
+    parts.price == 0 and parts.channel == 0
+  }
+}
+
+pub spec fn price_formula(product: ProductSales) -> Int {
+  parts_per_cent * product.all.comparison.revenue - rounded_parts(at_old_prices(product.channels))
+}
+
+pub spec fn channel_formula(product: ProductSales) -> Int {
+  sales = product.all
+  rounded_parts(at_old_prices(product.channels))
+    - half_up(parts_per_cent * sales.comparison.units * sales.base.revenue, sales.base.units)
+}
+
+pub spec fn volume_formula(sales: Sales, pool: Sales) -> Int {
+  gained = sales.comparison.units - sales.base.units
+  half_up(parts_per_cent * gained * pool.base.revenue, pool.base.units)
+}
+
+spec fn mix_formula(sales: Sales, pool: Sales) -> Int {
+  won = parts_per_cent * scaled_units_won(sales, pool)
+  half_up(won * sales.base.revenue, sales.base.units * pool.base.units)
+    - half_up(won * pool.base.revenue, pool.base.units * pool.base.units)
+}
+
+spec fn scaled_units_won(sales: Sales, pool: Sales) -> Int {
+  sales.comparison.units * pool.base.units - sales.base.units * pool.comparison.units
+}
+
+pub spec fn sum_of_levels(levels: Levels) -> Int {
+  levels.price + levels.channel + levels.volume + levels.mix
+}
+
+// What the comparison units would be worth if a shift between products made no difference. That's
+// the base revenue, grown as the pool's units grew, plus the units that were won from the other
+// products, at the pool's average price.
+spec fn worth_without_mix(sales: Sales, pool: Sales) -> Int {
+  half_up(parts_per_cent * scaled_worth(sales, pool), pool.base.units * pool.base.units)
+}
+
+spec fn scaled_worth(sales: Sales, pool: Sales) -> Int {
+  grown = sales.base.revenue * pool.comparison.units * pool.base.units
+  grown + scaled_units_won(sales, pool) * pool.base.revenue
+}
+
+// How many parts of a group's change in revenue are credited to the rest of the pool.
+pub spec fn passed_on(group: Sales, pool: Sales) -> Int {
+  opaque
+
+  worth_without_mix(group, pool) - parts_per_cent * group.base.revenue - volume_formula(group, pool)
+}
+
+// What one product wins, another loses, so the whole pool passes nothing on.
+pub proof fn shifts_cancel_out(all: Sales, pool: Sales) {
+  require all.base == pool.base and all.comparison.units == pool.comparison.units
+  claim passed_on(all, pool) == 0
+
+  units = pool.base.units
+  if units > 0 {
+    exact = parts_per_cent * pool.comparison.units * pool.base.revenue
+
+    // The whole pool wins no units, which leaves just its new units at its old average price.
+    prove worth_without_mix(all, pool) == half_up(exact * units, units * units)
+  }
+}
 
 // Parts that are less than one from `amount / divisor`, rounded either way to cents, are less than
 // a cent from it.
