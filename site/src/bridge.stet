@@ -1,6 +1,6 @@
 // The bridge from the base period's revenue to the comparison period's: six causes, each of which
 // is a sum over the products. No cause is a remainder that's there to make the others add up.
-import ./attribution { Levels, parts_per_cent }
+import ./attribution { ByChannel, Levels, parts_per_cent }
 import ./catalog { Product, max_products }
 import ./division { half_up }
 import ./formulas {
@@ -160,19 +160,7 @@ fn pool_of(products: [ProductSales]) -> Sales {
   pool
 }
 
-spec fn is_pool_of(pool: Sales, products: [ProductSales]) -> Bool {
-  pool.base.units == products.sum(it => if it.all.is_in_both() { it.all.base.units } else { 0 })
-    and pool.base.revenue
-      == products.sum(it => if it.all.is_in_both() { it.all.base.revenue } else { 0 })
-    and pool.comparison.units
-      == products.sum(it => if it.all.is_in_both() { it.all.comparison.units } else { 0 })
-    and pool.comparison.revenue
-      == products.sum(it => if it.all.is_in_both() { it.all.comparison.revenue } else { 0 })
-    and every product in products {
-      if product.all.is_in_both() { pool.is_in_both() }
-    }
-}
-
+// Gives each product's effects, in the catalog's order.
 fn split(products: [ProductSales], pool: Sales) -> List<Effects> {
   proved require is_pool_of(pool, products) and products.size <= max_products
   claim have_sales(result, products)
@@ -180,111 +168,50 @@ fn split(products: [ProductSales], pool: Sales) -> List<Effects> {
   claim unexplained(result) == 0
   claim if pool.base.units > 0 { is_volume_effect(sum_of(result, :volume), pool, pool) }
 
-  // Each step starts at the level where the one before it will end.
   parts = products.map(it => attribution.by_channel(it))
-  (price, channel) = (parts.sum(it => it.price), parts.sum(it => it.channel))
-  volume = if pool.base.units > 0 { attribution.volume_effect(pool, pool) } else { 0 }
-  starts = Levels {
-    price: 0,
-    channel: price,
-    volume: price + channel,
-    mix: price + channel + volume,
-  }
-
-  prove price == price_of(products)
-  prove channel == channel_of(products)
+  starts = starting_levels(parts, pool)
+  prove starts.channel == price_of(products)
+  prove starts.volume == starts.channel + channel_of(products)
 
   var all = List<Effects>(), so_far = Sales {}, levels = copy starts
   for at, product in products {
-    invariant is_pool_of(so_far, products[..at])
-    invariant have_sales(all, products[..at])
-    invariant every effects in all { is_split_rightly(effects, pool) }
-    invariant levels.price == price_of(products[..at])
-    invariant levels.channel == starts.channel + channel_of(products[..at])
-    invariant levels.volume == starts.volume + attribution.volume_formula(so_far, pool)
-    invariant sum_of(all, :volume) == in_cents(levels.volume) - in_cents(starts.volume)
-    invariant unexplained(all)
-      == so_far.comparison.revenue
-        - so_far.base.revenue
-        - (sum_in_cents(levels) - sum_in_cents(starts))
+    // The earlier products have their effects, and `so_far` adds up those that are in the pool.
+    invariant are_done(products[..at], all, so_far, pool)
+
+    // Each level has risen by their formulas, so it will end where the next step starts.
+    invariant follow_formulas(levels, starts, products[..at], so_far, pool)
+
+    // Their effects come to the rise in the rounded levels, so no cent goes astray.
+    invariant match_levels(all, so_far, levels, starts)
+
+    // Each of them lost two parts at most, which is too little to shift a cent.
     invariant -2 * at <= parts_lost(so_far, starts, levels, pool) <= 2 * at
 
-    (sales, channels) = (product.all, product.channels)
-    if sales.is_in_both() {
+    if product.all.is_in_both() {
       spec before = unexplained(all) + sum_in_cents(levels)
       all.push(attribution.continuing_effects(product, parts[at], edit so_far, edit levels, pool))
 
       // The product's effects are what it added to the rounded levels.
-      prove unexplained(all) + sum_in_cents(levels) == before + sales.change()
+      prove unexplained(all) + sum_in_cents(levels) == before + product.all.change()
     } else {
-      all.push(Effects {
-        sales,
-        channels,
-        added: sales.comparison.revenue,
-        dropped: -sales.base.revenue,
-      })
+      all.push(added_or_dropped(product))
     }
   }
 
-  proof attribution.shifts_cancel_out(so_far, pool)
-  prove levels.price == starts.channel
-    and levels.channel == starts.volume
-    and levels.volume == starts.mix
-  prove in_cents(levels.mix) == so_far.comparison.revenue - so_far.base.revenue
-  prove if pool.base.units > 0 { is_volume_effect(sum_of(all, :volume), pool, pool) } by {
-    amount = (pool.comparison.units - pool.base.units) * pool.base.revenue
-    attribution.stays_near(sum_of(all, :volume), volume, amount, pool.base.units)
-  }
-
+  proof levels_meet(products, all, so_far, levels, starts, pool)
   all
 }
 
-spec fn have_sales(all: [Effects], products: [ProductSales]) -> Bool {
-  all.size == products.size and every at in 0..all.size {
-    all[at].sales == products[at].all and all[at].channels == products[at].channels
-  }
+// Each step starts at the level where the one before it will end.
+fn starting_levels(parts: [ByChannel], pool: Sales) -> Levels {
+  (price, channel) = (parts.sum(it => it.price), parts.sum(it => it.channel))
+  volume = if pool.base.units > 0 { attribution.volume_effect(pool, pool) } else { 0 }
+  Levels { price: 0, channel: price, volume: price + channel, mix: price + channel + volume }
 }
 
-spec fn price_of(products: [ProductSales]) -> Int {
-  products.sum(it => if it.all.is_in_both() { attribution.price_formula(it) } else { 0 })
-}
-
-spec fn channel_of(products: [ProductSales]) -> Int {
-  products.sum(it => if it.all.is_in_both() { attribution.channel_formula(it) } else { 0 })
-}
-
-spec fn in_cents(parts: Int) -> Int { half_up(parts, parts_per_cent) }
-
-spec fn sum_in_cents(levels: Levels) -> Int {
-  in_cents(levels.price) + in_cents(levels.channel) + in_cents(levels.volume) + in_cents(levels.mix)
-}
-
-spec fn parts_lost(so_far: Sales, starts: Levels, levels: Levels, pool: Sales) -> Int {
-  parts_per_cent * (so_far.comparison.revenue - so_far.base.revenue)
-    - (attribution.sum_of_levels(levels) - attribution.sum_of_levels(starts))
-    - attribution.passed_on(so_far, pool)
-}
-
-spec fn is_split_rightly(effects: Effects, pool: Sales) -> Bool {
-  if effects.sales.is_in_both() {
-    is_price_effect(effects.price, effects.sales, effects.channels)
-      and is_channel_effect(effects.channel, effects.sales, effects.channels)
-      and is_volume_effect(effects.volume, effects.sales, pool)
-      and is_mix_effect(effects.mix, effects.sales, pool)
-      and is_price_blamed_fairly(effects.price, effects.channels)
-      and is_channel_blamed_fairly(effects.channel, effects.sales, effects.channels)
-      and is_volume_blamed_fairly(effects.volume, effects.sales)
-      and is_mix_blamed_fairly(effects.mix, effects.sales, pool)
-      and effects.added == 0
-      and effects.dropped == 0
-  } else {
-    effects.price == 0
-      and effects.channel == 0
-      and effects.volume == 0
-      and effects.mix == 0
-      and effects.added == effects.sales.comparison.revenue
-      and effects.dropped == -effects.sales.base.revenue
-  }
+fn added_or_dropped(product: ProductSales) -> Effects {
+  (sales, channels) = (product.all, product.channels)
+  Effects { sales, channels, added: sales.comparison.revenue, dropped: -sales.base.revenue }
 }
 
 spec fn sum_of(all: [Effects], step: Step) -> Int { all.sum(it => it.amount(step)) }
