@@ -1,33 +1,33 @@
 // Dates and numbers, as a spreadsheet writes them in a file's cells.
 import time { Date }
 import unicode
+import ./refusal { Problem }
 
 // Reads 2026-03-09, or 3/9/2026 with the month first.
-pub fn read_date(cell: Str) -> Date? {
+pub fn read_date(cell: Str) -> Date fails Problem { date_in(cell) else fail Problem.not_a_date }
+
+fn date_in(cell: Str) -> Date? {
   (month, some(rest)) = cell.cut('/') else return Date.parse(cell)
   (day, some(year)) = rest.cut('/') else return none
   if month.size > 2 or day.size > 2 or year.size != 4 { return none }
   Date.of(try year.parse_digits(10), try month.parse_digits(10), try day.parse_digits(10))
 }
 
-pub type NumberFault = not_a_number | negative | too_many_decimals | too_large
-
 // Reads an amount such as $1,250.5, in cents.
-pub fn read_money(cell: Str) -> Int fails NumberFault {
-  if cell.starts_with("-$") or cell.starts_with("($") { fail NumberFault.negative }
+pub fn read_money(cell: Str) -> Int fails Problem {
+  if cell.starts_with("-$") or cell.starts_with("($") { fail Problem.negative }
   read_hundredths(unicode.trim(cell.strip_prefix("$") else cell))
 }
 
 // Reads a number with two decimals at most, which may have thousands commas.
-pub fn read_hundredths(cell: Str) -> Int fails NumberFault {
-  if cell.bytes is ['-' | '(', '0'..='9', ..] { fail NumberFault.negative }
+pub fn read_hundredths(cell: Str) -> Int fails Problem {
+  if cell.bytes is ['-' | '(', '0'..='9', ..] { fail Problem.negative }
   (whole, fraction) = cell.cut('.')
   decimals = fraction else "0"
   is_whole_sound = is_digits(whole) or is_grouped(whole) or cell.starts_with(".")
-  if not (is_whole_sound and is_digits(decimals)) { fail NumberFault.not_a_number }
-  if decimals.size > 2 { fail NumberFault.too_many_decimals }
-  "{whole.replace(",", "")}{decimals.pad_end(2, fill: '0')}".to_int()
-    else fail NumberFault.too_large
+  if not (is_whole_sound and is_digits(decimals)) { fail Problem.not_a_number }
+  if decimals.size > 2 { fail Problem.too_many_decimals }
+  "{whole.replace(",", "")}{decimals.pad_end(2, fill: '0')}".to_int() else fail Problem.too_large
 }
 
 fn is_digits(text: Str) -> Bool { not text.is_empty() and text.bytes.all(it => it.is_digit()) }

@@ -12,7 +12,7 @@ test "other dates are refused" {
     "", "15/2/2023", "2/29/2023", "2023-02-29", "3/9/26", "2026/3/9", "3/9", "3/9/2026/1",
     "+3/9/2026", "3//2026", "2026-3-9", "2026-03-09 10:00", "Mar 9, 2026", "46090",
   ] {
-    expect read_date(cell) is none
+    expect read_date(cell) fails :not_a_date
   }
 }
 

@@ -1,14 +1,13 @@
-// Reads a file's rows. README.md gives the format.
+// Reads a file's rows. README.md gives the format, and refusal.stet the words for each fault.
 import csv
 import unicode
-import ./cells { NumberFault }
+import ./cells
 import ./orders { Paid, Units }
 import ./periods { Day }
-import ./refusal { BadRow, Limit, Refusal }
+import ./refusal { BadRow, Column, Fault, Limit, Problem, Refusal }
 import ./row_reader { RowReader }
 
 const bad_rows_shown = 10
-const longest_quote = 30
 
 pub data Row {
   day: Day,
@@ -42,10 +41,10 @@ pub fn read_rows(text: Str) -> List<Row> fails Refusal {
   take sheet.rows
 }
 
-table damage(kind: csv.ErrorKind) -> Str {
-  :unclosed_quote => "a cell's quote is never closed"
-  :bare_cr        => "a cell has a line break, but isn't in quotes"
-  else            => "a cell has a stray quote"
+table damage(kind: csv.ErrorKind) -> Fault {
+  :unclosed_quote => :unclosed_quote
+  :bare_cr        => :unquoted_line_break
+  else            => :stray_quote
 }
 
 // What has been read so far.
@@ -63,11 +62,9 @@ fn Sheet.add(edit self, number: Int, row: [Text]) {
     return
   }
 
-  var faults = List<Text>()
-  if columns.read_row(row, edit faults) is some(sound) {
-    @rows.push(sound)
-  } else {
-    @add_bad(BadRow { number, faults })
+  match columns.read_row(row) {
+    :sound(line) => @rows.push(line)
+    :bad(faults) => @add_bad(BadRow { number, faults })
   }
 }
 
@@ -76,7 +73,16 @@ fn Sheet.add_bad(edit self, row: BadRow) {
   if @first_bad.size < bad_rows_shown { @first_bad.push(row) }
 }
 
-type Column = date | product | units | revenue | price | region | channel | category
+// What came of reading a row, or one of its cells.
+type Reading<T: Owned> = sound(T) | bad(List<Fault>)
+
+fn Reading.value<T: Owned + Copy>(self) -> T? {
+  if self is :sound(value) { value } else { none }
+}
+
+fn Reading.faults(self) -> List<Fault> {
+  if self is :bad(faults) { faults } else { [] }
+}
 
 // `places` has each column's place in a row, and `money` is revenue or price.
 type Columns { count: Size, places: List<Size?>, money: Column }
@@ -84,16 +90,12 @@ type Columns { count: Size, places: List<Size?>, money: Column }
 fn Columns.new(first_row: [Text]) -> Columns {
   names = first_row.map(it => unicode.name_key(it))
   money = if names.has("revenue") { Column.revenue } else { :price }
-  missing = [Column.date, :product, :units, money]
-    .filter(it => not names.has(it.name))
-    .map(it => if it == money { "revenue or price" } else { "{it.name}" })
+  missing = [Column.date, :product, :units, money].filter(it => not names.has(it.name))
   if not missing.is_empty() { fail Refusal.missing_columns(missing) }
 
   for column in Column.all {
     is_used = column != :price or money == :price
-    if is_used and names.count(it => it == column.name) > 1 {
-      fail Refusal.repeated_column(column.name)
-    }
+    if is_used and names.count(it => it == column.name) > 1 { fail Refusal.repeated_column(column) }
   }
 
   Columns { count: names.size, places: Column.all.map(it => names.find(it.name)), money }
@@ -110,79 +112,56 @@ fn Columns.name(self, row: [Text], column: Column) -> Text {
   if cell.is_empty() { "(none)" } else { cell }
 }
 
-// Gives none for a bad row, and adds all that's wrong with it to `faults`.
-fn Columns.read_row(self, row: [Text], edit faults: List<Text>) -> Row? {
+// Reads an order line, or else finds all that's wrong with the row.
+fn Columns.read_row(self, row: [Text]) -> Reading<Row> {
   // A row of another length was cut off or split, so even its sound cells can't be trusted.
-  if row.size != @count {
-    amount = if row.size < @count { "few" } else { "many" }
-    faults.push("too {amount} cells ({row.size}, where the first row has {@count})")
-    return none
-  }
+  if row.size != @count { return :bad([:wrong_length(row.size, @count)]) }
 
-  (date_cell, product) = (@cell(row, :date), @cell(row, :product))
-  date = cells.read_date(date_cell)
-  if date is none {
-    faults.push(
-      fault(:date, date_cell, "isn't a date like 2026-03-09, or 3/9/2026 with the month first")
-    )
-  }
-
-  if product.is_empty() { faults.push("product is blank") }
-  units = read_units(@cell(row, :units), edit faults)
+  date = @read(row, :date, it => cells.read_date(it))
+  product = @read(row, :product, it => "{it}")
+  units = @read(row, :units, it => read_units(it))
 
   // A price is for one unit, and revenue for all of them.
   is_price = @money == :price
-  paid = read_paid(@money, @cell(row, @money), if is_price { 1 } else { units }, edit faults)
-  if not faults.is_empty() { return none }
+  paid = @read(row, @money, it => read_paid(it, if is_price { 1 } else { units.value() }))
 
-  Row {
-    day: (try date).day_number(),
+  (:sound(day), :sound(name), :sound(count), :sound(cents)) = (date, product, units, paid)
+    else return :bad(date.faults() + product.faults() + units.faults() + paid.faults())
+
+  :sound(Row {
+    day: day.day_number(),
     region: @name(row, :region),
     channel: @name(row, :channel),
     category: @name(row, :category),
-    product,
-    units: try units,
-    revenue: (try paid) * if is_price { try units } else { 1 },
-  }
+    product: name,
+    units: count,
+    revenue: if is_price { cents * count } else { cents },
+  })
 }
 
-fn read_units(cell: Str, edit faults: List<Text>) -> Units? {
-  problem = {
-    hundredths = cells.read_hundredths(cell)
-    if hundredths / 100 > Limit.units.most { fail NumberFault.too_large }
-    if hundredths % 100 != 0 { fail NumberFault.too_many_decimals }
-    if hundredths >= 100 { return hundredths / 100 }
-    "is less than 1"
-  } catch e {
-    complaint(e, :units)
-  }
+// Reads a cell that every order line must have.
+fn Columns.read<T: Owned>(
+  self,
+  row: [Text],
+  column: Column,
+  reader: fn(Str) -> T fails Problem,
+) -> Reading<T> {
+  cell = @cell(row, column)
+  if cell.is_empty() { return :bad([:blank(column)]) }
+  Reading.sound(reader(cell)) catch problem { :bad([:bad_cell(column, cell, problem)]) }
+}
 
-  faults.push(fault(:units, cell, problem))
-  none
+fn read_units(cell: Str) -> Units fails Problem {
+  hundredths = cells.read_hundredths(cell)
+  if hundredths / 100 > Limit.units.most { fail Problem.too_large }
+  if hundredths % 100 != 0 { fail Problem.too_many_decimals }
+  if hundredths < 100 { fail Problem.less_than_one }
+  hundredths / 100
 }
 
 // `units` is how many the amount pays for, if that's known.
-fn read_paid(column: Column, cell: Str, units: Units?, edit faults: List<Text>) -> Paid? {
-  {
-    cents = cells.read_money(cell)
-    if units is some(count) and cents > count * Limit.price.most { fail NumberFault.too_large }
-    some(cents)
-  } catch e {
-    faults.push(fault(column, cell, complaint(e, column)))
-    none
-  }
-}
-
-table complaint(kind: NumberFault, column: Column) -> Text {
-  :not_a_number      | _      => "isn't a number"
-  :negative          | _      => "is negative, and returns are refused"
-  :too_many_decimals | :units => "isn't a whole number"
-  :too_many_decimals | _      => "has more than two decimals"
-  :too_large         | :units => "is over the limit of {Limit.units.label}"
-  :too_large         | _      => "is over the limit of {Limit.price.label}"
-}
-
-fn fault(column: Column, cell: Str, problem: Str) -> Text {
-  if cell.is_empty() { return "{column.name} is blank" }
-  "{column.name} “{unicode.truncate(cell, longest_quote)}” {problem}"
+fn read_paid(cell: Str, units: Units?) -> Paid fails Problem {
+  cents = cells.read_money(cell)
+  if units is some(count) and cents > count * Limit.price.most { fail Problem.too_large }
+  cents
 }

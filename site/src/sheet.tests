@@ -78,6 +78,13 @@ test "each kind of fault has its own words, and a row can have several" {
     == "Row 3: price “100000.01” is over the limit of $100,000 a unit."
 }
 
+test "a blank date, product or amount is named in turn, and a long cell is cut short" {
+  expect refusal_of(file_of([",,1,", "1/2/2026,,{"x".repeat(40)},999999999"]))[1..] == [
+    "Row 2: date is blank; product is blank; revenue is blank.",
+    "Row 3: product is blank; units “{"x".repeat(29)}…” isn't a number.",
+  ]
+}
+
 test "an unquoted thousands comma doesn't pass among rows that leave off their last cell" {
   rows = ["2026-05-01,Tea,10,900", "2026-05-02,Tea,10,1,200.00"]
   expect refusal_of(file_of(rows, columns: "date,product,units,revenue,note"))
