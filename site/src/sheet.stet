@@ -28,8 +28,8 @@ pub fn read_rows(text: Str) -> List<Row> fails Refusal {
   while reader.next() is some(found) {
     match found {
       :row => sheet.add(reader.number, reader.cells())
-      :invalid(kind) => sheet.add_bad(BadRow { number: reader.number, faults: [damage(kind)] })
-      :need_input => {}
+      :damaged(fault) => sheet.add_bad(BadRow { number: reader.number, faults: [fault] })
+      :blank_line => {}
     }
 
     if sheet.columns is none and sheet.bad_count > 0 { break }
@@ -39,12 +39,6 @@ pub fn read_rows(text: Str) -> List<Row> fails Refusal {
   if sheet.bad_count > 0 { fail Refusal.bad_rows(sheet.bad_count, sheet.first_bad) }
   if sheet.columns is none { fail Refusal.empty }
   take sheet.rows
-}
-
-table damage(kind: csv.ErrorKind) -> Fault {
-  :unclosed_quote => :unclosed_quote
-  :bare_cr        => :unquoted_line_break
-  else            => :stray_quote
 }
 
 // What has been read so far.
