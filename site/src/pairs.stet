@@ -19,31 +19,46 @@ pub fn against_a_year_earlier(timeline: Period) -> List<Pair> {
   Span.all.filter_map(it => it.against_a_year_earlier(timeline))
 }
 
+// The page opens on the last three months against a year earlier, or else on two halves.
 pub fn opening(book: Book) -> Question {
   require book.timeline.first < book.timeline.last
   claim book.timeline.covers(result.base) and book.timeline.covers(result.comparison)
   claim result.comparison.last == book.timeline.last
 
-  timeline = book.timeline
-  if Span.quarter.against_a_year_earlier(timeline) is some(pair) {
-    return Question { base: pair.base, comparison: pair.comparison }
-  }
+  pair = Span.quarter.against_a_year_earlier(book.timeline) else return halves(book)
+  Question { base: pair.base, comparison: pair.comparison }
+}
 
-  // An odd middle day is in neither half.
+// The days are halved, unless that would put more months' figures in one half than in the other.
+fn halves(book: Book) -> Question {
+  by_days = halves_of_days(book.timeline)
+  if monthly_dates(book) is some(dates) and not has_as_many_in_each(by_days, dates) {
+    halves_of_dates(book.timeline, dates)
+  } else {
+    by_days
+  }
+}
+
+// An odd middle day is in neither half.
+fn halves_of_days(timeline: Period) -> Question {
   half = timeline.days() / 2
-  base = Period { ..timeline, last: timeline.first + half - 1 }
-  comparison = Period { ..timeline, first: timeline.last - half + 1 }
-
-  dates = monthly_dates(book) else return Question { base, comparison }
-  if dates.count(it => base.has(it)) == dates.count(it => comparison.has(it)) {
-    return Question { base, comparison }
-  }
-
-  // One half would have more months' figures than the other, so the dates are halved instead.
   Question {
-    base: Period { ..timeline, last: dates[dates.size / 2 - 1] },
-    comparison: Period { ..timeline, first: dates[dates.size - dates.size / 2] },
+    base: Period { ..timeline, last: timeline.first + half - 1 },
+    comparison: Period { ..timeline, first: timeline.last - half + 1 },
   }
+}
+
+// Each half runs from its first date to its last, and an odd middle date is in neither.
+fn halves_of_dates(timeline: Period, dates: [Day]) -> Question {
+  half = dates.size / 2
+  Question {
+    base: Period { ..timeline, last: dates[half - 1] },
+    comparison: Period { ..timeline, first: dates[dates.size - half] },
+  }
+}
+
+fn has_as_many_in_each(question: Question, dates: [Day]) -> Bool {
+  dates.count(it => question.base.has(it)) == dates.count(it => question.comparison.has(it))
 }
 
 // Gives the orders' dates in order, or none if a calendar month has two different ones.

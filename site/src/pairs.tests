@@ -1,6 +1,7 @@
+import test_tabs { css }
 import time { Date }
 import ./bridge { Bridge }
-import ./helpers { book_of, file_of }
+import ./helpers { book_of, file_of, shown_amounts, shown_chart, shown_dates, tab_with }
 import ./intake
 import ./origin
 import ./periods { during }
@@ -33,6 +34,38 @@ test "the opening periods never overlap" (timeline: Period) {
   if timeline.days() > 1 {
     expect opening_on(timeline).base.last < opening_on(timeline).comparison.first
   }
+}
+
+const five_months = List.filled_by(5, at => "2026-0{at + 1}-01,Tea,10,100")
+
+test "flat monthly figures open on as many months in each period, and so with no change"
+    with test_tabs {
+  tab = tab_with("a.csv", file_of(five_months))
+  expect shown_dates(tab) == ["Jan 1 – Feb 1, 2026", "Apr 1 – May 1, 2026"]
+  expect tab.is_visible("Revenue didn't change")
+  expect shown_chart(tab).totals() == ("$200.00", "$200.00")
+  expect tab.texts(css(".caution b")) == ["Unequal periods: 32 days against 31."]
+}
+
+test "with as many months in each half, or two dates in a month, the timeline's halves open"
+    with test_tabs {
+  expect shown_dates(tab_with("a.csv", file_of(five_months + ["2026-06-01,Tea,10,100"])))
+    == ["Jan 1 – Mar 17, 2026", "Mar 18 – Jun 1, 2026"]
+  expect shown_dates(tab_with("a.csv", file_of(five_months + ["2026-01-02,Tea,10,100"])))
+    == ["Jan 1 – Mar 1, 2026", "Mar 3 – May 1, 2026"]
+}
+
+test "three month ends open on the first against the last, however many rows each has"
+    with test_tabs {
+  rows = [
+    "2026-01-31,Tea,10,100", "2026-02-28,Tea,10,100",
+    "2026-03-31,Tea,10,120", "2026-03-31,Mug,1,5",
+  ]
+  tab = tab_with("a.csv", file_of(rows))
+  expect shown_dates(tab) == ["Jan 31, 2026", "Mar 31, 2026"] and tab.count(css(".caution")) == 0
+  expect tab.is_visible("Revenue rose $25.00")
+  expect shown_amounts(tab)
+    == ["$100.00", "+$20.00", "$0.00", "$0.00", "$0.00", "+$5.00", "$0.00", "$125.00"]
 }
 
 type Month = Int where 0 <= it < 18

@@ -164,32 +164,3 @@ test "an export that's cut off in its last row is refused, but one with blank ce
   expect shown_result(tab) == ["a.csv · 2 order lines", "Revenue didn't change"]
   expect tab.texts(css(".regions .segment .name")) == ["(none)", "West"]
 }
-
-const five_months = List.filled_by(5, at => "2026-0{at + 1}-01,Tea,10,100")
-
-test "flat monthly figures open on as many months in each period, and so with no change" {
-  tab = tab_with("a.csv", file_of(five_months))
-  expect shown_dates(tab) == ["Jan 1 – Feb 1, 2026", "Apr 1 – May 1, 2026"]
-  expect tab.is_visible("Revenue didn't change")
-  expect shown_chart(tab).totals() == ("$200.00", "$200.00")
-  expect tab.texts(css(".caution b")) == ["Unequal periods: 32 days against 31."]
-}
-
-test "with as many months in each half, or two dates in a month, the timeline's halves open" {
-  expect shown_dates(tab_with("a.csv", file_of(five_months + ["2026-06-01,Tea,10,100"])))
-    == ["Jan 1 – Mar 17, 2026", "Mar 18 – Jun 1, 2026"]
-  expect shown_dates(tab_with("a.csv", file_of(five_months + ["2026-01-02,Tea,10,100"])))
-    == ["Jan 1 – Mar 1, 2026", "Mar 3 – May 1, 2026"]
-}
-
-test "three month ends open on the first against the last, however many rows each has" {
-  rows = [
-    "2026-01-31,Tea,10,100", "2026-02-28,Tea,10,100",
-    "2026-03-31,Tea,10,120", "2026-03-31,Mug,1,5",
-  ]
-  tab = tab_with("a.csv", file_of(rows))
-  expect shown_dates(tab) == ["Jan 31, 2026", "Mar 31, 2026"] and tab.count(css(".caution")) == 0
-  expect tab.is_visible("Revenue rose $25.00")
-  expect shown_amounts(tab)
-    == ["$100.00", "+$20.00", "$0.00", "$0.00", "$0.00", "+$5.00", "$0.00", "$125.00"]
-}
