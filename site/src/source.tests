@@ -42,6 +42,10 @@ test "after a reload the page asks for the file, and then answers the address's 
   expect shown_result(tab) == kestrels
 }
 
+test "an address whose file is empty is about the sample" {
+  expect shown_result(open_tab("/?file=")) == kestrels
+}
+
 test "periods that no longer fit the file fall back to its opening ones, with a notice" {
   tab = open_tab("/?file=tea.csv&base=2026-04-30_2026-05-01&comparison=2026-05-03_2026-05-03")
   open_file(tab, "tea.csv", tea)
