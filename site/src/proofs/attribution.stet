@@ -1,7 +1,7 @@
 part of attribution
 
-// The proofs need the code's arithmetic again, in numbers that can't overflow. These must stay apart
-// from the code that's checked against them.
+// The proofs need the code's arithmetic again, in numbers that can't overflow. These must stay
+// apart from the code that's checked against them.
 
 spec fn rounded_parts(cents: Fraction) -> Int {
   half_up(parts_per_cent * cents.amount, cents.divisor)

@@ -126,8 +126,7 @@ spec fn match_levels(all: [Effects], so_far: Sales, levels: Levels, starts: Leve
         - (sum_in_cents(levels) - sum_in_cents(starts))
 }
 
-// Once every product is done, each level has reached the start of the next. The last is within a
-// fraction of a cent of the pool's change, and so rounds to it.
+// Once every product is done, the steps join up and leave nothing unexplained.
 proof fn levels_meet(
   products: [ProductSales],
   all: [Effects],
@@ -150,9 +149,13 @@ proof fn levels_meet(
   claim if pool.base.units > 0 { is_volume_effect(sum_of(all, :volume), pool, pool) }
 
   attribution.shifts_cancel_out(so_far, pool)
+
+  // Each level has reached the start of the next.
   prove levels.price == starts.channel
     and levels.channel == starts.volume
     and levels.volume == starts.mix
+
+  // The last is within a fraction of a cent of the pool's change, and so rounds to it.
   prove in_cents(levels.mix) == so_far.comparison.revenue - so_far.base.revenue
   if pool.base.units > 0 {
     amount = (pool.comparison.units - pool.base.units) * pool.base.revenue
